@@ -1,0 +1,17 @@
+# Notes
+
+## Open questions
+- **What happens to newer snapshots when you roll back to an older one?** The spec doesn't say. Dead
+  lists only work on a history with no branches, so the newer ones can't stay. A rollback is refused
+  while there are any, unless the caller asks for them to be deleted.
+- **Does every write go to a new block?** We take a block to be fresh until a snapshot holds it. The
+  first change after a snapshot goes to a new block, and later ones reuse that block. A caller can
+  only tell by the speed, and by a full disk still taking those writes.
+
+## Rules that must always hold
+1. A snapshot's names and bytes never change.
+2. A block is freed only when neither a snapshot nor the live tree uses it, and then it's freed at once.
+3. The space predicted for deleting a snapshot is the space that comes back.
+4. I read back what I wrote, and after a rollback I read exactly what the snapshot holds.
+5. A change that's refused, even by a full disk, changes nothing.
+6. Taking a snapshot is constant work, and deleting one looks at dead lists and never at my files.
