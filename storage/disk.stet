@@ -68,6 +68,8 @@ pub fn Disk.copy_block(edit self, source: Block, target: Block) {
   @blocks.edit_two(Int(source), Int(target), (original, duplicate) => duplicate.copy_from(original))
 }
 
+pub fn Chain.empty() -> Chain { Chain {} }
+
 pub fn Chain.of(block: Block) -> Chain { Chain { first: block, last: block, size: 1 } }
 
 // Links two chains into one, which replaces both.
