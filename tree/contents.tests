@@ -1,0 +1,71 @@
+fn File.bytes(self, pool: Pool, offset: FileSize, size: FileSize) -> List<u8> {
+  var out = List<u8>()
+  @each_piece(pool, offset, size, piece => out.extend(piece))
+  out
+}
+
+// An offset that's close to where a block, or a level of the tree, ends.
+type Place { level: Int, multiple: Int, nudge: Int }
+  where 0 <= level <= 4 and 0 <= multiple <= 2 and -2 <= nudge <= 2
+
+fn Place.offset(self) -> FileSize { max(0, @multiple * (4096 << (10 * @level)) + @nudge) }
+
+table Length | size: Int {
+  nothing    | 0
+  byte       | 1
+  few        | 5
+  block      | 4096
+  two_blocks | 8193
+}
+
+// The model is the runs of equal bytes that were written, of which the later ones win.
+type Run { start: Int, end: Int, byte: u8 }
+type Model { size: Int = 0, runs: List<Run> = [] }
+
+fn expect_same(file: File, pool: Pool, model: Model) {
+  expect file.size == model.size
+  for run in model.runs {
+    start = min(max(run.start - 3, 0), model.size)
+    end = min(run.end + 3, model.size)
+    var expected = List.filled(end - start, u8(0))
+    for other in model.runs {
+      (low, high) = (max(other.start, start), min(other.end, end))
+      if low < high { expected[low - start..high - start].fill(other.byte) }
+    }
+
+    expect file.bytes(pool, start, end - start) == expected
+  }
+}
+
+type Step = write(Place, Length) | take_snapshot
+type Steps = List<Step> where it.size <= 24
+
+test "a file reads as it was written, and so do its snapshots" (steps: Steps) {
+  var pool = Pool.new(1000), file = File {}, model = Model {}, kept = List<(File, Model)>()
+  for index, step in steps {
+    match step {
+      :write(place, length) => {
+        (offset, byte) = (place.offset(), u8(index + 1))
+        expected = pool.used_blocks() + file.blocks_to_write(pool, offset, length.size)
+        file.write(edit pool, offset, List.filled(length.size, byte))
+        expect pool.used_blocks() == expected
+
+        model.runs.push(Run { start: offset, end: offset + length.size, byte })
+        if length.size > 0 { model.size = max(model.size, offset + length.size) }
+      }
+      :take_snapshot => {
+        pool.take_snapshot("{index}", zero_block)
+        kept.push((file, model))
+      }
+    }
+  }
+
+  expect_same(file, pool, model)
+  for (old_file, old_model) in kept { expect_same(old_file, pool, old_model) }
+}
+
+test "the last byte of the largest file takes one block at each level" {
+  var pool = Pool.new(6), file = File {}
+  file.write(edit pool, max_file_size - 1, "z")
+  expect file.bytes(pool, max_file_size - 2, 2) == [0, 'z'] and pool.free_blocks() == 0
+}
