@@ -80,8 +80,9 @@ pub fn File.blocks_to_write(self, pool: Pool, offset: FileSize, size: Size) -> I
 }
 
 pub fn File.write(edit self, edit pool: Pool, offset: FileSize, bytes: [u8]) {
-  if bytes.is_empty() { return }
+  require bytes.size <= max_file_size - offset
 
+  if bytes.is_empty() { return }
   if offset + bytes.size > @size { @grow(edit pool, offset + bytes.size) }
   @root = write_under(edit pool, @root, height_for(@size), offset, bytes)
 }
@@ -127,4 +128,84 @@ fn File.grow(edit self, edit pool: Pool, size: FileSize) {
   }
 
   @size = size
+}
+
+// Returns how many blocks a resize would allocate. It may free others.
+pub fn File.blocks_to_resize(self, pool: Pool, size: FileSize) -> Int {
+  if @root == zero_block { return 0 }
+  if size >= @size { return height_for(size) - height_for(@size) }
+
+  var count = 0
+  for level in 0..=height_for(size) {
+    if size % span(level) == 0 { continue }
+    straddler = @block_at(pool, level, size)
+    if straddler != zero_block and not pool.is_fresh(straddler) { count += 1 }
+  }
+
+  count
+}
+
+pub fn File.resize(edit self, edit pool: Pool, size: FileSize) {
+  if size >= @size { return @grow(edit pool, size) }
+
+  for level in reverse height_for(size) + 1..height_for(@size) + 1 {
+    first = child(pool, @root, 0)
+    for slot in 1..slots_for(@size, level) {
+      release_under(edit pool, child(pool, @root, slot), level - 1, size_under(@size, level, slot))
+    }
+
+    pool.release(replace(edit @root, first))
+    @size = size_under(@size, level, 0)
+  }
+
+  @root = trim(edit pool, @root, height_for(size), @size, size)
+  @size = size
+}
+
+pub fn File.release(self, edit pool: Pool) {
+  release_under(edit pool, @root, height_for(@size), @size)
+}
+
+// Returns how many children it takes to hold some bytes under a block at this level.
+fn slots_for(size: Int, level: Level) -> Int { size.ceil_div(span(level - 1)) }
+
+// Returns how many of those bytes are under one child.
+fn size_under(size: Int, level: Level, slot: Int) -> Int {
+  min(span(level - 1), size - slot * span(level - 1))
+}
+
+// Drops all but the first few of the bytes under a block, and returns the block to use in its
+// place.
+fn trim(edit pool: Pool, block: Block, level: Level, size: Int, kept: Int) -> Block {
+  if block == zero_block or kept == size { return block }
+  if kept == 0 {
+    release_under(edit pool, block, level, size)
+    return zero_block
+  }
+
+  fresh = pool.make_fresh(block)
+  if level == 0 {
+    pool.edit_bytes(fresh)[kept..size].fill(0)
+    return fresh
+  }
+
+  for slot in slot_for(kept, level)..slots_for(size, level) {
+    kept_here = max(0, size_under(kept, level, slot))
+    size_here = size_under(size, level, slot)
+    trimmed = trim(edit pool, child(pool, fresh, slot), level - 1, size_here, kept_here)
+    set_child(edit pool, fresh, slot, trimmed)
+  }
+
+  fresh
+}
+
+fn release_under(edit pool: Pool, block: Block, level: Level, size: Int) {
+  if block == zero_block { return }
+  if level > 0 {
+    for slot in 0..slots_for(size, level) {
+      release_under(edit pool, child(pool, block, slot), level - 1, size_under(size, level, slot))
+    }
+  }
+
+  pool.release(block)
 }

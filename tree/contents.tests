@@ -25,6 +25,7 @@ type Model { size: Int = 0, runs: List<Run> = [] }
 fn expect_same(file: File, pool: Pool, model: Model) {
   expect file.size == model.size
   for run in model.runs {
+    if run.byte == 0 { continue }  // What a resize cleared is checked wherever it had been written.
     start = min(max(run.start - 3, 0), model.size)
     end = min(run.end + 3, model.size)
     var expected = List.filled(end - start, u8(0))
@@ -37,7 +38,7 @@ fn expect_same(file: File, pool: Pool, model: Model) {
   }
 }
 
-type Step = write(Place, Length) | take_snapshot
+type Step = write(Place, Length) | resize(Place) | take_snapshot
 type Steps = List<Step> where it.size <= 24
 
 test "a file reads as it was written, and so do its snapshots" (steps: Steps) {
@@ -53,6 +54,15 @@ test "a file reads as it was written, and so do its snapshots" (steps: Steps) {
         model.runs.push(Run { start: offset, end: offset + length.size, byte })
         if length.size > 0 { model.size = max(model.size, offset + length.size) }
       }
+      :resize(place) => {
+        size = place.offset()
+        limit = pool.used_blocks() + file.blocks_to_resize(pool, size)
+        file.resize(edit pool, size)
+        expect pool.used_blocks() <= limit
+
+        model.runs.push(Run { start: size, end: model.size, byte: 0 })
+        model.size = size
+      }
       :take_snapshot => {
         pool.take_snapshot("{index}", zero_block)
         kept.push((file, model))
@@ -62,10 +72,24 @@ test "a file reads as it was written, and so do its snapshots" (steps: Steps) {
 
   expect_same(file, pool, model)
   for (old_file, old_model) in kept { expect_same(old_file, pool, old_model) }
+
+  file.release(edit pool)
+  for name in pool.snapshot_names() { pool.delete_snapshot(try pool.find_snapshot(name)) }
+  expect pool.used_blocks() == 0
 }
 
 test "the last byte of the largest file takes one block at each level" {
   var pool = Pool.new(6), file = File {}
   file.write(edit pool, max_file_size - 1, "z")
   expect file.bytes(pool, max_file_size - 2, 2) == [0, 'z'] and pool.free_blocks() == 0
+}
+
+test "bytes that were cut off don't come back when the file grows again" {
+  var pool = Pool.new(4), file = File {}
+  file.write(edit pool, 0, List.filled(9000, u8(7)))
+  file.resize(edit pool, 2)
+  expect pool.used_blocks() == 1
+
+  file.resize(edit pool, 9000)
+  expect file.bytes(pool, 0, 9000) == concat([[7, 7], List.filled(8998, u8(0))])
 }
