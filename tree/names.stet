@@ -1,0 +1,147 @@
+// Every name in the file system, as one copy-on-write B+ tree.
+//
+// A child's key is a lower bound on the keys under it. The first child of a page is the exception:
+// it takes everything below the second, and its own key means nothing.
+
+import ../storage/disk { Block, BlockBytes, zero_block }
+import ../storage/pool { Pool }
+import ./page { FolderId, Key, Value }
+
+pub data Names { root: Block = zero_block }
+
+// What one search found, so that a change can be priced and then made without another. It's only
+// good until the tree changes.
+pub type Spot {
+  pub readonly value: Value?,
+  pub readonly shared_pages: Int,  // How many pages on the way there would have to be copied.
+  possible_splits: Int,
+  leaf: Block,
+  index: Int,
+}
+
+// Returns the most blocks that a put here could allocate.
+pub fn Spot.blocks_to_put(self) -> Int { @shared_pages + @possible_splits }
+
+fn child_index(branch: BlockBytes, key: Key) -> Int { page.first_after(branch, key, 1) - 1 }
+
+fn child_at(branch: BlockBytes, index: Int) -> Block {
+  :child(block) = page.value(branch, index) else panic("only a leaf holds files and folders")
+  block
+}
+
+pub fn Names.locate(self, pool: Pool, key: Key) -> Spot {
+  root_level = page.level(pool.bytes(@root))
+  var block = @root, shared_pages = Int(not pool.is_fresh(@root))
+  for _ in 0..root_level {
+    branch = pool.bytes(block)
+    block = child_at(branch, child_index(branch, key))
+    shared_pages += Int(not pool.is_fresh(block))
+  }
+
+  leaf = pool.bytes(block)
+  index = page.first_after(leaf, key)
+  if index > 0 and page.key(leaf, index - 1) == key {
+    value = page.value(leaf, index - 1)
+    return Spot { value, shared_pages, possible_splits: 0, leaf: block, index: index - 1 }
+  }
+
+  // At worst a page splits at every level, and there's a new root above them.
+  possible_splits = if page.has_room(leaf, key) { 0 } else { root_level + 2 }
+  Spot { value: none, shared_pages, possible_splits, leaf: block, index }
+}
+
+// Tries a folder's entries in order of name, until one passes the test.
+pub fn Names.any_in(self, pool: Pool, folder: FolderId, test: fn([u8], Value) -> Bool) -> Bool {
+  any_under(pool, @root, folder, test)
+}
+
+fn any_under(pool: Pool, block: Block, folder: FolderId, test: fn([u8], Value) -> Bool) -> Bool {
+  bytes = pool.bytes(block)
+  before_all = Key { folder, name: "" }
+  if page.level(bytes) == 0 {
+    for index in page.first_after(bytes, before_all)..page.count(bytes) {
+      key = page.key(bytes, index)
+      if key.folder != folder { break }
+      if test(key.name, page.value(bytes, index)) { return true }
+    }
+  } else {
+    first = child_index(bytes, before_all)
+    for index in first..page.count(bytes) {
+      if index > first and page.key(bytes, index).folder != folder { break }
+      if any_under(pool, child_at(bytes, index), folder, test) { return true }
+    }
+  }
+
+  false
+}
+
+// Adds or replaces the value of the key that was located.
+pub fn Names.put(edit self, edit pool: Pool, spot: Spot, key: Key, value: Value) {
+  if spot.blocks_to_put() == 0 {
+    edit leaf = pool.edit_bytes(spot.leaf)
+    if spot.value is none {
+      page.insert(edit leaf, spot.index, key, value)
+    } else {
+      page.set_value(edit leaf, spot.index, value)
+    }
+
+    return
+  }
+
+  @root = pool.make_fresh(@root)
+  right = put_under(edit pool, @root, key, value) else return
+
+  upper = copy pool.bytes(right)
+  left = replace(edit @root, pool.allocate())
+  edit root = pool.edit_bytes(@root)
+  page.clear(edit root, page.level(upper) + 1)
+  page.append(edit root, Key { folder: FolderId(0), name: "" }, :child(left))
+  page.append(edit root, page.key(upper, 0), :child(right))
+}
+
+// The block has to be fresh. If it splits, this returns the page that holds its upper half.
+fn put_under(edit pool: Pool, block: Block, key: Key, value: Value) -> Block? {
+  if page.level(pool.bytes(block)) == 0 {
+    if page.find(pool.bytes(block), key) is some(index) {
+      page.set_value(edit pool.edit_bytes(block), index, value)
+      return none
+    }
+
+    return insert(edit pool, block, page.first_after(pool.bytes(block), key), key, value)
+  }
+
+  index = child_index(pool.bytes(block), key)
+  right = try put_under(edit pool, fresh_child(edit pool, block, index), key, value)
+  upper = copy pool.bytes(right)
+  insert(edit pool, block, index + 1, page.key(upper, 0), :child(right))
+}
+
+fn fresh_child(edit pool: Pool, parent: Block, index: Int) -> Block {
+  child = pool.make_fresh(child_at(pool.bytes(parent), index))
+  page.set_value(edit pool.edit_bytes(parent), index, :child(child))
+  child
+}
+
+// If the record doesn't fit, this splits the page and returns its upper half.
+fn insert(edit pool: Pool, block: Block, index: Int, key: Key, value: Value) -> Block? {
+  if page.has_room(pool.bytes(block), key) {
+    page.insert(edit pool.edit_bytes(block), index, key, value)
+    return none
+  }
+
+  full = copy pool.bytes(block)
+  half = (page.used(full) + page.space_for(key)) / 2
+  right = pool.allocate()
+  for side in [block, right] { page.clear(edit pool.edit_bytes(side), page.level(full)) }
+  for at in 0..=page.count(full) {
+    edit side = pool.edit_bytes(if page.used(pool.bytes(block)) < half { block } else { right })
+    if at == index {
+      page.append(edit side, key, value)
+    } else {
+      source = if at < index { at } else { at - 1 }
+      page.append(edit side, page.key(full, source), page.value(full, source))
+    }
+  }
+
+  right
+}
