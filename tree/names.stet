@@ -145,3 +145,69 @@ fn insert(edit pool: Pool, block: Block, index: Int, key: Key, value: Value) -> 
 
   right
 }
+
+// The key has to be there. This allocates no more than the shared pages on the way to it, since
+// pages are merged but never rebalanced, which could lengthen a key above and force a split.
+pub fn Names.remove(edit self, edit pool: Pool, key: Key) {
+  @root = pool.make_fresh(@root)
+  remove_under(edit pool, @root, key)
+
+  while page.level(pool.bytes(@root)) > 0 and page.count(pool.bytes(@root)) == 1 {
+    pool.release(replace(edit @root, child_at(pool.bytes(@root), 0)))
+  }
+
+  if page.count(pool.bytes(@root)) == 0 { pool.release(replace(edit @root, zero_block)) }
+}
+
+// The block has to be fresh.
+fn remove_under(edit pool: Pool, block: Block, key: Key) {
+  if page.level(pool.bytes(block)) == 0 {
+    index = page.find(pool.bytes(block), key) else panic("the key was located first")
+    return page.remove(edit pool.edit_bytes(block), index)
+  }
+
+  index = child_index(pool.bytes(block), key)
+  child = fresh_child(edit pool, block, index)
+  remove_under(edit pool, child, key)
+
+  if page.count(pool.bytes(child)) == 0 {
+    page.remove(edit pool.edit_bytes(block), index)
+    pool.release(child)
+  } else if page.used(pool.bytes(child)) < page.room / 3 {
+    left = [index, index - 1].first_where(left => should_merge(pool, block, left)) else return
+    merge(edit pool, block, left, child)
+  }
+}
+
+// Says whether a child and the next would fit in one page, with enough to spare that it wouldn't
+// soon split again.
+fn should_merge(pool: Pool, parent: Block, left: Int) -> Bool {
+  branch = pool.bytes(parent)
+  if left < 0 or left + 1 >= page.count(branch) { return false }
+
+  upper = pool.bytes(child_at(branch, left + 1))
+  growth = page.space_for(lower_bound(branch, left + 1, upper)) - page.space_for(page.key(upper, 0))
+  page.used(pool.bytes(child_at(branch, left))) + page.used(upper) + growth <= page.room * 3 / 4
+}
+
+// Returns the key that a child's first record needs once it's no longer first in its page.
+fn lower_bound(branch: BlockBytes, index: Int, child: BlockBytes) -> Key {
+  if page.level(child) == 0 { page.key(child, 0) } else { page.key(branch, index) }
+}
+
+// Puts the records of a child and the next into the target, which is a fresh one of the two.
+fn merge(edit pool: Pool, parent: Block, left: Int, target: Block) {
+  branch = pool.bytes(parent)
+  (low, high) = (child_at(branch, left), child_at(branch, left + 1))
+  upper = pool.bytes(high)
+  var merged = copy pool.bytes(low)
+  page.append(edit merged, lower_bound(branch, left + 1, upper), page.value(upper, 0))
+  for index in 1..page.count(upper) {
+    page.append(edit merged, page.key(upper, index), page.value(upper, index))
+  }
+
+  pool.edit_bytes(target).copy_from(merged)
+  pool.release(if target == low { high } else { low })
+  page.set_value(edit pool.edit_bytes(parent), left, :child(target))
+  page.remove(edit pool.edit_bytes(parent), left + 1)
+}

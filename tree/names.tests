@@ -35,19 +35,25 @@ fn expect_same(names: Names, pool: Pool, model: Model) {
 test "a deep tree and its snapshots agree with a Map" (seed: u32) {
   var rng = random.new(seed), pool = Pool.new(100_000), names = Names {}, model: Model = Map()
   var kept = List<(Names, Model)>(), tallest = 0
-  for step in 0..600 {
+  for step in 0..1600 {
     (folder, name) = (rng.below(folders), random_name(edit rng))
     key = key_of(folder, name)
     spot = names.locate(pool, key)
     expect (spot.value is none) == not model.has((folder, name))
 
-    limit = pool.used_blocks() + spot.blocks_to_put()
-    names.put(edit pool, spot, key, value_of(step))
-    model[(folder, name)] = step
-    expect pool.used_blocks() <= limit
+    // The tree grows, shrinks and grows again.
+    used_before = pool.used_blocks()
+    if rng.chance(if 500 <= step < 1300 { 0.1 } else { 0.8 }) {
+      names.put(edit pool, spot, key, value_of(step))
+      model[(folder, name)] = step
+      expect pool.used_blocks() <= used_before + spot.blocks_to_put()
+    } else if model.swap_remove((folder, name)) is not none {
+      names.remove(edit pool, key)
+      expect pool.used_blocks() <= used_before + spot.shared_pages
+    }
 
     tallest = max(tallest, page.level(pool.bytes(names.root)))
-    if rng.below(150) == 0 {
+    if rng.below(300) == 0 {
       pool.take_snapshot("{step}", names.root)
       kept.push((names, model))
     }
@@ -56,4 +62,23 @@ test "a deep tree and its snapshots agree with a Map" (seed: u32) {
   expect tallest >= 2
   expect_same(names, pool, model)
   for (old_names, old_model) in kept { expect_same(old_names, pool, old_model) }
+
+  for (folder, name), _ in model { names.remove(edit pool, key_of(folder, name)) }
+  for name in pool.snapshot_names() { pool.delete_snapshot(try pool.find_snapshot(name)) }
+  expect names.root == zero_block and pool.used_blocks() == 0
+}
+
+test "a tree that loses most of its names gives back most of its pages" {
+  var pool = Pool.new(1000), names = Names {}
+  all = List.filled_by(5000, number => number.zero_pad(12))
+  for name in all {
+    names.put(edit pool, names.locate(pool, key_of(0, name)), key_of(0, name), value_of(0))
+  }
+
+  expect pool.used_blocks() > 45
+  for number, name in all {
+    if number % 50 != 0 { names.remove(edit pool, key_of(0, name)) }
+  }
+
+  expect pool.used_blocks() <= 4
 }
