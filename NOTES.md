@@ -15,3 +15,7 @@
 4. I read back what I wrote, and after a rollback I read exactly what the snapshot holds.
 5. A change that's refused, even by a full disk, changes nothing.
 6. Taking a snapshot is constant work, and deleting one looks at dead lists and never at my files.
+
+## Other rules
+- A path always starts from the root folder, with or without a leading `/`. Repeated and trailing
+  slashes are ignored, and `.` and `..` are refused. Any other text is a name, compared byte by byte.

@@ -209,3 +209,25 @@ fn release_under(edit pool: Pool, block: Block, level: Level, size: Int) {
 
   pool.release(block)
 }
+
+// Calls visit with each of the file's blocks that no snapshot holds.
+pub fn File.each_fresh(self, pool: Pool, visit: fn(Block)) {
+  each_fresh_under(pool, @root, height_for(@size), @size, visit)
+}
+
+// A snapshot that holds a block also holds everything under it.
+fn each_fresh_under(pool: Pool, block: Block, level: Level, size: Int, visit: fn(Block)) {
+  if not pool.is_fresh(block) { return }
+
+  visit(block)
+  if level == 0 { return }
+  for slot in 0..slots_for(size, level) {
+    each_fresh_under(
+      pool,
+      child(pool, block, slot),
+      level - 1,
+      size_under(size, level, slot),
+      visit,
+    )
+  }
+}

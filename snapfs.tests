@@ -1,0 +1,84 @@
+fn text_at(view: View, path: Str) -> Text { view.read(path).utf8_lossy() }
+
+fn names_in(view: View, path: Str) -> List<Text> { view.list(path).map(entry => entry.name) }
+
+fn blocks_of(count: Int, byte: u8) -> List<u8> { List.filled(count * block_size, byte) }
+
+fn sample() -> FileSystem {
+  var fs = FileSystem.new(100)
+  fs.make_folder("/docs")
+  fs.write("/docs/plan", "first draft")
+  fs.write("/todo", "shop")
+  fs
+}
+
+test "files and folders are listed in order, and read back" {
+  var fs = sample()
+  fs.write("/Zoë", "")
+  fs.write("/todo", "cook")
+
+  expect fs.live().list("/") == [
+    Entry { name: "Zoë", item: :file(0) },
+    Entry { name: "docs", item: :folder },
+    Entry { name: "todo", item: :file(4) },
+  ]
+
+  expect text_at(fs.live(), "/todo") == "cook"
+  expect text_at(fs.live(), each("/docs/plan", "docs/plan", "//docs//plan/")) == "first draft"
+}
+
+test "stat says what's there, or that nothing is" {
+  fs = sample()
+  expect fs.live().stat("") == Item.folder and fs.live().stat("/todo") == Item.file(4)
+  expect fs.live().stat(each("/nothing", "/nothing/below", "/todo/below")) is none
+  expect fs.live().stat("/docs/..") fails :invalid_name
+}
+
+test "a call on the wrong kind of thing says why it was refused" {
+  var fs = sample()
+  expect fs.live().read("/nothing") fails :not_found
+  expect fs.live().read(each("/", "/docs")) fails :is_a_folder
+  expect fs.live().list("/todo") fails :not_a_folder
+  expect fs.write("/nothing/file", "x") fails :not_found
+  expect fs.write("/todo/file", "x") fails :not_a_folder
+  expect fs.write(each("/", "/docs"), "x") fails :is_a_folder
+  expect fs.make_folder(each("/", "/docs", "/todo")) fails :already_exists
+  expect fs.make_folder(each(".", "/docs/..")) fails :invalid_name
+  expect fs.remove("/nothing") fails :not_found
+  expect fs.remove("/docs") fails :folder_not_empty
+  expect fs.remove("/") fails :is_root
+}
+
+test "a name can have 1,023 bytes" {
+  var fs = sample()
+  fs.write("n".repeat(1023), "x")
+  expect text_at(fs.live(), "n".repeat(1023)) == "x"
+  expect fs.write("n".repeat(1024), "x") fails :name_too_long
+}
+
+test "removing everything frees every block" {
+  var fs = sample()
+  for path in ["/docs/plan", "/docs", "/todo"] { fs.remove(path) }
+  expect names_in(fs.live(), "/").is_empty() and fs.used_blocks() == 0
+}
+
+test "a full disk refuses a larger file, and still takes one of the same size" {
+  var fs = FileSystem.new(10)
+  fs.write("/big", blocks_of(8, 1))  // It also takes a block of block numbers, and a page of names.
+  expect fs.free_blocks() == 0
+
+  expect fs.write("/big", blocks_of(9, 2)) fails :disk_full
+  expect fs.write("/other", "x") fails :disk_full
+  expect fs.live().read("/big") == blocks_of(8, 1) and names_in(fs.live(), "/") == ["big"]
+
+  fs.write("/big", blocks_of(8, 3))
+  expect fs.live().read("/big") == blocks_of(8, 3)
+  fs.remove("/big")
+  expect fs.free_blocks() == 10
+}
+
+test "a disk with no blocks is empty and stays so" {
+  var fs = FileSystem.new(0)
+  expect fs.make_folder("/a") fails :disk_full
+  expect fs.live().list("/").is_empty()
+}
