@@ -19,3 +19,5 @@
 ## Other rules
 - A path always starts from the root folder, with or without a leading `/`. Repeated and trailing
   slashes are ignored, and `.` and `..` are refused. Any other text is a name, compared byte by byte.
+- Writing no bytes changes nothing, even past the end of a file. Zeros that are written take space,
+  and only a gap doesn't.

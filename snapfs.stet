@@ -8,7 +8,7 @@ pub module
 import ./problem
 import ./storage/disk
 import ./storage/pool { Pool }
-import ./tree/contents { File }
+import ./tree/contents { File, FileSize }
 import ./tree/names { Names }
 import ./tree/page { FolderId, Value }
 import ./tree/paths { as_file, as_folder }
@@ -63,13 +63,29 @@ pub fn View.list(self, path: Str) -> List<Entry> fails Problem {
   entries
 }
 
-// Returns a whole file, with zeros for its holes.
+// Returns a whole file, with zeros for its holes. For one that may not fit in memory, use read_at.
 pub fn View.read(self, path: Str) -> List<u8> fails Problem {
   file = as_file(paths.value_at(@pool, @names, path))
   var bytes = List<u8>()
   bytes.reserve_exact(file.size)
   file.each_piece(@pool, 0, file.size, piece => bytes.extend(piece))
   bytes
+}
+
+// Fills a buffer from an offset in a file, and returns how many bytes it read. That's less than the
+// buffer's size only at the end of the file.
+pub fn View.read_at(self, path: Str, offset: Int, edit buffer: [u8]) -> Int fails Problem {
+  file = as_file(paths.value_at(@pool, @names, path))
+  start = FileSize.of(offset) else fail :out_of_range
+  if start >= file.size { return 0 }
+
+  var count = 0
+  file.each_piece(@pool, start, min(buffer.size, file.size - start), piece => {
+    buffer[count..count + piece.size].copy_from(piece)
+    count += piece.size
+  })
+
+  count
 }
 
 // Creates a file, or replaces all that it holds.
@@ -86,6 +102,32 @@ pub fn FileSystem.write(edit self, path: Str, bytes: [u8]) fails Problem {
 
   replaced.release(edit @pool)
   file.write(edit @pool, 0, bytes)
+  @names.put(edit @pool, spot, key, :file(file))
+}
+
+// Writes into a file that exists. Any gap after its old end reads as zeros, and takes no space.
+pub fn FileSystem.write_at(edit self, path: Str, offset: Int, bytes: [u8]) fails Problem {
+  key = paths.key_for(@pool, @names, path) else fail :is_a_folder
+  spot = @names.locate(@pool, key)
+  var file = as_file(spot.value)
+  if not 0 <= offset <= contents.max_file_size - bytes.size { fail :out_of_range }
+  if bytes.is_empty() { return }
+  @check_space(spot.blocks_to_put() + file.blocks_to_write(@pool, offset, bytes.size))
+
+  file.write(edit @pool, offset, bytes)
+  @names.put(edit @pool, spot, key, :file(file))
+}
+
+// Cuts a file short, or lengthens it with zeros.
+pub fn FileSystem.resize(edit self, path: Str, size: Int) fails Problem {
+  key = paths.key_for(@pool, @names, path) else fail :is_a_folder
+  spot = @names.locate(@pool, key)
+  var file = as_file(spot.value)
+  new_size = FileSize.of(size) else fail :out_of_range
+  if new_size == file.size { return }
+  @check_space(spot.blocks_to_put() + file.blocks_to_resize(@pool, new_size))
+
+  file.resize(edit @pool, new_size)
   @names.put(edit @pool, spot, key, :file(file))
 }
 

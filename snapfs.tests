@@ -82,3 +82,41 @@ test "a disk with no blocks is empty and stays so" {
   expect fs.make_folder("/a") fails :disk_full
   expect fs.live().list("/").is_empty()
 }
+
+test "part of a file is written and read" {
+  var fs = sample(), buffer = [u8('-'); 8]
+  fs.write_at("/docs/plan", 0, "final")
+  fs.write_at("/docs/plan", 12, "!")
+  expect fs.live().read("/docs/plan") == concat(["final draft", [0], "!"])
+
+  expect fs.live().read_at("/docs/plan", 6, edit buffer) == 7
+  expect buffer[..] == concat(["draft", [0], "!-"])
+  expect fs.live().read_at("/docs/plan", each(13, 1 << 62), edit buffer) == 0
+}
+
+test "a file is cut short and lengthened" {
+  var fs = sample()
+  fs.resize("/todo", 2)
+  fs.resize("/todo", 3)
+  fs.write_at("/todo", 99, "")
+  expect fs.live().read("/todo") == ['s', 'h', 0]
+}
+
+test "the largest file fits on a small disk if it's mostly a hole" {
+  var fs = sample(), buffer = [u8(9); 3]
+  fs.write_at("/todo", (1 << 62) - 1, "z")
+  expect fs.live().stat("/todo") == Item.file(1 << 62)
+  expect fs.live().read_at("/todo", (1 << 62) - 2, edit buffer) == 2 and buffer == [0, 'z', 9]
+
+  fs.resize("/todo", 4)
+  expect text_at(fs.live(), "/todo") == "shop" and fs.used_blocks() == sample().used_blocks()
+}
+
+test "an offset or a size that's out of range is refused" {
+  var fs = sample(), buffer = [u8(0); 1]
+  bad = each(Int.min_value(), -1, (1 << 62) + 1, Int.max_value())
+  expect fs.write_at("/todo", bad, "x") fails :out_of_range
+  expect fs.write_at("/todo", 1 << 62, "x") fails :out_of_range
+  expect fs.resize("/todo", bad) fails :out_of_range
+  expect fs.live().read_at("/todo", bad, edit buffer) fails :out_of_range
+}
