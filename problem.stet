@@ -7,6 +7,7 @@ pub table Problem  | message: Str {
   is_a_folder      | "a folder was given where a file is needed"
   folder_not_empty | "the folder isn't empty"
   is_root          | "the root folder can't be removed, moved or replaced"
+  into_itself      | "a folder can't be moved into itself"
   invalid_name     | "a path can't have . or .. in it"
   name_too_long    | "a name can't be longer than 1,023 bytes"
   out_of_range     | "an offset or a size is negative, or reaches past 2^62 bytes"

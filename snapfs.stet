@@ -154,6 +154,30 @@ pub fn FileSystem.remove(edit self, path: Str) fails Problem {
   @names.remove(edit @pool, key)
 }
 
+// Moves a file, or a folder and all that's in it. A file may replace another file, and nothing else
+// may be replaced.
+pub fn FileSystem.rename(edit self, old_path: Str, new_path: Str) fails Problem {
+  old_key = paths.key_for(@pool, @names, old_path) else fail :is_root
+  source = @names.locate(@pool, old_key)
+  value = source.value else fail :not_found
+  new_key = paths.key_for(@pool, @names, new_path) else fail :is_root
+  if new_key == old_key { return }
+  if value is :folder(_) and paths.is_within(new_path, old_path) { fail :into_itself }
+
+  target = @names.locate(@pool, new_key)
+  replaced = match (value, target.value) {
+    (_, none) => File {}
+    (:file(_), some(:file(file))) => file
+    else => fail :already_exists
+  }
+
+  @check_space(target.blocks_to_put() + source.shared_pages)
+
+  replaced.release(edit @pool)
+  @names.put(edit @pool, target, new_key, value)
+  @names.remove(edit @pool, old_key)
+}
+
 fn FileSystem.check_space(self, blocks: Int) fails Problem {
   if blocks > @free_blocks() { fail :disk_full }
 }

@@ -120,3 +120,33 @@ test "an offset or a size that's out of range is refused" {
   expect fs.resize("/todo", bad) fails :out_of_range
   expect fs.live().read_at("/todo", bad, edit buffer) fails :out_of_range
 }
+
+test "a folder is moved with all that's in it" {
+  var fs = sample()
+  fs.make_folder("/docs2")
+  fs.rename("/docs", "/docs2/old")
+  expect names_in(fs.live(), "/") == ["docs2", "todo"]
+  expect text_at(fs.live(), "/docs2/old/plan") == "first draft"
+}
+
+test "a file that's replaced by a rename is freed" {
+  var fs = sample()
+  used = fs.used_blocks()
+  fs.rename("/todo", "todo/")
+  expect fs.used_blocks() == used
+
+  fs.rename("/todo", "/docs/plan")
+  expect text_at(fs.live(), "/docs/plan") == "shop" and fs.live().stat("/todo") is none
+  expect fs.used_blocks() == used - 1
+}
+
+test "a rename can't lose a folder" {
+  var fs = sample()
+  fs.make_folder("/docs/inner")
+  expect fs.rename("/docs", each("/docs/x", "docs//inner/x")) fails :into_itself
+  expect fs.rename(each("/todo", "/docs/inner"), "/docs") fails :already_exists
+  expect fs.rename("/docs", "/todo") fails :already_exists
+  expect fs.rename("/", "/x") fails :is_root
+  expect fs.rename("/docs", "/") fails :is_root
+  expect fs.rename("/nothing", "/x") fails :not_found
+}

@@ -44,3 +44,8 @@ pub fn as_file(value: Value?) -> File fails Problem {
   :file(file) = (value else fail :not_found) else fail :is_a_folder
   file
 }
+
+// Says whether a path is the same as another, or leads through it.
+pub fn is_within(path: Str, outer: Str) -> Bool { names_of(path).starts_with(names_of(outer)) }
+
+fn names_of(path: Str) -> List<Str> { path.split('/').filter(name => not name.is_empty()) }
