@@ -21,3 +21,6 @@
   slashes are ignored, and `.` and `..` are refused. Any other text is a name, compared byte by byte.
 - Writing no bytes changes nothing, even past the end of a file. Zeros that are written take space,
   and only a gap doesn't.
+- A snapshot's name can be any text, and can be used again once that snapshot is deleted.
+- On a full disk, even a removal is refused if a snapshot holds the page that has the name. Taking
+  and deleting snapshots never needs a block.

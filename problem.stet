@@ -12,6 +12,8 @@ pub table Problem  | message: Str {
   name_too_long    | "a name can't be longer than 1,023 bytes"
   out_of_range     | "an offset or a size is negative, or reaches past 2^62 bytes"
   disk_full        | "there aren't enough free blocks"
+  no_such_snapshot | "no snapshot has that name"
+  snapshot_exists  | "a snapshot already has that name"
 }
 
 Problem is Shown {

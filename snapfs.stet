@@ -178,6 +178,39 @@ pub fn FileSystem.rename(edit self, old_path: Str, new_path: Str) fails Problem 
   @names.remove(edit @pool, old_key)
 }
 
+// Keeps the files as they are now, under a name. It takes no blocks, and touches none.
+pub fn FileSystem.take_snapshot(edit self, name: Str) fails Problem {
+  if @pool.find_snapshot(name) is not none { fail :snapshot_exists }
+  @pool.take_snapshot(name, @names.root)
+}
+
+// Returns the snapshots' names, from oldest to newest.
+pub fn FileSystem.snapshots(self) -> List<Text> { @pool.snapshot_names() }
+
+// Returns the files as they were when a snapshot was taken.
+pub fn FileSystem.snapshot(self, name: Str) -> View fails Problem {
+  from self
+
+  View { pool: @pool, names: Names { root: @pool.root_of(@time_of(name)) } }
+}
+
+// Returns how many blocks deleting a snapshot would free now. A block that two snapshots share
+// counts for neither until the other has gone.
+pub fn FileSystem.blocks_freed_by_deleting(self, name: Str) -> Int fails Problem {
+  @pool.blocks_only_in(@time_of(name))
+}
+
+// Returns how many blocks were freed.
+pub fn FileSystem.delete_snapshot(edit self, name: Str) -> ignorable Int fails Problem {
+  free_before = @free_blocks()
+  @pool.delete_snapshot(@time_of(name))
+  @free_blocks() - free_before
+}
+
+fn FileSystem.time_of(self, name: Str) -> disk.Time fails Problem {
+  @pool.find_snapshot(name) else fail :no_such_snapshot
+}
+
 fn FileSystem.check_space(self, blocks: Int) fails Problem {
   if blocks > @free_blocks() { fail :disk_full }
 }

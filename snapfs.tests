@@ -150,3 +150,56 @@ test "a rename can't lose a folder" {
   expect fs.rename("/docs", "/") fails :is_root
   expect fs.rename("/nothing", "/x") fails :not_found
 }
+
+test "a snapshot costs nothing, and keeps its names and bytes" {
+  var fs = sample()
+  used = fs.used_blocks()
+  fs.take_snapshot("monday")
+  expect fs.used_blocks() == used
+
+  fs.write_at("/docs/plan", 0, "final")
+  fs.rename("/docs", "/papers")
+  fs.remove("/todo")
+
+  monday = fs.snapshot("monday")
+  expect names_in(monday, "/") == ["docs", "todo"] and names_in(fs.live(), "/") == ["papers"]
+  expect text_at(monday, "/docs/plan") == "first draft" and text_at(monday, "/todo") == "shop"
+  expect text_at(fs.live(), "/papers/plan") == "final draft"
+}
+
+test "changing one byte of a large file copies only the blocks that lead to it" {
+  var fs = FileSystem.new(100)
+  fs.write("/big", blocks_of(50, 1))
+  fs.take_snapshot("before")
+  used = fs.used_blocks()
+  fs.write_at("/big", 70_000, "x")
+  fs.write_at("/big", 70_001, "y")
+
+  expect fs.used_blocks() == used + 3 and fs.blocks_freed_by_deleting("before") == 3
+  expect fs.delete_snapshot("before") == 3 and fs.used_blocks() == used
+}
+
+test "a snapshot's name is its own until it's deleted" {
+  var fs = sample()
+  for name in ["b", "a", "c"] { fs.take_snapshot(name) }
+  expect fs.take_snapshot("a") fails :snapshot_exists
+
+  fs.delete_snapshot("a")
+  expect fs.snapshot("a") fails :no_such_snapshot
+  expect fs.blocks_freed_by_deleting("a") fails :no_such_snapshot
+  expect fs.delete_snapshot("a") fails :no_such_snapshot
+
+  fs.take_snapshot("a")
+  expect fs.snapshots() == ["b", "c", "a"]
+}
+
+test "on a full disk, a snapshot has to go before a file that it holds can" {
+  var fs = FileSystem.new(2)
+  fs.write("/a", "x")
+  fs.take_snapshot("full")
+  expect fs.remove("/a") fails :disk_full
+
+  expect fs.delete_snapshot("full") == 0
+  fs.remove("/a")
+  expect fs.free_blocks() == 2
+}
