@@ -23,4 +23,4 @@
   and only a gap doesn't.
 - A snapshot's name can be any text, and can be used again once that snapshot is deleted.
 - On a full disk, even a removal is refused if a snapshot holds the page that has the name. Taking
-  and deleting snapshots never needs a block.
+  and deleting snapshots, and rolling back, never need a block.

@@ -14,6 +14,7 @@ pub table Problem  | message: Str {
   disk_full        | "there aren't enough free blocks"
   no_such_snapshot | "no snapshot has that name"
   snapshot_exists  | "a snapshot already has that name"
+  newer_snapshots  | "rolling back would delete newer snapshots, so it needs delete_newer"
 }
 
 Problem is Shown {

@@ -207,6 +207,18 @@ pub fn FileSystem.delete_snapshot(edit self, name: Str) -> ignorable Int fails P
   @free_blocks() - free_before
 }
 
+// Discards every change since a snapshot, and keeps the snapshot. Newer ones can't survive that, so
+// if there are any, this fails unless it's told to delete them.
+pub fn FileSystem.roll_back(edit self, name: Str, delete_newer: Bool = false) fails Problem {
+  time = @time_of(name)
+  if not @pool.is_newest(time) and not delete_newer { fail :newer_snapshots }
+
+  @pool.delete_snapshots_after(time)
+  var fresh_blocks = List<disk.Block>()
+  @names.each_fresh(@pool, block => fresh_blocks.push(block))
+  @names.root = @pool.roll_back(fresh_blocks)
+}
+
 fn FileSystem.time_of(self, name: Str) -> disk.Time fails Problem {
   @pool.find_snapshot(name) else fail :no_such_snapshot
 }

@@ -203,3 +203,36 @@ test "on a full disk, a snapshot has to go before a file that it holds can" {
   fs.remove("/a")
   expect fs.free_blocks() == 2
 }
+
+test "a rollback restores the files, and frees all that was written since" {
+  var fs = sample()
+  used = fs.used_blocks()
+  fs.take_snapshot("good")
+  for _ in 0..2 {
+    fs.write("/docs/junk", blocks_of(20, 1))
+    fs.remove("/todo")
+    fs.roll_back("good")
+
+    expect names_in(fs.live(), "/docs") == ["plan"] and text_at(fs.live(), "/todo") == "shop"
+    expect fs.used_blocks() == used and fs.snapshots() == ["good"]
+  }
+
+  // The blocks that had died are live again, so they outlast the snapshot.
+  expect fs.delete_snapshot("good") == 0
+}
+
+test "a rollback only deletes newer snapshots if it's told to" {
+  var fs = sample()
+  for name in ["a", "b", "c", "d"] {
+    fs.write("/todo", name)
+    fs.take_snapshot(name)
+  }
+
+  expect fs.roll_back("b") fails :newer_snapshots
+  expect fs.roll_back("z", delete_newer: true) fails :no_such_snapshot
+  expect fs.snapshots() == ["a", "b", "c", "d"] and text_at(fs.live(), "/todo") == "d"
+
+  fs.roll_back("b", delete_newer: true)
+  expect fs.snapshots() == ["a", "b"] and text_at(fs.live(), "/todo") == "b"
+  expect text_at(fs.snapshot("a"), "/todo") == "a"
+}

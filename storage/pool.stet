@@ -118,3 +118,20 @@ pub fn Pool.delete_snapshot(edit self, time: Time) {
     @newest = previous
   }
 }
+
+pub fn Pool.is_newest(self, time: Time) -> Bool { time == @newest }
+
+pub fn Pool.delete_snapshots_after(edit self, time: Time) {
+  while @newest > time { @delete_snapshot(@newest) }
+}
+
+// Frees the live tree's fresh blocks, which have to be all of them, and makes the newest snapshot's
+// blocks live again. Returns the live tree's new root.
+pub fn Pool.roll_back(edit self, fresh_blocks: [Block]) -> Block {
+  require fresh_blocks.all(block => @is_fresh(block))
+
+  for block in fresh_blocks { @release(block) }
+  edit newest = @snapshots[@newest]
+  newest.dead = DeadList.new()
+  newest.root
+}

@@ -211,3 +211,21 @@ fn merge(edit pool: Pool, parent: Block, left: Int, target: Block) {
   page.set_value(edit pool.edit_bytes(parent), left, :child(target))
   page.remove(edit pool.edit_bytes(parent), left + 1)
 }
+
+// Calls visit with each page, and each block of a file, that no snapshot holds. It skips all that's
+// under any other, so it only looks at what has changed since the newest snapshot.
+pub fn Names.each_fresh(self, pool: Pool, visit: fn(Block)) { each_fresh_under(pool, @root, visit) }
+
+fn each_fresh_under(pool: Pool, block: Block, visit: fn(Block)) {
+  if not pool.is_fresh(block) { return }
+
+  visit(block)
+  bytes = pool.bytes(block)
+  for index in 0..page.count(bytes) {
+    match page.value(bytes, index) {
+      :child(child) => each_fresh_under(pool, child, visit)
+      :file(file) => file.each_fresh(pool, visit)
+      :folder(_) => {}
+    }
+  }
+}
