@@ -96,9 +96,8 @@ pub fn FileSystem.write(edit self, path: Str, bytes: [u8]) fails Problem {
 
   // The old contents go first, so the new ones can use any blocks that this frees.
   var file = File {}
-  var needed = spot.blocks_to_put() + file.blocks_to_write(@pool, 0, bytes.size)
-  replaced.each_fresh(@pool, _ => { needed -= 1 })
-  @check_space(needed)
+  needed = spot.blocks_to_put() + file.blocks_to_write(@pool, 0, bytes.size)
+  @check_space(needed - replaced.count_fresh(@pool))
 
   replaced.release(edit @pool)
   file.write(edit @pool, 0, bytes)
@@ -171,7 +170,7 @@ pub fn FileSystem.rename(edit self, old_path: Str, new_path: Str) fails Problem 
     else => fail :already_exists
   }
 
-  @check_space(target.blocks_to_put() + source.shared_pages)
+  @check_space(target.blocks_to_put() + source.shared_pages - replaced.count_fresh(@pool))
 
   replaced.release(edit @pool)
   @names.put(edit @pool, target, new_key, value)

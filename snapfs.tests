@@ -236,3 +236,15 @@ test "a rollback only deletes newer snapshots if it's told to" {
   expect fs.snapshots() == ["a", "b"] and text_at(fs.live(), "/todo") == "b"
   expect text_at(fs.snapshot("a"), "/todo") == "a"
 }
+
+test "a full disk lets a change use the blocks that it frees" {
+  var fs = FileSystem.new(12)
+  fs.write("/log", "old lines")
+  fs.take_snapshot("short")
+  fs.write_at("/log", block_size, blocks_of(8, 1))
+  expect fs.free_blocks() == 0
+
+  fs.resize("/log", 3)  // This has to copy the first block, which the snapshot holds.
+  expect text_at(fs.live(), "/log") == "old"
+    and text_at(fs.snapshot("short"), "/log") == "old lines"
+}

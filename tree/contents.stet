@@ -130,19 +130,38 @@ fn File.grow(edit self, edit pool: Pool, size: FileSize) {
   @size = size
 }
 
-// Returns how many blocks a resize would allocate. It may free others.
+// Returns exactly how many free blocks a resize would use up, which is negative if it frees some.
 pub fn File.blocks_to_resize(self, pool: Pool, size: FileSize) -> Int {
   if @root == zero_block { return 0 }
   if size >= @size { return height_for(size) - height_for(@size) }
+  if size == 0 { return -@count_fresh(pool) }
 
-  var count = 0
-  for level in 0..=height_for(size) {
-    if size % span(level) == 0 { continue }
-    straddler = @block_at(pool, level, size)
-    if straddler != zero_block and not pool.is_fresh(straddler) { count += 1 }
+  // A level that's no longer needed is dropped, and not trimmed, which takes one block fewer.
+  var count = blocks_to_trim(pool, @root, height_for(@size), @size, size)
+  for level in height_for(size) + 1..=height_for(@size) {
+    if @block_at(pool, level, 0) != zero_block { count -= 1 }
   }
 
   count
+}
+
+fn blocks_to_trim(pool: Pool, block: Block, level: Level, size: Int, kept: Int) -> Int {
+  if block == zero_block or kept == size { return 0 }
+
+  var count = 0
+  if kept == 0 {
+    each_fresh_under(pool, block, level, size, _ => { count -= 1 })
+    return count
+  }
+
+  if level > 0 {
+    for slot in slot_for(kept, level)..slots_for(size, level) {
+      (size_here, kept_here) = (size_under(size, level, slot), size_under(kept, level, slot))
+      count += blocks_to_trim(pool, child(pool, block, slot), level - 1, size_here, kept_here)
+    }
+  }
+
+  count + Int(not pool.is_fresh(block))
 }
 
 pub fn File.resize(edit self, edit pool: Pool, size: FileSize) {
@@ -171,7 +190,7 @@ fn slots_for(size: Int, level: Level) -> Int { size.ceil_div(span(level - 1)) }
 
 // Returns how many of those bytes are under one child.
 fn size_under(size: Int, level: Level, slot: Int) -> Int {
-  min(span(level - 1), size - slot * span(level - 1))
+  (size - slot * span(level - 1)).clamp(0, span(level - 1))
 }
 
 // Drops all but the first few of the bytes under a block, and returns the block to use in its
@@ -189,9 +208,9 @@ fn trim(edit pool: Pool, block: Block, level: Level, size: Int, kept: Int) -> Bl
     return fresh
   }
 
-  for slot in slot_for(kept, level)..slots_for(size, level) {
-    kept_here = max(0, size_under(kept, level, slot))
-    size_here = size_under(size, level, slot)
+  // Going backward frees all that it can before it copies anything, which a full disk relies on.
+  for slot in reverse slot_for(kept, level)..slots_for(size, level) {
+    (size_here, kept_here) = (size_under(size, level, slot), size_under(kept, level, slot))
     trimmed = trim(edit pool, child(pool, fresh, slot), level - 1, size_here, kept_here)
     set_child(edit pool, fresh, slot, trimmed)
   }
@@ -208,6 +227,13 @@ fn release_under(edit pool: Pool, block: Block, level: Level, size: Int) {
   }
 
   pool.release(block)
+}
+
+// Returns how many blocks releasing the file would free.
+pub fn File.count_fresh(self, pool: Pool) -> Int {
+  var count = 0
+  @each_fresh(pool, _ => { count += 1 })
+  count
 }
 
 // Calls visit with each of the file's blocks that no snapshot holds.

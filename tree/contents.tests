@@ -56,9 +56,9 @@ test "a file reads as it was written, and so do its snapshots" (steps: Steps) {
       }
       :resize(place) => {
         size = place.offset()
-        limit = pool.used_blocks() + file.blocks_to_resize(pool, size)
+        expected = pool.used_blocks() + file.blocks_to_resize(pool, size)
         file.resize(edit pool, size)
-        expect pool.used_blocks() <= limit
+        expect pool.used_blocks() == expected
 
         model.runs.push(Run { start: size, end: model.size, byte: 0 })
         model.size = size
