@@ -1,3 +1,6 @@
+import ./tests/audit { audit }
+import ./tests/histories { run_history }
+
 fn text_at(view: View, path: Str) -> Text { view.read(path).utf8_lossy() }
 
 fn names_in(view: View, path: Str) -> List<Text> { view.list(path).map(entry => entry.name) }
@@ -42,6 +45,8 @@ test "a call on the wrong kind of thing says why it was refused" {
   expect fs.write("/nothing/file", "x") fails :not_found
   expect fs.write("/todo/file", "x") fails :not_a_folder
   expect fs.write(each("/", "/docs"), "x") fails :is_a_folder
+  expect fs.write_at(each("/", "/docs"), 0, "x") fails :is_a_folder
+  expect fs.resize(each("/", "/docs"), 0) fails :is_a_folder
   expect fs.make_folder(each("/", "/docs", "/todo")) fails :already_exists
   expect fs.make_folder(each(".", "/docs/..")) fails :invalid_name
   expect fs.remove("/nothing") fails :not_found
@@ -247,4 +252,10 @@ test "a full disk lets a change use the blocks that it frees" {
   fs.resize("/log", 3)  // This has to copy the first block, which the snapshot holds.
   expect text_at(fs.live(), "/log") == "old"
     and text_at(fs.snapshot("short"), "/log") == "old lines"
+}
+
+test "after every step, the free blocks and the predictions match a walk of every tree" (
+  seed: u32,
+) {
+  _ = run_history(seed, each(25, 150), 200, fs => audit(fs.pool, fs.names.root))
 }

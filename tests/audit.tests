@@ -1,0 +1,65 @@
+// Finds out the slow way what the birth times and dead lists are meant to know, by walking every
+// tree in full.
+
+import ../storage/disk { Block, zero_block }
+import ../storage/pool { Pool }
+import ../tree/page
+
+fn add_pages(edit found: Set<Block>, pool: Pool, block: Block) {
+  if block == zero_block { return }
+  add_once(edit found, block)
+  for index in 0..page.count(pool.bytes(block)) {
+    match page.value(pool.bytes(block), index) {
+      :child(child) => add_pages(edit found, pool, child)
+      :file(file) => {
+        height = [12, 22, 32, 42, 52].count(bits => file.size > 1 << bits)
+        add_contents(edit found, pool, file.root, height)
+      }
+      :folder(_) => {}
+    }
+  }
+}
+
+// It looks past the file's end too, where there should be nothing.
+fn add_contents(edit found: Set<Block>, pool: Pool, block: Block, height: Int) {
+  if block == zero_block { return }
+  add_once(edit found, block)
+  if height == 0 { return }
+  for at in 0..4096 by 4 {
+    child = Block(pool.bytes(block).load_le32(at))
+    if child != zero_block { add_contents(edit found, pool, child, height - 1) }
+  }
+}
+
+fn add_once(edit found: Set<Block>, block: Block) {
+  expect not found.has(block)
+  found.add(block)
+}
+
+fn blocks_under(pool: Pool, root: Block) -> Set<Block> {
+  var found = Set<Block>()
+  add_pages(edit found, pool, root)
+  found
+}
+
+pub fn audit(pool: Pool, live_root: Block) {
+  times = pool.snapshot_names().filter_map(name => pool.find_snapshot(name))
+  held = times.map(time => blocks_under(pool, pool.root_of(time)))
+  live = blocks_under(pool, live_root)
+  var users = Map<Block, Int>()
+  for tree in held + [live] {
+    for block in tree { users.increment(block) }
+  }
+
+  // A prediction counts the blocks that have no other user, and so does being fresh.
+  for index, time in times {
+    expect pool.blocks_only_in(time) == held[index].count(block => users[block] == 1)
+  }
+
+  expect live.all(block => pool.is_fresh(block) == (users[block] == 1))
+
+  // Every block either has a user or can be allocated, and none does both.
+  expect pool.used_blocks() == users.size
+  var drained = copy pool, taken = Set.of(users.keys() + [zero_block])
+  while drained.free_blocks() > 0 { add_once(edit taken, drained.allocate()) }
+}
