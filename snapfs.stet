@@ -179,6 +179,11 @@ pub fn FileSystem.rename(edit self, old_path: Str, new_path: Str) fails Problem 
 
 // Keeps the files as they are now, under a name. It takes no blocks, and touches none.
 pub fn FileSystem.take_snapshot(edit self, name: Str) fails Problem {
+  claim fails == ((old self).pool.find_snapshot(name) is not none)
+  claim @free_blocks() == (old self).free_blocks()
+  claim @pool.has_same_bytes((old self).pool)
+  claim Pool.bytes never called
+
   if @pool.find_snapshot(name) is not none { fail :snapshot_exists }
   @pool.take_snapshot(name, @names.root)
 }
@@ -201,6 +206,15 @@ pub fn FileSystem.blocks_freed_by_deleting(self, name: Str) -> Int fails Problem
 
 // Returns how many blocks were freed.
 pub fn FileSystem.delete_snapshot(edit self, name: Str) -> ignorable Int fails Problem {
+  claim fails == ((old self).pool.find_snapshot(name) is none)
+  claim if (old self).blocks_freed_by_deleting(name) returns predicted {
+    succeeds and result == predicted
+  }
+
+  claim if succeeds { @free_blocks() == (old self).free_blocks() + result }
+  claim @pool.has_same_bytes((old self).pool)
+  claim Pool.bytes never called
+
   free_before = @free_blocks()
   @pool.delete_snapshot(@time_of(name))
   @free_blocks() - free_before

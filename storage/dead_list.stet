@@ -7,6 +7,7 @@ import sorted { SortedMap }
 import ./disk { Block, Chain, Disk, Time }
 
 pub type DeadList { by_birth: SortedMap<Time, Chain> }
+  claim @by_birth.is_valid()
 
 pub fn DeadList.new() -> DeadList { DeadList { by_birth: SortedMap.new() } }
 
@@ -20,13 +21,27 @@ fn DeadList.add_chain(edit self, edit disk: Disk, birth: Time, chain: Chain) {
 }
 
 pub fn DeadList.count_born_after(self, time: Time) -> Int {
+  claim result == @born_after(time)
+
   var count = 0
-  for group in @by_birth.iter().greater_than(time) { count += group.value.size }
+  for group in @by_birth.iter().descending() {
+    invariant _rest.is_valid() and _rest.is_reversed()
+    invariant count + blocks_after(_rest.entries(), time) == @born_after(time)
+
+    if group.key <= time { break }
+    count += group.value.size
+  }
+
   count
 }
 
 pub fn DeadList.free_born_after(edit self, edit disk: Disk, time: Time) {
+  claim disk.free_blocks() == (old disk).free_blocks() + (old self).born_after(time)
+
   while @by_birth.last() is some(latest) and latest.key > time {
+    invariant disk.free_blocks() + @born_after(time)
+      == (old disk).free_blocks() + (old self).born_after(time)
+
     disk.free(latest.value)
     _ = @by_birth.pop_last()
   }
@@ -35,6 +50,14 @@ pub fn DeadList.free_born_after(edit self, edit disk: Disk, time: Time) {
 // The shorter list is moved into the longer, so handing a long one down a row of snapshots is
 // cheap.
 pub fn DeadList.merge(edit self, edit disk: Disk, take other: DeadList) {
+  claim disk.free_blocks() == (old disk).free_blocks()
+
   if other.by_birth.size > @by_birth.size { swap(edit self, edit other) }
   for (birth, chain) in other.by_birth.pairs() { @add_chain(edit disk, birth, chain) }
+}
+
+pub spec fn DeadList.born_after(self, time: Time) -> Int { blocks_after(@by_birth.entries(), time) }
+
+spec fn blocks_after(groups: [sorted.Entry<Time, Chain>], time: Time) -> Int {
+  groups.sum(group => if group.key > time { group.value.size } else { 0 })
 }

@@ -82,3 +82,5 @@ pub fn Disk.join(edit self, front: Chain, back: Chain) -> Chain {
 
 // The blocks that were freed last are reused first, since they're likeliest to be in the cache.
 pub fn Disk.free(edit self, chain: Chain) { @freed = @join(chain, @freed) }
+
+pub spec fn Disk.has_same_bytes(self, other: Disk) -> Bool { identical(@blocks, other.blocks) }

@@ -95,11 +95,15 @@ pub fn Pool.take_snapshot(edit self, name: Str, root: Block) {
 // No later snapshot has a block that's on this one's dead list, and no earlier one has a block born
 // after the previous snapshot.
 pub fn Pool.blocks_only_in(self, time: Time) -> Int {
+  claim result == @prediction(time)
+
   snapshot = @snapshots[time]
   snapshot.dead.count_born_after(snapshot.previous)
 }
 
 pub fn Pool.delete_snapshot(edit self, time: Time) {
+  claim @free_blocks() == (old self).free_blocks() + (old self).prediction(time)
+
   var snapshot = @snapshots.swap_remove(time) else panic("a time comes from find_snapshot")
   @times.swap_remove(snapshot.name)
   previous = snapshot.previous
@@ -134,4 +138,11 @@ pub fn Pool.roll_back(edit self, fresh_blocks: [Block]) -> Block {
   edit newest = @snapshots[@newest]
   newest.dead = DeadList.new()
   newest.root
+}
+
+pub spec fn Pool.has_same_bytes(self, other: Pool) -> Bool { @disk.has_same_bytes(other.disk) }
+
+pub spec fn Pool.prediction(self, time: Time) -> Int {
+  snapshot = @snapshots.get(time) else return 0
+  snapshot.dead.born_after(snapshot.previous)
 }
