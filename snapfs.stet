@@ -25,6 +25,9 @@ pub data Entry { name: Text, item: Item }
 
 // It's unique so that a whole disk is never copied by accident.
 pub unique type FileSystem { pool: Pool, names: Names, last_folder: FolderId }
+  claim every pub method {
+    if fails { identical(self, old self) }
+  }
 
 // Reads one version of the files. It borrows the file system, which can't change while it's in use.
 pub type View { pool: read Pool, names: Names }
