@@ -89,6 +89,8 @@ pub fn File.write(edit self, edit pool: Pool, offset: FileSize, bytes: [u8]) {
 
 // Returns the block that takes this one's place. The offset is from the start of the block's span.
 fn write_under(edit pool: Pool, block: Block, level: Level, offset: Int, bytes: [u8]) -> Block {
+  decreases level
+
   if level == 0 { return write_data(edit pool, block, offset, bytes) }
 
   parent = pool.make_fresh(block)
@@ -146,6 +148,8 @@ pub fn File.blocks_to_resize(self, pool: Pool, size: FileSize) -> Int {
 }
 
 fn blocks_to_trim(pool: Pool, block: Block, level: Level, size: Int, kept: Int) -> Int {
+  decreases level
+
   if block == zero_block or kept == size { return 0 }
 
   var count = 0
@@ -196,6 +200,8 @@ fn size_under(size: Int, level: Level, slot: Int) -> Int {
 // Drops all but the first few of the bytes under a block, and returns the block to use in its
 // place.
 fn trim(edit pool: Pool, block: Block, level: Level, size: Int, kept: Int) -> Block {
+  decreases level
+
   if block == zero_block or kept == size { return block }
   if kept == 0 {
     release_under(edit pool, block, level, size)
@@ -219,6 +225,8 @@ fn trim(edit pool: Pool, block: Block, level: Level, size: Int, kept: Int) -> Bl
 }
 
 fn release_under(edit pool: Pool, block: Block, level: Level, size: Int) {
+  decreases level
+
   if block == zero_block { return }
   if level > 0 {
     for slot in 0..slots_for(size, level) {
@@ -243,6 +251,8 @@ pub fn File.each_fresh(self, pool: Pool, visit: fn(Block)) {
 
 // A snapshot that holds a block also holds everything under it.
 fn each_fresh_under(pool: Pool, block: Block, level: Level, size: Int, visit: fn(Block)) {
+  decreases level
+
   if not pool.is_fresh(block) { return }
 
   visit(block)

@@ -55,6 +55,7 @@ pub fn Names.any_in(self, pool: Pool, folder: FolderId, test: fn([u8], Value) ->
   any_under(pool, @root, folder, test)
 }
 
+// allow(may-not-terminate): each call goes one level down a balanced tree.
 fn any_under(pool: Pool, block: Block, folder: FolderId, test: fn([u8], Value) -> Bool) -> Bool {
   bytes = pool.bytes(block)
   before_all = Key { folder, name: "" }
@@ -100,6 +101,7 @@ pub fn Names.put(edit self, edit pool: Pool, spot: Spot, key: Key, value: Value)
 }
 
 // The block has to be fresh. If it splits, this returns the page that holds its upper half.
+// allow(may-not-terminate): each call goes one level down a balanced tree.
 fn put_under(edit pool: Pool, block: Block, key: Key, value: Value) -> Block? {
   if page.level(pool.bytes(block)) == 0 {
     if page.find(pool.bytes(block), key) is some(index) {
@@ -160,6 +162,7 @@ pub fn Names.remove(edit self, edit pool: Pool, key: Key) {
 }
 
 // The block has to be fresh.
+// allow(may-not-terminate): each call goes one level down a balanced tree.
 fn remove_under(edit pool: Pool, block: Block, key: Key) {
   if page.level(pool.bytes(block)) == 0 {
     index = page.find(pool.bytes(block), key) else panic("the key was located first")
@@ -216,6 +219,7 @@ fn merge(edit pool: Pool, parent: Block, left: Int, target: Block) {
 // under any other, so it only looks at what has changed since the newest snapshot.
 pub fn Names.each_fresh(self, pool: Pool, visit: fn(Block)) { each_fresh_under(pool, @root, visit) }
 
+// allow(may-not-terminate): each call goes one level down a balanced tree.
 fn each_fresh_under(pool: Pool, block: Block, visit: fn(Block)) {
   if not pool.is_fresh(block) { return }
 
