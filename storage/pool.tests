@@ -1,9 +1,7 @@
-import arrays
-
 // In these tests the live tree is just a row of four blocks, each marked by its first byte.
 type Slot = Int where 0 <= it < 4
 type Step = write(Slot, u8) | drop(Slot) | take_snapshot | delete_snapshot(u8)
-type Kept { name: Text, blocks: [Block; 4], marks: [u8; 4] }
+type Kept { name: Text, blocks: [Block; 4], marks: List<u8> }
 
 fn blocks_in_use(live: [Block], kept: [Kept]) -> Int {
   var blocks = Set.of(live)
@@ -22,7 +20,7 @@ test "a block stays for exactly as long as something holds it" (steps: List<Step
       :drop(slot) => pool.release(replace(edit live[slot], zero_block))
       :take_snapshot => {
         pool.take_snapshot("{index}", zero_block)
-        marks = arrays.map(live, block => pool.bytes(block)[0])
+        marks = live.map(block => pool.bytes(block)[0])
         kept.push(Kept { name: "{index}", blocks: live, marks })
       }
       :delete_snapshot(pick) => if not kept.is_empty() {
@@ -36,7 +34,7 @@ test "a block stays for exactly as long as something holds it" (steps: List<Step
     expect pool.used_blocks() == blocks_in_use(live, kept)
     expect pool.snapshot_names() == kept.map(snapshot => snapshot.name)
     for snapshot in kept {
-      expect arrays.map(snapshot.blocks, block => pool.bytes(block)[0]) == snapshot.marks
+      expect snapshot.blocks.map(block => pool.bytes(block)[0]) == snapshot.marks
     }
   }
 }
