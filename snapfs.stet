@@ -66,9 +66,13 @@ pub fn View.list(self, path: Str) -> List<Entry> fails Problem {
   entries
 }
 
-// Returns a whole file, with zeros for its holes. For one that may not fit in memory, use read_at.
-pub fn View.read(self, path: Str) -> List<u8> fails Problem {
+// Returns a whole file, with zeros for its holes. Holes let a file be far larger than the disk or
+// memory, so if someone else chose its size, pass max_size or use read_at.
+pub fn View.read(self, path: Str, max_size: Int = contents.max_file_size) -> List<u8>
+    fails Problem {
   file = as_file(paths.value_at(@pool, @names, path))
+  if file.size > max_size { fail :too_large }
+
   var bytes = List<u8>()
   bytes.reserve_exact(file.size)
   file.each_piece(@pool, 0, file.size, piece => bytes.extend(piece))

@@ -112,8 +112,10 @@ test "the largest file fits on a small disk if it's mostly a hole" {
   fs.write_at("/todo", (1 << 62) - 1, "z")
   expect fs.live().stat("/todo") == Item.file(1 << 62)
   expect fs.live().read_at("/todo", (1 << 62) - 2, edit buffer) == 2 and buffer == [0, 'z', 9]
+  expect fs.live().read("/todo", max_size: 1 << 20) fails :too_large
 
   fs.resize("/todo", 4)
+  expect fs.live().read("/todo", max_size: 4).size == 4
   expect text_at(fs.live(), "/todo") == "shop" and fs.used_blocks() == sample().used_blocks()
 }
 
