@@ -24,3 +24,6 @@
 - A snapshot's name can be any text, and can be used again once that snapshot is deleted.
 - On a full disk, even a removal is refused if a snapshot holds the page that has the name. Taking
   and deleting snapshots, and rolling back, never need a block.
+- A change that adds or moves a name may be refused with a few blocks still free, since it asks for
+  enough to split every page on its way. Other changes are refused only if they need more blocks
+  than there are.
