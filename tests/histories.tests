@@ -28,7 +28,7 @@ fn random_path(edit rng: Rng, tree: Tree) -> Text {
 }
 
 // Most are close to where a block, or a level of a file's tree, ends.
-fn random_offset(edit rng: Rng) -> Int {
+pub fn random_offset(edit rng: Rng) -> Int {
   if rng.chance(0.3) { return rng.below(13_000) }
   max(0, rng.below(3) * (4096 << (10 * rng.below(3))) + rng.between(-2, 2))
 }
@@ -51,7 +51,7 @@ fn random_step(edit rng: Rng, model: Model) -> Step {
   }
 }
 
-fn apply(edit fs: FileSystem, step: Step) fails Problem {
+pub fn apply(edit fs: FileSystem, step: Step) fails Problem {
   match step {
     :write(path, bytes) => fs.write(path, bytes)
     :write_at(path, offset, bytes) => fs.write_at(path, offset, bytes)
@@ -68,7 +68,7 @@ fn apply(edit fs: FileSystem, step: Step) fails Problem {
   }
 }
 
-fn problem_of(action: fn() fails Problem) -> Problem? {
+pub fn problem_of(action: fn() fails Problem) -> Problem? {
   action() catch problem { return problem }
   none
 }
