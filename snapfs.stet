@@ -7,7 +7,7 @@ pub module
 
 import ./problem
 import ./storage/disk
-import ./storage/pool { Pool }
+import ./storage/pool { Pool, SnapshotId }
 import ./tree/contents { File, FileSize }
 import ./tree/names { Names }
 import ./tree/page { FolderId, Value }
@@ -186,10 +186,10 @@ pub fn FileSystem.rename(edit self, old_path: Str, new_path: Str) fails Problem 
 
 // Keeps the files as they are now, under a name. It takes no blocks, and touches none.
 pub fn FileSystem.take_snapshot(edit self, name: Str) fails Problem {
-  claim fails == ((old self).pool.find_snapshot(name) is not none)
-  claim @free_blocks() == (old self).free_blocks()
-  claim @pool.has_same_bytes((old self).pool)
-  claim Pool.bytes never called
+  tested claim fails == ((old self).pool.find_snapshot(name) is not none)
+  tested claim @free_blocks() == (old self).free_blocks()
+  tested claim @pool.has_same_bytes((old self).pool)
+  tested claim Pool.bytes never called
 
   if @pool.find_snapshot(name) is not none { fail :snapshot_exists }
   @pool.take_snapshot(name, @names.root)
@@ -202,44 +202,44 @@ pub fn FileSystem.snapshots(self) -> List<Text> { @pool.snapshot_names() }
 pub fn FileSystem.snapshot(self, name: Str) -> View fails Problem {
   from self
 
-  View { pool: @pool, names: Names { root: @pool.root_of(@time_of(name)) } }
+  View { pool: @pool, names: Names { root: @pool.root_of(@id_of(name)) } }
 }
 
 // Returns how many blocks deleting a snapshot would free now. A block that two snapshots share
 // counts for neither until the other has gone.
 pub fn FileSystem.blocks_freed_by_deleting(self, name: Str) -> Int fails Problem {
-  @pool.blocks_only_in(@time_of(name))
+  @pool.blocks_only_in(@id_of(name))
 }
 
 // Returns how many blocks were freed.
 pub fn FileSystem.delete_snapshot(edit self, name: Str) -> ignorable Int fails Problem {
-  claim fails == ((old self).pool.find_snapshot(name) is none)
-  claim if (old self).blocks_freed_by_deleting(name) returns predicted {
+  tested claim fails == ((old self).pool.find_snapshot(name) is none)
+  tested claim if (old self).blocks_freed_by_deleting(name) returns predicted {
     succeeds and result == predicted
   }
 
-  claim if succeeds { @free_blocks() == (old self).free_blocks() + result }
-  claim @pool.has_same_bytes((old self).pool)
-  claim Pool.bytes never called
+  tested claim if succeeds { @free_blocks() == (old self).free_blocks() + result }
+  tested claim @pool.has_same_bytes((old self).pool)
+  tested claim Pool.bytes never called
 
   free_before = @free_blocks()
-  @pool.delete_snapshot(@time_of(name))
+  @pool.delete_snapshot(@id_of(name))
   @free_blocks() - free_before
 }
 
 // Discards every change since a snapshot, and keeps the snapshot. Newer ones can't survive that, so
 // if there are any, this fails unless it's told to delete them.
 pub fn FileSystem.roll_back(edit self, name: Str, delete_newer: Bool = false) fails Problem {
-  time = @time_of(name)
-  if not @pool.is_newest(time) and not delete_newer { fail :newer_snapshots }
+  id = @id_of(name)
+  if not @pool.is_newest(id) and not delete_newer { fail :newer_snapshots }
 
-  @pool.delete_snapshots_after(time)
+  @pool.delete_snapshots_after(id)
   var fresh_blocks = List<disk.Block>()
   @names.each_fresh(@pool, block => fresh_blocks.push(block))
   @names.root = @pool.roll_back(fresh_blocks)
 }
 
-fn FileSystem.time_of(self, name: Str) -> disk.Time fails Problem {
+fn FileSystem.id_of(self, name: Str) -> SnapshotId fails Problem {
   @pool.find_snapshot(name) else fail :no_such_snapshot
 }
 

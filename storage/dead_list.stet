@@ -1,63 +1,81 @@
 // The blocks that a snapshot holds and its successor dropped.
 //
-// They're grouped by birth time, which is all that decides whether one can be freed. So the work
-// here depends on how many birth times there are, and never on how many blocks.
+// Those born after the previous snapshot are in no other, so they're kept apart, ready to be
+// counted or freed. The rest are sifted again whenever an older snapshot becomes the previous one.
 
-import sorted { SortedMap }
-import ./disk { Block, Chain, Disk, Time }
+import ./disk { Block, Disk, Time }
 
-pub type DeadList { by_birth: SortedMap<Time, Chain> }
-  claim @by_birth.is_valid()
+// Scanning a list is far quicker than sorting it, but a long one mustn't be scanned once for each
+// of many deletions. So whatever is left after this many scans goes into a heap.
+const max_scans = 8
 
-pub fn DeadList.new() -> DeadList { DeadList { by_birth: SortedMap.new() } }
+type Dead { block: Block, birth: Time }
 
-pub fn DeadList.add(edit self, edit disk: Disk, block: Block) {
-  @add_chain(edit disk, disk.birth(block), Chain.of(block))
+pub type DeadList {
+  unshared: List<Block> = [],
+  shared_list: List<Dead> = [],
+  shared_heap: Heap<Dead> = Heap(),
+  scans: Int = 0,
 }
 
-fn DeadList.add_chain(edit self, edit disk: Disk, birth: Time, chain: Chain) {
-  edit group = @by_birth.get_or_insert(birth, Chain.empty())
-  group = disk.join(chain, group)
+pub fn DeadList.new() -> DeadList { DeadList {} }
+
+fn is_younger(a: Dead, b: Dead) -> Bool { a.birth > b.birth }
+
+// Here and below, previous is the time of the snapshot before this list's own.
+pub fn DeadList.add(edit self, block: Block, birth: Time, previous: Time) {
+  if birth > previous { @unshared.push(block) } else { @shared_list.push(Dead { block, birth }) }
 }
 
-pub fn DeadList.count_born_after(self, time: Time) -> Int {
-  claim result == @born_after(time)
+// Returns how many blocks no other snapshot holds.
+pub fn DeadList.price(self) -> Int { @unshared.size }
 
-  var count = 0
-  for group in @by_birth.iter().descending() {
-    invariant _rest.is_valid() and _rest.is_reversed()
-    invariant count + blocks_after(_rest.entries(), time) == @born_after(time)
+pub fn DeadList.free_unshared(edit self, edit disk: Disk) {
+  tested claim disk.free_blocks() == (old disk).free_blocks() + (old self).price()
 
-    if group.key <= time { break }
-    count += group.value.size
+  disk.free_all(@unshared)
+  @unshared.clear()
+}
+
+// Sets apart the blocks that are no longer shared, now that the previous snapshot is an older one.
+pub fn DeadList.sift(edit self, previous: Time) {
+  var kept = 0
+  for index in 0..@shared_list.size {
+    dead = @shared_list[index]
+    if dead.birth > previous {
+      @unshared.push(dead.block)
+    } else {
+      @shared_list[kept] = dead
+      kept += 1
+    }
   }
 
-  count
-}
+  @shared_list.truncate(kept)
+  while @shared_heap.peek() is some(youngest) and youngest.birth > previous {
+    @unshared.push(youngest.block)
+    @shared_heap.pop(is_younger)
+  }
 
-pub fn DeadList.free_born_after(edit self, edit disk: Disk, time: Time) {
-  claim disk.free_blocks() == (old disk).free_blocks() + (old self).born_after(time)
-
-  while @by_birth.last() is some(latest) and latest.key > time {
-    invariant disk.free_blocks() + @born_after(time)
-      == (old disk).free_blocks() + (old self).born_after(time)
-
-    disk.free(latest.value)
-    _ = @by_birth.pop_last()
+  @scans += 1
+  if @scans == max_scans {
+    for dead in @shared_list.take() { @shared_heap.push(dead, is_younger) }
+    @scans = 0
   }
 }
 
-// The shorter list is moved into the longer, so handing a long one down a row of snapshots is
-// cheap.
-pub fn DeadList.merge(edit self, edit disk: Disk, take other: DeadList) {
-  claim disk.free_blocks() == (old disk).free_blocks()
+// Takes over the list of the next snapshot, which is being deleted. The shorter list is moved into
+// the longer, so handing a long one down a row of snapshots is cheap.
+pub fn DeadList.inherit(edit self, take other: DeadList, previous: Time) {
+  other.sift(previous)
+  @unshared.extend(other.unshared)
+  if other.shared_size() > @shared_size() {
+    swap(edit @shared_list, edit other.shared_list)
+    swap(edit @shared_heap, edit other.shared_heap)
+    @scans = other.scans
+  }
 
-  if other.by_birth.size > @by_birth.size { swap(edit self, edit other) }
-  for (birth, chain) in other.by_birth.pairs() { @add_chain(edit disk, birth, chain) }
+  @shared_list.extend(other.shared_list)
+  @shared_list.extend(other.shared_heap.unordered())
 }
 
-pub spec fn DeadList.born_after(self, time: Time) -> Int { blocks_after(@by_birth.entries(), time) }
-
-spec fn blocks_after(groups: [sorted.Entry<Time, Chain>], time: Time) -> Int {
-  groups.sum(group => if group.key > time { group.value.size } else { 0 })
-}
+fn DeadList.shared_size(self) -> Int { @shared_list.size + @shared_heap.size }

@@ -1,24 +1,31 @@
-type Birth = Int where 1 <= it <= 5
+type Birth = Int where 1 <= it <= 30
 
-fn dead_list_of(edit disk: Disk, births: [Birth]) -> DeadList {
+fn dead_list_of(edit disk: Disk, births: [Birth], previous: Time) -> DeadList {
   var list = DeadList.new()
-  for birth in births { list.add(edit disk, disk.allocate(birth)) }
+  for birth in births { list.add(disk.allocate(birth), birth, previous) }
   list
 }
 
 test "merged lists free just the blocks born after a time" (a: [Birth], b: [Birth], time: Birth) {
   var disk = Disk.new(a.size + b.size)
-  var list = dead_list_of(edit disk, a)
-  other = dead_list_of(edit disk, b)
-  list.merge(edit disk, other)
+  var list = dead_list_of(edit disk, a, 30), other = dead_list_of(edit disk, b, 30)
 
+  // With enough of these, the blocks move to the heap.
+  for previous in reverse time..30 {
+    list.sift(previous)
+    expect list.price() == a.count(birth => birth > previous)
+  }
+
+  for _ in 0..each(0, max_scans) { other.sift(30) }
+  list.inherit(other, time)
   births = a.list() + b.list()
   younger = births.count(birth => birth > time)
-  expect list.count_born_after(time) == younger
+  expect list.price() == younger
 
-  list.free_born_after(edit disk, time)
+  list.free_unshared(edit disk)
   expect disk.free_blocks() == younger
-  expect list.count_born_after(0) == births.size - younger
+  list.sift(0)
+  expect list.price() == births.size - younger
 
   // The disk was empty, so it numbered the blocks from 1.
   reused = List.filled_by(younger, _ => Int(disk.allocate(9)))

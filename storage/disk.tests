@@ -11,16 +11,15 @@ test "a block keeps its bytes and its birth time" {
   expect disk.free_blocks() == 0
 }
 
-test "a whole chain is freed at once, and its blocks are reused before the disk grows" {
-  var disk = Disk.new(100), chain = Chain {}
+test "freed blocks are reused before the disk grows" {
+  var disk = Disk.new(100)
   blocks = List.filled_by(5, _ => disk.allocate(1))
-  for block in blocks[..3] { chain = disk.join(chain, Chain.of(block)) }
-  disk.free(chain)
-  disk.free(Chain {})
+  disk.free_all(blocks[..3])
+  disk.free_all([])
   expect disk.free_blocks() == 98
 
   reused = List.filled_by(3, _ => disk.allocate(2))
-  expect reused == blocks[..3] and reused.all(block => disk.birth(block) == 2)
+  expect reused == blocks[..3].reversed() and reused.all(block => disk.birth(block) == 2)
   expect not blocks.has(disk.allocate(2))
 }
 

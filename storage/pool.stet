@@ -6,32 +6,42 @@
 // run, unless the live tree still has it.
 
 import ./dead_list { DeadList }
-import ./disk { Block, BlockBytes, Capacity, Chain, Disk, Time, zero_block }
+import ./disk { Block, BlockBytes, Capacity, Disk, Time, zero_block }
 
-// Stands for the snapshot before the first one. Only the zero block is this old.
-const no_snapshot: Time = 0
+// A position in the table of snapshots. It's used again once its snapshot has been deleted.
+pub type SnapshotId = Size
 
-// A snapshot is known by the time when it was taken, and holds no block born after that.
-type Snapshot { name: Text, root: Block, previous: Time, next: Time?, dead: DeadList }
+// The snapshots are linked in a ring, in which this one comes before the oldest and after the
+// newest. Its time is 0, and only the zero block is that old.
+const origin: SnapshotId = 0
+
+// A snapshot holds no block that was born after its time.
+type Snapshot {
+  name: Text = "",
+  time: Time = 0,
+  root: Block = zero_block,
+  previous: SnapshotId = origin,
+  next: SnapshotId = origin,
+  dead: DeadList = DeadList.new(),
+}
 
 pub type Pool {
   disk: Disk,
-  now: Time,
-  newest: Time,
-  snapshots: Map<Time, Snapshot>,
-  times: Map<Text, Time>,
+  now: Time = 1,
+  newest_time: Time = 0,  // This is a copy, since every change looks at it.
+  snapshots: List<Snapshot> = [Snapshot {}],
+  unused_ids: List<SnapshotId> = [],
+  ids: Map<Text, SnapshotId> = Map(),
 }
 
-pub fn Pool.new(capacity: Capacity) -> Pool {
-  Pool { disk: Disk.new(capacity), now: 1, newest: no_snapshot, snapshots: Map(), times: Map() }
-}
+pub fn Pool.new(capacity: Capacity) -> Pool { Pool { disk: Disk.new(capacity) } }
 
 pub fn Pool.free_blocks(self) -> Int { @disk.free_blocks() }
 
 pub fn Pool.used_blocks(self) -> Int { @disk.capacity - @disk.free_blocks() }
 
 // Says whether a block of the live tree is in no snapshot.
-pub fn Pool.is_fresh(self, block: Block) -> Bool { @disk.birth(block) > @newest }
+pub fn Pool.is_fresh(self, block: Block) -> Bool { @disk.birth(block) > @newest_time }
 
 pub fn Pool.bytes(self, block: Block) -> read BlockBytes { @disk.bytes(block) }
 
@@ -57,26 +67,30 @@ pub fn Pool.make_fresh(edit self, block: Block) -> Block {
 // Records that the live tree has dropped a block.
 pub fn Pool.release(edit self, block: Block) {
   if @is_fresh(block) {
-    @disk.free(Chain.of(block))
+    @disk.free(block)
   } else if block != zero_block {
-    @snapshots[@newest].dead.add(edit @disk, block)
+    newest = @newest()
+    previous = @time_before(newest)
+    @snapshots[newest].dead.add(block, @disk.birth(block), previous)
   }
 }
 
-pub fn Pool.find_snapshot(self, name: Str) -> Time? { try @times.get(name) }
+fn Pool.newest(self) -> SnapshotId { @snapshots[origin].previous }
 
-pub fn Pool.root_of(self, time: Time) -> Block { @snapshots[time].root }
+fn Pool.time_before(self, id: SnapshotId) -> Time { @snapshots[@snapshots[id].previous].time }
+
+pub fn Pool.find_snapshot(self, name: Str) -> SnapshotId? { try @ids.get(name) }
+
+pub fn Pool.root_of(self, id: SnapshotId) -> Block { @snapshots[id].root }
 
 // Returns the names from oldest to newest.
 pub fn Pool.snapshot_names(self) -> List<Text> {
-  var names = List<Text>(), time = @newest
-  while time != no_snapshot {
-    snapshot = @snapshots[time]
-    names.push(snapshot.name)
-    time = snapshot.previous
+  var names = List<Text>(), id = @snapshots[origin].next
+  while id != origin {
+    names.push(@snapshots[id].name)
+    id = @snapshots[id].next
   }
 
-  names.reverse()
   names
 }
 
@@ -84,49 +98,53 @@ pub fn Pool.snapshot_names(self) -> List<Text> {
 pub fn Pool.take_snapshot(edit self, name: Str, root: Block) {
   require @find_snapshot(name) is none
 
-  time = @now
-  @snapshots[time] = Snapshot { name, root, previous: @newest, next: none, dead: DeadList.new() }
-  @times[name] = time
-  if @newest != no_snapshot { @snapshots[@newest].next = time }
-  @newest = time
+  previous = @newest()
+  id = @unused_ids.pop() else @snapshots.size
+  if id == @snapshots.size { @snapshots.push(Snapshot {}) }
+  @snapshots[id] = Snapshot { name, time: @now, root, previous }
+  @ids[name] = id
+  @link(previous, id)
+  @link(id, origin)
   @now += 1
+}
+
+fn Pool.link(edit self, older: SnapshotId, newer: SnapshotId) {
+  @snapshots[older].next = newer
+  @snapshots[newer].previous = older
+  if newer == origin { @newest_time = @snapshots[older].time }
 }
 
 // No later snapshot has a block that's on this one's dead list, and no earlier one has a block born
 // after the previous snapshot.
-pub fn Pool.blocks_only_in(self, time: Time) -> Int {
-  claim result == @prediction(time)
+pub fn Pool.blocks_only_in(self, id: SnapshotId) -> Int { @snapshots[id].dead.price() }
 
-  snapshot = @snapshots[time]
-  snapshot.dead.count_born_after(snapshot.previous)
-}
+pub fn Pool.delete_snapshot(edit self, id: SnapshotId) {
+  tested claim @free_blocks() == (old self).free_blocks() + (old self).blocks_only_in(id)
 
-pub fn Pool.delete_snapshot(edit self, time: Time) {
-  claim @free_blocks() == (old self).free_blocks() + (old self).prediction(time)
+  var snapshot = replace(edit @snapshots[id], Snapshot {})
+  @ids.swap_remove(snapshot.name)
+  @unused_ids.push(id)
+  snapshot.dead.free_unshared(edit @disk)
 
-  var snapshot = @snapshots.swap_remove(time) else panic("a time comes from find_snapshot")
-  @times.swap_remove(snapshot.name)
-  previous = snapshot.previous
-  snapshot.dead.free_born_after(edit @disk, previous)
-
-  // The previous snapshot is now the last to hold the blocks that are left.
-  if previous != no_snapshot {
-    edit heir = @snapshots[previous]
-    heir.next = snapshot.next
-    heir.dead.merge(edit @disk, take snapshot.dead)
+  // The previous snapshot is now the last to hold the blocks that are left, and the next is the
+  // first to hold those that were born since the previous.
+  (previous, next) = (snapshot.previous, snapshot.next)
+  @link(previous, next)
+  if previous != origin {
+    before_previous = @time_before(previous)
+    @snapshots[previous].dead.inherit(take snapshot.dead, before_previous)
   }
 
-  if snapshot.next is some(next) {
-    @snapshots[next].previous = previous
-  } else {
-    @newest = previous
+  if next != origin {
+    before_next = @time_before(next)
+    @snapshots[next].dead.sift(before_next)
   }
 }
 
-pub fn Pool.is_newest(self, time: Time) -> Bool { time == @newest }
+pub fn Pool.is_newest(self, id: SnapshotId) -> Bool { id == @newest() }
 
-pub fn Pool.delete_snapshots_after(edit self, time: Time) {
-  while @newest > time { @delete_snapshot(@newest) }
+pub fn Pool.delete_snapshots_after(edit self, id: SnapshotId) {
+  while not @is_newest(id) { @delete_snapshot(@newest()) }
 }
 
 // Frees the live tree's fresh blocks, which have to be all of them, and makes the newest snapshot's
@@ -135,14 +153,9 @@ pub fn Pool.roll_back(edit self, fresh_blocks: [Block]) -> Block {
   require fresh_blocks.all(block => @is_fresh(block))
 
   for block in fresh_blocks { @release(block) }
-  edit newest = @snapshots[@newest]
+  edit newest = @snapshots[@newest()]
   newest.dead = DeadList.new()
   newest.root
 }
 
 pub spec fn Pool.has_same_bytes(self, other: Pool) -> Bool { @disk.has_same_bytes(other.disk) }
-
-pub spec fn Pool.prediction(self, time: Time) -> Int {
-  snapshot = @snapshots.get(time) else return 0
-  snapshot.dead.born_after(snapshot.previous)
-}
