@@ -1,0 +1,90 @@
+// Hands out pieces of one large list of bytes, in whole cache lines.
+//
+// A piece that's freed waits for the next request of its own size, so neither call touches the
+// piece itself. Neighbors are only joined when the list would otherwise grow while much of it is
+// free.
+
+import hint
+
+pub const line_size = 64
+pub const max_size = 8192
+
+const max_lines = max_size / line_size
+const growth = 1 << 16
+
+pub type PieceSize = Int where 0 < it <= max_size
+
+type Run { start: Int = 0, size: Int = 0 }
+
+pub type Arena {
+  pub bytes: List<u8> = [],
+  freed: List<List<Int>>,  // Where free pieces start, by their number of lines.
+  spare: Run = Run {},     // New pieces are cut from this, and then from the runs.
+  runs: List<Run> = [],
+  calls_since_joining: Int = 0,
+}
+
+pub fn Arena.new() -> Arena { Arena { freed: List.filled(max_lines + 1, List<Int>()) } }
+
+pub fn lines_for(size: Int) -> Int { (size + line_size - 1) >> 6 }
+
+// Returns where the piece starts. It may still hold what its last user left in it.
+pub fn Arena.allocate(edit self, size: PieceSize) -> Int {
+  lines = lines_for(size)
+  @freed[lines].pop() else @cut(lines * line_size)
+}
+
+pub fn Arena.free(edit self, start: Int, size: PieceSize) {
+  @freed[lines_for(size)].push(start)
+  @calls_since_joining += 1
+}
+
+fn Arena.cut(edit self, size: PieceSize) -> Int {
+  hint.no_inline()
+
+  while @spare.size < size {
+    if @spare.size > 0 { @freed[lines_for(@spare.size)].push(@spare.start) }
+    if @runs.is_empty() and @is_worth_joining() { @join_neighbors() }
+    @spare = @runs.pop() else @grow(size)
+  }
+
+  start = @spare.start
+  @spare = Run { start: start + size, size: @spare.size - size }
+  @calls_since_joining += 1
+  start
+}
+
+fn Arena.grow(edit self, size: PieceSize) -> Run {
+  run = Run { start: @bytes.size, size: max(size, min(@bytes.size, growth)) }
+  @bytes.grow_by(run.size, 0)
+  run
+}
+
+// Joining takes time for each free piece, so it waits for enough calls to share that cost.
+fn Arena.is_worth_joining(self) -> Bool {
+  var pieces = 0, size = 0
+  for lines, starts in @freed {
+    pieces += starts.size
+    size += starts.size * lines * line_size
+  }
+
+  size > @bytes.size / 16 and @calls_since_joining > pieces / 2
+}
+
+fn Arena.join_neighbors(edit self) {
+  var pieces = List<Run>()
+  for lines in 1..=max_lines {
+    for start in @freed[lines].take() { pieces.push(Run { start, size: lines * line_size }) }
+  }
+
+  pieces.sort_by_int(piece => piece.start)
+  for piece in pieces {
+    if edit @runs.last() is some(run) and run.start + run.size == piece.start {
+      run.size += piece.size
+    } else {
+      @runs.push(piece)
+    }
+  }
+
+  @calls_since_joining = 0
+}
