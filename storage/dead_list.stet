@@ -3,38 +3,43 @@
 // Those born after the previous snapshot are in no other, so they're kept apart, ready to be
 // counted or freed. The rest are sifted again whenever an older snapshot becomes the previous one.
 
-import ./disk { Block, Disk, Time }
+import ./disk { Block, Disk, Place, Time }
 
 // Scanning a list is far quicker than sorting it, but a long one mustn't be scanned once for each
 // of many deletions. So whatever is left after this many scans goes into a heap.
 const max_scans = 8
 
-type Dead { block: Block, birth: Time }
-
 pub type DeadList {
-  unshared: List<Block> = [],
-  shared_list: List<Dead> = [],
-  shared_heap: Heap<Dead> = Heap(),
+  unshared_blocks: List<Place> = [],
+  unshared_parts: List<Place> = [],
+  shared_list: List<Block> = [],
+  shared_heap: Heap<Block> = Heap(),
   scans: Int = 0,
 }
 
 pub fn DeadList.new() -> DeadList { DeadList {} }
 
-fn is_younger(a: Dead, b: Dead) -> Bool { a.birth > b.birth }
+fn is_younger(a: Block, b: Block) -> Bool { a.birth > b.birth }
 
 // Here and below, previous is the time of the snapshot before this list's own.
-pub fn DeadList.add(edit self, block: Block, birth: Time, previous: Time) {
-  if birth > previous { @unshared.push(block) } else { @shared_list.push(Dead { block, birth }) }
+pub fn DeadList.add(edit self, block: Block, previous: Time) {
+  if block.birth > previous { @add_unshared(block.place) } else { @shared_list.push(block) }
+}
+
+fn DeadList.add_unshared(edit self, place: Place) {
+  edit list = if place.kind() is :block { @unshared_blocks } else { @unshared_parts }
+  list.push(place)
 }
 
 // Returns how many blocks no other snapshot holds.
-pub fn DeadList.price(self) -> Int { @unshared.size }
+pub fn DeadList.price(self) -> Int { @unshared_blocks.size }
 
 pub fn DeadList.free_unshared(edit self, edit disk: Disk) {
   tested claim disk.free_blocks() == (old disk).free_blocks() + (old self).price()
 
-  disk.free_all(@unshared)
-  @unshared.clear()
+  disk.free_all(@unshared_blocks, @unshared_parts)
+  @unshared_blocks.clear()
+  @unshared_parts.clear()
 }
 
 // Sets apart the blocks that are no longer shared, now that the previous snapshot is an older one.
@@ -43,7 +48,7 @@ pub fn DeadList.sift(edit self, previous: Time) {
   for index in 0..@shared_list.size {
     dead = @shared_list[index]
     if dead.birth > previous {
-      @unshared.push(dead.block)
+      @add_unshared(dead.place)
     } else {
       @shared_list[kept] = dead
       kept += 1
@@ -52,7 +57,7 @@ pub fn DeadList.sift(edit self, previous: Time) {
 
   @shared_list.truncate(kept)
   while @shared_heap.peek() is some(youngest) and youngest.birth > previous {
-    @unshared.push(youngest.block)
+    @add_unshared(youngest.place)
     @shared_heap.pop(is_younger)
   }
 
@@ -67,7 +72,8 @@ pub fn DeadList.sift(edit self, previous: Time) {
 // the longer, so handing a long one down a row of snapshots is cheap.
 pub fn DeadList.inherit(edit self, take other: DeadList, previous: Time) {
   other.sift(previous)
-  @unshared.extend(other.unshared)
+  @unshared_blocks.extend(other.unshared_blocks)
+  @unshared_parts.extend(other.unshared_parts)
   if other.shared_size() > @shared_size() {
     swap(edit @shared_list, edit other.shared_list)
     swap(edit @shared_heap, edit other.shared_heap)

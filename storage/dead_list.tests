@@ -2,7 +2,13 @@ type Birth = Int where 1 <= it <= 30
 
 fn dead_list_of(edit disk: Disk, births: [Birth], previous: Time) -> DeadList {
   var list = DeadList.new()
-  for birth in births { list.add(disk.allocate(birth), birth, previous) }
+  for birth in births {
+    block = Block { place: disk.allocate(:block, 1), birth }
+    disk.bytes(block.place)[0] = u8(birth)
+    list.add(block, previous)
+    list.add(Block { place: disk.allocate(:part, 100), birth }, previous)
+  }
+
   list
 }
 
@@ -27,7 +33,7 @@ test "merged lists free just the blocks born after a time" (a: [Birth], b: [Birt
   list.sift(0)
   expect list.price() == births.size - younger
 
-  // The disk was empty, so it numbered the blocks from 1.
-  reused = List.filled_by(younger, _ => Int(disk.allocate(9)))
-  expect Set.of(reused).size == younger and reused.all(number => births[number - 1] > time)
+  // Each block was marked with its birth time.
+  reused = List.filled_by(younger, _ => disk.allocate(:block, 1))
+  expect Set.of(reused).size == younger and reused.all(place => disk.bytes(place)[0] > time)
 }

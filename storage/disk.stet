@@ -1,59 +1,121 @@
 // A simulated disk: blocks of bytes, each stamped with the time at which it was allocated.
+//
+// A block always counts as 4,096 bytes of the disk, but takes only the memory that it uses. A
+// block's owner may also keep some of it in *parts*, so that two versions of the block can share
+// them. Parts are born and die just as blocks do, but don't count as space, since their block
+// already has.
+
+import ./arena { Arena, PieceSize, line_size, lines_for }
 
 pub const block_size = 4096
 
-pub type Block = distinct u32
-pub type BlockBytes = [u8; block_size]
-
-// Every block needs a 32-bit number.
 pub type Capacity = Int where 0 <= it < 1 << 32
 
 // The clock starts at 1, and ticks when a snapshot is taken.
 pub type Time = Size
 
-// This block holds zeros, was born before time began, and is never written or freed. It stands for
-// a hole in a file and for an empty tree, so readers need no special case for either.
-pub const zero_block = Block(0)
+pub type Kind = block | part
 
-// Memory is only taken for a block when it's first used.
-pub type Disk {
-  pub readonly capacity: Capacity,
-  blocks: List<BlockBytes>,
-  births: List<Time>,
-  freed: List<Block>,
+// Where a block or a part is in memory. From the top, its bits are the start, the kind and the
+// size.
+pub data Place { bits: u64 }
+
+// The birth time goes with the reference, so a block can be dropped without being read.
+pub data Block { place: Place, birth: Time }
+
+// This block is empty, was born before time began, and is never written or freed. It stands for a
+// hole in a file and for an empty tree. Stored, it's all zeros.
+pub const zero_block = Block { place: Place { bits: 0 }, birth: 0 }
+
+// How many bytes a stored Block takes.
+pub const reference_size = 16
+
+fn Place.new(start: Int, kind: Kind, size: PieceSize) -> Place {
+  Place { bits: u64(start) << 15 | u64(Int(kind)) << 14 | u64(size) }
 }
 
-pub fn Disk.new(capacity: Capacity) -> Disk {
-  Disk { capacity, blocks: [[0; block_size]], births: [0], freed: [] }
+fn Place.start(self) -> Int { Int(@bits >> 15) }
+
+pub fn Place.kind(self) -> Kind {
+  if @bits & 1 << 14 == 0 { :block } else { :part }
 }
 
-pub fn Disk.free_blocks(self) -> Int { @capacity - (@blocks.size - 1) + @freed.size }
+// Returns how many blocks of the disk it counts as.
+pub fn Place.blocks(self) -> Int { Int(@kind() is :block) }
 
-pub fn Disk.birth(self, block: Block) -> Time { @births[Int(block)] }
+pub fn Place.size(self) -> Int { Int(@bits & 0x3fff) }
 
-pub fn Disk.bytes(self, block: Block) -> edit BlockBytes { @blocks[Int(block)] }
+pub fn Block.load(bytes: [u8], at: Int) -> Block {
+  Block { place: Place { bits: bytes.load_le64(at) }, birth: Int(bytes.load_le64(at + 8)) }
+}
 
-// The block may still hold what its last user left in it.
-pub fn Disk.allocate(edit self, birth: Time) -> Block {
-  require @free_blocks() > 0
+pub fn Block.store(self, edit bytes: [u8], at: Int) {
+  bytes.store_le64(at, @place.bits)
+  bytes.store_le64(at + 8, u64(@birth))
+}
 
-  // The block that was freed last is likeliest to be in the cache.
-  if @freed.pop() is some(block) {
-    @births[Int(block)] = birth
-    return block
+pub type Disk { pub readonly capacity: Capacity, used_blocks: Int = 0, memory: Arena }
+
+pub fn Disk.new(capacity: Capacity) -> Disk { Disk { capacity, memory: Arena.new() } }
+
+pub fn Disk.free_blocks(self) -> Int { @capacity - @used_blocks }
+
+pub fn Disk.bytes(self, place: Place) -> edit [u8] {
+  @memory.bytes[place.start()..place.start() + place.size()]
+}
+
+// Asks the processor for all of a place's bytes at once, which is much quicker than one miss after
+// another.
+pub fn Disk.prefetch(self, place: Place) {
+  for line in 0..lines_for(place.size()) {
+    @memory.bytes.prefetch(place.start() + line * line_size)
+  }
+}
+
+// The place may still hold what its last user left in it.
+pub fn Disk.allocate(edit self, kind: Kind, size: PieceSize) -> Place {
+  require kind is :part or @free_blocks() > 0
+
+  @used_blocks += Int(kind is :block)
+  place = Place(@memory.allocate(size), kind, size)
+  @prefetch(place)
+  place
+}
+
+// Fills the target with the source's bytes, and then with zeros.
+pub fn Disk.copy_bytes(edit self, source: Place, target: Place) {
+  kept = min(source.size(), target.size())
+  if source.start() != target.start() {
+    @memory.bytes.copy_items(source.start(), target.start(), kept)
   }
 
-  @blocks.push([0; block_size])
-  @births.push(birth)
-  Block(u32(@blocks.size - 1))
+  if kept < target.size() { @bytes(target)[kept..].fill(0) }
 }
 
-pub fn Disk.copy_block(edit self, source: Block, target: Block) {
-  @blocks.edit_two(Int(source), Int(target), (original, duplicate) => duplicate.copy_from(original))
+// Cuts what's stored at a place, or adds zeros to it. It may move, but it's still the same block.
+pub fn Disk.resize(edit self, place: Place, size: PieceSize) -> Place {
+  is_moving = lines_for(size) != lines_for(place.size())
+  start = if is_moving { @memory.allocate(size) } else { place.start() }
+  resized = Place(start, place.kind(), size)
+  if is_moving { @prefetch(resized) }
+  @copy_bytes(place, resized)
+  if is_moving { @memory.free(place.start(), place.size()) }
+  resized
 }
 
-pub fn Disk.free(edit self, block: Block) { @freed.push(block) }
+pub fn Disk.free(edit self, place: Place) {
+  @used_blocks -= place.blocks()
+  @memory.free(place.start(), place.size())
+}
 
-pub fn Disk.free_all(edit self, blocks: [Block]) { @freed.extend(blocks) }
+pub fn Disk.free_all(edit self, blocks: [Place], parts: [Place]) {
+  tested claim @free_blocks() == (old self).free_blocks() + blocks.size
 
-pub spec fn Disk.has_same_bytes(self, other: Disk) -> Bool { identical(@blocks, other.blocks) }
+  @used_blocks -= blocks.size
+  for place in blocks { @memory.free(place.start(), place.size()) }
+  for place in parts { @memory.free(place.start(), place.size()) }
+}
+
+pub spec fn Disk.has_same_bytes(self, other: Disk) -> Bool {
+  identical(@memory.bytes, other.memory.bytes)
+}

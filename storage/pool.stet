@@ -5,8 +5,9 @@
 // with the first one taken after its birth. The block is on the dead list of the last one in that
 // run, unless the live tree still has it.
 
+import ./arena { PieceSize }
 import ./dead_list { DeadList }
-import ./disk { Block, BlockBytes, Capacity, Disk, Time, zero_block }
+import ./disk { Block, Capacity, Disk, Kind, Place, Time, zero_block }
 
 // A position in the table of snapshots. It's used again once its snapshot has been deleted.
 pub type SnapshotId = Size
@@ -41,37 +42,47 @@ pub fn Pool.free_blocks(self) -> Int { @disk.free_blocks() }
 pub fn Pool.used_blocks(self) -> Int { @disk.capacity - @disk.free_blocks() }
 
 // Says whether a block of the live tree is in no snapshot.
-pub fn Pool.is_fresh(self, block: Block) -> Bool { @disk.birth(block) > @newest_time }
+pub fn Pool.is_fresh(self, block: Block) -> Bool { block.birth > @newest_time }
 
-pub fn Pool.bytes(self, block: Block) -> read BlockBytes { @disk.bytes(block) }
+pub fn Pool.bytes(self, place: Place) -> [u8] { @disk.bytes(place) }
+
+pub fn Pool.prefetch(self, place: Place) { @disk.prefetch(place) }
 
 // This is the only way for another module to change a block.
-pub fn Pool.edit_bytes(edit self, block: Block) -> edit BlockBytes {
+pub fn Pool.edit_bytes(edit self, block: Block) -> edit [u8] {
   require @is_fresh(block)
 
-  @disk.bytes(block)
+  @disk.bytes(block.place)
 }
 
 // Returns a fresh block, which may still hold what its last user left in it.
-pub fn Pool.allocate(edit self) -> Block { @disk.allocate(@now) }
+pub fn Pool.allocate(edit self, kind: Kind, size: PieceSize) -> Block {
+  Block { place: @disk.allocate(kind, size), birth: @now }
+}
 
-// Returns a fresh block with the same bytes, for the live tree to use in place of this one.
-pub fn Pool.make_fresh(edit self, block: Block) -> Block {
-  if @is_fresh(block) { return block }
-  fresh = @allocate()
-  @disk.copy_block(block, fresh)
+// Returns a fresh block for the live tree to use in place of this one. It has the same bytes, cut
+// short or padded with zeros to a size.
+pub fn Pool.make_fresh(edit self, block: Block, kind: Kind, size: PieceSize) -> Block {
+  if @is_fresh(block) {
+    if size == block.place.size() { return block }
+    return Block { ..block, place: @disk.resize(block.place, size) }
+  }
+
+  @prefetch(block.place)
+  fresh = @allocate(kind, size)
   @release(block)
+  @disk.copy_bytes(block.place, fresh.place)
   fresh
 }
 
 // Records that the live tree has dropped a block.
 pub fn Pool.release(edit self, block: Block) {
   if @is_fresh(block) {
-    @disk.free(block)
+    @disk.free(block.place)
   } else if block != zero_block {
     newest = @newest()
     previous = @time_before(newest)
-    @snapshots[newest].dead.add(block, @disk.birth(block), previous)
+    @snapshots[newest].dead.add(block, previous)
   }
 }
 

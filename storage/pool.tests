@@ -3,6 +3,10 @@ type Slot = Int where 0 <= it < 4
 type Step = write(Slot, u8) | drop(Slot) | take_snapshot | delete_snapshot(u8)
 type Kept { name: Text, blocks: [Block; 4], marks: List<u8> }
 
+fn mark_of(pool: Pool, block: Block) -> u8 {
+  if block == zero_block { 0 } else { pool.bytes(block.place)[0] }
+}
+
 fn blocks_in_use(live: [Block], kept: [Kept]) -> Int {
   var blocks = Set.of(live)
   for snapshot in kept { blocks.extend(snapshot.blocks) }
@@ -14,13 +18,13 @@ test "a block stays for exactly as long as something holds it" (steps: List<Step
   for index, step in steps {
     match step {
       :write(slot, mark) => {
-        live[slot] = pool.make_fresh(live[slot])
+        live[slot] = pool.make_fresh(live[slot], :block, 1 + Int(mark))
         pool.edit_bytes(live[slot])[0] = mark
       }
       :drop(slot) => pool.release(replace(edit live[slot], zero_block))
       :take_snapshot => {
         pool.take_snapshot("{index}", zero_block)
-        marks = live.map(block => pool.bytes(block)[0])
+        marks = live.map(block => mark_of(pool, block))
         kept.push(Kept { name: "{index}", blocks: live, marks })
       }
       :delete_snapshot(pick) => if not kept.is_empty() {
@@ -34,14 +38,14 @@ test "a block stays for exactly as long as something holds it" (steps: List<Step
     expect pool.used_blocks() == blocks_in_use(live, kept)
     expect pool.snapshot_names() == kept.map(snapshot => snapshot.name)
     for snapshot in kept {
-      expect snapshot.blocks.map(block => pool.bytes(block)[0]) == snapshot.marks
+      expect snapshot.blocks.map(block => mark_of(pool, block)) == snapshot.marks
     }
   }
 }
 
 test "a block that two snapshots share goes with whichever is deleted last" {
   var pool = Pool.new(1)
-  block = pool.allocate()
+  block = pool.allocate(:block, 1)
   pool.take_snapshot("a", block)
   pool.take_snapshot("b", block)
   pool.release(block)
@@ -58,9 +62,9 @@ test "a block that two snapshots share goes with whichever is deleted last" {
 
 test "deleting the only snapshot makes the live tree's blocks fresh again" {
   var pool = Pool.new(1)
-  block = pool.allocate()
+  block = pool.allocate(:block, 1)
   pool.take_snapshot("a", block)
   expect not pool.is_fresh(block)
   pool.delete_snapshot(try pool.find_snapshot("a"))
-  expect pool.make_fresh(block) == block
+  expect pool.make_fresh(block, :block, 1) == block
 }

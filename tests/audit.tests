@@ -2,14 +2,15 @@
 // tree in full.
 
 import ../storage/disk { Block, zero_block }
-import ../storage/pool { Pool }
+import ../storage/pool { Pool, is_all_else_free }
+import ../tree/index
 import ../tree/page
 
 fn add_pages(edit found: Set<Block>, pool: Pool, block: Block) {
   if block == zero_block { return }
   add_once(edit found, block)
-  for index in 0..page.count(pool.bytes(block)) {
-    match page.value(pool.bytes(block), index) {
+  for at in 0..page.count(pool.bytes(block.place)) {
+    match page.value(pool.bytes(block.place), at) {
       :child(child) => add_pages(edit found, pool, child)
       :file(file) => {
         height = [12, 22, 32, 42, 52].count(bits => file.size > 1 << bits)
@@ -25,8 +26,9 @@ fn add_contents(edit found: Set<Block>, pool: Pool, block: Block, height: Int) {
   if block == zero_block { return }
   add_once(edit found, block)
   if height == 0 { return }
-  for at in 0..4096 by 4 {
-    child = Block(pool.bytes(block).load_le32(at))
+  index.each_part(pool, block, part => add_once(edit found, part))
+  for slot in 0..1024 {
+    child = index.child(pool, block, slot)
     if child != zero_block { add_contents(edit found, pool, child, height - 1) }
   }
 }
@@ -42,6 +44,8 @@ fn blocks_under(pool: Pool, root: Block) -> Set<Block> {
   found
 }
 
+fn is_counted(block: Block) -> Bool { block.place.kind() is :block }
+
 pub fn audit(pool: Pool, live_root: Block) {
   times = pool.snapshot_names().filter_map(name => pool.find_snapshot(name))
   held = times.map(time => blocks_under(pool, pool.root_of(time)))
@@ -52,14 +56,14 @@ pub fn audit(pool: Pool, live_root: Block) {
   }
 
   // A prediction counts the blocks that have no other user, and so does being fresh.
-  for index, time in times {
-    expect pool.blocks_only_in(time) == held[index].count(block => users[block] == 1)
+  for at, time in times {
+    expect pool.blocks_only_in(time)
+      == held[at].count(block => is_counted(block) and users[block] == 1)
   }
 
   expect live.all(block => pool.is_fresh(block) == (users[block] == 1))
 
-  // Every block either has a user or can be allocated, and none does both.
-  expect pool.used_blocks() == users.size
-  var drained = copy pool, taken = Set.of(users.keys() + [zero_block])
-  while drained.free_blocks() > 0 { add_once(edit taken, drained.allocate()) }
+  // All of memory either has one user or can be allocated, and none does both.
+  expect pool.used_blocks() == users.count((block, _) => is_counted(block))
+  expect is_all_else_free(pool, users.keys().map(block => block.place))
 }

@@ -1,14 +1,18 @@
 // A file's bytes, as a copy-on-write radix tree.
 //
-// Level 0 holds the data, and a block at any higher level holds 1,024 block numbers. The tree is
-// just tall enough for the file's size. A hole of any size is the zero block, and everything past
-// the end of the file is zeros, so a file can grow without clearing anything.
+// Level 0 holds the data, and a block at any higher level is an index of 1,024 children. The tree
+// is just tall enough for the file's size. A hole of any size is the zero block. A block of data is
+// stored as far as it has been written, and never past the end of the file. The rest reads as
+// zeros, so a file can grow without clearing anything.
 
 import ../storage/disk { Block, block_size, zero_block }
 import ../storage/pool { Pool }
+import ./index { child, set_child }
 
-// This is what five levels of block numbers can reach.
+// This is what five levels of indexes can reach.
 pub const max_file_size = 1 << 62
+
+const zeros = [u8(0); block_size]
 
 pub type FileSize = Int where 0 <= it <= max_file_size
 type Level = Int where 0 <= it <= 5
@@ -29,14 +33,6 @@ fn height_for(size: FileSize) -> Level {
 // Returns which child of a block at this level leads to an offset.
 fn slot_for(offset: Int, level: Level) -> Int { (offset >> span_bits(level - 1)) & 1023 }
 
-fn child(pool: Pool, parent: Block, slot: Int) -> Block {
-  Block(pool.bytes(parent).load_le32(4 * slot))
-}
-
-fn set_child(edit pool: Pool, parent: Block, slot: Int, block: Block) {
-  pool.edit_bytes(parent).store_le32(4 * slot, u32(block))
-}
-
 // Returns the block at a level that covers an offset, or the zero block if there's none.
 fn File.block_at(self, pool: Pool, level: Level, offset: Int) -> Block {
   height = height_for(@size)
@@ -47,7 +43,7 @@ fn File.block_at(self, pool: Pool, level: Level, offset: Int) -> Block {
   block
 }
 
-// Calls visit with a range of the file's bytes, in order, a block at a time.
+// Calls visit with a range of the file's bytes, in order, a piece at a time.
 pub fn File.each_piece(self, pool: Pool, offset: FileSize, size: FileSize, visit: fn([u8])) {
   require size <= @size - offset
 
@@ -55,7 +51,9 @@ pub fn File.each_piece(self, pool: Pool, offset: FileSize, size: FileSize, visit
   while at < offset + size {
     start = at % block_size
     count = min(block_size - start, offset + size - at)
-    visit(pool.bytes(@block_at(pool, 0, at))[start..start + count])
+    stored = pool.bytes(@block_at(pool, 0, at).place).first_items(start + count)
+    if stored.size > start { visit(stored[start..]) }
+    if stored.size < start + count { visit(zeros[max(start, stored.size)..start + count]) }
     at += count
   }
 }
@@ -68,8 +66,8 @@ pub fn File.blocks_to_write(self, pool: Pool, offset: FileSize, size: Size) -> I
   var count = 0
   for level in 0..=height_for(max(@size, end)) {
     bits = span_bits(level)
-    for index in (offset >> bits)..=((end - 1) >> bits) {
-      if not pool.is_fresh(@block_at(pool, level, index << bits)) { count += 1 }
+    for number in (offset >> bits)..=((end - 1) >> bits) {
+      if not pool.is_fresh(@block_at(pool, level, number << bits)) { count += 1 }
     }
 
     // A new level also needs a block above the old root, even if the write is far from it.
@@ -93,7 +91,7 @@ fn write_under(edit pool: Pool, block: Block, level: Level, offset: Int, bytes: 
 
   if level == 0 { return write_data(edit pool, block, offset, bytes) }
 
-  parent = pool.make_fresh(block)
+  parent = index.make_fresh(edit pool, block, slot_for(offset + bytes.size - 1, level))
   var done = 0
   while done < bytes.size {
     slot = slot_for(offset + done, level)
@@ -109,11 +107,11 @@ fn write_under(edit pool: Pool, block: Block, level: Level, offset: Int, bytes: 
 
 fn write_data(edit pool: Pool, block: Block, offset: Int, bytes: [u8]) -> Block {
   // There's no need to copy bytes that are all about to be overwritten.
-  fresh = if bytes.size == block_size {
+  fresh = if offset == 0 and bytes.size >= block.place.size() {
     pool.release(block)
-    pool.allocate()
+    pool.allocate(:block, bytes.size)
   } else {
-    pool.make_fresh(block)
+    pool.make_fresh(block, :block, max(block.place.size(), offset + bytes.size))
   }
 
   pool.edit_bytes(fresh)[offset..offset + bytes.size].copy_from(bytes)
@@ -123,7 +121,7 @@ fn write_data(edit pool: Pool, block: Block, offset: Int, bytes: [u8]) -> Block 
 fn File.grow(edit self, edit pool: Pool, size: FileSize) {
   if @root != zero_block {
     for _ in height_for(@size)..height_for(size) {
-      parent = pool.make_fresh(zero_block)
+      parent = index.make_fresh(edit pool, zero_block, 0)
       set_child(edit pool, parent, 0, @root)
       @root = parent
     }
@@ -154,7 +152,7 @@ fn blocks_to_trim(pool: Pool, block: Block, level: Level, size: Int, kept: Int) 
 
   var count = 0
   if kept == 0 {
-    each_fresh_under(pool, block, level, size, _ => { count -= 1 })
+    each_fresh_under(pool, block, level, size, fresh => { count -= fresh.place.blocks() })
     return count
   }
 
@@ -177,7 +175,7 @@ pub fn File.resize(edit self, edit pool: Pool, size: FileSize) {
       release_under(edit pool, child(pool, @root, slot), level - 1, size_under(@size, level, slot))
     }
 
-    pool.release(replace(edit @root, first))
+    index.release(edit pool, replace(edit @root, first))
     @size = size_under(@size, level, 0)
   }
 
@@ -208,19 +206,20 @@ fn trim(edit pool: Pool, block: Block, level: Level, size: Int, kept: Int) -> Bl
     return zero_block
   }
 
-  fresh = pool.make_fresh(block)
   if level == 0 {
-    pool.edit_bytes(fresh)[kept..size].fill(0)
-    return fresh
+    return pool.make_fresh(block, :block, min(block.place.size(), kept))
   }
 
-  // Going backward frees all that it can before it copies anything, which a full disk relies on.
-  for slot in reverse slot_for(kept, level)..slots_for(size, level) {
-    (size_here, kept_here) = (size_under(size, level, slot), size_under(kept, level, slot))
-    trimmed = trim(edit pool, child(pool, fresh, slot), level - 1, size_here, kept_here)
-    set_child(edit pool, fresh, slot, trimmed)
+  // This frees all that it can before it copies anything, which a full disk relies on.
+  last = slots_for(kept, level) - 1
+  for slot in last + 1..slots_for(size, level) {
+    release_under(edit pool, child(pool, block, slot), level - 1, size_under(size, level, slot))
   }
 
+  fresh = index.truncate(edit pool, block, last)
+  (size_here, kept_here) = (size_under(size, level, last), size_under(kept, level, last))
+  trimmed = trim(edit pool, child(pool, fresh, last), level - 1, size_here, kept_here)
+  set_child(edit pool, fresh, last, trimmed)
   fresh
 }
 
@@ -228,23 +227,22 @@ fn release_under(edit pool: Pool, block: Block, level: Level, size: Int) {
   decreases level
 
   if block == zero_block { return }
-  if level > 0 {
-    for slot in 0..slots_for(size, level) {
-      release_under(edit pool, child(pool, block, slot), level - 1, size_under(size, level, slot))
-    }
+  if level == 0 { return pool.release(block) }
+  for slot in 0..slots_for(size, level) {
+    release_under(edit pool, child(pool, block, slot), level - 1, size_under(size, level, slot))
   }
 
-  pool.release(block)
+  index.release(edit pool, block)
 }
 
 // Returns how many blocks releasing the file would free.
 pub fn File.count_fresh(self, pool: Pool) -> Int {
   var count = 0
-  @each_fresh(pool, _ => { count += 1 })
+  @each_fresh(pool, fresh => { count += fresh.place.blocks() })
   count
 }
 
-// Calls visit with each of the file's blocks that no snapshot holds.
+// Calls visit with each of the file's blocks and parts that no snapshot holds.
 pub fn File.each_fresh(self, pool: Pool, visit: fn(Block)) {
   each_fresh_under(pool, @root, height_for(@size), @size, visit)
 }
@@ -257,6 +255,7 @@ fn each_fresh_under(pool: Pool, block: Block, level: Level, size: Int, visit: fn
 
   visit(block)
   if level == 0 { return }
+  index.each_part(pool, block, part => if pool.is_fresh(part) { visit(part) })
   for slot in 0..slots_for(size, level) {
     each_fresh_under(
       pool,

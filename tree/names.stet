@@ -3,7 +3,7 @@
 // A child's key is a lower bound on the keys under it. The first child of a page is the exception:
 // it takes everything below the second, and its own key means nothing.
 
-import ../storage/disk { Block, BlockBytes, zero_block }
+import ../storage/disk { Block, zero_block }
 import ../storage/pool { Pool }
 import ./page { FolderId, Key, Value }
 
@@ -22,23 +22,23 @@ pub type Spot {
 // Returns the most blocks that a put here could allocate.
 pub fn Spot.blocks_to_put(self) -> Int { @shared_pages + @possible_splits }
 
-fn child_index(branch: BlockBytes, key: Key) -> Int { page.first_after(branch, key, 1) - 1 }
+fn child_index(branch: [u8], key: Key) -> Int { page.first_after(branch, key, 1) - 1 }
 
-fn child_at(branch: BlockBytes, index: Int) -> Block {
+fn child_at(branch: [u8], index: Int) -> Block {
   :child(block) = page.value(branch, index) else panic("only a leaf holds files and folders")
   block
 }
 
 pub fn Names.locate(self, pool: Pool, key: Key) -> Spot {
-  root_level = page.level(pool.bytes(@root))
+  root_level = page.level(pool.bytes(@root.place))
   var block = @root, shared_pages = Int(not pool.is_fresh(@root))
   for _ in 0..root_level {
-    branch = pool.bytes(block)
+    branch = pool.bytes(block.place)
     block = child_at(branch, child_index(branch, key))
     shared_pages += Int(not pool.is_fresh(block))
   }
 
-  leaf = pool.bytes(block)
+  leaf = pool.bytes(block.place)
   index = page.first_after(leaf, key)
   if index > 0 and page.key(leaf, index - 1) == key {
     value = page.value(leaf, index - 1)
@@ -57,7 +57,7 @@ pub fn Names.any_in(self, pool: Pool, folder: FolderId, test: fn([u8], Value) ->
 
 // allow(may-not-terminate): each call goes one level down a balanced tree.
 fn any_under(pool: Pool, block: Block, folder: FolderId, test: fn([u8], Value) -> Bool) -> Bool {
-  bytes = pool.bytes(block)
+  bytes = pool.bytes(block.place)
   before_all = Key { folder, name: "" }
   if page.level(bytes) == 0 {
     for index in page.first_after(bytes, before_all)..page.count(bytes) {
@@ -89,11 +89,11 @@ pub fn Names.put(edit self, edit pool: Pool, spot: Spot, key: Key, value: Value)
     return
   }
 
-  @root = pool.make_fresh(@root)
+  @root = pool.make_fresh(@root, :block, page.memory_size)
   right = put_under(edit pool, @root, key, value) else return
 
-  upper = copy pool.bytes(right)
-  left = replace(edit @root, pool.allocate())
+  upper = copy pool.bytes(right.place)
+  left = replace(edit @root, pool.allocate(:block, page.memory_size))
   edit root = pool.edit_bytes(@root)
   page.clear(edit root, page.level(upper) + 1)
   page.append(edit root, Key { folder: FolderId(0), name: "" }, :child(left))
@@ -103,40 +103,41 @@ pub fn Names.put(edit self, edit pool: Pool, spot: Spot, key: Key, value: Value)
 // The block has to be fresh. If it splits, this returns the page that holds its upper half.
 // allow(may-not-terminate): each call goes one level down a balanced tree.
 fn put_under(edit pool: Pool, block: Block, key: Key, value: Value) -> Block? {
-  if page.level(pool.bytes(block)) == 0 {
-    if page.find(pool.bytes(block), key) is some(index) {
+  if page.level(pool.bytes(block.place)) == 0 {
+    if page.find(pool.bytes(block.place), key) is some(index) {
       page.set_value(edit pool.edit_bytes(block), index, value)
       return none
     }
 
-    return insert(edit pool, block, page.first_after(pool.bytes(block), key), key, value)
+    return insert(edit pool, block, page.first_after(pool.bytes(block.place), key), key, value)
   }
 
-  index = child_index(pool.bytes(block), key)
+  index = child_index(pool.bytes(block.place), key)
   right = try put_under(edit pool, fresh_child(edit pool, block, index), key, value)
-  upper = copy pool.bytes(right)
+  upper = copy pool.bytes(right.place)
   insert(edit pool, block, index + 1, page.key(upper, 0), :child(right))
 }
 
 fn fresh_child(edit pool: Pool, parent: Block, index: Int) -> Block {
-  child = pool.make_fresh(child_at(pool.bytes(parent), index))
+  child = pool.make_fresh(child_at(pool.bytes(parent.place), index), :block, page.memory_size)
   page.set_value(edit pool.edit_bytes(parent), index, :child(child))
   child
 }
 
 // If the record doesn't fit, this splits the page and returns its upper half.
 fn insert(edit pool: Pool, block: Block, index: Int, key: Key, value: Value) -> Block? {
-  if page.has_room(pool.bytes(block), key) {
+  if page.has_room(pool.bytes(block.place), key) {
     page.insert(edit pool.edit_bytes(block), index, key, value)
     return none
   }
 
-  full = copy pool.bytes(block)
+  full = copy pool.bytes(block.place)
   half = (page.used(full) + page.space_for(key)) / 2
-  right = pool.allocate()
+  right = pool.allocate(:block, page.memory_size)
   for side in [block, right] { page.clear(edit pool.edit_bytes(side), page.level(full)) }
   for at in 0..=page.count(full) {
-    edit side = pool.edit_bytes(if page.used(pool.bytes(block)) < half { block } else { right })
+    edit side =
+      pool.edit_bytes(if page.used(pool.bytes(block.place)) < half { block } else { right })
     if at == index {
       page.append(edit side, key, value)
     } else {
@@ -151,32 +152,32 @@ fn insert(edit pool: Pool, block: Block, index: Int, key: Key, value: Value) -> 
 // The key has to be there. This allocates no more than the shared pages on the way to it, since
 // pages are merged but never rebalanced, which could lengthen a key above and force a split.
 pub fn Names.remove(edit self, edit pool: Pool, key: Key) {
-  @root = pool.make_fresh(@root)
+  @root = pool.make_fresh(@root, :block, page.memory_size)
   remove_under(edit pool, @root, key)
 
-  while page.level(pool.bytes(@root)) > 0 and page.count(pool.bytes(@root)) == 1 {
-    pool.release(replace(edit @root, child_at(pool.bytes(@root), 0)))
+  while page.level(pool.bytes(@root.place)) > 0 and page.count(pool.bytes(@root.place)) == 1 {
+    pool.release(replace(edit @root, child_at(pool.bytes(@root.place), 0)))
   }
 
-  if page.count(pool.bytes(@root)) == 0 { pool.release(replace(edit @root, zero_block)) }
+  if page.count(pool.bytes(@root.place)) == 0 { pool.release(replace(edit @root, zero_block)) }
 }
 
 // The block has to be fresh.
 // allow(may-not-terminate): each call goes one level down a balanced tree.
 fn remove_under(edit pool: Pool, block: Block, key: Key) {
-  if page.level(pool.bytes(block)) == 0 {
-    index = page.find(pool.bytes(block), key) else panic("the key was located first")
+  if page.level(pool.bytes(block.place)) == 0 {
+    index = page.find(pool.bytes(block.place), key) else panic("the key was located first")
     return page.remove(edit pool.edit_bytes(block), index)
   }
 
-  index = child_index(pool.bytes(block), key)
+  index = child_index(pool.bytes(block.place), key)
   child = fresh_child(edit pool, block, index)
   remove_under(edit pool, child, key)
 
-  if page.count(pool.bytes(child)) == 0 {
+  if page.count(pool.bytes(child.place)) == 0 {
     page.remove(edit pool.edit_bytes(block), index)
     pool.release(child)
-  } else if page.used(pool.bytes(child)) < page.room / 3 {
+  } else if page.used(pool.bytes(child.place)) < page.room / 3 {
     left = [index, index - 1].first_where(left => should_merge(pool, block, left)) else return
     merge(edit pool, block, left, child)
   }
@@ -185,25 +186,26 @@ fn remove_under(edit pool: Pool, block: Block, key: Key) {
 // Says whether a child and the next would fit in one page, with enough to spare that it wouldn't
 // soon split again.
 fn should_merge(pool: Pool, parent: Block, left: Int) -> Bool {
-  branch = pool.bytes(parent)
+  branch = pool.bytes(parent.place)
   if left < 0 or left + 1 >= page.count(branch) { return false }
 
-  upper = pool.bytes(child_at(branch, left + 1))
+  upper = pool.bytes(child_at(branch, left + 1).place)
   growth = page.space_for(lower_bound(branch, left + 1, upper)) - page.space_for(page.key(upper, 0))
-  page.used(pool.bytes(child_at(branch, left))) + page.used(upper) + growth <= page.room * 3 / 4
+  page.used(pool.bytes(child_at(branch, left).place)) + page.used(upper) + growth
+    <= page.room * 3 / 4
 }
 
 // Returns the key that a child's first record needs once it's no longer first in its page.
-fn lower_bound(branch: BlockBytes, index: Int, child: BlockBytes) -> Key {
+fn lower_bound(branch: [u8], index: Int, child: [u8]) -> Key {
   if page.level(child) == 0 { page.key(child, 0) } else { page.key(branch, index) }
 }
 
 // Puts the records of a child and the next into the target, which is a fresh one of the two.
 fn merge(edit pool: Pool, parent: Block, left: Int, target: Block) {
-  branch = pool.bytes(parent)
+  branch = pool.bytes(parent.place)
   (low, high) = (child_at(branch, left), child_at(branch, left + 1))
-  upper = pool.bytes(high)
-  var merged = copy pool.bytes(low)
+  upper = pool.bytes(high.place)
+  var merged = copy pool.bytes(low.place)
   page.append(edit merged, lower_bound(branch, left + 1, upper), page.value(upper, 0))
   for index in 1..page.count(upper) {
     page.append(edit merged, page.key(upper, index), page.value(upper, index))
@@ -224,7 +226,7 @@ fn each_fresh_under(pool: Pool, block: Block, visit: fn(Block)) {
   if not pool.is_fresh(block) { return }
 
   visit(block)
-  bytes = pool.bytes(block)
+  bytes = pool.bytes(block.place)
   for index in 0..page.count(bytes) {
     match page.value(bytes, index) {
       :child(child) => each_fresh_under(pool, child, visit)

@@ -52,7 +52,7 @@ test "a deep tree and its snapshots agree with a Map" (seed: u32) {
       expect pool.used_blocks() <= used_before + spot.shared_pages
     }
 
-    tallest = max(tallest, page.level(pool.bytes(names.root)))
+    tallest = max(tallest, page.level(pool.bytes(names.root.place)))
     if rng.below(300) == 0 {
       pool.take_snapshot("{step}", names.root)
       kept.push((names, model))

@@ -5,10 +5,10 @@
 //   (free space)
 //   heap     the records, with no gaps, at the end of the block
 //
-// A record is a folder (8 bytes), a number (8), a block (4), a kind (1), the size of a name (2) and
-// the name. Numbers are little-endian. A block of zeros is an empty leaf.
+// A record is a folder (8 bytes), a number (8), a block (16), a kind (1), the size of a name (2)
+// and the name. Numbers are little-endian. A block of zeros is an empty leaf.
 
-import ../storage/disk { Block, BlockBytes, block_size, zero_block }
+import ../storage/disk { Block, block_size, zero_block }
 import ./contents { File }
 
 // Three records of this size fit in a page, which leaves room for both halves of any split.
@@ -22,9 +22,13 @@ const slot_size = 2
 
 const number_at = 8
 const block_at = 16
-const kind_at = 20
-const name_size_at = 21
-const name_at = 23
+const kind_at = 32
+const name_size_at = 33
+const name_at = 35
+
+// On the disk a reference takes 4 bytes. It takes 12 more in memory, so a page is larger there.
+const extra_size = 12
+pub const memory_size = 6016
 
 // How many bytes a page has for slots and records.
 pub const room = block_size - slots_at
@@ -37,20 +41,26 @@ pub data Key { folder: FolderId, name: [u8] }
 // A leaf holds files and folders, and every other page holds children.
 pub type Value = file(File) | folder(FolderId) | child(Block)
 
-pub fn level(page: BlockBytes) -> Int { page.load_le16(level_at) }
+pub fn level(page: [u8]) -> Int {
+  if page.is_empty() { 0 } else { page.load_le16(level_at) }
+}
 
-pub fn count(page: BlockBytes) -> Int { page.load_le16(count_at) }
+pub fn count(page: [u8]) -> Int {
+  if page.is_empty() { 0 } else { page.load_le16(count_at) }
+}
 
-fn heap_size(page: BlockBytes) -> Int { page.load_le16(heap_size_at) }
+fn heap_size(page: [u8]) -> Int {
+  if page.is_empty() { 0 } else { page.load_le16(heap_size_at) }
+}
 
-pub fn used(page: BlockBytes) -> Int { slot_size * count(page) + heap_size(page) }
+pub fn used(page: [u8]) -> Int { (slot_size - extra_size) * count(page) + heap_size(page) }
 
 // Returns how much of a page's room a record with this key takes.
-pub fn space_for(key: Key) -> Int { slot_size + name_at + key.name.size }
+pub fn space_for(key: Key) -> Int { slot_size + name_at - extra_size + key.name.size }
 
-pub fn has_room(page: BlockBytes, key: Key) -> Bool { used(page) + space_for(key) <= room }
+pub fn has_room(page: [u8], key: Key) -> Bool { used(page) + space_for(key) <= room }
 
-pub fn clear(edit page: BlockBytes, new_level: Int) {
+pub fn clear(edit page: [u8], new_level: Int) {
   page.store_le16(level_at, u16(new_level))
   page.store_le16(count_at, 0)
   page.store_le16(heap_size_at, 0)
@@ -58,18 +68,18 @@ pub fn clear(edit page: BlockBytes, new_level: Int) {
 
 fn slot_at(index: Int) -> Int { slots_at + slot_size * index }
 
-fn record_at(page: BlockBytes, index: Int) -> Int { page.load_le16(slot_at(index)) }
+fn record_at(page: [u8], index: Int) -> Int { page.load_le16(slot_at(index)) }
 
-pub fn key(page: BlockBytes, index: Int) -> Key {
+pub fn key(page: [u8], index: Int) -> Key {
   at = record_at(page, index)
   name_size = Int(page.load_le16(at + name_size_at))
   Key { folder: FolderId(page.load_le64(at)), name: page[at + name_at..at + name_at + name_size] }
 }
 
-pub fn value(page: BlockBytes, index: Int) -> Value {
+pub fn value(page: [u8], index: Int) -> Value {
   at = record_at(page, index)
   number = page.load_le64(at + number_at)
-  block = Block(page.load_le32(at + block_at))
+  block = Block.load(page, at + block_at)
   match page[at + kind_at] {
     'f' => :file(File { size: Int(number), root: block })
     'd' => :folder(FolderId(number))
@@ -78,7 +88,7 @@ pub fn value(page: BlockBytes, index: Int) -> Value {
   }
 }
 
-pub fn set_value(edit page: BlockBytes, index: Int, new_value: Value) {
+pub fn set_value(edit page: [u8], index: Int, new_value: Value) {
   (kind, number, block): (u8, u64, Block) = match new_value {
     :file(file) => ('f', u64(file.size), file.root)
     :folder(id) => ('d', u64(id), zero_block)
@@ -87,12 +97,12 @@ pub fn set_value(edit page: BlockBytes, index: Int, new_value: Value) {
 
   at = record_at(page, index)
   page.store_le64(at + number_at, number)
-  page.store_le32(at + block_at, u32(block))
+  block.store(edit page, at + block_at)
   page[at + kind_at] = kind
 }
 
 // Returns the index of the first record, from start on, whose key is greater than the one sought.
-pub fn first_after(page: BlockBytes, sought: Key, start: Int = 0) -> Int {
+pub fn first_after(page: [u8], sought: Key, start: Int = 0) -> Int {
   var low = start, high = count(page)
   while low < high {
     middle = (low + high) / 2
@@ -106,16 +116,16 @@ fn Key.is_before(self, other: Key) -> Bool {
   if @folder == other.folder { @name.less(other.name) } else { @folder < other.folder }
 }
 
-pub fn find(page: BlockBytes, sought: Key) -> Int? {
+pub fn find(page: [u8], sought: Key) -> Int? {
   index = first_after(page, sought) - 1
   if index >= 0 and key(page, index) == sought { index } else { none }
 }
 
-pub fn insert(edit page: BlockBytes, index: Int, new_key: Key, new_value: Value) {
+pub fn insert(edit page: [u8], index: Int, new_key: Key, new_value: Value) {
   require 0 <= index <= count(page), has_room(page, new_key)
 
   new_heap_size = heap_size(page) + name_at + new_key.name.size
-  at = block_size - new_heap_size
+  at = memory_size - new_heap_size
   page.copy_items(slot_at(index), slot_at(index + 1), slot_size * (count(page) - index))
   page.store_le16(slot_at(index), u16(at))
   page.store_le16(count_at, u16(count(page) + 1))
@@ -127,16 +137,16 @@ pub fn insert(edit page: BlockBytes, index: Int, new_key: Key, new_value: Value)
   set_value(edit page, index, new_value)
 }
 
-pub fn append(edit page: BlockBytes, new_key: Key, new_value: Value) {
+pub fn append(edit page: [u8], new_key: Key, new_value: Value) {
   insert(edit page, count(page), new_key, new_value)
 }
 
-pub fn remove(edit page: BlockBytes, index: Int) {
+pub fn remove(edit page: [u8], index: Int) {
   require 0 <= index < count(page)
 
   at = record_at(page, index)
   size = name_at + key(page, index).name.size
-  heap_at = block_size - heap_size(page)
+  heap_at = memory_size - heap_size(page)
   left = count(page) - 1
   page.copy_items(heap_at, heap_at + size, at - heap_at)
   page.copy_items(slot_at(index + 1), slot_at(index), slot_size * (left - index))

@@ -11,7 +11,7 @@ type Record { folder: Int, name: List<u8>, value: Value }
 fn Record.key(self) -> Key { Key { folder: FolderId(u64(@folder)), name: @name } }
 
 test "a page agrees with a sorted list" (steps: List<Step>) {
-  var page = [u8(0); block_size], model = List<Record>()
+  var page = [u8(0); memory_size], model = List<Record>()
   for step in steps {
     match step {
       :put(folder, letter, name_size, new_value) => {
@@ -42,7 +42,7 @@ test "a page agrees with a sorted list" (steps: List<Step>) {
 }
 
 test "a page can be filled to its last byte" {
-  var page = [u8(0); block_size]
+  var page = [u8(0); memory_size]
   names = [(1023, 'a'), (1023, 'b'), (1023, 'c'), (921, 'd')].map(((n, c)) => List.filled(n, u8(c)))
   for name in names {
     append(edit page, Key { folder: FolderId(1), name }, :folder(FolderId(2)))

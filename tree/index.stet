@@ -1,0 +1,82 @@
+// The layout of an index: a block of a file's tree that has up to 1,024 children.
+//
+// The block holds its first 16 children itself. The rest are in parts of 32, which it holds
+// instead, so changing one child of a large index copies little. Whatever isn't stored is the zero
+// block.
+
+import ../storage/disk { Block, reference_size, zero_block }
+import ../storage/pool { Pool }
+
+const direct_slots = 16
+const part_slots = 32
+
+// Returns which of an index's own references leads to a child.
+fn position_of(slot: Int) -> Int {
+  if slot < direct_slots { slot } else { direct_slots + (slot - direct_slots) / part_slots }
+}
+
+fn position_in_part(slot: Int) -> Int { (slot - direct_slots) % part_slots }
+
+fn reference_at(pool: Pool, holder: Block, position: Int) -> Block {
+  at = position * reference_size
+  if at < holder.place.size() { Block.load(pool.bytes(holder.place), at) } else { zero_block }
+}
+
+fn reference_count(holder: Block) -> Int { holder.place.size() / reference_size }
+
+pub fn child(pool: Pool, index: Block, slot: Int) -> Block {
+  found = reference_at(pool, index, position_of(slot))
+  if slot < direct_slots { found } else { reference_at(pool, found, position_in_part(slot)) }
+}
+
+// Returns a fresh index with the same children, and room for those up to a slot.
+pub fn make_fresh(edit pool: Pool, index: Block, last_slot: Int) -> Block {
+  size = max(index.place.size(), (position_of(last_slot) + 1) * reference_size)
+  pool.make_fresh(index, :block, size)
+}
+
+// The index has to come from make_fresh.
+pub fn set_child(edit pool: Pool, index: Block, slot: Int, block: Block) {
+  position = position_of(slot)
+  if slot < direct_slots {
+    return block.store(edit pool.edit_bytes(index), position * reference_size)
+  }
+
+  part = pool.make_fresh(reference_at(pool, index, position), :part, part_slots * reference_size)
+  block.store(edit pool.edit_bytes(part), position_in_part(slot) * reference_size)
+  part.store(edit pool.edit_bytes(index), position * reference_size)
+}
+
+// Returns a fresh index without the children after a slot, which have to have been released.
+pub fn truncate(edit pool: Pool, index: Block, last_slot: Int) -> Block {
+  last = position_of(last_slot)
+  release_parts(edit pool, index, max(last + 1, direct_slots))
+  fresh = pool.make_fresh(index, :block, (last + 1) * reference_size)
+  if last_slot >= direct_slots {
+    for slot in last_slot + 1..last_slot + part_slots - position_in_part(last_slot) {
+      set_child(edit pool, fresh, slot, zero_block)
+    }
+  }
+
+  fresh
+}
+
+// Releases an index, but not its children.
+pub fn release(edit pool: Pool, index: Block) {
+  release_parts(edit pool, index, direct_slots)
+  pool.release(index)
+}
+
+fn release_parts(edit pool: Pool, index: Block, start: Int) {
+  for position in start..reference_count(index) {
+    pool.release(reference_at(pool, index, position))
+  }
+}
+
+// Calls visit with each of an index's own parts.
+pub fn each_part(pool: Pool, index: Block, visit: fn(Block)) {
+  for position in direct_slots..reference_count(index) {
+    part = reference_at(pool, index, position)
+    if part != zero_block { visit(part) }
+  }
+}
