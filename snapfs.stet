@@ -10,8 +10,8 @@ import ./storage/disk
 import ./storage/pool { Pool, SnapshotId }
 import ./tree/contents { File, FileSize }
 import ./tree/names { Names }
-import ./tree/page { FolderId, Value }
 import ./tree/paths { as_file, as_folder }
+import ./tree/record { FolderId, Value }
 
 // Space is counted in blocks of this many bytes.
 pub const block_size = disk.block_size
@@ -56,14 +56,18 @@ fn item_of(value: Value) -> Item {
 
 // Returns a folder's entries, in the order of their names' bytes.
 pub fn View.list(self, path: Str) -> List<Entry> fails Problem {
-  var entries = List<Entry>()
-  _ = @names.any_in(@pool, as_folder(paths.value_at(@pool, @names, path)), (name, value) => {
-    text = name.utf8() else panic("a name comes from a Str")
-    entries.push(Entry { name: text, item: item_of(value) })
+  // Every record is asked for before any is read, so that their cache misses overlap.
+  var records = List<disk.Place>()
+  _ = @names.any_in(@pool, as_folder(paths.value_at(@pool, @names, path)), place => {
+    @pool.prefetch(place)
+    records.push(place)
     false
   })
 
-  entries
+  records.map(place => {
+    name = record.name(@pool, place).utf8() else panic("a name comes from a Str")
+    Entry { name, item: item_of(record.value(@pool, place)) }
+  })
 }
 
 // Returns a whole file, with zeros for its holes. Holes let a file be far larger than the disk or
@@ -153,11 +157,11 @@ pub fn FileSystem.remove(edit self, path: Str) fails Problem {
   key = paths.key_for(@pool, @names, path) else fail :is_root
   spot = @names.locate(@pool, key)
   value = spot.value else fail :not_found
-  if value is :folder(id) and @names.any_in(@pool, id, (_, _) => true) { fail :folder_not_empty }
+  if value is :folder(id) and @names.any_in(@pool, id, _ => true) { fail :folder_not_empty }
   @check_space(spot.shared_pages)
 
   if value is :file(file) { file.release(edit @pool) }
-  @names.remove(edit @pool, key)
+  @names.remove(edit @pool, spot)
 }
 
 // Moves a file, or a folder and all that's in it. A file may replace another file, and nothing else
@@ -181,7 +185,7 @@ pub fn FileSystem.rename(edit self, old_path: Str, new_path: Str) fails Problem 
 
   replaced.release(edit @pool)
   @names.put(edit @pool, target, new_key, value)
-  @names.remove(edit @pool, old_key)
+  @names.remove(edit @pool, @names.locate(@pool, old_key))
 }
 
 // Keeps the files as they are now, under a name. It takes no blocks, and touches none.

@@ -7,7 +7,7 @@
 import hint
 
 pub const line_size = 64
-pub const max_size = 8192
+pub const max_size = 4096
 
 const max_lines = max_size / line_size
 const growth = 1 << 16

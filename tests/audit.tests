@@ -4,19 +4,20 @@
 import ../storage/disk { Block, zero_block }
 import ../storage/pool { Pool, is_all_else_free }
 import ../tree/index
-import ../tree/page
+import ../tree/page { Page }
+import ../tree/record { stamped }
 
 fn add_pages(edit found: Set<Block>, pool: Pool, block: Block) {
   if block == zero_block { return }
   add_once(edit found, block)
-  for at in 0..page.count(pool.bytes(block.place)) {
-    match page.value(pool.bytes(block.place), at) {
-      :child(child) => add_pages(edit found, pool, child)
-      :file(file) => {
-        height = [12, 22, 32, 42, 52].count(bits => file.size > 1 << bits)
-        add_contents(edit found, pool, file.root, height)
-      }
-      :folder(_) => {}
+  page = Page(pool, block.place)
+  for row in page.rows() {
+    add_once(edit found, stamped(pool, row.record))
+    if page.level > 0 {
+      add_pages(edit found, pool, stamped(pool, row.child))
+    } else if record.value(pool, row.record) is :file(file) {
+      height = [12, 22, 32, 42, 52].count(bits => file.size > 1 << bits)
+      add_contents(edit found, pool, file.root, height)
     }
   }
 }

@@ -3,73 +3,100 @@
 // A child's key is a lower bound on the keys under it. The first child of a page is the exception:
 // it takes everything below the second, and its own key means nothing.
 
-import ../storage/disk { Block, zero_block }
+import ../storage/disk { Block, Place, zero_block }
 import ../storage/pool { Pool }
-import ./page { FolderId, Key, Value }
+import ./page { Key, Page, Row }
+import ./record { FolderId, Value, stamped }
+
+// Each level takes at least twice as many insertions to reach as the one below.
+const max_levels = 64
 
 pub data Names { root: Block = zero_block }
 
 // What one search found, so that a change can be priced and then made without another. It's only
 // good until the tree changes.
 pub type Spot {
-  pub readonly value: Value?,
-  pub readonly shared_pages: Int,  // How many pages on the way there would have to be copied.
-  possible_splits: Int,
-  leaf: Block,
-  index: Int,
+  pub readonly value: Value? = none,
+  pub readonly shared_pages: Int = 0,  // How many pages on the way there would have to be copied.
+  possible_splits: Int = 0,
+  found: Place = zero_block.place,
+  indexes: [u8; max_levels] = [0; max_levels],  // The row that was taken at each level.
 }
 
 // Returns the most blocks that a put here could allocate.
 pub fn Spot.blocks_to_put(self) -> Int { @shared_pages + @possible_splits }
 
-fn child_index(branch: [u8], key: Key) -> Int { page.first_after(branch, key, 1) - 1 }
+// Searches a tree that isn't empty, and calls visit with each page on the way and the row taken.
+// Returns the key's record.
+inline fn descend(pool: Pool, root: Place, key: Key, visit: fn(Place, Page, Int)) -> Place? {
+  var place = root
+  loop {
+    pool.prefetch(place)
+    here = Page(pool, place)
+    if here.level == 0 {
+      (index, is_found) = here.search(pool, key, 0)
+      visit(place, here, index)
+      return if is_found { here.record(index) } else { none }
+    }
 
-fn child_at(branch: [u8], index: Int) -> Block {
-  :child(block) = page.value(branch, index) else panic("only a leaf holds files and folders")
-  block
+    (after, is_equal) = here.search(pool, key, 1)
+    visit(place, here, after - Int(not is_equal))
+    place = here.child(after - Int(not is_equal))
+  }
+}
+
+// Returns a key's record.
+pub fn Names.find(self, pool: Pool, key: Key) -> Place? {
+  if @root == zero_block { return none }
+  descend(pool, @root.place, key, (_, _, _) => {})
 }
 
 pub fn Names.locate(self, pool: Pool, key: Key) -> Spot {
-  root_level = page.level(pool.bytes(@root.place))
-  var block = @root, shared_pages = Int(not pool.is_fresh(@root))
-  for _ in 0..root_level {
-    branch = pool.bytes(block.place)
-    block = child_at(branch, child_index(branch, key))
-    shared_pages += Int(not pool.is_fresh(block))
+  if @root == zero_block { return Spot { shared_pages: 1 } }
+
+  var spot = Spot {}, levels = 0, has_room = true
+  found = descend(pool, @root.place, key, (place, here, index) => {
+    spot.indexes[here.level] = u8(index)
+    spot.shared_pages += Int(not pool.is_fresh(stamped(pool, place)))
+    levels += 1
+    has_room = here.has_room(key.name.size)
+  })
+
+  if found is some(place) {
+    spot.found = place
+    spot.value = record.value(pool, place)
+  } else if not has_room {
+    // At worst a page splits at every level, and there's a new root above them.
+    spot.possible_splits = levels + 1
   }
 
-  leaf = pool.bytes(block.place)
-  index = page.first_after(leaf, key)
-  if index > 0 and page.key(leaf, index - 1) == key {
-    value = page.value(leaf, index - 1)
-    return Spot { value, shared_pages, possible_splits: 0, leaf: block, index: index - 1 }
-  }
-
-  // At worst a page splits at every level, and there's a new root above them.
-  possible_splits = if page.has_room(leaf, key) { 0 } else { root_level + 2 }
-  Spot { value: none, shared_pages, possible_splits, leaf: block, index }
+  spot
 }
 
-// Tries a folder's entries in order of name, until one passes the test.
-pub fn Names.any_in(self, pool: Pool, folder: FolderId, test: fn([u8], Value) -> Bool) -> Bool {
-  any_under(pool, @root, folder, test)
+// Tries the records of a folder's entries in order of name, until one passes the test.
+pub fn Names.any_in(self, pool: Pool, folder: FolderId, test: fn(Place) -> Bool) -> Bool {
+  if @root == zero_block { return false }
+  (least, greatest) = page.heads_in(folder)
+  pool.prefetch(@root.place)
+  any_under(pool, @root.place, least, greatest, test)
 }
 
 // allow(may-not-terminate): each call goes one level down a balanced tree.
-fn any_under(pool: Pool, block: Block, folder: FolderId, test: fn([u8], Value) -> Bool) -> Bool {
-  bytes = pool.bytes(block.place)
-  before_all = Key { folder, name: "" }
-  if page.level(bytes) == 0 {
-    for index in page.first_after(bytes, before_all)..page.count(bytes) {
-      key = page.key(bytes, index)
-      if key.folder != folder { break }
-      if test(key.name, page.value(bytes, index)) { return true }
+fn any_under(pool: Pool, place: Place, least: u64, greatest: u64, test: fn(Place) -> Bool) -> Bool {
+  here = Page(pool, place)
+  if here.level == 0 {
+    for index in here.first_from(least, 0)..here.count {
+      if here.head(index) > greatest { break }
+      if test(here.record(index)) { return true }
     }
   } else {
-    first = child_index(bytes, before_all)
-    for index in first..page.count(bytes) {
-      if index > first and page.key(bytes, index).folder != folder { break }
-      if any_under(pool, child_at(bytes, index), folder, test) { return true }
+    first = here.first_from(least, 1) - 1
+    pool.prefetch(here.child(first))
+    for index in first..here.count {
+      is_last = index + 1 == here.count or here.head(index + 1) > greatest
+      if not is_last { pool.prefetch(here.child(index + 1)) }
+      if any_under(pool, here.child(index), least, greatest, test) { return true }
+      if is_last { break }
     }
   }
 
@@ -78,160 +105,164 @@ fn any_under(pool: Pool, block: Block, folder: FolderId, test: fn([u8], Value) -
 
 // Adds or replaces the value of the key that was located.
 pub fn Names.put(edit self, edit pool: Pool, spot: Spot, key: Key, value: Value) {
-  if spot.blocks_to_put() == 0 {
-    edit leaf = pool.edit_bytes(spot.leaf)
-    if spot.value is none {
-      page.insert(edit leaf, spot.index, key, value)
-    } else {
-      page.set_value(edit leaf, spot.index, value)
-    }
+  if spot.value is not none {
+    replaced = stamped(pool, spot.found)
+    if pool.is_fresh(replaced) { return record.set_value(edit pool, replaced, value) }
+    pool.release(replaced)
+  }
 
+  row = Row { head: key.head, record: record.create(edit pool, key.name, value) }
+  if @root == zero_block {
+    @root = page.create(edit pool, 0, [row])
     return
   }
 
-  @root = pool.make_fresh(@root, :block, page.memory_size)
-  right = put_under(edit pool, @root, key, value) else return
-
-  upper = copy pool.bytes(right.place)
-  left = replace(edit @root, pool.allocate(:block, page.memory_size))
-  edit root = pool.edit_bytes(@root)
-  page.clear(edit root, page.level(upper) + 1)
-  page.append(edit root, Key { folder: FolderId(0), name: "" }, :child(left))
-  page.append(edit root, page.key(upper, 0), :child(right))
+  (left, right) = put_under(edit pool, @root.place, spot, row)
+  @root = stamped(pool, left)
+  if right is some(upper) {
+    first = Row { head: 0, record: record.create(edit pool, "", :folder(0)), child: left }
+    @root = page.create(edit pool, Page(pool, left).level + 1, [first, row_above(edit pool, upper)])
+  }
 }
 
-// The block has to be fresh. If it splits, this returns the page that holds its upper half.
+// Returns the page that takes this one's place, and its upper half if it was split.
 // allow(may-not-terminate): each call goes one level down a balanced tree.
-fn put_under(edit pool: Pool, block: Block, key: Key, value: Value) -> Block? {
-  if page.level(pool.bytes(block.place)) == 0 {
-    if page.find(pool.bytes(block.place), key) is some(index) {
-      page.set_value(edit pool.edit_bytes(block), index, value)
-      return none
-    }
-
-    return insert(edit pool, block, page.first_after(pool.bytes(block.place), key), key, value)
+fn put_under(edit pool: Pool, place: Place, spot: Spot, row: Row) -> (Place, Place?) {
+  level = Page(pool, place).level
+  index = Int(spot.indexes[level])
+  if level == 0 {
+    if spot.value is none { return insert(edit pool, place, index, row) }
+    return (page.set_record(edit pool, place, index, row.record), none)
   }
 
-  index = child_index(pool.bytes(block.place), key)
-  right = try put_under(edit pool, fresh_child(edit pool, block, index), key, value)
-  upper = copy pool.bytes(right.place)
-  insert(edit pool, block, index + 1, page.key(upper, 0), :child(right))
+  // A page that's fresh has only fresh pages above it, so if it stays put, they're done.
+  child = Page(pool, place).child(index)
+  (left, right) = put_under(edit pool, child, spot, row)
+  upper = right
+    else return (
+      if left == child { place } else { page.set_child(edit pool, place, index, left) },
+      none,
+    )
+
+  branch = page.set_child(edit pool, place, index, left)
+  insert(edit pool, branch, index + 1, row_above(edit pool, upper))
 }
 
-fn fresh_child(edit pool: Pool, parent: Block, index: Int) -> Block {
-  child = pool.make_fresh(child_at(pool.bytes(parent.place), index), :block, page.memory_size)
-  page.set_value(edit pool.edit_bytes(parent), index, :child(child))
-  child
+// Makes the row that leads to a new page from its parent.
+fn row_above(edit pool: Pool, child: Place) -> Row {
+  first = Page(pool, child).row(0)
+  name = copy record.name(pool, first.record)
+  Row { head: first.head, record: record.create(edit pool, name, :folder(0)), child }
 }
 
-// If the record doesn't fit, this splits the page and returns its upper half.
-fn insert(edit pool: Pool, block: Block, index: Int, key: Key, value: Value) -> Block? {
-  if page.has_room(pool.bytes(block.place), key) {
-    page.insert(edit pool.edit_bytes(block), index, key, value)
-    return none
+// If the row doesn't fit, this splits the page and returns both halves.
+fn insert(edit pool: Pool, place: Place, index: Int, row: Row) -> (Place, Place?) {
+  full = Page(pool, place)
+  if full.has_room(record.name_size(row.record)) {
+    return (page.insert(edit pool, place, index, row), none)
   }
 
-  full = copy pool.bytes(block.place)
-  half = (page.used(full) + page.space_for(key)) / 2
-  right = pool.allocate(:block, page.memory_size)
-  for side in [block, right] { page.clear(edit pool.edit_bytes(side), page.level(full)) }
-  for at in 0..=page.count(full) {
-    edit side =
-      pool.edit_bytes(if page.used(pool.bytes(block.place)) < half { block } else { right })
-    if at == index {
-      page.append(edit side, key, value)
-    } else {
-      source = if at < index { at } else { at - 1 }
-      page.append(edit side, page.key(full, source), page.value(full, source))
-    }
+  (level, half) = (full.level, (full.used() + row.space()) / 2)
+  var rows = full.rows(), middle = 0, used = 0
+  rows.insert(index, row)
+  while used < half {
+    used += rows[middle].space()
+    middle += 1
   }
 
-  right
+  record.release(edit pool, place)
+  left = page.create(edit pool, level, rows[..middle])
+  (left.place, page.create(edit pool, level, rows[middle..]).place)
 }
 
-// The key has to be there. This allocates no more than the shared pages on the way to it, since
-// pages are merged but never rebalanced, which could lengthen a key above and force a split.
-pub fn Names.remove(edit self, edit pool: Pool, key: Key) {
-  @root = pool.make_fresh(@root, :block, page.memory_size)
-  remove_under(edit pool, @root, key)
+// Removes the key that was found. This allocates no more than the shared pages on the way to it,
+// since pages are merged but never rebalanced, which could lengthen a key above and force a split.
+pub fn Names.remove(edit self, edit pool: Pool, spot: Spot) {
+  require spot.value is not none
 
-  while page.level(pool.bytes(@root.place)) > 0 and page.count(pool.bytes(@root.place)) == 1 {
-    pool.release(replace(edit @root, child_at(pool.bytes(@root.place), 0)))
+  var root = remove_under(edit pool, @root.place, spot)
+  while Page(pool, root).level > 0 and Page(pool, root).count == 1 {
+    only = Page(pool, root).row(0)
+    record.release(edit pool, only.record)
+    record.release(edit pool, replace(edit root, only.child))
   }
 
-  if page.count(pool.bytes(@root.place)) == 0 { pool.release(replace(edit @root, zero_block)) }
+  @root = stamped(pool, root)
+  if Page(pool, root).count == 0 { pool.release(replace(edit @root, zero_block)) }
 }
 
-// The block has to be fresh.
+// Returns the fresh page that takes this one's place.
 // allow(may-not-terminate): each call goes one level down a balanced tree.
-fn remove_under(edit pool: Pool, block: Block, key: Key) {
-  if page.level(pool.bytes(block.place)) == 0 {
-    index = page.find(pool.bytes(block.place), key) else panic("the key was located first")
-    return page.remove(edit pool.edit_bytes(block), index)
+fn remove_under(edit pool: Pool, place: Place, spot: Spot) -> Place {
+  level = Page(pool, place).level
+  index = Int(spot.indexes[level])
+  if level == 0 { return remove_row(edit pool, place, index) }
+
+  child = remove_under(edit pool, Page(pool, place).child(index), spot)
+  if Page(pool, child).count == 0 {
+    record.release(edit pool, child)
+    return remove_row(edit pool, place, index)
   }
 
-  index = child_index(pool.bytes(block.place), key)
-  child = fresh_child(edit pool, block, index)
-  remove_under(edit pool, child, key)
+  branch = page.set_child(edit pool, place, index, child)
+  if Page(pool, child).used() >= page.room / 3 { return branch }
+  left = [index, index - 1].first_where(left => should_merge(pool, branch, left)) else return branch
+  merge(edit pool, branch, left)
+}
 
-  if page.count(pool.bytes(child.place)) == 0 {
-    page.remove(edit pool.edit_bytes(block), index)
-    pool.release(child)
-  } else if page.used(pool.bytes(child.place)) < page.room / 3 {
-    left = [index, index - 1].first_where(left => should_merge(pool, block, left)) else return
-    merge(edit pool, block, left, child)
-  }
+fn remove_row(edit pool: Pool, place: Place, index: Int) -> Place {
+  record.release(edit pool, Page(pool, place).record(index))
+  page.remove(edit pool, place, index)
 }
 
 // Says whether a child and the next would fit in one page, with enough to spare that it wouldn't
 // soon split again.
-fn should_merge(pool: Pool, parent: Block, left: Int) -> Bool {
-  branch = pool.bytes(parent.place)
-  if left < 0 or left + 1 >= page.count(branch) { return false }
+fn should_merge(pool: Pool, parent: Place, left: Int) -> Bool {
+  branch = Page(pool, parent)
+  if left < 0 or left + 1 >= branch.count { return false }
 
-  upper = pool.bytes(child_at(branch, left + 1).place)
-  growth = page.space_for(lower_bound(branch, left + 1, upper)) - page.space_for(page.key(upper, 0))
-  page.used(pool.bytes(child_at(branch, left).place)) + page.used(upper) + growth
-    <= page.room * 3 / 4
+  upper = Page(pool, branch.child(left + 1))
+  growth = if upper.level == 0 { 0 } else { branch.row(left + 1).space() - upper.row(0).space() }
+  Page(pool, branch.child(left)).used() + upper.used() + growth <= page.room * 3 / 4
 }
 
-// Returns the key that a child's first record needs once it's no longer first in its page.
-fn lower_bound(branch: [u8], index: Int, child: [u8]) -> Key {
-  if page.level(child) == 0 { page.key(child, 0) } else { page.key(branch, index) }
-}
+// Replaces a child and the next, of which one is fresh, with one page. Returns the parent.
+fn merge(edit pool: Pool, parent: Place, left: Int) -> Place {
+  (low, high) = (Page(pool, parent).row(left), Page(pool, parent).row(left + 1))
+  level = Page(pool, low.child).level
+  var rows = Page(pool, high.child).rows(), dropped = high.record
 
-// Puts the records of a child and the next into the target, which is a fresh one of the two.
-fn merge(edit pool: Pool, parent: Block, left: Int, target: Block) {
-  branch = pool.bytes(parent.place)
-  (low, high) = (child_at(branch, left), child_at(branch, left + 1))
-  upper = pool.bytes(high.place)
-  var merged = copy pool.bytes(low.place)
-  page.append(edit merged, lower_bound(branch, left + 1, upper), page.value(upper, 0))
-  for index in 1..page.count(upper) {
-    page.append(edit merged, page.key(upper, index), page.value(upper, index))
+  // A branch's first row needs a real key once it's no longer first, so it takes its parent's.
+  if level > 0 {
+    dropped = rows[0].record
+    rows[0] = Row { ..high, child: rows[0].child }
   }
 
-  pool.edit_bytes(target).copy_from(merged)
-  pool.release(if target == low { high } else { low })
-  page.set_value(edit pool.edit_bytes(parent), left, :child(target))
-  page.remove(edit pool.edit_bytes(parent), left + 1)
+  rows = Page(pool, low.child).rows() + rows
+  for place in [dropped, low.child, high.child] { record.release(edit pool, place) }
+  merged = page.create(edit pool, level, rows)
+  page.remove(edit pool, page.set_child(edit pool, parent, left, merged.place), left + 1)
 }
 
-// Calls visit with each page, and each block of a file, that no snapshot holds. It skips all that's
-// under any other, so it only looks at what has changed since the newest snapshot.
-pub fn Names.each_fresh(self, pool: Pool, visit: fn(Block)) { each_fresh_under(pool, @root, visit) }
+// Calls visit with each block and part that no snapshot holds. It skips all that's under any other,
+// so it only looks at what has changed since the newest snapshot.
+pub fn Names.each_fresh(self, pool: Pool, visit: fn(Block)) {
+  if @root != zero_block { each_fresh_under(pool, @root.place, visit) }
+}
 
 // allow(may-not-terminate): each call goes one level down a balanced tree.
-fn each_fresh_under(pool: Pool, block: Block, visit: fn(Block)) {
-  if not pool.is_fresh(block) { return }
+fn each_fresh_under(pool: Pool, place: Place, visit: fn(Block)) {
+  if not pool.is_fresh(stamped(pool, place)) { return }
 
-  visit(block)
-  bytes = pool.bytes(block.place)
-  for index in 0..page.count(bytes) {
-    match page.value(bytes, index) {
-      :child(child) => each_fresh_under(pool, child, visit)
-      :file(file) => file.each_fresh(pool, visit)
-      :folder(_) => {}
-    }
+  visit(stamped(pool, place))
+  here = Page(pool, place)
+  for index in 0..here.count { pool.prefetch(here.record(index)) }
+  for index in 0..here.count {
+    if here.level > 0 { each_fresh_under(pool, here.child(index), visit) }
+
+    entry = stamped(pool, here.record(index))
+    if not pool.is_fresh(entry) { continue }
+    visit(entry)
+    if record.value(pool, entry.place) is :file(file) { file.each_fresh(pool, visit) }
   }
 }

@@ -1,4 +1,5 @@
 import random
+import ../storage/pool { is_all_else_free }
 import ./contents { File }
 
 type Model = Map<(Int, Text), Int>
@@ -12,7 +13,7 @@ fn random_name(edit rng: random.Rng) -> Text {
   "{number}".pad_end(sizes[number % sizes.size], '_')
 }
 
-fn key_of(folder: Int, name: Str) -> Key { Key { folder: FolderId(u64(folder)), name: name.bytes } }
+fn key_of(folder: Int, name: Str) -> Key { Key(folder, name) }
 
 fn value_of(number: Int) -> Value { :file(File { size: number }) }
 
@@ -23,8 +24,8 @@ fn expect_same(names: Names, pool: Pool, model: Model) {
 
   for folder in 0..folders {
     var listed = List<Text>()
-    _ = names.any_in(pool, FolderId(u64(folder)), (name, _) => {
-      listed.push(name.utf8_lossy())
+    _ = names.any_in(pool, folder, place => {
+      listed.push(record.name(pool, place).utf8_lossy())
       false
     })
 
@@ -48,11 +49,11 @@ test "a deep tree and its snapshots agree with a Map" (seed: u32) {
       model[(folder, name)] = step
       expect pool.used_blocks() <= used_before + spot.blocks_to_put()
     } else if model.swap_remove((folder, name)) is not none {
-      names.remove(edit pool, key)
+      names.remove(edit pool, spot)
       expect pool.used_blocks() <= used_before + spot.shared_pages
     }
 
-    tallest = max(tallest, page.level(pool.bytes(names.root.place)))
+    if names.root != zero_block { tallest = max(tallest, Page(pool, names.root.place).level) }
     if rng.below(300) == 0 {
       pool.take_snapshot("{step}", names.root)
       kept.push((names, model))
@@ -63,9 +64,13 @@ test "a deep tree and its snapshots agree with a Map" (seed: u32) {
   expect_same(names, pool, model)
   for (old_names, old_model) in kept { expect_same(old_names, pool, old_model) }
 
-  for (folder, name), _ in model { names.remove(edit pool, key_of(folder, name)) }
+  for (folder, name), _ in model {
+    names.remove(edit pool, names.locate(pool, key_of(folder, name)))
+  }
+
   for name in pool.snapshot_names() { pool.delete_snapshot(try pool.find_snapshot(name)) }
   expect names.root == zero_block and pool.used_blocks() == 0
+  expect is_all_else_free(pool, [])
 }
 
 test "a tree that loses most of its names gives back most of its pages" {
@@ -77,7 +82,7 @@ test "a tree that loses most of its names gives back most of its pages" {
 
   expect pool.used_blocks() > 45
   for number, name in all {
-    if number % 50 != 0 { names.remove(edit pool, key_of(0, name)) }
+    if number % 50 != 0 { names.remove(edit pool, names.locate(pool, key_of(0, name))) }
   }
 
   expect pool.used_blocks() <= 4

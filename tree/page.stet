@@ -1,161 +1,198 @@
-// The layout of one block of the name tree: a sorted row of records of different sizes.
+// One block of the name tree: a sorted list of rows, each of which leads to a record.
 //
-//   header   level, count and heap size, 2 bytes each
-//   slots    where each record starts, 2 bytes each, in the order of their keys
-//   (free space)
-//   heap     the records, with no gaps, at the end of the block
+//   header   birth time (8 bytes), then level, count and space used (2 each), padded to 16
+//   rows     the head of a key (8) and its record's place (8), and in a branch a child's place (8)
 //
-// A record is a folder (8 bytes), a number (8), a block (16), a kind (1), the size of a name (2)
-// and the name. Numbers are little-endian. A block of zeros is an empty leaf.
+// On the disk a row counts as if its record were in the page, and that's what decides when a page
+// is full. Only the name of a branch's record means anything.
 
-import ../storage/disk { Block, block_size, zero_block }
-import ./contents { File }
+import ../storage/disk { Block, Place, block_size, zero_block }
+import ../storage/pool { Pool }
+import ./record { FolderId }
 
-// Three records of this size fit in a page, which leaves room for both halves of any split.
-pub const max_name_size = 1023
+const level_at = 8
+const count_at = 10
+const used_at = 12
+const rows_at = 16
+const record_at = 8
+const child_at = 16
 
-const level_at = 0
-const count_at = 2
-const heap_size_at = 4
-const slots_at = 6
-const slot_size = 2
+// How many bytes of the disk a page has for rows, and how many a row takes besides its name.
+pub const room = block_size - 6
+const row_space = 25
 
-const number_at = 8
-const block_at = 16
-const kind_at = 32
-const name_size_at = 33
-const name_at = 35
+// Keys are ordered by folder and then by name, so a folder's entries are side by side. The head is
+// a number that sorts the same way, so a search only reads names when heads tie. From the top, its
+// bits are the width of the folder's id (6), that id, and as much of the name as there's room for.
+pub data Key { head: u64, name: [u8] }
 
-// On the disk a reference takes 4 bytes. It takes 12 more in memory, so a page is larger there.
-const extra_size = 12
-pub const memory_size = 6016
-
-// How many bytes a page has for slots and records.
-pub const room = block_size - slots_at
-
-pub type FolderId = distinct u64
-
-// Keys are ordered by folder and then by name, so a folder's entries are side by side.
-pub data Key { folder: FolderId, name: [u8] }
-
-// A leaf holds files and folders, and every other page holds children.
-pub type Value = file(File) | folder(FolderId) | child(Block)
-
-pub fn level(page: [u8]) -> Int {
-  if page.is_empty() { 0 } else { page.load_le16(level_at) }
+pub fn Key.new(folder: FolderId, name: [u8]) -> Key {
+  (first, _) = heads_in(folder)
+  Key { head: first | (name.load_le64_padded().swap_bytes() >> (6 + folder.bit_width())), name }
 }
 
-pub fn count(page: [u8]) -> Int {
-  if page.is_empty() { 0 } else { page.load_le16(count_at) }
+// Returns the least and the greatest head that a name in a folder can have.
+pub fn heads_in(folder: FolderId) -> (u64, u64) {
+  name_bits = 58 - folder.bit_width()
+  first = (u64(folder.bit_width()) << 58) | (u64(folder) << name_bits)
+  (first, first | ((u64(1) << name_bits) - 1))
 }
 
-fn heap_size(page: [u8]) -> Int {
-  if page.is_empty() { 0 } else { page.load_le16(heap_size_at) }
+pub data Row { head: u64, record: Place, child: Place = zero_block.place }
+
+pub fn space_for(name_size: Int) -> Int { row_space + name_size }
+
+pub fn Row.space(self) -> Int { space_for(record.name_size(@record)) }
+
+fn row_size(level: Int) -> Int {
+  if level == 0 { 16 } else { 24 }
 }
 
-pub fn used(page: [u8]) -> Int { (slot_size - extra_size) * count(page) + heap_size(page) }
+// Reads a page.
+pub type Page { bytes: [u8], pub readonly level: Int, pub readonly count: Int }
 
-// Returns how much of a page's room a record with this key takes.
-pub fn space_for(key: Key) -> Int { slot_size + name_at - extra_size + key.name.size }
-
-pub fn has_room(page: [u8], key: Key) -> Bool { used(page) + space_for(key) <= room }
-
-pub fn clear(edit page: [u8], new_level: Int) {
-  page.store_le16(level_at, u16(new_level))
-  page.store_le16(count_at, 0)
-  page.store_le16(heap_size_at, 0)
+pub inline fn Page.new(pool: Pool, place: Place) -> Page {
+  bytes = pool.bytes(place)
+  Page { bytes, level: bytes.load_le16(level_at), count: bytes.load_le16(count_at) }
 }
 
-fn slot_at(index: Int) -> Int { slots_at + slot_size * index }
+pub fn Page.used(self) -> Int { @bytes.load_le16(used_at) }
 
-fn record_at(page: [u8], index: Int) -> Int { page.load_le16(slot_at(index)) }
+pub fn Page.has_room(self, name_size: Int) -> Bool { @used() + space_for(name_size) <= room }
 
-pub fn key(page: [u8], index: Int) -> Key {
-  at = record_at(page, index)
-  name_size = Int(page.load_le16(at + name_size_at))
-  Key { folder: FolderId(page.load_le64(at)), name: page[at + name_at..at + name_at + name_size] }
+fn row_at(level: Int, index: Int) -> Int { rows_at + row_size(level) * index }
+
+pub fn Page.head(self, index: Int) -> u64 { @bytes.load_le64(row_at(@level, index)) }
+
+pub fn Page.record(self, index: Int) -> Place {
+  Place { bits: @bytes.load_le64(row_at(@level, index) + record_at) }
 }
 
-pub fn value(page: [u8], index: Int) -> Value {
-  at = record_at(page, index)
-  number = page.load_le64(at + number_at)
-  block = Block.load(page, at + block_at)
-  match page[at + kind_at] {
-    'f' => :file(File { size: Int(number), root: block })
-    'd' => :folder(FolderId(number))
-    'c' => :child(block)
-    else => panic("a record's kind comes from set_value")
-  }
+pub fn Page.child(self, index: Int) -> Place {
+  Place { bits: @bytes.load_le64(row_at(@level, index) + child_at) }
 }
 
-pub fn set_value(edit page: [u8], index: Int, new_value: Value) {
-  (kind, number, block): (u8, u64, Block) = match new_value {
-    :file(file) => ('f', u64(file.size), file.root)
-    :folder(id) => ('d', u64(id), zero_block)
-    :child(child) => ('c', 0, child)
-  }
-
-  at = record_at(page, index)
-  page.store_le64(at + number_at, number)
-  block.store(edit page, at + block_at)
-  page[at + kind_at] = kind
+pub fn Page.row(self, index: Int) -> Row {
+  child = if @level == 0 { zero_block.place } else { @child(index) }
+  Row { head: @head(index), record: @record(index), child }
 }
 
-// Returns the index of the first record, from start on, whose key is greater than the one sought.
-pub fn first_after(page: [u8], sought: Key, start: Int = 0) -> Int {
-  var low = start, high = count(page)
-  while low < high {
-    middle = (low + high) / 2
-    if sought.is_before(key(page, middle)) { high = middle } else { low = middle + 1 }
+pub fn Page.rows(self) -> List<Row> { List.filled_by(@count, index => @row(index)) }
+
+// Returns the index of the first row, from start on, whose head isn't less than the one sought.
+pub inline fn Page.first_from(self, head: u64, start: Int) -> Int {
+  // The steps don't depend on the heads, so there's no branch to mispredict.
+  var low = start, left = @count - start
+  while left > 0 {
+    half = left >> 1
+    low += (left - half) & -Int(@head(low + half) < head)
+    left = half
   }
 
   low
 }
 
-fn Key.is_before(self, other: Key) -> Bool {
-  if @folder == other.folder { @name.less(other.name) } else { @folder < other.folder }
-}
+// Returns the index of the first row, from start on, whose key isn't less than the one sought, and
+// whether it's equal.
+pub inline fn Page.search(self, pool: Pool, key: Key, start: Int) -> (Int, Bool) {
+  low = @first_from(key.head, start)
+  var high = low
+  while high < @count and @head(high) == key.head { high += 1 }
 
-pub fn find(page: [u8], sought: Key) -> Int? {
-  index = first_after(page, sought) - 1
-  if index >= 0 and key(page, index) == sought { index } else { none }
-}
-
-pub fn insert(edit page: [u8], index: Int, new_key: Key, new_value: Value) {
-  require 0 <= index <= count(page), has_room(page, new_key)
-
-  new_heap_size = heap_size(page) + name_at + new_key.name.size
-  at = memory_size - new_heap_size
-  page.copy_items(slot_at(index), slot_at(index + 1), slot_size * (count(page) - index))
-  page.store_le16(slot_at(index), u16(at))
-  page.store_le16(count_at, u16(count(page) + 1))
-  page.store_le16(heap_size_at, u16(new_heap_size))
-
-  page.store_le64(at, u64(new_key.folder))
-  page.store_le16(at + name_size_at, u16(new_key.name.size))
-  page[at + name_at..at + name_at + new_key.name.size].copy_from(new_key.name)
-  set_value(edit page, index, new_value)
-}
-
-pub fn append(edit page: [u8], new_key: Key, new_value: Value) {
-  insert(edit page, count(page), new_key, new_value)
-}
-
-pub fn remove(edit page: [u8], index: Int) {
-  require 0 <= index < count(page)
-
-  at = record_at(page, index)
-  size = name_at + key(page, index).name.size
-  heap_at = memory_size - heap_size(page)
-  left = count(page) - 1
-  page.copy_items(heap_at, heap_at + size, at - heap_at)
-  page.copy_items(slot_at(index + 1), slot_at(index), slot_size * (left - index))
-  page.store_le16(count_at, u16(left))
-  page.store_le16(heap_size_at, u16(heap_size(page) - size))
-
-  // The records below the gap have moved up to close it.
-  for other in 0..left {
-    start = record_at(page, other)
-    page.store_le16(slot_at(other), u16(start + size * Int(start < at)))
+  // Reading a record is a cache miss, and a name of another size needn't be read.
+  if high - low <= 8 {
+    for index in low..high {
+      if record.name_size(@record(index)) == key.name.size
+          and record.name(pool, @record(index)) == key.name {
+        return (index, true)
+      }
+    }
   }
+
+  if low == high { (low, false) } else { @search_names(pool, key.name, low, high) }
+}
+
+fn Page.search_names(self, pool: Pool, name: [u8], start: Int, end: Int) -> (Int, Bool) {
+  var low = start, high = end
+  while low < high {
+    if high - low <= 16 {
+      for index in low..high { pool.prefetch(@record(index)) }
+    }
+
+    middle = (low + high) / 2
+    if record.name(pool, @record(middle)).less(name) { low = middle + 1 } else { high = middle }
+  }
+
+  (low, low < end and record.name(pool, @record(low)) == name)
+}
+
+// Returns a fresh page with these rows.
+pub fn create(edit pool: Pool, level: Int, rows: [Row]) -> Block {
+  page = pool.allocate(:block, row_at(level, rows.size))
+  edit bytes = pool.edit_bytes(page)
+  bytes.store_le64(0, u64(page.birth))
+  bytes.store_le16(level_at, u16(level))
+  bytes.store_le16(count_at, u16(rows.size))
+  bytes.store_le16(used_at, u16(rows.sum(row => row.space())))
+  for index, row in rows { store_row(edit bytes, level, index, row) }
+  page
+}
+
+fn store_row(edit bytes: [u8], level: Int, index: Int, row: Row) {
+  bytes.store_le64(row_at(level, index), row.head)
+  bytes.store_le64(row_at(level, index) + record_at, row.record.bits)
+  if level > 0 {
+    bytes.store_le64(row_at(level, index) + child_at, row.child.bits)
+  }
+}
+
+// This and the edits below return the fresh page that takes the old one's place.
+fn make_fresh(edit pool: Pool, place: Place, size: Int) -> Block {
+  page = pool.make_fresh(record.stamped(pool, place), :block, size)
+  pool.edit_bytes(page).store_le64(0, u64(page.birth))
+  page
+}
+
+// The new record has to have the old one's name.
+pub fn set_record(edit pool: Pool, leaf: Place, index: Int, new_record: Place) -> Place {
+  page = make_fresh(edit pool, leaf, leaf.size())
+  pool.edit_bytes(page).store_le64(row_at(0, index) + record_at, new_record.bits)
+  page.place
+}
+
+pub fn set_child(edit pool: Pool, branch: Place, index: Int, child: Place) -> Place {
+  page = make_fresh(edit pool, branch, branch.size())
+  pool.edit_bytes(page).store_le64(row_at(1, index) + child_at, child.bits)
+  page.place
+}
+
+pub fn insert(edit pool: Pool, place: Place, index: Int, row: Row) -> Place {
+  before = Page(pool, place)
+  (level, count, used) = (before.level, before.count, before.used() + row.space())
+  if used > room { panic("a page is split before it overflows") }
+
+  page = make_fresh(edit pool, place, row_at(level, count + 1))
+  edit bytes = pool.edit_bytes(page)
+  bytes.copy_items(
+    row_at(level, index),
+    row_at(level, index + 1),
+    row_size(level) * (count - index),
+  )
+  store_row(edit bytes, level, index, row)
+  bytes.store_le16(count_at, u16(count + 1))
+  bytes.store_le16(used_at, u16(used))
+  page.place
+}
+
+// It doesn't release what the row leads to.
+pub fn remove(edit pool: Pool, place: Place, index: Int) -> Place {
+  before = Page(pool, place)
+  (level, left, used) = (before.level, before.count - 1, before.used() - before.row(index).space())
+
+  page = make_fresh(edit pool, place, place.size())
+  edit bytes = pool.edit_bytes(page)
+  bytes.copy_items(row_at(level, index + 1), row_at(level, index), row_size(level) * (left - index))
+  bytes.store_le16(count_at, u16(left))
+  bytes.store_le16(used_at, u16(used))
+  pool.make_fresh(page, :block, row_at(level, left)).place
 }

@@ -4,9 +4,10 @@ import ../problem { Problem }
 import ../storage/pool { Pool }
 import ./contents { File }
 import ./names { Names }
-import ./page { FolderId, Key, Value, max_name_size }
+import ./page { Key }
+import ./record { FolderId, Value, max_name_size }
 
-pub const root_folder = FolderId(0)
+pub const root_folder: FolderId = 0
 
 // Returns the key of a path's last name, which needn't exist yet, or none for the root folder.
 pub fn key_for(pool: Pool, names: Names, path: Str) -> Key? fails Problem {
@@ -17,14 +18,14 @@ pub fn key_for(pool: Pool, names: Names, path: Str) -> Key? fails Problem {
     if name.is_empty() { continue }
 
     folder = if key is some(parent) {
-      as_folder(names.locate(pool, parent).value)
+      as_folder(value_of(pool, names, parent))
     } else {
       root_folder
     }
 
     if name == "." or name == ".." { fail :invalid_name }
     if name.size > max_name_size { fail :name_too_long }
-    key = Key { folder, name }
+    key = Key(folder, name)
   }
 
   key
@@ -32,7 +33,11 @@ pub fn key_for(pool: Pool, names: Names, path: Str) -> Key? fails Problem {
 
 pub fn value_at(pool: Pool, names: Names, path: Str) -> Value? fails Problem {
   key = key_for(pool, names, path) else return Value.folder(root_folder)
-  names.locate(pool, key).value
+  value_of(pool, names, key)
+}
+
+fn value_of(pool: Pool, names: Names, key: Key) -> Value? {
+  record.value(pool, try names.find(pool, key))
 }
 
 pub fn as_folder(value: Value?) -> FolderId fails Problem {
