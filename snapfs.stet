@@ -9,8 +9,9 @@ import ./problem
 import ./storage/disk
 import ./storage/pool { Pool, SnapshotId }
 import ./tree/contents { File, FileSize }
-import ./tree/names { Names }
-import ./tree/paths { as_file, as_folder }
+import ./tree/folder_cache { FolderCache }
+import ./tree/names { Names, Spot }
+import ./tree/paths { Target, Version, as_file }
 import ./tree/record { FolderId, Value }
 
 // Space is counted in blocks of this many bytes.
@@ -24,17 +25,22 @@ pub type Item = file(Int) | folder
 pub data Entry { name: Text, item: Item }
 
 // It's unique so that a whole disk is never copied by accident.
-pub unique type FileSystem { pool: Pool, names: Names, last_folder: FolderId }
+pub unique type FileSystem { pool: Pool, names: Names, cache: FolderCache, last_folder: FolderId }
   claim every pub method {
     if fails { identical(self, old self) }
   }
 
 // Reads one version of the files. It borrows the file system, which can't change while it's in use.
-pub type View { pool: read Pool, names: Names }
+pub type View { version: Version }
 
 // Makes an empty file system with room for this many blocks. It takes memory only as it fills.
 pub fn FileSystem.new(capacity: Capacity) -> FileSystem {
-  FileSystem { pool: Pool.new(capacity), names: Names {}, last_folder: paths.root_folder }
+  FileSystem {
+    pool: Pool.new(capacity),
+    names: Names {},
+    cache: FolderCache.new(),
+    last_folder: record.root_folder,
+  }
 }
 
 pub fn FileSystem.free_blocks(self) -> Int { @pool.free_blocks() }
@@ -42,11 +48,15 @@ pub fn FileSystem.free_blocks(self) -> Int { @pool.free_blocks() }
 pub fn FileSystem.used_blocks(self) -> Int { @pool.used_blocks() }
 
 // Returns the files as they are now.
-pub fn FileSystem.live(self) -> View { View { pool: @pool, names: @names } }
+pub fn FileSystem.live(self) -> View { View { version: @live_version() } }
+
+fn FileSystem.live_version(self) -> Version {
+  Version { pool: @pool, cache: @cache, names: @names, time: @pool.now }
+}
 
 // Returns what's at a path, or none if nothing is.
 pub fn View.stat(self, path: Str) -> Item? fails Problem {
-  value = paths.value_at(@pool, @names, path) catch :not_found | :not_a_folder { none }
+  value = @version.value_at(path) catch :not_found | :not_a_folder { none }
   item_of(try value)
 }
 
@@ -58,15 +68,15 @@ fn item_of(value: Value) -> Item {
 pub fn View.list(self, path: Str) -> List<Entry> fails Problem {
   // Every record is asked for before any is read, so that their cache misses overlap.
   var records = List<disk.Place>()
-  _ = @names.any_in(@pool, as_folder(paths.value_at(@pool, @names, path)), place => {
-    @pool.prefetch(place)
+  _ = @version.names.any_in(@version.pool, @version.folder_at(path), place => {
+    @version.pool.prefetch(place)
     records.push(place)
     false
   })
 
   records.map(place => {
-    name = record.name(@pool, place).utf8() else panic("a name comes from a Str")
-    Entry { name, item: item_of(record.value(@pool, place)) }
+    name = record.name(@version.pool, place).utf8() else panic("a name comes from a Str")
+    Entry { name, item: item_of(record.value(@version.pool, place)) }
   })
 }
 
@@ -74,24 +84,24 @@ pub fn View.list(self, path: Str) -> List<Entry> fails Problem {
 // memory, so if someone else chose its size, pass max_size or use read_at.
 pub fn View.read(self, path: Str, max_size: Int = contents.max_file_size) -> List<u8>
     fails Problem {
-  file = as_file(paths.value_at(@pool, @names, path))
+  file = as_file(@version.value_at(path))
   if file.size > max_size { fail :too_large }
 
   var bytes = List<u8>()
   bytes.reserve_exact(file.size)
-  file.each_piece(@pool, 0, file.size, piece => bytes.extend(piece))
+  file.each_piece(@version.pool, 0, file.size, piece => bytes.extend(piece))
   bytes
 }
 
 // Fills a buffer from an offset in a file, and returns how many bytes it read. That's less than the
 // buffer's size only at the end of the file.
 pub fn View.read_at(self, path: Str, offset: Int, edit buffer: [u8]) -> Int fails Problem {
-  file = as_file(paths.value_at(@pool, @names, path))
+  file = as_file(@version.value_at(path))
   start = FileSize.of(offset) else fail :out_of_range
   if start >= file.size { return 0 }
 
   var count = 0
-  file.each_piece(@pool, start, min(buffer.size, file.size - start), piece => {
+  file.each_piece(@version.pool, start, min(buffer.size, file.size - start), piece => {
     buffer[count..count + piece.size].copy_from(piece)
     count += piece.size
   })
@@ -101,8 +111,8 @@ pub fn View.read_at(self, path: Str, offset: Int, edit buffer: [u8]) -> Int fail
 
 // Creates a file, or replaces all that it holds.
 pub fn FileSystem.write(edit self, path: Str, bytes: [u8]) fails Problem {
-  key = paths.key_for(@pool, @names, path) else fail :is_a_folder
-  spot = @names.locate(@pool, key)
+  target = @live_version().target(path) else fail :is_a_folder
+  spot = @names.locate(@pool, target.key)
   replaced = if spot.value is none { File {} } else { as_file(spot.value) }
 
   // The old contents go first, so the new ones can use any blocks that this frees.
@@ -112,80 +122,90 @@ pub fn FileSystem.write(edit self, path: Str, bytes: [u8]) fails Problem {
 
   replaced.release(edit @pool)
   file.write(edit @pool, 0, bytes)
-  @names.put(edit @pool, spot, key, :file(file))
+  @put(spot, target, :file(file))
 }
 
 // Writes into a file that exists. Any gap after its old end reads as zeros, and takes no space.
 pub fn FileSystem.write_at(edit self, path: Str, offset: Int, bytes: [u8]) fails Problem {
-  key = paths.key_for(@pool, @names, path) else fail :is_a_folder
-  spot = @names.locate(@pool, key)
+  target = @live_version().target(path) else fail :is_a_folder
+  spot = @names.locate(@pool, target.key)
   var file = as_file(spot.value)
   if not 0 <= offset <= contents.max_file_size - bytes.size { fail :out_of_range }
   if bytes.is_empty() { return }
   @check_space(spot.blocks_to_put() + file.blocks_to_write(@pool, offset, bytes.size))
 
   file.write(edit @pool, offset, bytes)
-  @names.put(edit @pool, spot, key, :file(file))
+  @put(spot, target, :file(file))
 }
 
 // Cuts a file short, or lengthens it with zeros.
 pub fn FileSystem.resize(edit self, path: Str, size: Int) fails Problem {
-  key = paths.key_for(@pool, @names, path) else fail :is_a_folder
-  spot = @names.locate(@pool, key)
+  target = @live_version().target(path) else fail :is_a_folder
+  spot = @names.locate(@pool, target.key)
   var file = as_file(spot.value)
   new_size = FileSize.of(size) else fail :out_of_range
   if new_size == file.size { return }
   @check_space(spot.blocks_to_put() + file.blocks_to_resize(@pool, new_size))
 
   file.resize(edit @pool, new_size)
-  @names.put(edit @pool, spot, key, :file(file))
+  @put(spot, target, :file(file))
 }
 
 // The folder above it has to exist.
 pub fn FileSystem.make_folder(edit self, path: Str) fails Problem {
-  key = paths.key_for(@pool, @names, path) else fail :already_exists
-  spot = @names.locate(@pool, key)
+  target = @live_version().target(path) else fail :already_exists
+  spot = @names.locate(@pool, target.key)
   if spot.value is not none { fail :already_exists }
   @check_space(spot.blocks_to_put())
 
   @last_folder += 1
-  @names.put(edit @pool, spot, key, :folder(@last_folder))
+  @put(spot, target, :folder(@last_folder))
 }
 
 // Removes a file or an empty folder.
 pub fn FileSystem.remove(edit self, path: Str) fails Problem {
-  key = paths.key_for(@pool, @names, path) else fail :is_root
-  spot = @names.locate(@pool, key)
+  target = @live_version().target(path) else fail :is_root
+  spot = @names.locate(@pool, target.key)
   value = spot.value else fail :not_found
   if value is :folder(id) and @names.any_in(@pool, id, _ => true) { fail :folder_not_empty }
   @check_space(spot.shared_pages)
 
-  if value is :file(file) { file.release(edit @pool) }
+  match value {
+    :file(file) => file.release(edit @pool)
+    :folder(id) => @cache.forget(id)
+  }
+
   @names.remove(edit @pool, spot)
 }
 
 // Moves a file, or a folder and all that's in it. A file may replace another file, and nothing else
 // may be replaced.
 pub fn FileSystem.rename(edit self, old_path: Str, new_path: Str) fails Problem {
-  old_key = paths.key_for(@pool, @names, old_path) else fail :is_root
-  source = @names.locate(@pool, old_key)
-  value = source.value else fail :not_found
-  new_key = paths.key_for(@pool, @names, new_path) else fail :is_root
-  if new_key == old_key { return }
+  source = @live_version().target(old_path) else fail :is_root
+  old_spot = @names.locate(@pool, source.key)
+  value = old_spot.value else fail :not_found
+  target = @live_version().target(new_path) else fail :is_root
+  if target.key == source.key { return }
   if value is :folder(_) and paths.is_within(new_path, old_path) { fail :into_itself }
 
-  target = @names.locate(@pool, new_key)
-  replaced = match (value, target.value) {
+  spot = @names.locate(@pool, target.key)
+  replaced = match (value, spot.value) {
     (_, none) => File {}
     (:file(_), some(:file(file))) => file
     else => fail :already_exists
   }
 
-  @check_space(target.blocks_to_put() + source.shared_pages - replaced.count_fresh(@pool))
+  @check_space(spot.blocks_to_put() + old_spot.shared_pages - replaced.count_fresh(@pool))
 
   replaced.release(edit @pool)
-  @names.put(edit @pool, target, new_key, value)
-  @names.remove(edit @pool, @names.locate(@pool, old_key))
+  if value is :folder(id) { @cache.forget(id) }
+  @put(spot, target, value)
+  @names.remove(edit @pool, @names.locate(@pool, source.key))
+}
+
+fn FileSystem.put(edit self, spot: Spot, target: Target, value: Value) {
+  @names.put(edit @pool, spot, target.key, value)
+  paths.remember(edit @cache, @pool, @names, target)
 }
 
 // Keeps the files as they are now, under a name. It takes no blocks, and touches none.
@@ -206,7 +226,9 @@ pub fn FileSystem.snapshots(self) -> List<Text> { @pool.snapshot_names() }
 pub fn FileSystem.snapshot(self, name: Str) -> View fails Problem {
   from self
 
-  View { pool: @pool, names: Names { root: @pool.root_of(@id_of(name)) } }
+  id = @id_of(name)
+  names = Names { root: @pool.root_of(id) }
+  View { version: Version { pool: @pool, cache: @cache, names, time: @pool.time_of(id) } }
 }
 
 // Returns how many blocks deleting a snapshot would free now. A block that two snapshots share
@@ -239,7 +261,7 @@ pub fn FileSystem.roll_back(edit self, name: Str, delete_newer: Bool = false) fa
 
   @pool.delete_snapshots_after(id)
   var fresh_blocks = List<disk.Block>()
-  @names.each_fresh(@pool, block => fresh_blocks.push(block))
+  @names.each_fresh(@pool, block => fresh_blocks.push(block), folder => @cache.forget(folder))
   @names.root = @pool.roll_back(fresh_blocks)
 }
 

@@ -244,6 +244,30 @@ test "a rollback only deletes newer snapshots if it's told to" {
   expect text_at(fs.snapshot("a"), "/todo") == "a"
 }
 
+test "a path follows its folder through moves, removals and rollbacks" {
+  var fs = sample()
+  fs.make_folder("/docs/inner")
+  fs.write("/docs/inner/note", "first")
+  fs.take_snapshot("first")
+
+  fs.rename("/docs", "/moved")
+  expect fs.live().read("/docs/inner/note") fails :not_found
+  for path in ["/docs", "/docs/inner"] { fs.make_folder(path) }
+  fs.write("/docs/inner/note", "second")
+  fs.write("/moved/inner/other", "")
+  fs.take_snapshot("second")
+  expect text_at(fs.snapshot("first"), "/docs/inner/note") == "first"
+  expect fs.snapshot("first").list("/moved/inner") fails :not_found
+
+  for path in ["/docs/inner/note", "/docs/inner"] { fs.remove(path) }
+  expect fs.write("/docs/inner/note", "third") fails :not_found
+  expect text_at(fs.snapshot("second"), "/docs/inner/note") == "second"
+
+  fs.roll_back("first", delete_newer: true)
+  expect text_at(fs.live(), "/docs/inner/note") == "first"
+  expect fs.write("/moved/inner/other", "") fails :not_found
+}
+
 test "a full disk lets a change use the blocks that it frees" {
   var fs = FileSystem.new(12)
   fs.write("/log", "old lines")

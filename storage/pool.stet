@@ -28,7 +28,7 @@ type Snapshot {
 
 pub type Pool {
   disk: Disk,
-  now: Time = 1,
+  pub readonly now: Time = 1,
   newest_time: Time = 0,  // This is a copy, since every change looks at it.
   snapshots: List<Snapshot> = [Snapshot {}],
   unused_ids: List<SnapshotId> = [],
@@ -91,6 +91,8 @@ fn Pool.newest(self) -> SnapshotId { @snapshots[origin].previous }
 fn Pool.time_before(self, id: SnapshotId) -> Time { @snapshots[@snapshots[id].previous].time }
 
 pub fn Pool.find_snapshot(self, name: Str) -> SnapshotId? { try @ids.get(name) }
+
+pub fn Pool.time_of(self, id: SnapshotId) -> Time { @snapshots[id].time }
 
 pub fn Pool.root_of(self, id: SnapshotId) -> Block { @snapshots[id].root }
 

@@ -245,24 +245,31 @@ fn merge(edit pool: Pool, parent: Place, left: Int) -> Place {
 }
 
 // Calls visit with each block and part that no snapshot holds. It skips all that's under any other,
-// so it only looks at what has changed since the newest snapshot.
-pub fn Names.each_fresh(self, pool: Pool, visit: fn(Block)) {
-  if @root != zero_block { each_fresh_under(pool, @root.place, visit) }
+// so it only looks at what has changed since the newest snapshot. It also calls visit_folder with
+// each folder that has been made or moved since then.
+pub fn Names.each_fresh(self, pool: Pool, visit: fn(Block), visit_folder: fn(FolderId)) {
+  if @root != zero_block { each_fresh_under(pool, @root.place, visit, visit_folder) }
 }
 
 // allow(may-not-terminate): each call goes one level down a balanced tree.
-fn each_fresh_under(pool: Pool, place: Place, visit: fn(Block)) {
+fn each_fresh_under(pool: Pool, place: Place, visit: fn(Block), visit_folder: fn(FolderId)) {
   if not pool.is_fresh(stamped(pool, place)) { return }
 
   visit(stamped(pool, place))
   here = Page(pool, place)
   for index in 0..here.count { pool.prefetch(here.record(index)) }
   for index in 0..here.count {
-    if here.level > 0 { each_fresh_under(pool, here.child(index), visit) }
+    if here.level > 0 {
+      each_fresh_under(pool, here.child(index), visit, visit_folder)
+    }
 
     entry = stamped(pool, here.record(index))
     if not pool.is_fresh(entry) { continue }
     visit(entry)
-    if record.value(pool, entry.place) is :file(file) { file.each_fresh(pool, visit) }
+    if here.level > 0 { continue }
+    match record.value(pool, entry.place) {
+      :file(file) => file.each_fresh(pool, visit)
+      :folder(id) => visit_folder(id)
+    }
   }
 }

@@ -1,43 +1,94 @@
 // Follows a path through the name tree.
 
 import ../problem { Problem }
+import ../storage/disk { Place, Time }
 import ../storage/pool { Pool }
 import ./contents { File }
+import ./folder_cache { FolderCache, longest_path }
 import ./names { Names }
 import ./page { Key }
-import ./record { FolderId, Value, max_name_size }
+import ./record { FolderId, Value, max_name_size, root_folder, stamped }
 
-pub const root_folder: FolderId = 0
+// The live tree or a snapshot's, with the time at which it stands.
+pub data Version { pool: read Pool, cache: read FolderCache, names: Names, time: Time }
 
-// Returns the key of a path's last name, which needn't exist yet, or none for the root folder.
-pub fn key_for(pool: Pool, names: Names, path: Str) -> Key? fails Problem {
+// The key of a path's last name, which needn't exist yet.
+pub data Target {
+  key: Key,
+  uncached: [u8],  // The path of its folder, if that would be worth remembering, and else empty.
+}
+
+// Returns a path without the slashes at its ends.
+inline fn trimmed(path: [u8]) -> [u8] {
+  var start = 0, end = path.size
+  while start < end and path[start] == '/' { start += 1 }
+  while start < end and path[end - 1] == '/' { end -= 1 }
+  path[start..end]
+}
+
+fn key_in(folder: FolderId, name: [u8]) -> Key fails Problem {
+  if name.size <= 2 and (name == "." or name == "..") { fail :invalid_name }
+  if name.size > max_name_size { fail :name_too_long }
+  Key(folder, name)
+}
+
+// Returns none for the root folder.
+pub fn Version.target(self, path: Str) -> Target? fails Problem {
   from path
 
-  var key: Key? = none
-  for name in path.bytes.split('/') {
-    if name.is_empty() { continue }
+  whole = trimmed(path.bytes)
+  if whole.is_empty() { return none }
 
-    folder = if key is some(parent) {
-      as_folder(value_of(pool, names, parent))
-    } else {
-      root_folder
-    }
-
-    if name == "." or name == ".." { fail :invalid_name }
-    if name.size > max_name_size { fail :name_too_long }
-    key = Key(folder, name)
+  slash = whole.find_last('/')
+    else return Target { key: key_in(root_folder, whole), uncached: whole[..0] }
+  (folder_path, name) = (whole[..slash], whole[slash + 1..])
+  if @cache.find(folder_path, @time) is some(folder) {
+    return Target { key: key_in(folder, name), uncached: whole[..0] }
   }
 
-  key
+  key = key_in(follow(@pool, @names, folder_path, (_, _) => {}), name)
+  Target { key, uncached: if slash <= longest_path { folder_path } else { whole[..0] } }
 }
 
-pub fn value_at(pool: Pool, names: Names, path: Str) -> Value? fails Problem {
-  key = key_for(pool, names, path) else return Value.folder(root_folder)
-  value_of(pool, names, key)
+// Returns the folder at a path, and calls visit with each folder on the way and its record.
+fn follow(pool: Pool, names: Names, path: [u8], visit: fn(FolderId, Place)) -> FolderId
+    fails Problem {
+  var folder = root_folder
+  for name in path.split('/') {
+    if name.is_empty() { continue }
+
+    place = names.find(pool, key_in(folder, name)) else fail :not_found
+    folder = as_folder(record.value(pool, place))
+    visit(folder, place)
+  }
+
+  folder
 }
 
-fn value_of(pool: Pool, names: Names, key: Key) -> Value? {
-  record.value(pool, try names.find(pool, key))
+// Adds a target's folder to the cache. It has to be in the live tree.
+pub fn remember(edit cache: FolderCache, pool: Pool, names: Names, target: Target) {
+  if target.uncached.is_empty() { return }
+
+  var folders = List<FolderId>(), since: Time = 0
+  _ = follow(pool, names, target.uncached, (folder, place) => {
+    folders.push(folder)
+    since = max(since, stamped(pool, place).birth)
+  }) catch _ {
+    panic("the path has just been followed")
+  }
+
+  cache.remember(target.uncached, folders, since)
+}
+
+pub fn Version.value_at(self, path: Str) -> Value? fails Problem {
+  target = @target(path) else return Value.folder(root_folder)
+  record.value(@pool, try @names.find(@pool, target.key))
+}
+
+pub fn Version.folder_at(self, path: Str) -> FolderId fails Problem {
+  whole = trimmed(path.bytes)
+  if whole.is_empty() { return root_folder }
+  @cache.find(whole, @time) else as_folder(@value_at(path))
 }
 
 pub fn as_folder(value: Value?) -> FolderId fails Problem {

@@ -19,6 +19,8 @@ const folder_bit: u64 = 1 << 63
 // Folders are numbered as they're made.
 pub type FolderId = Size
 
+pub const root_folder: FolderId = 0
+
 pub type Value = file(File) | folder(FolderId)
 
 pub fn name_size(record: Place) -> Int { record.size() - name_at }

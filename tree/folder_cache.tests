@@ -1,0 +1,46 @@
+test "a path only answers for the time since it became right" {
+  var cache = FolderCache.new()
+  expect cache.find("a/b", 9) is none
+
+  cache.remember("a/b", [1, 2], 5)
+  expect cache.find("a/b", each(5, 9)) == 2
+  expect cache.find("a/b", 4) is none and cache.find(each("a", "a/c", "a//b"), 9) is none
+}
+
+test "forgetting a folder forgets all that's under it, and nothing else" {
+  var cache = FolderCache.new()
+  for number in 0..200 {
+    cache.remember("top/{number % 2}/{number}", [1, 2 + number % 2, 4 + number], 1)
+  }
+
+  cache.forget(3)
+  cache.forget(999)
+  for number in 0..200 {
+    expected = if number % 2 == 0 { some(4 + number) } else { none }
+    expect cache.find("top/{number % 2}/{number}", 1) == expected
+  }
+
+  cache.forget(1)
+  expect cache.links.is_empty() and cache.slots.all(slot => slot == Slot {})
+}
+
+test "no spelling outlives its folder" {
+  var cache = FolderCache.new()
+  cache.remember("a/b", [1, 2], 1)
+  cache.remember("a//b", [1, 2], 1)
+  expect cache.find("a//b", 1) == 2
+
+  cache.forget(each(1, 2))
+  expect cache.find("a/b", 1) is none and cache.find("a//b", 1) is none
+}
+
+test "paths whose hashes collide are left out, and never mistaken for each other" {
+  // A first word that cancels the hash's constant hides the word after it.
+  start = u64(0xa076_1d64_78bd_642f).le_bytes()
+  paths = List.filled_by(2 * window, number => concat([start, number.zero_pad(8)]))
+  var cache = FolderCache.new()
+  for number, path in paths { cache.remember(path, [1 + number], 1) }
+  for number, path in paths {
+    expect cache.find(path, 1) == (if number < window { some(1 + number) } else { none })
+  }
+}
