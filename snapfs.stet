@@ -10,7 +10,7 @@ import ./storage/disk
 import ./storage/pool { Pool, SnapshotId }
 import ./tree/contents { File, FileSize }
 import ./tree/folder_cache { FolderCache }
-import ./tree/names { Names, Spot }
+import ./tree/names { Names }
 import ./tree/paths { Target, Version, as_file }
 import ./tree/record { FolderId, Value }
 
@@ -112,7 +112,7 @@ pub fn View.read_at(self, path: Str, offset: Int, edit buffer: [u8]) -> Int fail
 // Creates a file, or replaces all that it holds.
 pub fn FileSystem.write(edit self, path: Str, bytes: [u8]) fails Problem {
   target = @live_version().target(path) else fail :is_a_folder
-  spot = @names.locate(@pool, target.key)
+  spot = target.spot
   replaced = if spot.value is none { File {} } else { as_file(spot.value) }
 
   // The old contents go first, so the new ones can use any blocks that this frees.
@@ -122,50 +122,50 @@ pub fn FileSystem.write(edit self, path: Str, bytes: [u8]) fails Problem {
 
   replaced.release(edit @pool)
   file.write(edit @pool, 0, bytes)
-  @put(spot, target, :file(file))
+  @put(target, :file(file))
 }
 
 // Writes into a file that exists. Any gap after its old end reads as zeros, and takes no space.
 pub fn FileSystem.write_at(edit self, path: Str, offset: Int, bytes: [u8]) fails Problem {
   target = @live_version().target(path) else fail :is_a_folder
-  spot = @names.locate(@pool, target.key)
+  spot = target.spot
   var file = as_file(spot.value)
   if not 0 <= offset <= contents.max_file_size - bytes.size { fail :out_of_range }
   if bytes.is_empty() { return }
   @check_space(spot.blocks_to_put() + file.blocks_to_write(@pool, offset, bytes.size))
 
   file.write(edit @pool, offset, bytes)
-  @put(spot, target, :file(file))
+  @put(target, :file(file))
 }
 
 // Cuts a file short, or lengthens it with zeros.
 pub fn FileSystem.resize(edit self, path: Str, size: Int) fails Problem {
   target = @live_version().target(path) else fail :is_a_folder
-  spot = @names.locate(@pool, target.key)
+  spot = target.spot
   var file = as_file(spot.value)
   new_size = FileSize.of(size) else fail :out_of_range
   if new_size == file.size { return }
   @check_space(spot.blocks_to_put() + file.blocks_to_resize(@pool, new_size))
 
   file.resize(edit @pool, new_size)
-  @put(spot, target, :file(file))
+  @put(target, :file(file))
 }
 
 // The folder above it has to exist.
 pub fn FileSystem.make_folder(edit self, path: Str) fails Problem {
   target = @live_version().target(path) else fail :already_exists
-  spot = @names.locate(@pool, target.key)
+  spot = target.spot
   if spot.value is not none { fail :already_exists }
   @check_space(spot.blocks_to_put())
 
   @last_folder += 1
-  @put(spot, target, :folder(@last_folder))
+  @put(target, :folder(@last_folder))
 }
 
 // Removes a file or an empty folder.
 pub fn FileSystem.remove(edit self, path: Str) fails Problem {
   target = @live_version().target(path) else fail :is_root
-  spot = @names.locate(@pool, target.key)
+  spot = target.spot
   value = spot.value else fail :not_found
   if value is :folder(id) and @names.any_in(@pool, id, _ => true) { fail :folder_not_empty }
   @check_space(spot.shared_pages)
@@ -182,29 +182,28 @@ pub fn FileSystem.remove(edit self, path: Str) fails Problem {
 // may be replaced.
 pub fn FileSystem.rename(edit self, old_path: Str, new_path: Str) fails Problem {
   source = @live_version().target(old_path) else fail :is_root
-  old_spot = @names.locate(@pool, source.key)
-  value = old_spot.value else fail :not_found
+  value = source.spot.value else fail :not_found
   target = @live_version().target(new_path) else fail :is_root
   if target.key == source.key { return }
   if value is :folder(_) and paths.is_within(new_path, old_path) { fail :into_itself }
 
-  spot = @names.locate(@pool, target.key)
+  spot = target.spot
   replaced = match (value, spot.value) {
     (_, none) => File {}
     (:file(_), some(:file(file))) => file
     else => fail :already_exists
   }
 
-  @check_space(spot.blocks_to_put() + old_spot.shared_pages - replaced.count_fresh(@pool))
+  @check_space(spot.blocks_to_put() + source.spot.shared_pages - replaced.count_fresh(@pool))
 
   replaced.release(edit @pool)
   if value is :folder(id) { @cache.forget(id) }
-  @put(spot, target, value)
+  @put(target, value)
   @names.remove(edit @pool, @names.locate(@pool, source.key))
 }
 
-fn FileSystem.put(edit self, spot: Spot, target: Target, value: Value) {
-  @names.put(edit @pool, spot, target.key, value)
+fn FileSystem.put(edit self, target: Target, value: Value) {
+  @names.put(edit @pool, target.spot, target.key, value)
   paths.remember(edit @cache, @pool, @names, target)
 }
 
@@ -228,6 +227,7 @@ pub fn FileSystem.snapshot(self, name: Str) -> View fails Problem {
 
   id = @id_of(name)
   names = Names { root: @pool.root_of(id) }
+  @pool.prefetch(names.root.place)
   View { version: Version { pool: @pool, cache: @cache, names, time: @pool.time_of(id) } }
 }
 

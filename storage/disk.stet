@@ -66,8 +66,8 @@ pub fn Disk.bytes(self, place: Place) -> edit [u8] {
 
 // Asks the processor for all of a place's bytes at once, which is much quicker than one miss after
 // another.
-pub fn Disk.prefetch(self, place: Place) {
-  for line in 0..lines_for(place.size()) {
+pub fn Disk.prefetch(self, place: Place, size: Int = block_size) {
+  for line in 0..lines_for(min(size, place.size())) {
     @memory.bytes.prefetch(place.start() + line * line_size)
   }
 }

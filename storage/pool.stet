@@ -46,7 +46,9 @@ pub fn Pool.is_fresh(self, block: Block) -> Bool { block.birth > @newest_time }
 
 pub fn Pool.bytes(self, place: Place) -> [u8] { @disk.bytes(place) }
 
-pub fn Pool.prefetch(self, place: Place) { @disk.prefetch(place) }
+pub fn Pool.prefetch(self, place: Place, size: Int = disk.block_size) {
+  @disk.prefetch(place, size)
+}
 
 // This is the only way for another module to change a block.
 pub fn Pool.edit_bytes(edit self, block: Block) -> edit [u8] {

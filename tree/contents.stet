@@ -14,6 +14,9 @@ pub const max_file_size = 1 << 62
 
 const zeros = [u8(0); block_size]
 
+// The processor can wait for about this many bytes at once.
+const look_ahead = 1024
+
 pub type FileSize = Int where 0 <= it <= max_file_size
 type Level = Int where 0 <= it <= 5
 
@@ -47,14 +50,22 @@ fn File.block_at(self, pool: Pool, level: Level, offset: Int) -> Block {
 pub fn File.each_piece(self, pool: Pool, offset: FileSize, size: FileSize, visit: fn([u8])) {
   require size <= @size - offset
 
-  var at = offset
+  var at = offset, next = @block_at(pool, 0, offset).place
+  pool.prefetch(next, offset % block_size + size)
   while at < offset + size {
     start = at % block_size
     count = min(block_size - start, offset + size - at)
-    stored = pool.bytes(@block_at(pool, 0, at).place).first_items(start + count)
+    stored = pool.bytes(next).first_items(start + count)
+    at += count
+
+    // The next block starts to load while this one is copied.
+    if at < offset + size {
+      next = @block_at(pool, 0, at).place
+      pool.prefetch(next, look_ahead)
+    }
+
     if stored.size > start { visit(stored[start..]) }
     if stored.size < start + count { visit(zeros[max(start, stored.size)..start + count]) }
-    at += count
   }
 }
 

@@ -15,7 +15,12 @@ const window = 16
 pub const longest_path = 1024
 
 // A slot is free if it has the root folder, which is never stored.
-type Slot { hash: u64 = 0, folder: FolderId = root_folder, since: Time = 0, path: List<u8> = [] }
+pub type Slot {
+  hash: u64 = 0,
+  pub readonly folder: FolderId = root_folder,
+  since: Time = 0,
+  path: List<u8> = [],
+}
 
 // There's one for each folder on a path that was remembered.
 type Link { parent: FolderId, children: Set<FolderId> = Set(), hash: u64 = 0 }
@@ -46,20 +51,24 @@ fn hash_of(path: [u8]) -> u64 {
 // Returns the first slot of a hash's window.
 fn FolderCache.home_of(self, hash: u64) -> Int { Int(hash.mul_high(u64(@slots.size - window))) }
 
-// Returns the folder that a path led to at a time, if that's known.
-pub fn FolderCache.find(self, path: [u8], time: Time) -> FolderId? {
-  if @slots.is_empty() { return none }
+// Returns the slot that probably says where a path led at a time. Checking its path is a cache
+// miss, so that's left for the caller to do once it has started on others.
+pub fn FolderCache.guess(self, path: [u8], time: Time) -> read Slot? {
+  from self
+
+  if @slots.is_empty() or path.is_empty() { return none }
 
   hash = hash_of(path)
   home = @home_of(hash)
-  for slot in @slots[home..home + window] {
-    if slot.hash == hash and slot.path == path {
-      return if slot.since <= time { slot.folder } else { none }
-    }
-  }
+  @slots.prefetch(home + 1)
+  slot = try @slots[home..home + window].first_where(slot => slot.hash == hash)
+  if slot.since > time { return none }
 
-  none
+  for at in 0..path.size + 63 by 64 { slot.path.prefetch(min(at, path.size - 1)) }
+  slot
 }
+
+pub fn Slot.has_path(self, path: [u8]) -> Bool { @path == path }
 
 // Takes the folders that the path goes through, without the root. A folder keeps only the spelling
 // that it was given last.

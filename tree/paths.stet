@@ -5,16 +5,17 @@ import ../storage/disk { Place, Time }
 import ../storage/pool { Pool }
 import ./contents { File }
 import ./folder_cache { FolderCache, longest_path }
-import ./names { Names }
+import ./names { Names, Spot }
 import ./page { Key }
 import ./record { FolderId, Value, max_name_size, root_folder, stamped }
 
 // The live tree or a snapshot's, with the time at which it stands.
 pub data Version { pool: read Pool, cache: read FolderCache, names: Names, time: Time }
 
-// The key of a path's last name, which needn't exist yet.
+// Where a path's last name is, or would go.
 pub data Target {
   key: Key,
+  spot: Spot,
   uncached: [u8],  // The path of its folder, if that would be worth remembering, and else empty.
 }
 
@@ -26,28 +27,46 @@ inline fn trimmed(path: [u8]) -> [u8] {
   path[start..end]
 }
 
-fn key_in(folder: FolderId, name: [u8]) -> Key fails Problem {
+fn check_name(name: [u8]) fails Problem {
   if name.size <= 2 and (name == "." or name == "..") { fail :invalid_name }
   if name.size > max_name_size { fail :name_too_long }
-  Key(folder, name)
+}
+
+// Returns a path's folder and its last name, which are both empty for the root folder.
+inline fn split(path: Str) -> ([u8], [u8]) {
+  whole = trimmed(path.bytes)
+  slash = whole.find_last('/') else -1
+  (whole[..max(slash, 0)], whole[slash + 1..])
 }
 
 // Returns none for the root folder.
 pub fn Version.target(self, path: Str) -> Target? fails Problem {
   from path
 
-  whole = trimmed(path.bytes)
-  if whole.is_empty() { return none }
+  (folder_path, name) = split(path)
+  if name.is_empty() { return none }
 
-  slash = whole.find_last('/')
-    else return Target { key: key_in(root_folder, whole), uncached: whole[..0] }
-  (folder_path, name) = (whole[..slash], whole[slash + 1..])
-  if @cache.find(folder_path, @time) is some(folder) {
-    return Target { key: key_in(folder, name), uncached: whole[..0] }
+  // The search runs while the guess's path is still on its way from memory.
+  if @cache.guess(folder_path, @time) is some(slot) {
+    key = Key(slot.folder, name)
+    spot = @names.locate(@pool, key)
+    if slot.has_path(folder_path) {
+      check_name(name)
+      return Target { key, spot, uncached: folder_path[..0] }
+    }
   }
 
-  key = key_in(follow(@pool, @names, folder_path, (_, _) => {}), name)
-  Target { key, uncached: if slash <= longest_path { folder_path } else { whole[..0] } }
+  key = @follow_to(folder_path, name)
+  uncached = if folder_path.size <= longest_path { folder_path } else { folder_path[..0] }
+  Target { key, spot: @names.locate(@pool, key), uncached }
+}
+
+fn Version.follow_to(self, folder_path: [u8], name: [u8]) -> Key fails Problem {
+  from name
+
+  folder = follow(@pool, @names, folder_path, (_, _) => {})
+  check_name(name)
+  Key(folder, name)
 }
 
 // Returns the folder at a path, and calls visit with each folder on the way and its record.
@@ -57,7 +76,8 @@ fn follow(pool: Pool, names: Names, path: [u8], visit: fn(FolderId, Place)) -> F
   for name in path.split('/') {
     if name.is_empty() { continue }
 
-    place = names.find(pool, key_in(folder, name)) else fail :not_found
+    check_name(name)
+    place = names.find(pool, Key(folder, name)) else fail :not_found
     folder = as_folder(record.value(pool, place))
     visit(folder, place)
   }
@@ -81,14 +101,24 @@ pub fn remember(edit cache: FolderCache, pool: Pool, names: Names, target: Targe
 }
 
 pub fn Version.value_at(self, path: Str) -> Value? fails Problem {
-  target = @target(path) else return Value.folder(root_folder)
-  record.value(@pool, try @names.find(@pool, target.key))
+  (folder_path, name) = split(path)
+  if name.is_empty() { return Value.folder(root_folder) }
+
+  if @cache.guess(folder_path, @time) is some(slot) {
+    found = @names.find(@pool, Key(slot.folder, name))
+    if slot.has_path(folder_path) {
+      check_name(name)
+      return record.value(@pool, try found)
+    }
+  }
+
+  record.value(@pool, try @names.find(@pool, @follow_to(folder_path, name)))
 }
 
 pub fn Version.folder_at(self, path: Str) -> FolderId fails Problem {
   whole = trimmed(path.bytes)
-  if whole.is_empty() { return root_folder }
-  @cache.find(whole, @time) else as_folder(@value_at(path))
+  if @cache.guess(whole, @time) is some(slot) and slot.has_path(whole) { return slot.folder }
+  as_folder(@value_at(path))
 }
 
 pub fn as_folder(value: Value?) -> FolderId fails Problem {
