@@ -87,10 +87,7 @@ pub fn View.read(self, path: Str, max_size: Int = contents.max_file_size) -> Lis
   file = as_file(@version.value_at(path))
   if file.size > max_size { fail :too_large }
 
-  var bytes = List<u8>()
-  bytes.reserve_exact(file.size)
-  file.each_piece(@version.pool, 0, file.size, piece => bytes.extend(piece))
-  bytes
+  file.read(@version.pool)
 }
 
 // Fills a buffer from an offset in a file, and returns how many bytes it read. That's less than the
@@ -100,12 +97,8 @@ pub fn View.read_at(self, path: Str, offset: Int, edit buffer: [u8]) -> Int fail
   start = FileSize.of(offset) else fail :out_of_range
   if start >= file.size { return 0 }
 
-  var count = 0
-  file.each_piece(@version.pool, start, min(buffer.size, file.size - start), piece => {
-    buffer[count..count + piece.size].copy_from(piece)
-    count += piece.size
-  })
-
+  count = min(buffer.size, file.size - start)
+  file.read_at(@version.pool, start, edit buffer[..count])
   count
 }
 

@@ -119,6 +119,20 @@ test "the largest file fits on a small disk if it's mostly a hole" {
   expect text_at(fs.live(), "/todo") == "shop" and fs.used_blocks() == sample().used_blocks()
 }
 
+test "a read that's shared among cores puts every piece in its place" {
+  var fs = FileSystem.new(100), expected = List.filled((9 << 20) + 5, u8(0))
+  fs.write("/big", "")
+  for at in [0, (2 << 20) - 2, (4 << 20) + 1, 9 << 20] {
+    fs.write_at("/big", at, "hello")
+    expected[at..at + 5].copy_from("hello")
+  }
+
+  expect fs.live().read("/big") == expected
+  var buffer = List.filled(expected.size, u8(1))
+  expect fs.live().read_at("/big", 3, edit buffer) == expected.size - 3
+  expect buffer == concat([expected[3..], [1, 1, 1]])
+}
+
 test "an offset or a size that's out of range is refused" {
   var fs = sample(), buffer = [u8(0); 1]
   bad = each(Int.min_value(), -1, (1 << 62) + 1, Int.max_value())

@@ -17,6 +17,9 @@ const zeros = [u8(0); block_size]
 // The processor can wait for about this many bytes at once.
 const look_ahead = 1024
 
+// One core can't use all of memory's bandwidth, so a read of this many bytes is shared among them.
+const large_read = 8 << 20
+
 pub type FileSize = Int where 0 <= it <= max_file_size
 type Level = Int where 0 <= it <= 5
 
@@ -46,8 +49,38 @@ fn File.block_at(self, pool: Pool, level: Level, offset: Int) -> Block {
   block
 }
 
+pub fn File.read(self, pool: Pool) -> List<u8> {
+  var bytes = List<u8>()
+  if @size >= large_read {
+    bytes = List.filled(@size, 0)
+    @read_at(pool, 0, edit bytes)
+  } else {
+    bytes.reserve_exact(@size)
+    @each_piece(pool, 0, @size, piece => bytes.extend(piece))
+  }
+
+  bytes
+}
+
+// Fills a buffer from an offset. The file has to have enough bytes.
+pub fn File.read_at(self, pool: Pool, offset: FileSize, edit buffer: [u8]) {
+  if buffer.size < large_read { return @fill(pool, offset, edit buffer) }
+  buffer.parallel_chunks(
+    large_read / 4,
+    (start, edit chunk) => @fill(pool, offset + start, edit chunk),
+  )
+}
+
+fn File.fill(self, pool: Pool, offset: FileSize, edit buffer: [u8]) {
+  var count = 0
+  @each_piece(pool, offset, buffer.size, piece => {
+    buffer[count..count + piece.size].copy_from(piece)
+    count += piece.size
+  })
+}
+
 // Calls visit with a range of the file's bytes, in order, a piece at a time.
-pub fn File.each_piece(self, pool: Pool, offset: FileSize, size: FileSize, visit: fn([u8])) {
+fn File.each_piece(self, pool: Pool, offset: FileSize, size: FileSize, visit: fn([u8])) {
   require size <= @size - offset
 
   var at = offset, next = @block_at(pool, 0, offset).place
