@@ -110,8 +110,10 @@ pub fn FileSystem.write(edit self, path: Str, bytes: [u8]) fails Problem {
 
   // The old contents go first, so the new ones can use any blocks that this frees.
   var file = File {}
-  needed = spot.blocks_to_put() + file.blocks_to_write(@pool, 0, bytes.size)
-  @check_space(needed - replaced.count_fresh(@pool))
+  if not @has_plenty(spot.blocks_to_put(), bytes.size) {
+    needed = spot.blocks_to_put() + file.blocks_to_write(@pool, 0, bytes.size)
+    @check_space(needed - replaced.count_fresh(@pool))
+  }
 
   replaced.release(edit @pool)
   file.write(edit @pool, 0, bytes)
@@ -125,7 +127,9 @@ pub fn FileSystem.write_at(edit self, path: Str, offset: Int, bytes: [u8]) fails
   var file = as_file(spot.value)
   if not 0 <= offset <= contents.max_file_size - bytes.size { fail :out_of_range }
   if bytes.is_empty() { return }
-  @check_space(spot.blocks_to_put() + file.blocks_to_write(@pool, offset, bytes.size))
+  if not @has_plenty(spot.blocks_to_put(), bytes.size) {
+    @check_space(spot.blocks_to_put() + file.blocks_to_write(@pool, offset, bytes.size))
+  }
 
   file.write(edit @pool, offset, bytes)
   @put(target, :file(file))
@@ -187,7 +191,8 @@ pub fn FileSystem.rename(edit self, old_path: Str, new_path: Str) fails Problem 
     else => fail :already_exists
   }
 
-  @check_space(spot.blocks_to_put() + source.spot.shared_pages - replaced.count_fresh(@pool))
+  pages = spot.blocks_to_put() + source.spot.shared_pages
+  if pages > @free_blocks() { @check_space(pages - replaced.count_fresh(@pool)) }
 
   replaced.release(edit @pool)
   if value is :folder(id) { @cache.forget(id) }
@@ -260,6 +265,11 @@ pub fn FileSystem.roll_back(edit self, name: Str, delete_newer: Bool = false) fa
 
 fn FileSystem.id_of(self, name: Str) -> SnapshotId fails Problem {
   @pool.find_snapshot(name) else fail :no_such_snapshot
+}
+
+// Says whether some pages and a write are sure to fit, which saves pricing the write exactly.
+fn FileSystem.has_plenty(self, pages: Int, size: Size) -> Bool {
+  pages + contents.most_blocks_to_write(size) <= @free_blocks()
 }
 
 fn FileSystem.check_space(self, blocks: Int) fails Problem {

@@ -102,6 +102,10 @@ fn File.each_piece(self, pool: Pool, offset: FileSize, size: FileSize, visit: fn
   }
 }
 
+// Returns a bound on blocks_to_write, for any file and offset. Each of the six levels may need a
+// block at either end of the write, and one above the old root.
+pub fn most_blocks_to_write(size: Size) -> Int { 2 * (size / block_size) + 6 * 3 }
+
 // Returns exactly how many free blocks a write would use up.
 pub fn File.blocks_to_write(self, pool: Pool, offset: FileSize, size: Size) -> Int {
   if size == 0 { return 0 }

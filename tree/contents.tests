@@ -48,6 +48,7 @@ test "a file reads as it was written, and so do its snapshots" (steps: Steps) {
       :write(place, length) => {
         (offset, byte) = (place.offset(), u8(index + 1))
         expected = pool.used_blocks() + file.blocks_to_write(pool, offset, length.size)
+        expect expected <= pool.used_blocks() + most_blocks_to_write(length.size)
         file.write(edit pool, offset, List.filled(length.size, byte))
         expect pool.used_blocks() == expected
 
