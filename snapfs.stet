@@ -104,6 +104,7 @@ pub fn View.read_at(self, path: Str, offset: Int, edit buffer: [u8]) -> Int fail
 
 // Creates a file, or replaces all that it holds.
 pub fn FileSystem.write(edit self, path: Str, bytes: [u8]) fails Problem {
+  if not bytes.is_empty() { @pool.prefetch_next(min(bytes.size, block_size)) }
   target = @live_version().target(path) else fail :is_a_folder
   spot = target.spot
   replaced = if spot.value is none { File {} } else { as_file(spot.value) }
@@ -122,6 +123,7 @@ pub fn FileSystem.write(edit self, path: Str, bytes: [u8]) fails Problem {
 
 // Writes into a file that exists. Any gap after its old end reads as zeros, and takes no space.
 pub fn FileSystem.write_at(edit self, path: Str, offset: Int, bytes: [u8]) fails Problem {
+  if bytes.size >= block_size { @pool.prefetch_next(block_size) }
   target = @live_version().target(path) else fail :is_a_folder
   spot = target.spot
   var file = as_file(spot.value)

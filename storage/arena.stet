@@ -34,6 +34,12 @@ pub fn Arena.allocate(edit self, size: PieceSize) -> Int {
   @freed[lines].pop() else @cut(lines * line_size)
 }
 
+// Starts to load the first few lines of the piece that a request of this size would get.
+pub fn Arena.prefetch_next(self, size: PieceSize) {
+  start = @freed[lines_for(size)].last() else return
+  for line in 0..min(lines_for(size), 12) { @bytes.prefetch(start + line * line_size) }
+}
+
 pub fn Arena.free(edit self, start: Int, size: PieceSize) {
   @freed[lines_for(size)].push(start)
   @calls_since_joining += 1

@@ -72,6 +72,8 @@ pub fn Disk.prefetch(self, place: Place, size: Int = block_size) {
   }
 }
 
+pub fn Disk.prefetch_next(self, size: PieceSize) { @memory.prefetch_next(size) }
+
 // The place may still hold what its last user left in it.
 pub fn Disk.allocate(edit self, kind: Kind, size: PieceSize) -> Place {
   require kind is :part or @free_blocks() > 0

@@ -50,6 +50,8 @@ pub fn Pool.prefetch(self, place: Place, size: Int = disk.block_size) {
   @disk.prefetch(place, size)
 }
 
+pub fn Pool.prefetch_next(self, size: PieceSize) { @disk.prefetch_next(size) }
+
 // This is the only way for another module to change a block.
 pub fn Pool.edit_bytes(edit self, block: Block) -> edit [u8] {
   require @is_fresh(block)
