@@ -1,5 +1,5 @@
 // Times a year of hourly snapshots over 250,000 small files and one of 1 GiB, and then some
-// histories that are hard on dead lists. It needs about 5 GiB of memory.
+// histories that are hard on dead lists, and some odd loads. It needs about 5 GiB of memory.
 
 import random
 import snapfs { FileSystem, block_size }
@@ -73,12 +73,58 @@ fn a_long_dead_list(order: Str, arrange: fn(edit List<Text>)) {
   if fs.used_blocks() != 0 { panic("some blocks were never freed") }
 }
 
+// Each of these misses a shortcut that bench/home.stet relies on.
+fn odd_loads() {
+  time("make a disk, and write, snapshot and read a file", 100_000, _ => {
+    var tiny = FileSystem.new(10)
+    tiny.make_folder("/a")
+    tiny.write("/a/b", "hello")
+    tiny.take_snapshot("s")
+    _ = tiny.snapshot("s").read("/a/b")
+  })
+
+  var fs = FileSystem.new(1 << 22), rng = random.new(3), deep = ""
+  alike = List.filled_by(200_000, number => "/a long start that all the names share {number}")
+  time("create names that all start alike", alike.size, number => fs.write(alike[number], ""))
+  time("stat one of them", 1_000_000, _ => { _ = fs.live().stat(alike[rng.below(alike.size)]) })
+  time("list all 200,000", 20, _ => { _ = fs.live().list("/") })
+  time("grow 5,000 files in turn, by 10 bytes", 2_000_000, number => {
+    fs.write_at(alike[number % 5000], number / 5000 * 10, "0123456789")
+  })
+
+  time("write a byte far into a hole", 100_000, _ => fs.write_at(alike[0], rng.below(1 << 40), "x"))
+  time("make one of 1,000 nested folders", 1000, _ => {
+    deep.add("/ab")
+    fs.make_folder(deep)
+  })
+
+  fs.make_folder("/0")
+  fs.make_folder("/0/inner")
+  time("move a folder, and write under it", 200_000, number => {
+    fs.rename("/{number}", "/{number + 1}")
+    fs.write("/{number + 1}/inner/file", "x")
+  })
+
+  time("make a folder with one file", 200_000, number => {
+    fs.make_folder("/ab/{number}")
+    fs.write("/ab/{number}/file", "")
+  })
+
+  fs.take_snapshot("s")
+  time("change a file, and roll back", 100_000, number => {
+    fs.write("/ab/{number}/file", "x")
+    fs.roll_back("s")
+  })
+}
+
 fn main() {
   a_year_of_snapshots()
   a_long_dead_list("oldest first", _ => {})
   a_long_dead_list("newest first", names => names.reverse())
   var rng = random.new(2)
   a_long_dead_list("in random order", names => rng.shuffle(edit names))
+
+  odd_loads()
 
   var fs = FileSystem.new(0)
   time("take one of 1,000,000 snapshots", 1_000_000, number => fs.take_snapshot("{number}"))
