@@ -9,8 +9,8 @@ import hint
 pub const line_size = 64
 pub const max_size = 4096
 
-const max_lines = max_size / line_size
-const growth = 1 << 16
+const least_growth = 1 << 10
+const most_growth = 1 << 16
 
 pub type PieceSize = Int where 0 < it <= max_size
 
@@ -18,38 +18,47 @@ type Run { start: Int = 0, size: Int = 0 }
 
 pub type Arena {
   pub bytes: List<u8> = [],
-  freed: List<List<Int>>,  // Where free pieces start, by their number of lines.
-  spare: Run = Run {},     // New pieces are cut from this, and then from the runs.
+  freed: List<List<Int>> = [],  // Where free pieces start, by their number of lines.
+  spare: Run = Run {},          // New pieces are cut from this, and then from the runs.
   runs: List<Run> = [],
   calls_since_joining: Int = 0,
 }
 
-pub fn Arena.new() -> Arena { Arena { freed: List.filled(max_lines + 1, List<Int>()) } }
+pub fn Arena.new() -> Arena { Arena {} }
 
 pub fn lines_for(size: Int) -> Int { (size + line_size - 1) >> 6 }
 
 // Returns where the piece starts. It may still hold what its last user left in it.
 pub fn Arena.allocate(edit self, size: PieceSize) -> Int {
   lines = lines_for(size)
-  @freed[lines].pop() else @cut(lines * line_size)
+  if edit @freed.get(lines) is some(starts) and starts.pop() is some(start) { return start }
+  @cut(lines * line_size)
 }
 
 // Starts to load the first few lines of the piece that a request of this size would get.
 pub fn Arena.prefetch_next(self, size: PieceSize) {
-  start = @freed[lines_for(size)].last() else return
+  start = @freed.get(lines_for(size))?.last() else return
   for line in 0..min(lines_for(size), 12) { @bytes.prefetch(start + line * line_size) }
 }
 
 pub fn Arena.free(edit self, start: Int, size: PieceSize) {
-  @freed[lines_for(size)].push(start)
+  @shelve(start, size)
   @calls_since_joining += 1
+}
+
+// What's left of a run comes here and not to free. If it counted as a call, runs that are all too
+// small could be joined and shelved forever.
+fn Arena.shelve(edit self, start: Int, size: PieceSize) {
+  lines = lines_for(size)
+  if lines >= @freed.size { @freed.grow_to(lines + 1, []) }
+  @freed[lines].push(start)
 }
 
 fn Arena.cut(edit self, size: PieceSize) -> Int {
   hint.no_inline()
 
   while @spare.size < size {
-    if @spare.size > 0 { @freed[lines_for(@spare.size)].push(@spare.start) }
+    if @spare.size > 0 { @shelve(@spare.start, @spare.size) }
     if @runs.is_empty() and @is_worth_joining() { @join_neighbors() }
     @spare = @runs.pop() else @grow(size)
   }
@@ -61,7 +70,7 @@ fn Arena.cut(edit self, size: PieceSize) -> Int {
 }
 
 fn Arena.grow(edit self, size: PieceSize) -> Run {
-  run = Run { start: @bytes.size, size: max(size, min(@bytes.size, growth)) }
+  run = Run { start: @bytes.size, size: max(size, @bytes.size.clamp(least_growth, most_growth)) }
   @bytes.grow_by(run.size, 0)
   run
 }
@@ -79,7 +88,7 @@ fn Arena.is_worth_joining(self) -> Bool {
 
 fn Arena.join_neighbors(edit self) {
   var pieces = List<Run>()
-  for lines in 1..=max_lines {
+  for lines in 0..@freed.size {
     for start in @freed[lines].take() { pieces.push(Run { start, size: lines * line_size }) }
   }
 

@@ -39,6 +39,13 @@ test "pieces that all grow, or all shrink, reuse what they leave behind" {
   expect arena.bytes.size < 500 * 4096 * 3 / 2
 }
 
+test "it grows when no free run is large enough, even once they're joined" {
+  var arena = Arena.new()
+  starts = List.filled_by(1024, _ => arena.allocate(line_size))
+  for at in 0..starts.size by 2 { arena.free(starts[at], line_size) }
+  expect arena.allocate(max_size) == 1024 * line_size
+}
+
 test "the piece that was freed last is reused first" {
   var arena = Arena.new()
   starts = List.filled_by(3, _ => arena.allocate(100))

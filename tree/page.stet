@@ -96,7 +96,7 @@ pub inline fn Page.first_from(self, head: u64, start: Int) -> Int {
 // whether it's equal.
 pub inline fn Page.search(self, pool: Pool, key: Key, start: Int) -> (Int, Bool) {
   low = @first_from(key.head, start)
-  var high = low
+  var high = if low + 8 < @count and @head(@count - 1) == key.head { @count } else { low }
   while high < @count and @head(high) == key.head { high += 1 }
 
   // Reading a record is a cache miss, and a name of another size needn't be read.
@@ -113,10 +113,11 @@ pub inline fn Page.search(self, pool: Pool, key: Key, start: Int) -> (Int, Bool)
 }
 
 fn Page.search_names(self, pool: Pool, name: [u8], start: Int, end: Int) -> (Int, Bool) {
-  var low = start, high = end
+  var low = start, high = end, is_loading = false
   while low < high {
-    if high - low <= 16 {
+    if high - low <= 16 and not is_loading {
       for index in low..high { pool.prefetch(@record(index)) }
+      is_loading = true
     }
 
     middle = (low + high) / 2
