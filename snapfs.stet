@@ -209,10 +209,10 @@ fn FileSystem.put(edit self, target: Target, value: Value) {
 
 // Keeps the files as they are now, under a name. It takes no blocks, and touches none.
 pub fn FileSystem.take_snapshot(edit self, name: Str) fails Problem {
-  tested claim fails == ((old self).pool.find_snapshot(name) is not none)
-  tested claim @free_blocks() == (old self).free_blocks()
-  tested claim @pool.has_same_bytes((old self).pool)
-  tested claim Pool.bytes never called
+  claim fails == ((old self).pool.find_snapshot(name) is not none)
+  claim @free_blocks() == (old self).free_blocks()
+  claim @pool.has_same_bytes((old self).pool)
+  claim Pool.bytes never called
 
   if @pool.find_snapshot(name) is not none { fail :snapshot_exists }
   @pool.take_snapshot(name, @names.root)
@@ -239,14 +239,14 @@ pub fn FileSystem.blocks_freed_by_deleting(self, name: Str) -> Int fails Problem
 
 // Returns how many blocks were freed.
 pub fn FileSystem.delete_snapshot(edit self, name: Str) -> ignorable Int fails Problem {
-  tested claim fails == ((old self).pool.find_snapshot(name) is none)
-  tested claim if (old self).blocks_freed_by_deleting(name) returns predicted {
+  claim fails == ((old self).pool.find_snapshot(name) is none)
+  claim if (old self).blocks_freed_by_deleting(name) returns predicted {
     succeeds and result == predicted
   }
 
-  tested claim if succeeds { @free_blocks() == (old self).free_blocks() + result }
-  tested claim @pool.has_same_bytes((old self).pool)
-  tested claim Pool.bytes never called
+  claim if succeeds { @free_blocks() == (old self).free_blocks() + result }
+  claim @pool.has_same_bytes((old self).pool)
+  claim Pool.bytes never called
 
   free_before = @free_blocks()
   @pool.delete_snapshot(@id_of(name))

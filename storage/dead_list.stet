@@ -35,7 +35,7 @@ fn DeadList.add_unshared(edit self, place: Place) {
 pub fn DeadList.price(self) -> Int { @unshared_blocks.size }
 
 pub fn DeadList.free_unshared(edit self, edit disk: Disk) {
-  tested claim disk.free_blocks() == (old disk).free_blocks() + (old self).price()
+  claim disk.free_blocks() == (old disk).free_blocks() + (old self).price()
 
   disk.free_all(@unshared_blocks, @unshared_parts)
   @unshared_blocks.clear()

@@ -54,7 +54,7 @@ pub fn Block.store(self, edit bytes: [u8], at: Int) {
   bytes.store_le64(at + 8, u64(@birth))
 }
 
-pub type Disk { pub readonly capacity: Capacity, used_blocks: Int = 0, memory: Arena }
+pub type Disk { pub readonly capacity: Capacity, used_blocks: Size = 0, memory: Arena }
 
 pub fn Disk.new(capacity: Capacity) -> Disk { Disk { capacity, memory: Arena.new() } }
 
@@ -111,7 +111,7 @@ pub fn Disk.free(edit self, place: Place) {
 }
 
 pub fn Disk.free_all(edit self, blocks: [Place], parts: [Place]) {
-  tested claim @free_blocks() == (old self).free_blocks() + blocks.size
+  claim @free_blocks() == (old self).free_blocks() + blocks.size
 
   @used_blocks -= blocks.size
   for place in blocks { @memory.free(place.start(), place.size()) }

@@ -136,7 +136,7 @@ fn Pool.link(edit self, older: SnapshotId, newer: SnapshotId) {
 pub fn Pool.blocks_only_in(self, id: SnapshotId) -> Int { @snapshots[id].dead.price() }
 
 pub fn Pool.delete_snapshot(edit self, id: SnapshotId) {
-  tested claim @free_blocks() == (old self).free_blocks() + (old self).blocks_only_in(id)
+  claim @free_blocks() == (old self).free_blocks() + (old self).blocks_only_in(id)
 
   var snapshot = replace(edit @snapshots[id], Snapshot {})
   @ids.swap_remove(snapshot.name)
