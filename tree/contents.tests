@@ -1,3 +1,5 @@
+import ../storage/pool { is_all_else_free }
+
 fn File.bytes(self, pool: Pool, offset: FileSize, size: FileSize) -> List<u8> {
   var out = List<u8>()
   @each_piece(pool, offset, size, piece => out.extend(piece))
@@ -93,4 +95,23 @@ test "bytes that were cut off don't come back when the file grows again" {
 
   file.resize(edit pool, 9000)
   expect file.bytes(pool, 0, 9000) == concat([[7, 7], List.filled(8998, u8(0))])
+}
+
+test "a file with no holes can be cut at any block, in an index's parts too" {
+  var pool = Pool.new(200), file = File {}
+  file.write(edit pool, 0, List.filled(85 * block_size, u8(7)))
+  original = file
+  if each(false, true) { pool.take_snapshot("before", zero_block) }
+  kept = each(1, 2, 15, 16, 17, 18, 47, 48, 49, 79, 80, 81, 84) * block_size - each(0, 1)
+  file.resize(edit pool, kept)
+  file.resize(edit pool, original.size)
+  expect file.read(pool) == List.filled(kept, u8(7)) + List.filled(original.size - kept, u8(0))
+
+  file.release(edit pool)
+  if pool.find_snapshot("before") is some(id) {
+    expect original.read(pool) == List.filled(original.size, u8(7))
+    pool.delete_snapshot(id)
+  }
+
+  expect pool.used_blocks() == 0 and is_all_else_free(pool, [])
 }
