@@ -4,8 +4,6 @@
 // piece itself. Neighbors are only joined when the list would otherwise grow while much of it is
 // free.
 
-import hint
-
 pub const line_size = 64
 pub const max_size = 4096
 
@@ -55,8 +53,6 @@ fn Arena.shelve(edit self, start: Int, size: PieceSize) {
 }
 
 fn Arena.cut(edit self, size: PieceSize) -> Int {
-  hint.no_inline()
-
   while @spare.size < size {
     if @spare.size > 0 { @shelve(@spare.start, @spare.size) }
     if @runs.is_empty() and @is_worth_joining() { @join_neighbors() }
