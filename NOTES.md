@@ -21,6 +21,8 @@
   slashes are ignored, and `.` and `..` are refused. Any other text is a name, compared byte by byte.
 - Writing no bytes changes nothing, even past the end of a file. Zeros that are written take space,
   and only a gap doesn't.
+- Space is counted in whole blocks, however little memory they take. Memory that's freed is used
+  again, but only goes back to the system when the file system is dropped.
 - A snapshot's name can be any text, and can be used again once that snapshot is deleted.
 - On a full disk, even a removal is refused if a snapshot holds the page that has the name. Taking
   and deleting snapshots, and rolling back, never need a block.

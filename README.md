@@ -39,7 +39,7 @@ demo/main.stet is a longer example. Build it with `stet build demo/main.stet -o 
 | `blocks_freed_by_deleting(name)` | Predicts what deleting just that snapshot would free. |
 | `delete_snapshot(name)` | Deletes any snapshot, and returns how many blocks that freed. |
 | `roll_back(name)` | Discards all changes since a snapshot. If there are newer ones, it fails, unless you pass `delete_newer: true` to delete them. |
-| `used_blocks()`, `free_blocks()` | Count the space, including what names and block numbers take. |
+| `used_blocks()`, `free_blocks()` | Count the space, including what names and indexes take. |
 
 A call that's refused fails with a `Problem`, such as `:not_found` or `:disk_full`. The format allows
 names of 1,023 bytes, files of 2^62 bytes and disks of 2^32 - 1 blocks.
@@ -53,14 +53,36 @@ blocks, and each block has a birth time (storage/). A snapshot is just the root 
   freed. Any other is copied to a fresh one before it's changed.
 - When the live tree drops a block that isn't fresh, it goes on the newest snapshot's *dead list*.
 - Deleting a snapshot frees the blocks on its dead list that were born after the previous snapshot,
-  and hands the rest to that one. A dead list is grouped by birth time, and a group is freed or
-  handed on in one step, however many blocks it has.
+  and hands the rest to that one. Those blocks are kept apart, so a snapshot's price is always ready.
 - A rollback walks only the fresh part of the live tree, and frees it.
 
-bench/main.stet times a year of hourly snapshots over 250,000 small files and one of 1 GiB. On one
-core, reading or overwriting a block took about 0.7 µs, creating a small file 1.5 µs, and deleting a
-snapshot 4 µs. Taking a snapshot took 0.15 µs, on average over a million. That's an average because
-the hash tables that list the snapshots sometimes grow.
+A block always counts as 4 KiB, but takes only the memory that it uses. The versions of a page of
+names or of a large index share the parts that didn't change, so copying one moves about 1 KiB. A
+change also remembers which folder its path led to, which saves later calls a search for each name.
+
+## Speed
+
+bench/home.stet runs a year of hourly snapshots of a home folder, with 100,000 files, a database of
+256 MiB, and 400 changes and reads an hour. Build it with `stet build bench/home.stet -o tmp/home`.
+These were run in turn on one shared machine, whose speed varies by a factor of two:
+
+| | Plain version | Now |
+|-|-|-|
+| Changes | 20.5 s | 6.8 s |
+| Reads, stats and listings | 21.8 s | 5.7 s |
+| Reading a whole snapshot, 12 times | 5.3 s | 3.0 s |
+| Taking, pricing and deleting snapshots | 0.3 s | 0.25 s |
+| The whole year | 49 s | 16 s |
+| Memory | 4,084 MiB | 3,148 MiB |
+
+About half of what's left goes to moving the files' bytes. A read of 8 MiB or more uses every core,
+which adds about 1 MB to a program. With `STET_CORES=1`, the year takes 1 s longer.
+
+bench/main.stet times single calls, long histories and odd loads. A few of those are slower than in
+the plain version, by up to twice: the first change in a new or moved folder, creating names that
+all start alike, using a tiny disk, and deleting from among thousands of snapshots. Taking a snapshot
+takes under 0.5 µs, on average over a million. That's an average because the tables that list the
+snapshots sometimes grow.
 
 ## What's proved
 
@@ -83,6 +105,8 @@ Every edit of a name or a file first checks that its block was born after the ne
   and on full ones.
 - A block is free exactly when neither a snapshot nor the live tree uses it, and a prediction counts
   exactly the blocks that only its snapshot uses. Both are compared with a walk of every tree, after
-  each step of a random history.
+  each step of a random history. So is the memory, of which each piece is either used once or free.
+- Every answer, count of blocks and refusal is that of the plain version in tests/plain, on random
+  histories. test/home.sh compares a digest of the benchmark's answers with the one that it gave.
 
-That taking a snapshot is constant work is only measured, by the benchmark.
+That taking a snapshot is constant work is only measured, by bench/main.stet.

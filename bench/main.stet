@@ -1,5 +1,5 @@
 // Times a year of hourly snapshots over 250,000 small files and one of 1 GiB, and then some
-// histories that are hard on dead lists, and some odd loads. It needs about 5 GiB of memory.
+// histories that are hard on dead lists, and some odd loads. It needs about 2 GiB of memory.
 
 import random
 import snapfs { FileSystem, block_size }
