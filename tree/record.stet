@@ -35,6 +35,8 @@ pub fn value(pool: Pool, record: Place) -> Value {
 }
 
 pub fn create(edit pool: Pool, new_name: [u8], new_value: Value) -> Place {
+  require new_name.size <= max_name_size
+
   record = pool.allocate(:part, name_at + new_name.size)
   edit bytes = pool.edit_bytes(record)
   bytes.store_le64(0, u64(record.birth))
