@@ -3,10 +3,10 @@ type Birth = Int where 1 <= it <= 30
 fn dead_list_of(edit disk: Disk, births: [Birth], previous: Time) -> DeadList {
   var list = DeadList.new()
   for birth in births {
-    block = Block { place: disk.allocate(:block, 1), birth }
+    block = Block { place: disk.allocate(:block, 1), birth: Time(birth) }
     disk.bytes(block.place)[0] = u8(birth)
     list.add(block, previous)
-    list.add(Block { place: disk.allocate(:part, 100), birth }, previous)
+    list.add(Block { place: disk.allocate(:part, 100), birth: Time(birth) }, previous)
   }
 
   list
@@ -18,12 +18,12 @@ test "merged lists free just the blocks born after a time" (a: [Birth], b: [Birt
 
   // With enough of these, the blocks move to the heap.
   for previous in reverse time..30 {
-    list.sift(previous)
+    list.sift(Time(previous))
     expect list.price() == a.count(birth => birth > previous)
   }
 
   for _ in 0..each(0, max_scans) { other.sift(30) }
-  list.inherit(other, time)
+  list.inherit(other, Time(time))
   births = a.list() + b.list()
   younger = births.count(birth => birth > time)
   expect list.price() == younger

@@ -12,7 +12,7 @@ pub const block_size = 4096
 pub type Capacity = Int where 0 <= it < 1 << 32
 
 // The clock starts at 1, and ticks when a snapshot is taken.
-pub type Time = Size
+pub type Time = distinct u64
 
 pub type Kind = block | part
 
@@ -46,7 +46,7 @@ pub fn Place.blocks(self) -> Int { Int(@kind() is :block) }
 pub fn Place.size(self) -> Int { Int(@bits & 0x3fff) }
 
 pub fn Block.load(bytes: [u8], at: Int) -> Block {
-  Block { place: Place { bits: bytes.load_le64(at) }, birth: Int(bytes.load_le64(at + 8)) }
+  Block { place: Place { bits: bytes.load_le64(at) }, birth: Time(bytes.load_le64(at + 8)) }
 }
 
 pub fn Block.store(self, edit bytes: [u8], at: Int) {

@@ -10,7 +10,7 @@ import ./dead_list { DeadList }
 import ./disk { Block, Capacity, Disk, Kind, Place, Time, zero_block }
 
 // A position in the table of snapshots. It's used again once its snapshot has been deleted.
-pub type SnapshotId = Size
+pub type SnapshotId = distinct u64
 
 // The snapshots are linked in a ring, in which this one comes before the oldest and after the
 // newest. Its time is 0, and only the zero block is that old.
@@ -86,26 +86,28 @@ pub fn Pool.release(edit self, block: Block) {
   } else if block != zero_block {
     newest = @newest()
     previous = @time_before(newest)
-    @snapshots[newest].dead.add(block, previous)
+    @at(newest).dead.add(block, previous)
   }
 }
 
-fn Pool.newest(self) -> SnapshotId { @snapshots[origin].previous }
+fn Pool.at(self, id: SnapshotId) -> edit Snapshot { @snapshots[Int(id)] }
 
-fn Pool.time_before(self, id: SnapshotId) -> Time { @snapshots[@snapshots[id].previous].time }
+fn Pool.newest(self) -> SnapshotId { @at(origin).previous }
+
+fn Pool.time_before(self, id: SnapshotId) -> Time { @at(@at(id).previous).time }
 
 pub fn Pool.find_snapshot(self, name: Str) -> SnapshotId? { try @ids.get(name) }
 
-pub fn Pool.time_of(self, id: SnapshotId) -> Time { @snapshots[id].time }
+pub fn Pool.time_of(self, id: SnapshotId) -> Time { @at(id).time }
 
-pub fn Pool.root_of(self, id: SnapshotId) -> Block { @snapshots[id].root }
+pub fn Pool.root_of(self, id: SnapshotId) -> Block { @at(id).root }
 
 // Returns the names from oldest to newest.
 pub fn Pool.snapshot_names(self) -> List<Text> {
-  var names = List<Text>(), id = @snapshots[origin].next
+  var names = List<Text>(), id = @at(origin).next
   while id != origin {
-    names.push(@snapshots[id].name)
-    id = @snapshots[id].next
+    names.push(@at(id).name)
+    id = @at(id).next
   }
 
   names
@@ -116,9 +118,9 @@ pub fn Pool.take_snapshot(edit self, name: Str, root: Block) {
   require @find_snapshot(name) is none
 
   previous = @newest()
-  id = @unused_ids.pop() else @snapshots.size
-  if id == @snapshots.size { @snapshots.push(Snapshot {}) }
-  @snapshots[id] = Snapshot { name, time: @now, root, previous }
+  id = @unused_ids.pop() else SnapshotId(@snapshots.size)
+  if Int(id) == @snapshots.size { @snapshots.push(Snapshot {}) }
+  @at(id) = Snapshot { name, time: @now, root, previous }
   @ids[name] = id
   @link(previous, id)
   @link(id, origin)
@@ -126,19 +128,19 @@ pub fn Pool.take_snapshot(edit self, name: Str, root: Block) {
 }
 
 fn Pool.link(edit self, older: SnapshotId, newer: SnapshotId) {
-  @snapshots[older].next = newer
-  @snapshots[newer].previous = older
-  if newer == origin { @newest_time = @snapshots[older].time }
+  @at(older).next = newer
+  @at(newer).previous = older
+  if newer == origin { @newest_time = @at(older).time }
 }
 
 // No later snapshot has a block that's on this one's dead list, and no earlier one has a block born
 // after the previous snapshot.
-pub fn Pool.blocks_only_in(self, id: SnapshotId) -> Int { @snapshots[id].dead.price() }
+pub fn Pool.blocks_only_in(self, id: SnapshotId) -> Int { @at(id).dead.price() }
 
 pub fn Pool.delete_snapshot(edit self, id: SnapshotId) {
   claim @free_blocks() == (old self).free_blocks() + (old self).blocks_only_in(id)
 
-  var snapshot = replace(edit @snapshots[id], Snapshot {})
+  var snapshot = replace(edit @at(id), Snapshot {})
   @ids.swap_remove(snapshot.name)
   @unused_ids.push(id)
   snapshot.dead.free_unshared(edit @disk)
@@ -149,12 +151,12 @@ pub fn Pool.delete_snapshot(edit self, id: SnapshotId) {
   @link(previous, next)
   if previous != origin {
     before_previous = @time_before(previous)
-    @snapshots[previous].dead.inherit(take snapshot.dead, before_previous)
+    @at(previous).dead.inherit(take snapshot.dead, before_previous)
   }
 
   if next != origin {
     before_next = @time_before(next)
-    @snapshots[next].dead.sift(before_next)
+    @at(next).dead.sift(before_next)
   }
 }
 
@@ -170,7 +172,7 @@ pub fn Pool.roll_back(edit self, fresh_blocks: [Block]) -> Block {
   require fresh_blocks.all(block => @is_fresh(block))
 
   for block in fresh_blocks { @release(block) }
-  edit newest = @snapshots[@newest()]
+  edit newest = @at(@newest())
   newest.dead = DeadList.new()
   newest.root
 }

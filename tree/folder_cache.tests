@@ -15,13 +15,17 @@ test "a path only answers for the time since it became right" {
 test "forgetting a folder forgets all that's under it, and nothing else" {
   var cache = FolderCache.new()
   for number in 0..200 {
-    cache.remember("top/{number % 2}/{number}", [1, 2 + number % 2, 4 + number], 1)
+    cache.remember(
+      "top/{number % 2}/{number}",
+      [1, FolderId(2 + number % 2), FolderId(4 + number)],
+      1,
+    )
   }
 
   cache.forget(3)
   cache.forget(999)
   for number in 0..200 {
-    expected = if number % 2 == 0 { some(4 + number) } else { none }
+    expected = if number % 2 == 0 { some(FolderId(4 + number)) } else { none }
     expect cache.find("top/{number % 2}/{number}", 1) == expected
   }
 
@@ -44,8 +48,8 @@ test "paths whose hashes collide are never mistaken for each other" {
   start = u64(0xa076_1d64_78bd_642f).le_bytes()
   paths = List.filled_by(2 * window, number => concat([start, number.zero_pad(8)]))
   var cache = FolderCache.new()
-  for number, path in paths { cache.remember(path, [1 + number], 1) }
+  for number, path in paths { cache.remember(path, [FolderId(1 + number)], 1) }
   for number, path in paths {
-    expect cache.find(path, 1) == (if number == 0 { some(1 + number) } else { none })
+    expect cache.find(path, 1) == (if number == 0 { some(FolderId(1)) } else { none })
   }
 }

@@ -13,7 +13,7 @@ fn random_name(edit rng: random.Rng) -> Text {
   "{number}".pad_end(sizes[number % sizes.size], '_')
 }
 
-fn key_of(folder: Int, name: Str) -> Key { Key(folder, name) }
+fn key_of(folder: Int, name: Str) -> Key { Key(FolderId(folder), name) }
 
 fn value_of(number: Int) -> Value { :file(File { size: number }) }
 
@@ -24,7 +24,7 @@ fn expect_same(names: Names, pool: Pool, model: Model) {
 
   for folder in 0..folders {
     var listed = List<Text>()
-    _ = names.any_in(pool, folder, place => {
+    _ = names.any_in(pool, FolderId(folder), place => {
       listed.push(record.name(pool, place).utf8_lossy())
       false
     })

@@ -28,13 +28,17 @@ pub data Key { head: u64, name: [u8] }
 
 pub fn Key.new(folder: FolderId, name: [u8]) -> Key {
   (first, _) = heads_in(folder)
-  Key { head: first | (name.load_le64_padded().swap_bytes() >> (6 + folder.bit_width())), name }
+  Key {
+    head: first | (name.load_le64_padded().swap_bytes() >> (6 + u64(folder).bit_width())),
+    name,
+  }
 }
 
 // Returns the least and the greatest head that a name in a folder can have.
 pub fn heads_in(folder: FolderId) -> (u64, u64) {
-  name_bits = 58 - folder.bit_width()
-  first = (u64(folder.bit_width()) << 58) | (u64(folder) << name_bits)
+  width = u64(folder).bit_width()
+  name_bits = 58 - width
+  first = (u64(width) << 58) | (u64(folder) << name_bits)
   (first, first | ((u64(1) << name_bits) - 1))
 }
 

@@ -12,7 +12,7 @@ type Folder = Int where 0 <= it <= 2
 type Step = put(Folder, u8, NameSize, Value) | remove(u8)
 type Entry { folder: Int, name: List<u8>, value: Value }
 
-fn Entry.key(self) -> Key { Key(@folder, @name) }
+fn Entry.key(self) -> Key { Key(FolderId(@folder), @name) }
 
 fn row_for(edit pool: Pool, entry: Entry) -> Row {
   Row { head: entry.key().head, record: record.create(edit pool, entry.name, entry.value) }

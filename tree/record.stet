@@ -4,7 +4,7 @@
 // Its bytes are its birth time (8), a number (8), a file's root (16) and the name. The number is a
 // file's size, or a folder's id with the top bit set.
 
-import ../storage/disk { Block, Place }
+import ../storage/disk { Block, Place, Time }
 import ../storage/pool { Pool }
 import ./contents { File }
 
@@ -16,8 +16,8 @@ const root_at = 16
 const name_at = 32
 const folder_bit: u64 = 1 << 63
 
-// Folders are numbered as they're made.
-pub type FolderId = Size
+// Folders are numbered as they're made. An id has to fit in the head of a key.
+pub type FolderId = distinct u64 where it <= 1 << 56
 
 pub const root_folder: FolderId = 0
 
@@ -30,7 +30,7 @@ pub fn name(pool: Pool, record: Place) -> [u8] { pool.bytes(record)[name_at..] }
 pub fn value(pool: Pool, record: Place) -> Value {
   bytes = pool.bytes(record)
   number = bytes.load_le64(number_at)
-  if number >= folder_bit { return :folder(Int(number - folder_bit)) }
+  if number >= folder_bit { return :folder(FolderId(number - folder_bit)) }
   :file(File { size: Int(number), root: Block.load(bytes, root_at) })
 }
 
@@ -60,7 +60,7 @@ pub fn set_value(edit pool: Pool, record: Block, new_value: Value) {
 // Returns the reference to a record or a page. Both start with their birth time, so that a page
 // only has to store their places.
 pub fn stamped(pool: Pool, place: Place) -> Block {
-  Block { place, birth: Int(pool.bytes(place).load_le64(0)) }
+  Block { place, birth: Time(pool.bytes(place).load_le64(0)) }
 }
 
 pub fn release(edit pool: Pool, place: Place) { pool.release(stamped(pool, place)) }
