@@ -4,6 +4,8 @@
 // piece itself. Neighbors are only joined when the list would otherwise grow while much of it is
 // free.
 
+part proofs/arena
+
 pub const line_size = 64
 pub const max_size = 4096
 
@@ -13,23 +15,62 @@ const most_growth = 1 << 16
 pub type PieceSize = Int where 0 < it <= max_size
 
 type Run { start: Int = 0, size: Int = 0 }
+  claim @size >= 0 and @size % line_size == 0
 
 pub type Arena {
-  pub bytes: List<u8> = [],
+  bytes: List<u8> = [],
   freed: List<List<Int>> = [],  // Where free pieces start, by their number of lines.
   spare: Run = Run {},          // New pieces are cut from this, and then from the runs.
   runs: List<Run> = [],
   calls_since_joining: Int = 0,
 }
+  claim @bytes.size % line_size == 0
 
-pub fn Arena.new() -> Arena { Arena {} }
+// How many times a byte has been handed out and not freed. It would be negative after a double
+// free.
+pub spec fn Arena.users(self, at: Int) -> Int {
+  Int(0 <= at < @bytes.size) - times_free(@freed, @runs, @spare, at)
+}
+
+// Says whether a byte belongs to a piece, or to the rest of its last line.
+pub spec fn is_in_piece(at: Int, start: Int, size: Int) -> Bool {
+  start <= at < start + (size + line_size - 1) / line_size * line_size
+}
+
+pub spec fn Arena.contents(self) -> [u8] { @bytes }
+
+pub fn Arena.new() -> Arena {
+  claim every at: Int { result.users(at) == 0 }
+
+  Arena {}
+}
+
+// This is the only way for another module to read or write the memory.
+pub fn Arena.memory(self) -> edit [u8] { @bytes[..] }
+
+pub fn Arena.prefetch(self, at: Int) { @bytes.prefetch(at) }
 
 pub fn lines_for(size: Int) -> Int { (size + line_size - 1) >> 6 }
 
 // Returns where the piece starts. It may still hold what its last user left in it.
 pub fn Arena.allocate(edit self, size: PieceSize) -> Int {
+  claim every at: Int {
+    @users(at) == (old self).users(at) + Int(is_in_piece(at, result, size))
+  }
+
+  claim (old @bytes).is_prefix_of(@bytes)
+
   lines = lines_for(size)
-  if edit @freed.get(lines) is some(starts) and starts.pop() is some(start) { return start }
+  if edit @freed.get(lines) is some(starts) and starts.pop() is some(start) {
+    prove every at: Int {
+      times_shelved(@freed, at) == times_shelved(old @freed, at) - Int(is_in_piece(at, start, size))
+    } by {
+      one_shelf_changes(old @freed, @freed, lines, at)
+    }
+
+    return start
+  }
+
   @cut(lines * line_size)
 }
 
@@ -40,6 +81,12 @@ pub fn Arena.prefetch_next(self, size: PieceSize) {
 }
 
 pub fn Arena.free(edit self, start: Int, size: PieceSize) {
+  claim every at: Int {
+    @users(at) == (old self).users(at) - Int(is_in_piece(at, start, size))
+  }
+
+  claim @bytes == old @bytes
+
   @shelve(start, size)
   @calls_since_joining += 1
 }
@@ -47,13 +94,34 @@ pub fn Arena.free(edit self, start: Int, size: PieceSize) {
 // What's left of a run comes here and not to free. If it counted as a call, runs that are all too
 // small could be joined and shelved forever.
 fn Arena.shelve(edit self, start: Int, size: PieceSize) {
+  claim every at: Int {
+    @users(at) == (old self).users(at) - Int(is_in_piece(at, start, size))
+  }
+
   lines = lines_for(size)
   if lines >= @freed.size { @freed.grow_to(lines + 1, []) }
+  spec grown = @freed
   @freed[lines].push(start)
+  prove every at: Int {
+    times_shelved(@freed, at) == times_shelved(old @freed, at) + Int(is_in_piece(at, start, size))
+  } by {
+    empty_shelves_add_nothing(old @freed, grown, at)
+    one_shelf_changes(grown, @freed, lines, at)
+  }
 }
 
 fn Arena.cut(edit self, size: PieceSize) -> Int {
+  proved require size % line_size == 0
+  claim every at: Int {
+    @users(at) == (old self).users(at) + Int(result <= at < result + size)
+  }
+
+  claim (old @bytes).is_prefix_of(@bytes)
+
   while @spare.size < size {
+    invariant every at: Int { @users(at) == (old self).users(at) }
+    invariant (old @bytes).is_prefix_of(@bytes)
+
     if @spare.size > 0 { @shelve(@spare.start, @spare.size) }
     if @runs.is_empty() and @is_worth_joining() { @join_neighbors() }
     @spare = @runs.pop() else @grow(size)
@@ -66,6 +134,8 @@ fn Arena.cut(edit self, size: PieceSize) -> Int {
 }
 
 fn Arena.grow(edit self, size: PieceSize) -> Run {
+  proved require size % line_size == 0
+
   run = Run { start: @bytes.size, size: max(size, @bytes.size.clamp(least_growth, most_growth)) }
   @bytes.grow_by(run.size, 0)
   run
@@ -83,13 +153,34 @@ fn Arena.is_worth_joining(self) -> Bool {
 }
 
 fn Arena.join_neighbors(edit self) {
+  claim every at: Int { @users(at) == (old self).users(at) }
+
   var pieces = List<Run>()
   for lines in 0..@freed.size {
-    for start in @freed[lines].take() { pieces.push(Run { start, size: lines * line_size }) }
+    invariant @freed.size == old @freed.size
+    invariant every at: Int {
+      times_in(pieces, at) + times_shelved(@freed, at) == times_shelved(old @freed, at)
+    }
+
+    spec earlier = pieces
+    starts = @freed[lines].take()
+    for done, start in starts {
+      invariant every at: Int {
+        times_in(pieces, at) == times_in(earlier, at) + times_on_shelf(starts[..done], lines, at)
+      }
+
+      pieces.push(Run { start, size: lines * line_size })
+    }
   }
 
+  spec unsorted = pieces
   pieces.sort_by_int(piece => piece.start)
-  for piece in pieces {
+  prove every at: Int { times_in(pieces, at) == times_in(unsorted, at) }
+  for done, piece in pieces {
+    invariant every at: Int {
+      times_in(@runs, at) == times_in(old @runs, at) + times_in(pieces[..done], at)
+    }
+
     if edit @runs.last() is some(run) and run.start + run.size == piece.start {
       run.size += piece.size
     } else {

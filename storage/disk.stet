@@ -54,32 +54,32 @@ pub fn Block.store(self, edit bytes: [u8], at: Int) {
   bytes.store_le64(at + 8, u64(@birth))
 }
 
-pub type Disk { pub readonly capacity: Capacity, used_blocks: Size = 0, memory: Arena }
+pub type Disk { pub readonly capacity: Capacity, used_blocks: Size = 0, arena: Arena }
 
-pub fn Disk.new(capacity: Capacity) -> Disk { Disk { capacity, memory: Arena.new() } }
+pub fn Disk.new(capacity: Capacity) -> Disk { Disk { capacity, arena: Arena.new() } }
 
 pub fn Disk.free_blocks(self) -> Int { @capacity - @used_blocks }
 
 pub fn Disk.bytes(self, place: Place) -> edit [u8] {
-  @memory.bytes[place.start()..place.start() + place.size()]
+  @arena.memory()[place.start()..place.start() + place.size()]
 }
 
 // Asks the processor for all of a place's bytes at once, which is much quicker than one miss after
 // another.
 pub fn Disk.prefetch(self, place: Place, size: Int = block_size) {
   for line in 0..lines_for(min(size, place.size())) {
-    @memory.bytes.prefetch(place.start() + line * line_size)
+    @arena.prefetch(place.start() + line * line_size)
   }
 }
 
-pub fn Disk.prefetch_next(self, size: PieceSize) { @memory.prefetch_next(size) }
+pub fn Disk.prefetch_next(self, size: PieceSize) { @arena.prefetch_next(size) }
 
 // The place may still hold what its last user left in it.
 pub fn Disk.allocate(edit self, kind: Kind, size: PieceSize) -> Place {
   require kind is :part or @free_blocks() > 0
 
   @used_blocks += Int(kind is :block)
-  place = Place(@memory.allocate(size), kind, size)
+  place = Place(@arena.allocate(size), kind, size)
   @prefetch(place)
   place
 }
@@ -88,7 +88,7 @@ pub fn Disk.allocate(edit self, kind: Kind, size: PieceSize) -> Place {
 pub fn Disk.copy_bytes(edit self, source: Place, target: Place) {
   kept = min(source.size(), target.size())
   if source.start() != target.start() {
-    @memory.bytes.copy_items(source.start(), target.start(), kept)
+    @arena.memory().copy_items(source.start(), target.start(), kept)
   }
 
   if kept < target.size() { @bytes(target)[kept..].fill(0) }
@@ -97,27 +97,27 @@ pub fn Disk.copy_bytes(edit self, source: Place, target: Place) {
 // Cuts what's stored at a place, or adds zeros to it. It may move, but it's still the same block.
 pub fn Disk.resize(edit self, place: Place, size: PieceSize) -> Place {
   is_moving = lines_for(size) != lines_for(place.size())
-  start = if is_moving { @memory.allocate(size) } else { place.start() }
+  start = if is_moving { @arena.allocate(size) } else { place.start() }
   resized = Place(start, place.kind(), size)
   if is_moving { @prefetch(resized) }
   @copy_bytes(place, resized)
-  if is_moving { @memory.free(place.start(), place.size()) }
+  if is_moving { @arena.free(place.start(), place.size()) }
   resized
 }
 
 pub fn Disk.free(edit self, place: Place) {
   @used_blocks -= place.blocks()
-  @memory.free(place.start(), place.size())
+  @arena.free(place.start(), place.size())
 }
 
 pub fn Disk.free_all(edit self, blocks: [Place], parts: [Place]) {
   claim @free_blocks() == (old self).free_blocks() + blocks.size
 
   @used_blocks -= blocks.size
-  for place in blocks { @memory.free(place.start(), place.size()) }
-  for place in parts { @memory.free(place.start(), place.size()) }
+  for place in blocks { @arena.free(place.start(), place.size()) }
+  for place in parts { @arena.free(place.start(), place.size()) }
 }
 
 pub spec fn Disk.has_same_bytes(self, other: Disk) -> Bool {
-  identical(@memory.bytes, other.memory.bytes)
+  @arena.contents() == other.arena.contents()
 }

@@ -50,5 +50,5 @@ test "freed blocks are reused before the disk grows" {
 
 test "the largest disk costs no memory until it's used" {
   disk = Disk.new((1 << 32) - 1)
-  expect disk.free_blocks() == (1 << 32) - 1 and disk.memory.bytes.is_empty()
+  expect disk.free_blocks() == (1 << 32) - 1 and disk.arena.memory().is_empty()
 }
