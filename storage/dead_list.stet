@@ -3,15 +3,15 @@
 // Those born after the previous snapshot are in no other, so they're kept apart, ready to be
 // counted or freed. The rest are sifted again whenever an older snapshot becomes the previous one.
 
-import ./disk { Block, Disk, Place, Time }
+import ./disk { Block, Disk, Time }
 
 // Scanning a list is far quicker than sorting it, but a long one mustn't be scanned once for each
 // of many deletions. So whatever is left after this many scans goes into a heap.
 const max_scans = 8
 
 pub type DeadList {
-  unshared_blocks: List<Place> = [],
-  unshared_parts: List<Place> = [],
+  unshared_blocks: List<Block> = [],
+  unshared_parts: List<Block> = [],
   shared_list: List<Block> = [],
   shared_heap: Heap<Block> = Heap(),
   scans: Int = 0,
@@ -23,12 +23,12 @@ fn is_younger(a: Block, b: Block) -> Bool { a.birth > b.birth }
 
 // Here and below, previous is the time of the snapshot before this list's own.
 pub fn DeadList.add(edit self, block: Block, previous: Time) {
-  if block.birth > previous { @add_unshared(block.place) } else { @shared_list.push(block) }
+  if block.birth > previous { @add_unshared(block) } else { @shared_list.push(block) }
 }
 
-fn DeadList.add_unshared(edit self, place: Place) {
-  edit list = if place.kind() is :block { @unshared_blocks } else { @unshared_parts }
-  list.push(place)
+fn DeadList.add_unshared(edit self, block: Block) {
+  edit list = if block.place.kind() is :block { @unshared_blocks } else { @unshared_parts }
+  list.push(block)
 }
 
 // Returns how many blocks no other snapshot holds.
@@ -37,7 +37,8 @@ pub fn DeadList.price(self) -> Int { @unshared_blocks.size }
 pub fn DeadList.free_unshared(edit self, edit disk: Disk) {
   claim disk.free_blocks() == (old disk).free_blocks() + (old self).price()
 
-  disk.free_all(@unshared_blocks, @unshared_parts)
+  disk.free_all(@unshared_blocks)
+  disk.free_all(@unshared_parts)
   @unshared_blocks.clear()
   @unshared_parts.clear()
 }
@@ -48,7 +49,7 @@ pub fn DeadList.sift(edit self, previous: Time) {
   for index in 0..@shared_list.size {
     dead = @shared_list[index]
     if dead.birth > previous {
-      @add_unshared(dead.place)
+      @add_unshared(dead)
     } else {
       @shared_list[kept] = dead
       kept += 1
@@ -57,7 +58,7 @@ pub fn DeadList.sift(edit self, previous: Time) {
 
   @shared_list.truncate(kept)
   while @shared_heap.peek() is some(youngest) and youngest.birth > previous {
-    @add_unshared(youngest.place)
+    @add_unshared(youngest)
     @shared_heap.pop(is_younger)
   }
 

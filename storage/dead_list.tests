@@ -3,10 +3,10 @@ type Birth = Int where 1 <= it <= 30
 fn dead_list_of(edit disk: Disk, births: [Birth], previous: Time) -> DeadList {
   var list = DeadList.new()
   for birth in births {
-    block = Block { place: disk.allocate(:block, 1), birth: Time(birth) }
-    disk.bytes(block.place)[0] = u8(birth)
+    block = disk.allocate(:block, 1, Time(birth))
+    disk.edit_bytes(block, (edit bytes) => bytes.fill(u8(birth)))
     list.add(block, previous)
-    list.add(Block { place: disk.allocate(:part, 100), birth: Time(birth) }, previous)
+    list.add(disk.allocate(:part, 100, Time(birth)), previous)
   }
 
   list
@@ -34,6 +34,6 @@ test "merged lists free just the blocks born after a time" (a: [Birth], b: [Birt
   expect list.price() == births.size - younger
 
   // Each block was marked with its birth time.
-  reused = List.filled_by(younger, _ => disk.allocate(:block, 1))
+  reused = List.filled_by(younger, _ => disk.allocate(:block, 1, 1).place)
   expect Set.of(reused).size == younger and reused.all(place => disk.bytes(place)[0] > time)
 }

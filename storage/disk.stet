@@ -5,7 +5,9 @@
 // them. Parts are born and die just as blocks do, but don't count as space, since their block
 // already has.
 
-import ./arena { Arena, PieceSize, line_size, lines_for }
+part proofs/disk
+
+import ./arena { Arena, PieceSize, is_in_piece, line_size, lines_for }
 
 pub const block_size = 4096
 
@@ -31,6 +33,8 @@ pub const zero_block = Block { place: Place { bits: 0 }, birth: 0 }
 pub const reference_size = 16
 
 fn Place.new(start: Int, kind: Kind, size: PieceSize) -> Place {
+  claim result.start() == start and result.kind() == kind and result.size() == size
+
   Place { bits: u64(start) << 15 | u64(Int(kind)) << 14 | u64(size) }
 }
 
@@ -54,14 +58,92 @@ pub fn Block.store(self, edit bytes: [u8], at: Int) {
   bytes.store_le64(at + 8, u64(@birth))
 }
 
-pub type Disk { pub readonly capacity: Capacity, used_blocks: Size = 0, arena: Arena }
+pub type Disk {
+  pub readonly capacity: Capacity,
+  used_blocks: Size = 0,
+  arena: Arena,
+  pub readonly in_use: ProofOnly<SpecSet<Block>>,  // What has been allocated and not freed.
+}
 
-pub fn Disk.new(capacity: Capacity) -> Disk { Disk { capacity, arena: Arena.new() } }
+// Says that the count of used blocks and the arena both agree with what's in use. A byte has at
+// most one user in the arena, so no two blocks overlap. It holds as long as only what's in use is
+// freed.
+pub spec fn Disk.is_sound(self) -> Bool {
+  @used_blocks == count_blocks(@in_use.keys())
+    and every block: Block {
+      if @in_use.has(block) { 0 < block.place.size() <= block_size }
+    }
+    and every at: Int { @arena.users(at) == owners(@in_use, at) }
+}
+
+pub spec fn count_blocks(blocks: [Block]) -> Int {
+  blocks.count(block => block.place.kind() is :block)
+}
+
+spec fn Block.owns(self, at: Int) -> Bool { is_in_piece(at, @place.start(), @place.size()) }
+
+spec fn owners(blocks: SpecSet<Block>, at: Int) -> Int {
+  blocks.keys().count(block => block.owns(at))
+}
+
+pub spec fn Disk.image(self) -> [u8] { @arena.contents() }
+
+// Returns the bytes that an image of the disk has at a place.
+pub spec fn stored(image: [u8], place: Place) -> [u8] {
+  end = place.start() + place.size()
+  if end <= image.size { image[place.start()..end] } else { [] }
+}
+
+// Says that what was in use before still has its bytes, apart from one block.
+pub spec fn Disk.keeps_bytes(self, before: Disk, apart_from: Block) -> Bool {
+  every block: Block {
+    if before.in_use.has(block) and block != apart_from {
+      stored(@image(), block.place) == stored(before.image(), block.place)
+    }
+  }
+}
+
+pub proof fn blocks_are_in_memory(disk: Disk, block: Block) {
+  require disk.is_sound(), disk.in_use.has(block)
+  claim block.place.start() + block.place.size() <= disk.image().size
+
+  last = block.place.start() + block.place.size() - 1
+  prove block.owns(last)
+  is_an_owner(disk.in_use, block, last)
+  prove disk.arena.users(last) >= 1
+}
+
+pub proof fn blocks_never_overlap(disk: Disk, a: Block, b: Block) {
+  require disk.is_sound(), disk.in_use.has(a), disk.in_use.has(b), a != b
+  claim every at: Int { not (a.owns(at) and b.owns(at)) }
+
+  counts_one_more(disk.in_use.without(a), disk.in_use, a)
+  prove every at: Int { disk.arena.users(at) >= Int(a.owns(at)) + Int(b.owns(at)) } by {
+    is_an_owner(disk.in_use.without(a), b, at)
+  }
+}
+
+pub fn Disk.new(capacity: Capacity) -> Disk {
+  claim result.is_sound() and result.in_use.is_empty()
+
+  Disk { capacity, arena: Arena.new(), in_use: proof_only(SpecSet<Block>()) }
+}
 
 pub fn Disk.free_blocks(self) -> Int { @capacity - @used_blocks }
 
-pub fn Disk.bytes(self, place: Place) -> edit [u8] {
+pub fn Disk.bytes(self, place: Place) -> [u8] {
+  claim result == stored(@image(), place)
+
   @arena.memory()[place.start()..place.start() + place.size()]
+}
+
+pub inline fn Disk.edit_bytes(edit self, block: Block, change: fn(edit [u8])) {
+  claim if (old self).is_sound() and (old @in_use).has(block) {
+    @is_sound() and @keeps_bytes(old self, block)
+  }
+
+  change(edit @arena.memory()[block.place.start()..block.place.start() + block.place.size()])
+  proof only_its_bytes_change(old self, self, block)
 }
 
 // Asks the processor for all of a place's bytes at once, which is much quicker than one miss after
@@ -74,50 +156,119 @@ pub fn Disk.prefetch(self, place: Place, size: Int = block_size) {
 
 pub fn Disk.prefetch_next(self, size: PieceSize) { @arena.prefetch_next(size) }
 
-// The place may still hold what its last user left in it.
-pub fn Disk.allocate(edit self, kind: Kind, size: PieceSize) -> Place {
+// The block may still hold what its last user left in it.
+pub fn Disk.allocate(edit self, kind: Kind, size: PieceSize, birth: Time) -> Block {
   require kind is :part or @free_blocks() > 0
 
+  @take_piece(kind, size, birth)
+}
+
+fn Disk.take_piece(edit self, kind: Kind, size: PieceSize, birth: Time) -> Block {
+  claim result.place.kind() == kind and result.place.size() == size and result.birth == birth
+  claim identical(@in_use, (old @in_use).with_key(result))
+  claim if (old self).is_sound() {
+    @is_sound() and not (old @in_use).has(result) and @keeps_bytes(old self, zero_block)
+  }
+
   @used_blocks += Int(kind is :block)
-  place = Place(@arena.allocate(size), kind, size)
-  @prefetch(place)
-  place
+  block = Block { place: Place(@arena.allocate(size), kind, size), birth }
+  @in_use = proof_only(@in_use.with_key(block))
+  proof if (old self).is_sound() {
+    prove block.owns(block.place.start()) and (old @arena).users(block.place.start()) <= 0
+    is_an_owner(old @in_use, block, block.place.start())
+    counts_one_more(old @in_use, @in_use, block)
+  }
+
+  proof only_its_bytes_change(old self, self, zero_block)
+  @prefetch(block.place)
+  block
 }
 
 // Fills the target with the source's bytes, and then with zeros.
-pub fn Disk.copy_bytes(edit self, source: Place, target: Place) {
-  kept = min(source.size(), target.size())
-  if source.start() != target.start() {
-    @arena.memory().copy_items(source.start(), target.start(), kept)
+pub fn Disk.copy_bytes(edit self, source: Place, target: Block) {
+  claim if (old self).is_sound() and (old @in_use).has(target) {
+    @is_sound() and @keeps_bytes(old self, target)
   }
 
-  if kept < target.size() { @bytes(target)[kept..].fill(0) }
+  (start, size) = (target.place.start(), target.place.size())
+  kept = min(source.size(), size)
+  if source.start() != start { @arena.memory().copy_items(source.start(), start, kept) }
+  if kept < size { @arena.memory()[start + kept..start + size].fill(0) }
+  proof only_its_bytes_change(old self, self, target)
 }
 
-// Cuts what's stored at a place, or adds zeros to it. It may move, but it's still the same block.
-pub fn Disk.resize(edit self, place: Place, size: PieceSize) -> Place {
-  is_moving = lines_for(size) != lines_for(place.size())
-  start = if is_moving { @arena.allocate(size) } else { place.start() }
-  resized = Place(start, place.kind(), size)
-  if is_moving { @prefetch(resized) }
-  @copy_bytes(place, resized)
-  if is_moving { @arena.free(place.start(), place.size()) }
+// Cuts what a block stores, or adds zeros to it. It may move, but it keeps its birth time.
+pub fn Disk.resize(edit self, block: Block, size: PieceSize) -> Block {
+  claim result.birth == block.birth and result.place.size() == size
+  claim if (old self).is_sound() and (old @in_use).has(block) {
+    @is_sound()
+      and @keeps_bytes(old self, block)
+      and (result == block or not (old @in_use).has(result))
+      and every other: Block {
+        @in_use.has(other) == (other == result or (other != block and (old @in_use).has(other)))
+      }
+  }
+
+  if lines_for(size) != lines_for(block.place.size()) {
+    moved = @take_piece(block.place.kind(), size, block.birth)
+    @copy_bytes(block.place, moved)
+    @free(block)
+    return moved
+  }
+
+  resized = Block { ..block, place: Place(block.place.start(), block.place.kind(), size) }
+  prove every at: Int { resized.owns(at) == block.owns(at) }
+  prove resized.owns(block.place.start())
+  proof if @is_sound() and @in_use.has(block) and @in_use.has(resized) and resized != block {
+    blocks_never_overlap(self, block, resized)
+  }
+
+  @in_use = proof_only(@in_use.without(block).with_key(resized))
+  prove if (old self).is_sound() and (old @in_use).has(block) { @is_sound() } by {
+    counts_one_more((old @in_use).without(block), old @in_use, block)
+    counts_one_more((old @in_use).without(block), @in_use, resized)
+  }
+
+  @copy_bytes(block.place, resized)
   resized
 }
 
-pub fn Disk.free(edit self, place: Place) {
-  @used_blocks -= place.blocks()
-  @arena.free(place.start(), place.size())
+pub fn Disk.free(edit self, block: Block) {
+  claim identical(@in_use, (old @in_use).without(block))
+  claim @free_blocks() == (old self).free_blocks() + block.place.blocks()
+  claim @image() == (old self).image()
+  claim if (old self).is_sound() and (old @in_use).has(block) { @is_sound() }
+
+  @used_blocks -= block.place.blocks()
+  @arena.free(block.place.start(), block.place.size())
+  @in_use = proof_only(@in_use.without(block))
+  proof if (old @in_use).has(block) { counts_one_more(@in_use, old @in_use, block) }
 }
 
-pub fn Disk.free_all(edit self, blocks: [Place], parts: [Place]) {
-  claim @free_blocks() == (old self).free_blocks() + blocks.size
-
-  @used_blocks -= blocks.size
-  for place in blocks { @arena.free(place.start(), place.size()) }
-  for place in parts { @arena.free(place.start(), place.size()) }
+// Says that freeing these would free nothing twice.
+pub spec fn Disk.can_free(self, blocks: [Block]) -> Bool {
+  every block: Block { blocks.count_of(block) <= Int(@in_use.has(block)) }
 }
 
-pub spec fn Disk.has_same_bytes(self, other: Disk) -> Bool {
-  @arena.contents() == other.arena.contents()
+pub fn Disk.free_all(edit self, blocks: [Block]) {
+  claim every block: Block {
+    @in_use.has(block) == ((old @in_use).has(block) and blocks.count_of(block) == 0)
+  }
+
+  claim @free_blocks() == (old self).free_blocks() + count_blocks(blocks)
+  claim @image() == (old self).image()
+  claim if (old self).is_sound() and (old self).can_free(blocks) { @is_sound() }
+
+  for done, block in blocks {
+    invariant every other: Block {
+      @in_use.has(other) == ((old @in_use).has(other) and blocks[..done].count_of(other) == 0)
+    }
+
+    invariant @free_blocks() == (old self).free_blocks() + count_blocks(blocks[..done])
+    invariant @image() == (old self).image()
+    invariant if (old self).is_sound() and (old self).can_free(blocks) { @is_sound() }
+
+    prove blocks[..done].count_of(block) < blocks.count_of(block)
+    @free(block)
+  }
 }

@@ -53,15 +53,15 @@ pub fn Pool.prefetch(self, place: Place, size: Int = disk.block_size) {
 pub fn Pool.prefetch_next(self, size: PieceSize) { @disk.prefetch_next(size) }
 
 // This is the only way for another module to change a block.
-pub fn Pool.edit_bytes(edit self, block: Block) -> edit [u8] {
+pub inline fn Pool.edit_bytes(edit self, block: Block, change: fn(edit [u8])) {
   require @is_fresh(block)
 
-  @disk.bytes(block.place)
+  @disk.edit_bytes(block, change)
 }
 
 // Returns a fresh block, which may still hold what its last user left in it.
 pub fn Pool.allocate(edit self, kind: Kind, size: PieceSize) -> Block {
-  Block { place: @disk.allocate(kind, size), birth: @now }
+  @disk.allocate(kind, size, @now)
 }
 
 // Returns a fresh block for the live tree to use in place of this one. It has the same bytes, cut
@@ -69,20 +69,20 @@ pub fn Pool.allocate(edit self, kind: Kind, size: PieceSize) -> Block {
 pub fn Pool.make_fresh(edit self, block: Block, kind: Kind, size: PieceSize) -> Block {
   if @is_fresh(block) {
     if size == block.place.size() { return block }
-    return Block { ..block, place: @disk.resize(block.place, size) }
+    return @disk.resize(block, size)
   }
 
   @prefetch(block.place)
   fresh = @allocate(kind, size)
   @release(block)
-  @disk.copy_bytes(block.place, fresh.place)
+  @disk.copy_bytes(block.place, fresh)
   fresh
 }
 
 // Records that the live tree has dropped a block.
 pub fn Pool.release(edit self, block: Block) {
   if @is_fresh(block) {
-    @disk.free(block.place)
+    @disk.free(block)
   } else if block != zero_block {
     newest = @newest()
     previous = @time_before(newest)
@@ -177,4 +177,4 @@ pub fn Pool.roll_back(edit self, fresh_blocks: [Block]) -> Block {
   newest.root
 }
 
-pub spec fn Pool.has_same_bytes(self, other: Pool) -> Bool { @disk.has_same_bytes(other.disk) }
+pub spec fn Pool.has_same_bytes(self, other: Pool) -> Bool { @disk.image() == other.disk.image() }

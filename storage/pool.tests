@@ -19,7 +19,7 @@ test "a block stays for exactly as long as something holds it" (steps: List<Step
     match step {
       :write(slot, mark) => {
         live[slot] = pool.make_fresh(live[slot], :block, 1 + Int(mark))
-        pool.edit_bytes(live[slot])[0] = mark
+        pool.edit_bytes(live[slot], (edit bytes) => { bytes[0] = mark })
       }
       :drop(slot) => pool.release(replace(edit live[slot], zero_block))
       :take_snapshot => {

@@ -162,7 +162,7 @@ fn write_data(edit pool: Pool, block: Block, offset: Int, bytes: [u8]) -> Block 
     pool.make_fresh(block, :block, max(block.place.size(), offset + bytes.size))
   }
 
-  pool.edit_bytes(fresh)[offset..offset + bytes.size].copy_from(bytes)
+  pool.edit_bytes(fresh, (edit stored) => stored[offset..offset + bytes.size].copy_from(bytes))
   fresh
 }
 

@@ -22,6 +22,10 @@ fn reference_at(pool: Pool, holder: Block, position: Int) -> Block {
   if at < holder.place.size() { Block.load(pool.bytes(holder.place), at) } else { zero_block }
 }
 
+fn set_reference(edit pool: Pool, holder: Block, position: Int, block: Block) {
+  pool.edit_bytes(holder, (edit bytes) => block.store(edit bytes, position * reference_size))
+}
+
 fn reference_count(holder: Block) -> Int { holder.place.size() / reference_size }
 
 pub fn child(pool: Pool, index: Block, slot: Int) -> Block {
@@ -38,13 +42,11 @@ pub fn make_fresh(edit pool: Pool, index: Block, last_slot: Int) -> Block {
 // The index has to come from make_fresh.
 pub fn set_child(edit pool: Pool, index: Block, slot: Int, block: Block) {
   position = position_of(slot)
-  if slot < direct_slots {
-    return block.store(edit pool.edit_bytes(index), position * reference_size)
-  }
+  if slot < direct_slots { return set_reference(edit pool, index, position, block) }
 
   part = pool.make_fresh(reference_at(pool, index, position), :part, part_slots * reference_size)
-  block.store(edit pool.edit_bytes(part), position_in_part(slot) * reference_size)
-  part.store(edit pool.edit_bytes(index), position * reference_size)
+  set_reference(edit pool, part, position_in_part(slot), block)
+  set_reference(edit pool, index, position, part)
 }
 
 // Returns a fresh index without the children after a slot, which have to have been released.

@@ -134,12 +134,14 @@ fn Page.search_names(self, pool: Pool, name: [u8], start: Int, end: Int) -> (Int
 // Returns a fresh page with these rows.
 pub fn create(edit pool: Pool, level: Int, rows: [Row]) -> Block {
   page = pool.allocate(:block, row_at(level, rows.size))
-  edit bytes = pool.edit_bytes(page)
-  bytes.store_le64(0, u64(page.birth))
-  bytes.store_le16(level_at, u16(level))
-  bytes.store_le16(count_at, u16(rows.size))
-  bytes.store_le16(used_at, u16(rows.sum(row => row.space())))
-  for index, row in rows { store_row(edit bytes, level, index, row) }
+  pool.edit_bytes(page, (edit bytes) => {
+    bytes.store_le64(0, u64(page.birth))
+    bytes.store_le16(level_at, u16(level))
+    bytes.store_le16(count_at, u16(rows.size))
+    bytes.store_le16(used_at, u16(rows.sum(row => row.space())))
+    for index, row in rows { store_row(edit bytes, level, index, row) }
+  })
+
   page
 }
 
@@ -154,20 +156,23 @@ fn store_row(edit bytes: [u8], level: Int, index: Int, row: Row) {
 // This and the edits below return the fresh page that takes the old one's place.
 fn make_fresh(edit pool: Pool, place: Place, size: Int) -> Block {
   page = pool.make_fresh(record.stamped(pool, place), :block, size)
-  pool.edit_bytes(page).store_le64(0, u64(page.birth))
+  pool.edit_bytes(page, (edit bytes) => bytes.store_le64(0, u64(page.birth)))
   page
 }
 
 // The new record has to have the old one's name.
 pub fn set_record(edit pool: Pool, leaf: Place, index: Int, new_record: Place) -> Place {
   page = make_fresh(edit pool, leaf, leaf.size())
-  pool.edit_bytes(page).store_le64(row_at(0, index) + record_at, new_record.bits)
+  pool.edit_bytes(
+    page,
+    (edit bytes) => bytes.store_le64(row_at(0, index) + record_at, new_record.bits),
+  )
   page.place
 }
 
 pub fn set_child(edit pool: Pool, branch: Place, index: Int, child: Place) -> Place {
   page = make_fresh(edit pool, branch, branch.size())
-  pool.edit_bytes(page).store_le64(row_at(1, index) + child_at, child.bits)
+  pool.edit_bytes(page, (edit bytes) => bytes.store_le64(row_at(1, index) + child_at, child.bits))
   page.place
 }
 
@@ -177,15 +182,17 @@ pub fn insert(edit pool: Pool, place: Place, index: Int, row: Row) -> Place {
   if used > room { panic("a page is split before it overflows") }
 
   page = make_fresh(edit pool, place, row_at(level, count + 1))
-  edit bytes = pool.edit_bytes(page)
-  bytes.copy_items(
-    row_at(level, index),
-    row_at(level, index + 1),
-    row_size(level) * (count - index),
-  )
-  store_row(edit bytes, level, index, row)
-  bytes.store_le16(count_at, u16(count + 1))
-  bytes.store_le16(used_at, u16(used))
+  pool.edit_bytes(page, (edit bytes) => {
+    bytes.copy_items(
+      row_at(level, index),
+      row_at(level, index + 1),
+      row_size(level) * (count - index),
+    )
+    store_row(edit bytes, level, index, row)
+    bytes.store_le16(count_at, u16(count + 1))
+    bytes.store_le16(used_at, u16(used))
+  })
+
   page.place
 }
 
@@ -195,9 +202,15 @@ pub fn remove(edit pool: Pool, place: Place, index: Int) -> Place {
   (level, left, used) = (before.level, before.count - 1, before.used() - before.row(index).space())
 
   page = make_fresh(edit pool, place, place.size())
-  edit bytes = pool.edit_bytes(page)
-  bytes.copy_items(row_at(level, index + 1), row_at(level, index), row_size(level) * (left - index))
-  bytes.store_le16(count_at, u16(left))
-  bytes.store_le16(used_at, u16(used))
+  pool.edit_bytes(page, (edit bytes) => {
+    bytes.copy_items(
+      row_at(level, index + 1),
+      row_at(level, index),
+      row_size(level) * (left - index),
+    )
+    bytes.store_le16(count_at, u16(left))
+    bytes.store_le16(used_at, u16(used))
+  })
+
   pool.make_fresh(page, :block, row_at(level, left)).place
 }

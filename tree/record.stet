@@ -38,23 +38,26 @@ pub fn create(edit pool: Pool, new_name: [u8], new_value: Value) -> Place {
   require new_name.size <= max_name_size
 
   record = pool.allocate(:part, name_at + new_name.size)
-  edit bytes = pool.edit_bytes(record)
-  bytes.store_le64(0, u64(record.birth))
-  bytes[name_at..].copy_from(new_name)
+  pool.edit_bytes(record, (edit bytes) => {
+    bytes.store_le64(0, u64(record.birth))
+    bytes[name_at..].copy_from(new_name)
+  })
+
   set_value(edit pool, record, new_value)
   record.place
 }
 
 // The record has to be fresh.
 pub fn set_value(edit pool: Pool, record: Block, new_value: Value) {
-  edit bytes = pool.edit_bytes(record)
-  match new_value {
-    :file(file) => {
-      bytes.store_le64(number_at, u64(file.size))
-      file.root.store(edit bytes, root_at)
+  pool.edit_bytes(record, (edit bytes) => {
+    match new_value {
+      :file(file) => {
+        bytes.store_le64(number_at, u64(file.size))
+        file.root.store(edit bytes, root_at)
+      }
+      :folder(id) => bytes.store_le64(number_at, u64(id) | folder_bit)
     }
-    :folder(id) => bytes.store_le64(number_at, u64(id) | folder_bit)
-  }
+  })
 }
 
 // Returns the reference to a record or a page. Both start with their birth time, so that a page
