@@ -9,72 +9,225 @@ import ./disk { Block, Disk, Time }
 // of many deletions. So whatever is left after this many scans goes into a heap.
 const max_scans = 8
 
+type Unshared { blocks: List<Block> = [], parts: List<Block> = [] }
+  claim every block in @blocks { block.place.kind() is :block }
+  claim every part in @parts { part.place.kind() is :part }
+
+spec fn Unshared.count_of(self, block: Block) -> Int {
+  @blocks.count_of(block) + @parts.count_of(block)
+}
+
+fn Unshared.add(edit self, block: Block) {
+  claim every other: Block {
+    @count_of(other) == (old self).count_of(other) + Int(other == block)
+  }
+
+  edit list = if block.place.kind() is :block { @blocks } else { @parts }
+  list.push(block)
+}
+
 pub type DeadList {
-  unshared_blocks: List<Block> = [],
-  unshared_parts: List<Block> = [],
+  pub readonly previous: Time,  // The time of the snapshot before this list's own.
+  unshared: Unshared = Unshared {},
   shared_list: List<Block> = [],
   shared_heap: Heap<Block> = Heap(),
   scans: Int = 0,
 }
-
-pub fn DeadList.new() -> DeadList { DeadList {} }
+  // A block is set apart exactly if it was born after the previous snapshot.
+  claim every block: Block { block.birth > @previous or @unshared.count_of(block) == 0 }
+  claim every block in @shared_list { block.birth <= @previous }
+  claim every block in @shared_heap.items() { block.birth <= @previous }
+  claim is_heap(@shared_heap.items(), is_younger)
 
 fn is_younger(a: Block, b: Block) -> Bool { a.birth > b.birth }
 
-// Here and below, previous is the time of the snapshot before this list's own.
-pub fn DeadList.add(edit self, block: Block, previous: Time) {
-  if block.birth > previous { @add_unshared(block) } else { @shared_list.push(block) }
+// Returns every block and part on the list.
+spec fn DeadList.all(self) -> [Block] {
+  @unshared.blocks + @unshared.parts + @shared_list + @shared_heap.items()
 }
 
-fn DeadList.add_unshared(edit self, block: Block) {
-  edit list = if block.place.kind() is :block { @unshared_blocks } else { @unshared_parts }
-  list.push(block)
+pub spec fn DeadList.count_of(self, block: Block) -> Int {
+  opaque
+
+  claim result >= 0
+
+  @unshared.count_of(block) + @shared_list.count_of(block) + @shared_heap.items().count_of(block)
+}
+
+pub fn DeadList.new(previous: Time) -> DeadList {
+  claim result.previous == previous
+  claim every block: Block { result.count_of(block) == 0 }
+
+  DeadList { previous }
+}
+
+pub fn DeadList.add(edit self, block: Block) {
+  claim every other: Block {
+    @count_of(other) == (old self).count_of(other) + Int(other == block)
+  }
+
+  if block.birth > @previous { @unshared.add(block) } else { @shared_list.push(block) }
 }
 
 // Returns how many blocks no other snapshot holds.
-pub fn DeadList.price(self) -> Int { @unshared_blocks.size }
+pub fn DeadList.price(self) -> Int {
+  claim result == count_born_after(@all(), @previous)
 
+  prove every block in @unshared.blocks { @unshared.count_of(block) > 0 }
+  prove every block in @unshared.blocks { block.birth > @previous }
+  prove count_born_after(@unshared.blocks, @previous) == @unshared.blocks.size
+  prove count_born_after(@unshared.parts, @previous) == 0
+  prove count_born_after(@shared_list, @previous) == 0
+  prove count_born_after(@shared_heap.items(), @previous) == 0
+  @unshared.blocks.size
+}
+
+spec fn count_born_after(blocks: [Block], time: Time) -> Int {
+  blocks.count(block => block.place.kind() is :block and block.birth > time)
+}
+
+// Frees all that was born after the previous snapshot, and takes it off the list.
 pub fn DeadList.free_unshared(edit self, edit disk: Disk) {
-  claim disk.free_blocks() == (old disk).free_blocks() + (old self).price()
+  claim every block: Block {
+    @count_of(block) == if block.birth > @previous { 0 } else { (old self).count_of(block) }
+  }
 
-  disk.free_all(@unshared_blocks)
-  disk.free_all(@unshared_parts)
-  @unshared_blocks.clear()
-  @unshared_parts.clear()
+  claim every block: Block {
+    disk.in_use.has(block)
+      == ((old disk).in_use.has(block)
+        and not (block.birth > @previous and (old self).count_of(block) > 0))
+  }
+
+  claim disk.free_blocks() == (old disk).free_blocks() + (old self).price()
+  claim disk.image() == (old disk).image()
+  claim if (old disk).is_sound() and (old self).is_all_in_use(old disk) { disk.is_sound() }
+
+  prove every block: Block {
+    @unshared.count_of(block) == if block.birth > @previous { @count_of(block) } else { 0 }
+  }
+
+  disk.free_all(@unshared.blocks)
+  disk.free_all(@unshared.parts)
+  @unshared = Unshared {}
+}
+
+// Says that the list has nothing twice, and nothing that's free.
+pub spec fn DeadList.is_all_in_use(self, disk: Disk) -> Bool {
+  every block: Block { @count_of(block) <= Int(disk.in_use.has(block)) }
 }
 
 // Sets apart the blocks that are no longer shared, now that the previous snapshot is an older one.
 pub fn DeadList.sift(edit self, previous: Time) {
+  require previous <= @previous
+  claim @previous == previous
+  claim every block: Block { @count_of(block) == (old self).count_of(block) }
+
+  @previous = previous
+  sift_list(edit @shared_list, edit @unshared, previous)
+  sift_heap(edit @shared_heap, edit @unshared, previous)
+  @scans += 1
+  if @scans == max_scans {
+    push_all(edit @shared_heap, @shared_list.take())
+    @scans = 0
+  }
+}
+
+// Says that nothing was lost or gained, and that just what was born after a time has moved.
+spec fn has_moved(
+  was: [Block],
+  now: [Block],
+  before: Unshared,
+  after: Unshared,
+  time: Time,
+) -> Bool {
+  every block: Block {
+    after.count_of(block) + now.count_of(block) == before.count_of(block) + was.count_of(block)
+      and (block.birth > time or after.count_of(block) == before.count_of(block))
+  }
+}
+
+fn sift_list(edit list: List<Block>, edit unshared: Unshared, previous: Time) {
+  claim has_moved(old list, list, old unshared, unshared, previous)
+  claim every block in list { block.birth <= previous }
+
   var kept = 0
-  for index in 0..@shared_list.size {
-    dead = @shared_list[index]
+  for index in 0..list.size {
+    invariant 0 <= kept <= index and list.size == old list.size
+    invariant every later in index..list.size { list[later] == (old list)[later] }
+    invariant has_moved((old list)[..index], list[..kept], old unshared, unshared, previous)
+    invariant every earlier in 0..kept { list[earlier].birth <= previous }
+
+    dead = list[index]
+    prove (old list)[..index + 1] == (old list)[..index] + [dead]
     if dead.birth > previous {
-      @add_unshared(dead)
+      unshared.add(dead)
     } else {
-      @shared_list[kept] = dead
+      spec before = list[..kept]
+      list[kept] = dead
       kept += 1
+      prove list[..kept] == before + [dead]
     }
   }
 
-  @shared_list.truncate(kept)
-  while @shared_heap.peek() is some(youngest) and youngest.birth > previous {
-    @add_unshared(youngest)
-    @shared_heap.pop(is_younger)
+  list.truncate(kept)
+}
+
+fn sift_heap(edit heap: Heap<Block>, edit unshared: Unshared, previous: Time) {
+  proved require is_heap(heap.items(), is_younger)
+  claim is_heap(heap.items(), is_younger)
+  claim has_moved((old heap).items(), heap.items(), old unshared, unshared, previous)
+  claim every block in heap.items() { block.birth <= previous }
+
+  while heap.peek() is some(youngest) and youngest.birth > previous {
+    invariant is_heap(heap.items(), is_younger)
+    invariant has_moved((old heap).items(), heap.items(), old unshared, unshared, previous)
+
+    spec before = heap.items()
+    unshared.add(youngest)
+    heap.pop(is_younger)
+    prove every block: Block {
+      heap.items().count_of(block) + Int(block == before[0]) == before.count_of(block)
+    } by {
+      permutation_count_of(heap.items() + [before[0]], before, block)
+    }
   }
 
-  @scans += 1
-  if @scans == max_scans {
-    for dead in @shared_list.take() { @shared_heap.push(dead, is_younger) }
-    @scans = 0
+  prove every at in 0..heap.items().size { heap.items()[at].birth <= previous } by {
+    first_is_youngest(heap.items(), at)
+  }
+}
+
+proof fn first_is_youngest(heap: [Block], at: Int) {
+  require is_heap(heap, is_younger), 0 <= at < heap.size
+  claim heap[at].birth <= heap[0].birth
+
+  if at > 0 { first_is_youngest(heap, (at - 1) / 2) }
+}
+
+fn push_all(edit heap: Heap<Block>, blocks: [Block]) {
+  proved require is_heap(heap.items(), is_younger)
+  claim is_heap(heap.items(), is_younger)
+  claim is_permutation(heap.items(), (old heap).items() + blocks)
+
+  for done, block in blocks {
+    invariant is_heap(heap.items(), is_younger)
+    invariant is_permutation(heap.items(), (old heap).items() + blocks[..done])
+
+    heap.push(block, is_younger)
   }
 }
 
 // Takes over the list of the next snapshot, which is being deleted. The shorter list is moved into
 // the longer, so handing a long one down a row of snapshots is cheap.
-pub fn DeadList.inherit(edit self, take other: DeadList, previous: Time) {
-  other.sift(previous)
-  @unshared_blocks.extend(other.unshared_blocks)
-  @unshared_parts.extend(other.unshared_parts)
+pub fn DeadList.inherit(edit self, take other: DeadList) {
+  require @previous <= other.previous
+  claim every block: Block {
+    @count_of(block) == (old self).count_of(block) + other.count_of(block)
+  }
+
+  other.sift(@previous)
+  @unshared.blocks.extend(other.unshared.blocks)
+  @unshared.parts.extend(other.unshared.parts)
   if other.shared_size() > @shared_size() {
     swap(edit @shared_list, edit other.shared_list)
     swap(edit @shared_heap, edit other.shared_heap)

@@ -1,12 +1,12 @@
 type Birth = Int where 1 <= it <= 30
 
 fn dead_list_of(edit disk: Disk, births: [Birth], previous: Time) -> DeadList {
-  var list = DeadList.new()
+  var list = DeadList.new(previous)
   for birth in births {
     block = disk.allocate(:block, 1, Time(birth))
     disk.edit_bytes(block, (edit bytes) => bytes.fill(u8(birth)))
-    list.add(block, previous)
-    list.add(disk.allocate(:part, 100, Time(birth)), previous)
+    list.add(block)
+    list.add(disk.allocate(:part, 100, Time(birth)))
   }
 
   list
@@ -23,7 +23,7 @@ test "merged lists free just the blocks born after a time" (a: [Birth], b: [Birt
   }
 
   for _ in 0..each(0, max_scans) { other.sift(30) }
-  list.inherit(other, Time(time))
+  list.inherit(other)
   births = a.list() + b.list()
   younger = births.count(birth => birth > time)
   expect list.price() == younger

@@ -23,7 +23,7 @@ type Snapshot {
   root: Block = zero_block,
   previous: SnapshotId = origin,
   next: SnapshotId = origin,
-  dead: DeadList = DeadList.new(),
+  dead: DeadList = DeadList.new(0),
 }
 
 pub type Pool {
@@ -85,8 +85,7 @@ pub fn Pool.release(edit self, block: Block) {
     @disk.free(block)
   } else if block != zero_block {
     newest = @newest()
-    previous = @time_before(newest)
-    @at(newest).dead.add(block, previous)
+    @at(newest).dead.add(block)
   }
 }
 
@@ -120,7 +119,7 @@ pub fn Pool.take_snapshot(edit self, name: Str, root: Block) {
   previous = @newest()
   id = @unused_ids.pop() else SnapshotId(@snapshots.size)
   if Int(id) == @snapshots.size { @snapshots.push(Snapshot {}) }
-  @at(id) = Snapshot { name, time: @now, root, previous }
+  @at(id) = Snapshot { name, time: @now, root, previous, dead: DeadList.new(@newest_time) }
   @ids[name] = id
   @link(previous, id)
   @link(id, origin)
@@ -149,10 +148,7 @@ pub fn Pool.delete_snapshot(edit self, id: SnapshotId) {
   // first to hold those that were born since the previous.
   (previous, next) = (snapshot.previous, snapshot.next)
   @link(previous, next)
-  if previous != origin {
-    before_previous = @time_before(previous)
-    @at(previous).dead.inherit(take snapshot.dead, before_previous)
-  }
+  if previous != origin { @at(previous).dead.inherit(take snapshot.dead) }
 
   if next != origin {
     before_next = @time_before(next)
@@ -173,7 +169,7 @@ pub fn Pool.roll_back(edit self, fresh_blocks: [Block]) -> Block {
 
   for block in fresh_blocks { @release(block) }
   edit newest = @at(@newest())
-  newest.dead = DeadList.new()
+  newest.dead = DeadList.new(newest.dead.previous)
   newest.root
 }
 
