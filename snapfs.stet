@@ -7,7 +7,8 @@ pub module
 
 import ./problem
 import ./storage/disk
-import ./storage/pool { Pool, SnapshotId }
+import ./storage/pool { Pool }
+import ./storage/timeline { SnapshotId }
 import ./tree/contents { File, FileSize }
 import ./tree/folder_cache { FolderCache }
 import ./tree/names { Names }
@@ -51,7 +52,7 @@ pub fn FileSystem.used_blocks(self) -> Int { @pool.used_blocks() }
 pub fn FileSystem.live(self) -> View { View { version: @live_version() } }
 
 fn FileSystem.live_version(self) -> Version {
-  Version { pool: @pool, cache: @cache, names: @names, time: @pool.now }
+  Version { pool: @pool, cache: @cache, names: @names, time: @pool.timeline.now }
 }
 
 // Returns what's at a path, or none if nothing is.

@@ -8,32 +8,20 @@
 import ./arena { PieceSize }
 import ./dead_list { DeadList }
 import ./disk { Block, Capacity, Disk, Kind, Place, Time, zero_block }
-
-// A position in the table of snapshots. It's used again once its snapshot has been deleted.
-pub type SnapshotId = distinct u64
-
-// The snapshots are linked in a ring, in which this one comes before the oldest and after the
-// newest. Its time is 0, and only the zero block is that old.
-const origin: SnapshotId = 0
-
-// A snapshot holds no block that was born after its time.
-type Snapshot {
-  name: Text = "",
-  time: Time = 0,
-  root: Block = zero_block,
-  previous: SnapshotId = origin,
-  next: SnapshotId = origin,
-  dead: DeadList = DeadList.new(0),
-}
+import ./timeline { SnapshotId, Timeline, neighbors_of, origin }
 
 pub type Pool {
   disk: Disk,
-  pub readonly now: Time = 1,
-  newest_time: Time = 0,  // This is a copy, since every change looks at it.
-  snapshots: List<Snapshot> = [Snapshot {}],
-  unused_ids: List<SnapshotId> = [],
-  ids: Map<Text, SnapshotId> = Map(),
+  pub readonly timeline: Timeline = Timeline.new(),
+  dead: List<DeadList> = [DeadList.new(0)],  // There's one for each id.
 }
+  // Each dead list knows when the previous snapshot was taken.
+  claim @dead.size == @timeline.id_limit()
+  claim every id: SnapshotId {
+    if @timeline.has(id) {
+      @dead[Int(id)].previous == @timeline.time_of(@timeline.previous(id))
+    }
+  }
 
 pub fn Pool.new(capacity: Capacity) -> Pool { Pool { disk: Disk.new(capacity) } }
 
@@ -42,7 +30,7 @@ pub fn Pool.free_blocks(self) -> Int { @disk.free_blocks() }
 pub fn Pool.used_blocks(self) -> Int { @disk.capacity - @disk.free_blocks() }
 
 // Says whether a block of the live tree is in no snapshot.
-pub fn Pool.is_fresh(self, block: Block) -> Bool { block.birth > @newest_time }
+pub fn Pool.is_fresh(self, block: Block) -> Bool { block.birth > @timeline.newest_time }
 
 pub fn Pool.bytes(self, place: Place) -> [u8] { @disk.bytes(place) }
 
@@ -61,7 +49,7 @@ pub inline fn Pool.edit_bytes(edit self, block: Block, change: fn(edit [u8])) {
 
 // Returns a fresh block, which may still hold what its last user left in it.
 pub fn Pool.allocate(edit self, kind: Kind, size: PieceSize) -> Block {
-  @disk.allocate(kind, size, @now)
+  @disk.allocate(kind, size, @timeline.now)
 }
 
 // Returns a fresh block for the live tree to use in place of this one. It has the same bytes, cut
@@ -85,81 +73,61 @@ pub fn Pool.release(edit self, block: Block) {
     @disk.free(block)
   } else if block != zero_block {
     newest = @newest()
-    @at(newest).dead.add(block)
+    @dead[Int(newest)].add(block)
   }
 }
 
-fn Pool.at(self, id: SnapshotId) -> edit Snapshot { @snapshots[Int(id)] }
+fn Pool.newest(self) -> SnapshotId { @timeline.around(origin).0 }
 
-fn Pool.newest(self) -> SnapshotId { @at(origin).previous }
+pub fn Pool.find_snapshot(self, name: Str) -> SnapshotId? { @timeline.find(name) }
 
-fn Pool.time_before(self, id: SnapshotId) -> Time { @at(@at(id).previous).time }
+pub fn Pool.time_of(self, id: SnapshotId) -> Time { @timeline.get(id).time }
 
-pub fn Pool.find_snapshot(self, name: Str) -> SnapshotId? { try @ids.get(name) }
-
-pub fn Pool.time_of(self, id: SnapshotId) -> Time { @at(id).time }
-
-pub fn Pool.root_of(self, id: SnapshotId) -> Block { @at(id).root }
+pub fn Pool.root_of(self, id: SnapshotId) -> Block { @timeline.get(id).root }
 
 // Returns the names from oldest to newest.
-pub fn Pool.snapshot_names(self) -> List<Text> {
-  var names = List<Text>(), id = @at(origin).next
-  while id != origin {
-    names.push(@at(id).name)
-    id = @at(id).next
-  }
-
-  names
-}
+pub fn Pool.snapshot_names(self) -> List<Text> { @timeline.names() }
 
 // Every block in the live tree stops being fresh, without any of them being touched.
 pub fn Pool.take_snapshot(edit self, name: Str, root: Block) {
   require @find_snapshot(name) is none
 
-  previous = @newest()
-  id = @unused_ids.pop() else SnapshotId(@snapshots.size)
-  if Int(id) == @snapshots.size { @snapshots.push(Snapshot {}) }
-  @at(id) = Snapshot { name, time: @now, root, previous, dead: DeadList.new(@newest_time) }
-  @ids[name] = id
-  @link(previous, id)
-  @link(id, origin)
-  @now += 1
-}
-
-fn Pool.link(edit self, older: SnapshotId, newer: SnapshotId) {
-  @at(older).next = newer
-  @at(newer).previous = older
-  if newer == origin { @newest_time = @at(older).time }
+  dead = DeadList.new(@timeline.newest_time)
+  added = @timeline.add(name, root)
+  if Int(added) == @dead.size { @dead.push(dead) } else { @dead[Int(added)] = dead }
 }
 
 // No later snapshot has a block that's on this one's dead list, and no earlier one has a block born
 // after the previous snapshot.
-pub fn Pool.blocks_only_in(self, id: SnapshotId) -> Int { @at(id).dead.price() }
+pub fn Pool.blocks_only_in(self, id: SnapshotId) -> Int { @dead[Int(id)].price() }
 
-pub fn Pool.delete_snapshot(edit self, id: SnapshotId) {
-  claim @free_blocks() == (old self).free_blocks() + (old self).blocks_only_in(id)
+pub fn Pool.delete_snapshot(edit self, deleted: SnapshotId) {
+  proved require @timeline.has(deleted)
+  claim @free_blocks() == (old self).free_blocks() + (old self).blocks_only_in(deleted)
 
-  var snapshot = replace(edit @at(id), Snapshot {})
-  @ids.swap_remove(snapshot.name)
-  @unused_ids.push(id)
-  snapshot.dead.free_unshared(edit @disk)
+  proof neighbors_of(@timeline, deleted)
+  (previous, next) = @timeline.around(deleted)
+  proof neighbors_of(@timeline, previous)
+  @timeline.remove(deleted)
+  var dead = replace(edit @dead[Int(deleted)], DeadList.new(0))
+  dead.free_unshared(edit @disk)
 
-  // The previous snapshot is now the last to hold the blocks that are left, and the next is the
-  // first to hold those that were born since the previous.
-  (previous, next) = (snapshot.previous, snapshot.next)
-  @link(previous, next)
-  if previous != origin { @at(previous).dead.inherit(take snapshot.dead) }
-
-  if next != origin {
-    before_next = @time_before(next)
-    @at(next).dead.sift(before_next)
-  }
+  // The next snapshot is now the first to hold the blocks that were born since the previous, and
+  // the previous is the last to hold those that are left.
+  if next != origin { @dead[Int(next)].sift(dead.previous) }
+  if previous != origin { @dead[Int(previous)].inherit(dead) }
 }
 
 pub fn Pool.is_newest(self, id: SnapshotId) -> Bool { id == @newest() }
 
 pub fn Pool.delete_snapshots_after(edit self, id: SnapshotId) {
-  while not @is_newest(id) { @delete_snapshot(@newest()) }
+  proved require @timeline.has(id)
+
+  while not @is_newest(id) {
+    invariant @timeline.has(id)
+
+    @delete_snapshot(@newest())
+  }
 }
 
 // Frees the live tree's fresh blocks, which have to be all of them, and makes the newest snapshot's
@@ -168,9 +136,9 @@ pub fn Pool.roll_back(edit self, fresh_blocks: [Block]) -> Block {
   require fresh_blocks.all(block => @is_fresh(block))
 
   for block in fresh_blocks { @release(block) }
-  edit newest = @at(@newest())
-  newest.dead = DeadList.new(newest.dead.previous)
-  newest.root
+  newest = @newest()
+  @dead[Int(newest)] = DeadList.new(@dead[Int(newest)].previous)
+  @root_of(newest)
 }
 
 pub spec fn Pool.has_same_bytes(self, other: Pool) -> Bool { @disk.image() == other.disk.image() }

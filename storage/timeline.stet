@@ -1,0 +1,238 @@
+// The snapshots' names, times and roots, in the order that they were taken.
+
+import ./disk { Block, Time, zero_block }
+
+// A position in the table of snapshots. It's used again once its snapshot has been deleted.
+pub type SnapshotId = distinct u64
+
+// The snapshots are linked in a ring, in which this one comes before the oldest and after the
+// newest. Its time is 0, and only the zero block is that old.
+pub const origin: SnapshotId = 0
+
+// An unused position has the time 0 too.
+pub data Snapshot { name: Text = "", time: Time = 0, root: Block = zero_block }
+
+type Entry {
+  snapshot: Snapshot = Snapshot {},
+  previous: SnapshotId = origin,
+  next: SnapshotId = origin,
+}
+
+pub type Timeline {
+  pub readonly now: Time = 1,
+  pub readonly newest_time: Time = 0,  // This is a copy, since every change looks at it.
+  entries: List<Entry> = [Entry {}],
+  unused_ids: List<SnapshotId> = [],
+  ids: Map<Text, SnapshotId> = Map(),
+}
+  claim @entries.size > 0 and @time_of(origin) == 0
+  // The copy is never stale, and no snapshot is newer.
+  claim @newest_time == @time_of(@newest()) and @newest_time < @now
+  claim every id: SnapshotId { @time_of(id) <= @newest_time }
+  claim @is_linked_in_order()
+  claim @are_ids_right()
+
+pub spec fn Timeline.has(self, id: SnapshotId) -> Bool { @time_of(id) > 0 }
+
+pub spec fn Timeline.is_in_ring(self, id: SnapshotId) -> Bool { id == origin or @has(id) }
+
+// Says that no snapshot was taken between two others, where the origin stands for either end.
+pub spec fn Timeline.are_neighbors(self, older: SnapshotId, newer: SnapshotId) -> Bool {
+  @is_in_ring(older)
+    and @is_in_ring(newer)
+    and @next(older) == newer
+    and @previous(newer) == older
+    and (newer == origin or @time_of(older) < @time_of(newer))
+    and every id: SnapshotId {
+      if @has(id) and id != older and id != newer {
+        @time_of(id) < @time_of(older) or (newer != origin and @time_of(id) > @time_of(newer))
+      }
+    }
+}
+
+spec fn Timeline.is_linked_in_order(self) -> Bool {
+  opaque
+
+  every id: SnapshotId {
+    if @is_in_ring(id) { @is_linked(id) }
+  }
+}
+
+spec fn Timeline.is_linked(self, id: SnapshotId) -> Bool {
+  opaque
+
+  @are_neighbors(@previous(id), id) and @are_neighbors(id, @next(id))
+}
+
+spec fn Timeline.are_ids_right(self) -> Bool {
+  opaque
+
+  every name, id in @ids { @has(id) and @snapshot(id).name == name }
+    and every id: SnapshotId {
+      if @has(id) { @ids.get(@snapshot(id).name) == id }
+    }
+    and every id in @unused_ids { Int(id) < @entries.size and not @is_in_ring(id) }
+    and every j in 0..@unused_ids.size {
+      every i in 0..j { @unused_ids[i] != @unused_ids[j] }
+    }
+}
+
+pub proof fn neighbors_of(timeline: Timeline, id: SnapshotId) {
+  require timeline.is_in_ring(id)
+  claim timeline.are_neighbors(timeline.previous(id), id)
+  claim timeline.are_neighbors(id, timeline.next(id))
+
+  unfold timeline.is_linked_in_order()
+  unfold timeline.is_linked(id)
+}
+
+pub spec fn Timeline.snapshot(self, id: SnapshotId) -> Snapshot {
+  if Int(id) < @entries.size { @entries[Int(id)].snapshot } else { Snapshot {} }
+}
+
+// Every id is less than this.
+pub spec fn Timeline.id_limit(self) -> Int { @entries.size }
+
+pub spec fn Timeline.time_of(self, id: SnapshotId) -> Time { @snapshot(id).time }
+
+pub spec fn Timeline.previous(self, id: SnapshotId) -> SnapshotId {
+  if Int(id) < @entries.size { @entries[Int(id)].previous } else { origin }
+}
+
+pub spec fn Timeline.next(self, id: SnapshotId) -> SnapshotId {
+  if Int(id) < @entries.size { @entries[Int(id)].next } else { origin }
+}
+
+pub spec fn Timeline.newest(self) -> SnapshotId { @previous(origin) }
+
+pub fn Timeline.new() -> Timeline {
+  claim result.id_limit() == 1
+  claim every id: SnapshotId { not result.has(id) }
+
+  Timeline {}
+}
+
+pub fn Timeline.find(self, name: Str) -> SnapshotId? {
+  claim if result is some(id) { @has(id) and @snapshot(id).name == name }
+  claim every id: SnapshotId {
+    if @has(id) and @snapshot(id).name == name { result == id }
+  }
+
+  proof unfold @are_ids_right()
+  try @ids.get(name)
+}
+
+pub fn Timeline.get(self, id: SnapshotId) -> read Snapshot { @entries[Int(id)].snapshot }
+
+// Returns the previous snapshot and the next.
+pub fn Timeline.around(self, id: SnapshotId) -> (SnapshotId, SnapshotId) {
+  (@entries[Int(id)].previous, @entries[Int(id)].next)
+}
+
+// Returns the names from oldest to newest.
+pub fn Timeline.names(self) -> List<Text> {
+  var names = List<Text>(), id = @entries[Int(origin)].next
+  while id != origin {
+    names.push(@get(id).name)
+    id = @entries[Int(id)].next
+  }
+
+  names
+}
+
+pub fn Timeline.add(edit self, name: Str, root: Block) -> SnapshotId {
+  require @find(name) is none
+  claim not (old self).is_in_ring(result)
+  claim Int(result) <= (old self).id_limit()
+  claim @id_limit() == max((old self).id_limit(), Int(result) + 1)
+  claim @snapshot(result).name == name and @snapshot(result).root == root
+  claim @time_of(result) == old @now and @newest() == result and @now > old @now
+  claim @previous(result) == (old self).newest() and @next(result) == origin
+  claim every id: SnapshotId { id == result or @snapshot(id) == (old self).snapshot(id) }
+  claim every id: SnapshotId {
+    if (old self).has(id) {
+      @previous(id) == (old self).previous(id)
+        and @next(id) == if id == (old self).newest() { result } else { (old self).next(id) }
+    }
+  }
+
+  proof neighbors_of(self, origin)
+  proof unfold @are_ids_right()
+  proof unfold @is_linked_in_order()
+  previous = @entries[Int(origin)].previous
+  added = @unused_ids.pop() else SnapshotId(@entries.size)
+  if Int(added) == @entries.size { @entries.push(Entry {}) }
+  @entries[Int(added)].snapshot = Snapshot { name, time: @now, root }
+  @ids[name] = added
+  link(edit @entries, previous, added)
+  link(edit @entries, added, origin)
+  @newest_time = @now
+  @now += 1
+
+  prove not (old self).is_in_ring(added)
+  prove every id: SnapshotId { id == added or @snapshot(id) == (old self).snapshot(id) }
+  prove every id: SnapshotId {
+    @next(id)
+      == if id == added { origin } else if id == previous { added } else { (old self).next(id) }
+  }
+
+  prove every id: SnapshotId {
+    @previous(id)
+      == if id == added { previous } else if id == origin { added } else { (old self).previous(id) }
+  }
+
+  prove every id: SnapshotId {
+    if @is_in_ring(id) { @is_linked(id) }
+  } by {
+    if id != added { neighbors_of(old self, id) }
+    unfold @is_linked(id)
+  }
+
+  added
+}
+
+pub fn Timeline.remove(edit self, removed: SnapshotId) {
+  proved require @has(removed)
+  spec before = (old self).previous(removed)
+  spec after = (old self).next(removed)
+  claim not @has(removed) and @id_limit() == (old self).id_limit()
+  claim every id: SnapshotId { id == removed or @snapshot(id) == (old self).snapshot(id) }
+  claim every id: SnapshotId {
+    @next(id) == if id == before { after } else { (old self).next(id) }
+  }
+
+  claim every id: SnapshotId {
+    @previous(id) == if id == after { before } else { (old self).previous(id) }
+  }
+
+  proof neighbors_of(self, removed)
+  proof neighbors_of(self, origin)
+  proof unfold @are_ids_right()
+  (previous, next) = @around(removed)
+  snapshot = replace(edit @entries[Int(removed)].snapshot, Snapshot {})
+  @ids.swap_remove(snapshot.name)
+  @unused_ids.push(removed)
+  link(edit @entries, previous, next)
+  if next == origin { @newest_time = @entries[Int(previous)].snapshot.time }
+
+  prove every id: SnapshotId { id == removed or @snapshot(id) == (old self).snapshot(id) }
+  prove every id: SnapshotId {
+    @next(id) == if id == previous { next } else { (old self).next(id) }
+  }
+
+  prove every id: SnapshotId {
+    @previous(id) == if id == next { previous } else { (old self).previous(id) }
+  }
+
+  prove every id: SnapshotId {
+    if @is_in_ring(id) { @is_linked(id) }
+  } by {
+    neighbors_of(old self, id)
+    unfold @is_linked(id)
+  }
+}
+
+fn link(edit entries: [Entry], older: SnapshotId, newer: SnapshotId) {
+  entries[Int(older)].next = newer
+  entries[Int(newer)].previous = older
+}
