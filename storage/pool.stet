@@ -5,16 +5,29 @@
 // with the first one taken after its birth. The block is on the dead list of the last one in that
 // run, unless the live tree still has it.
 
+part proofs/pool
+
 import ./arena { PieceSize }
 import ./dead_list { DeadList }
-import ./disk { Block, Capacity, Disk, Kind, Place, Time, zero_block }
+import ./disk { Block, Capacity, Disk, Kind, Place, Time, stored, zero_block }
+import ./ledger { Ledger, with_item }
 import ./timeline { SnapshotId, Timeline, neighbors_of, origin }
 
 pub type Pool {
   disk: Disk,
   pub readonly timeline: Timeline = Timeline.new(),
   dead: List<DeadList> = [DeadList.new(0)],  // There's one for each id.
+  ledger: Ledger = Ledger.new(),
+  images: ProofOnly<List<List<u8>>> = proof_only([[]]),  // The disk, when each snapshot was taken.
 }
+  claim @is_misused() or @disk.is_sound()
+  claim @is_misused() or @snapshots_have_their_bytes()
+  claim @is_misused() or @frees_nothing_used()
+  claim @is_misused() or @frees_all_else()
+  claim @is_misused() or @are_dead_lists_right()
+  claim @is_misused() or @are_births_in_the_past()
+  claim @is_misused() or @has_unbroken_runs()
+  claim @ledger.held.size == @dead.size and @images.size == @dead.size
   // Each dead list knows when the previous snapshot was taken.
   claim @dead.size == @timeline.id_limit()
   claim every id: SnapshotId {
@@ -22,6 +35,79 @@ pub type Pool {
       @dead[Int(id)].previous == @timeline.time_of(@timeline.previous(id))
     }
   }
+
+// Says whether the live tree has ever changed or dropped a block that it didn't have, or left a
+// fresh one out of a rollback.
+pub spec fn Pool.is_misused(self) -> Bool { @ledger.is_misused }
+
+pub spec fn Pool.is_live(self, block: Block) -> Bool { @ledger.live.has(block) }
+
+// A snapshot holds the blocks that were live when it was taken.
+pub spec fn Pool.holds(self, id: SnapshotId, block: Block) -> Bool {
+  @timeline.has(id) and Int(id) < @ledger.held.size and @ledger.held[Int(id)].has(block)
+}
+
+pub spec fn Pool.is_in_use(self, block: Block) -> Bool { @disk.in_use.has(block) }
+
+pub spec fn Pool.is_only_in(self, id: SnapshotId, block: Block) -> Bool {
+  @holds(id, block)
+    and not @is_live(block)
+    and every other: SnapshotId { other == id or not @holds(other, block) }
+}
+
+spec fn Pool.snapshots_have_their_bytes(self) -> Bool {
+  opaque
+
+  every id: SnapshotId {
+    every block: Block {
+      if @holds(id, block) {
+        Int(id) < @images.size
+          and stored(@disk.image(), block.place) == stored(@images[Int(id)], block.place)
+      }
+    }
+  }
+}
+
+spec fn Pool.frees_nothing_used(self) -> Bool {
+  opaque
+
+  every block: Block {
+    if @is_live(block) { @is_in_use(block) }
+  }
+    and every id: SnapshotId {
+      every block: Block {
+        if @holds(id, block) { @is_in_use(block) }
+      }
+    }
+}
+
+spec fn Pool.frees_all_else(self) -> Bool {
+  opaque
+
+  every block: Block {
+    if @is_in_use(block) {
+      @is_live(block) or any id: SnapshotId { @holds(id, block) }
+    }
+  }
+}
+
+// A snapshot's dead list has each block that it holds and its successor doesn't, once.
+spec fn Pool.are_dead_lists_right(self) -> Bool {
+  opaque
+
+  every id: SnapshotId {
+    every block: Block {
+      if @timeline.has(id) {
+        Int(id) < @dead.size and @dead[Int(id)].count_of(block) == Int(@is_last_to_hold(id, block))
+      }
+    }
+  }
+}
+
+spec fn Pool.is_last_to_hold(self, id: SnapshotId, block: Block) -> Bool {
+  next = @timeline.next(id)
+  @holds(id, block) and not (if next == origin { @is_live(block) } else { @holds(next, block) })
+}
 
 pub fn Pool.new(capacity: Capacity) -> Pool { Pool { disk: Disk.new(capacity) } }
 
@@ -44,20 +130,22 @@ pub fn Pool.prefetch_next(self, size: PieceSize) { @disk.prefetch_next(size) }
 pub inline fn Pool.edit_bytes(edit self, block: Block, change: fn(edit [u8])) {
   require @is_fresh(block)
 
+  @ledger.touch(block)
   @disk.edit_bytes(block, change)
 }
 
 // Returns a fresh block, which may still hold what its last user left in it.
 pub fn Pool.allocate(edit self, kind: Kind, size: PieceSize) -> Block {
-  @disk.allocate(kind, size, @timeline.now)
+  fresh = @disk.allocate(kind, size, @timeline.now)
+  @ledger.add(fresh)
+  fresh
 }
 
 // Returns a fresh block for the live tree to use in place of this one. It has the same bytes, cut
 // short or padded with zeros to a size.
 pub fn Pool.make_fresh(edit self, block: Block, kind: Kind, size: PieceSize) -> Block {
   if @is_fresh(block) {
-    if size == block.place.size() { return block }
-    return @disk.resize(block, size)
+    return if size == block.place.size() { block } else { @resize(block, size) }
   }
 
   @prefetch(block.place)
@@ -67,14 +155,29 @@ pub fn Pool.make_fresh(edit self, block: Block, kind: Kind, size: PieceSize) -> 
   fresh
 }
 
+fn Pool.resize(edit self, block: Block, size: PieceSize) -> Block {
+  proved require @is_fresh(block)
+
+  resized = @disk.resize(block, size)
+  @ledger.drop(block)
+  @ledger.add(resized)
+  resized
+}
+
 // Records that the live tree has dropped a block.
 pub fn Pool.release(edit self, block: Block) {
+  if block == zero_block { return }
+
+  proof neighbors_of(@timeline, origin)
   if @is_fresh(block) {
     @disk.free(block)
-  } else if block != zero_block {
+  } else {
     newest = @newest()
+    prove if @is_live(block) and not @is_misused() { @holds(newest, block) }
     @dead[Int(newest)].add(block)
   }
+
+  @ledger.drop(block)
 }
 
 fn Pool.newest(self) -> SnapshotId { @timeline.around(origin).0 }
@@ -92,9 +195,12 @@ pub fn Pool.snapshot_names(self) -> List<Text> { @timeline.names() }
 pub fn Pool.take_snapshot(edit self, name: Str, root: Block) {
   require @find_snapshot(name) is none
 
+  proof neighbors_of(@timeline, origin)
   dead = DeadList.new(@timeline.newest_time)
   added = @timeline.add(name, root)
   if Int(added) == @dead.size { @dead.push(dead) } else { @dead[Int(added)] = dead }
+  @ledger.take_snapshot(added)
+  @images = proof_only(with_item(@images, Int(added), @disk.image()))
 }
 
 // No later snapshot has a block that's on this one's dead list, and no earlier one has a block born
@@ -108,6 +214,7 @@ pub fn Pool.delete_snapshot(edit self, deleted: SnapshotId) {
   proof neighbors_of(@timeline, deleted)
   (previous, next) = @timeline.around(deleted)
   proof neighbors_of(@timeline, previous)
+  proof if not @is_misused() { unshared_blocks_are_its_own(self, deleted) }
   @timeline.remove(deleted)
   var dead = replace(edit @dead[Int(deleted)], DeadList.new(0))
   dead.free_unshared(edit @disk)
@@ -116,6 +223,36 @@ pub fn Pool.delete_snapshot(edit self, deleted: SnapshotId) {
   // the previous is the last to hold those that are left.
   if next != origin { @dead[Int(next)].sift(dead.previous) }
   if previous != origin { @dead[Int(previous)].inherit(dead) }
+
+  prove every id: SnapshotId {
+    @timeline.has(id) == (id != deleted and (old self).timeline.has(id))
+  }
+
+  prove every id: SnapshotId {
+    every block: Block {
+      @holds(id, block) == (id != deleted and (old self).holds(id, block))
+    }
+  }
+
+  proof if not @is_misused() {
+    prove every block: Block {
+      @is_in_use(block)
+        == ((old self).is_in_use(block) and not (old self).is_only_in(deleted, block))
+    }
+
+    prove every id: SnapshotId {
+      every block: Block {
+        if @timeline.has(id) {
+          @dead[Int(id)].count_of(block)
+            == Int((old self).is_last_to_hold(id, block)) + Int(
+              id == previous
+                and (old self).is_last_to_hold(deleted, block)
+                and (old self).holds(previous, block)
+            )
+        }
+      }
+    }
+  }
 }
 
 pub fn Pool.is_newest(self, id: SnapshotId) -> Bool { id == @newest() }
@@ -133,10 +270,19 @@ pub fn Pool.delete_snapshots_after(edit self, id: SnapshotId) {
 // Frees the live tree's fresh blocks, which have to be all of them, and makes the newest snapshot's
 // blocks live again. Returns the live tree's new root.
 pub fn Pool.roll_back(edit self, fresh_blocks: [Block]) -> Block {
+  proved require @timeline.has(@timeline.newest())
   require fresh_blocks.all(block => @is_fresh(block))
 
   for block in fresh_blocks { @release(block) }
+  @revive_newest()
+}
+
+fn Pool.revive_newest(edit self) -> Block {
+  proved require @timeline.has(@timeline.newest())
+
+  proof neighbors_of(@timeline, origin)
   newest = @newest()
+  @ledger.roll_back(newest, @timeline.newest_time)
   @dead[Int(newest)] = DeadList.new(@dead[Int(newest)].previous)
   @root_of(newest)
 }

@@ -81,6 +81,14 @@ pub proof fn neighbors_of(timeline: Timeline, id: SnapshotId) {
   require timeline.is_in_ring(id)
   claim timeline.are_neighbors(timeline.previous(id), id)
   claim timeline.are_neighbors(id, timeline.next(id))
+  claim every other: SnapshotId {
+    if timeline.is_in_ring(other) {
+      timeline.is_in_ring(timeline.next(other))
+        and (timeline.next(other) == id) == (other == timeline.previous(id))
+    }
+  } by {
+    unfold timeline.is_linked(other)
+  }
 
   unfold timeline.is_linked_in_order()
   unfold timeline.is_linked(id)
