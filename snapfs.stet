@@ -6,7 +6,7 @@
 pub module
 
 import ./problem
-import ./storage/disk
+import ./storage/disk { Block }
 import ./storage/pool { Pool }
 import ./storage/timeline { SnapshotId }
 import ./tree/contents { File, FileSize }
@@ -29,6 +29,10 @@ pub data Entry { name: Text, item: Item }
 pub unique type FileSystem { pool: Pool, names: Names, cache: FolderCache, last_folder: FolderId }
   claim every pub method {
     if fails { identical(self, old self) }
+  }
+  // No change to the files touches a snapshot. The other three say which ones they keep.
+  claim every pub method except [take_snapshot, delete_snapshot, roll_back] {
+    every id: SnapshotId { @pool.keeps_snapshot(old @pool, id) }
   }
 
 // Reads one version of the files. It borrows the file system, which can't change while it's in use.
@@ -211,6 +215,16 @@ fn FileSystem.put(edit self, target: Target, value: Value) {
 // Keeps the files as they are now, under a name. It takes no blocks, and touches none.
 pub fn FileSystem.take_snapshot(edit self, name: Str) fails Problem {
   claim fails == ((old self).pool.find_snapshot(name) is not none)
+  claim if succeeds {
+    @pool.find_snapshot(name) is some(taken)
+      and @pool.timeline.snapshot(taken).root == @names.root
+      and every block: Block { @pool.holds(taken, block) == @pool.is_live(block) }
+  }
+
+  claim every id: SnapshotId {
+    if (old @pool).timeline.has(id) { @pool.keeps_snapshot(old @pool, id) }
+  }
+
   claim @free_blocks() == (old self).free_blocks()
   claim @pool.has_same_bytes((old self).pool)
   claim Pool.bytes never called
@@ -225,6 +239,11 @@ pub fn FileSystem.snapshots(self) -> List<Text> { @pool.snapshot_names() }
 // Returns the files as they were when a snapshot was taken.
 pub fn FileSystem.snapshot(self, name: Str) -> View fails Problem {
   from self
+  claim fails == (@pool.find_snapshot(name) is none)
+  claim if succeeds and @pool.find_snapshot(name) is some(found) {
+    result.version.names.root == @pool.timeline.snapshot(found).root
+      and result.version.time == @pool.timeline.time_of(found)
+  }
 
   id = @id_of(name)
   names = Names { root: @pool.root_of(id) }
@@ -245,6 +264,12 @@ pub fn FileSystem.delete_snapshot(edit self, name: Str) -> ignorable Int fails P
     succeeds and result == predicted
   }
 
+  claim if (old @pool).find_snapshot(name) is some(deleted) {
+    not @pool.timeline.has(deleted)
+      and (@pool.is_misused() or @pool.has_freed_just(old @pool, deleted))
+      and every id: SnapshotId { id == deleted or @pool.keeps_snapshot(old @pool, id) }
+  }
+
   claim if succeeds { @free_blocks() == (old self).free_blocks() + result }
   claim @pool.has_same_bytes((old self).pool)
   claim Pool.bytes never called
@@ -257,11 +282,34 @@ pub fn FileSystem.delete_snapshot(edit self, name: Str) -> ignorable Int fails P
 // Discards every change since a snapshot, and keeps the snapshot. Newer ones can't survive that, so
 // if there are any, this fails unless it's told to delete them.
 pub fn FileSystem.roll_back(edit self, name: Str, delete_newer: Bool = false) fails Problem {
+  spec before = (old @pool).timeline
+  claim if before.find(name) is none { fails :no_such_snapshot }
+  claim if before.find(name) is some(target) {
+    if delete_newer or target == before.newest() { succeeds } else { fails :newer_snapshots }
+  }
+
+  // The live tree is the snapshot's again.
+  claim if succeeds and before.find(name) is some(target) {
+    @names.root == before.snapshot(target).root
+      and every block: Block { @pool.is_live(block) == (old @pool).holds(target, block) }
+  }
+
+  // Just the newer snapshots are deleted.
+  claim if succeeds and before.find(name) is some(target) {
+    every other: SnapshotId {
+      if before.has(other) and before.time_of(other) <= before.time_of(target) {
+        @pool.keeps_snapshot(old @pool, other)
+      } else {
+        not @pool.timeline.has(other)
+      }
+    }
+  }
+
   id = @id_of(name)
   if not @pool.is_newest(id) and not delete_newer { fail :newer_snapshots }
 
   @pool.delete_snapshots_after(id)
-  var fresh_blocks = List<disk.Block>()
+  var fresh_blocks = List<Block>()
   @names.each_fresh(@pool, block => fresh_blocks.push(block), folder => @cache.forget(folder))
   @names.root = @pool.roll_back(fresh_blocks)
 }

@@ -55,6 +55,30 @@ pub spec fn Pool.is_only_in(self, id: SnapshotId, block: Block) -> Bool {
     and every other: SnapshotId { other == id or not @holds(other, block) }
 }
 
+// Says that a snapshot has the name, root and blocks that it had before, and that each of those is
+// still in use and has the same bytes. If there was no such snapshot, there still isn't.
+pub spec fn Pool.keeps_snapshot(self, before: Pool, id: SnapshotId) -> Bool {
+  @timeline.snapshot(id) == before.timeline.snapshot(id)
+    and every block: Block { @holds(id, block) == before.holds(id, block) }
+    and every block: Block {
+      if @holds(id, block) and not @is_misused() and not before.is_misused() {
+        @is_in_use(block)
+          and stored(@disk.image(), block.place) == stored(before.disk.image(), block.place)
+      }
+    }
+}
+
+// Says that the live tree has gained one block and dropped another, of which either may be the zero
+// block. That's only a misuse if it didn't have the one that it dropped.
+spec fn Pool.has_traded(self, before: Pool, dropped: Block, gained: Block) -> Bool {
+  @is_misused() == (before.is_misused() or not (dropped == zero_block or before.is_live(dropped)))
+    and (@is_misused() or every block: Block {
+      @is_live(block)
+        == (block != zero_block
+          and (block == gained or (block != dropped and before.is_live(block))))
+    })
+}
+
 spec fn Pool.snapshots_have_their_bytes(self) -> Bool {
   opaque
 
@@ -109,14 +133,29 @@ spec fn Pool.is_last_to_hold(self, id: SnapshotId, block: Block) -> Bool {
   @holds(id, block) and not (if next == origin { @is_live(block) } else { @holds(next, block) })
 }
 
-pub fn Pool.new(capacity: Capacity) -> Pool { Pool { disk: Disk.new(capacity) } }
+pub fn Pool.new(capacity: Capacity) -> Pool {
+  claim not result.is_misused() and result.free_blocks() == capacity
+
+  Pool { disk: Disk.new(capacity) }
+}
 
 pub fn Pool.free_blocks(self) -> Int { @disk.free_blocks() }
 
-pub fn Pool.used_blocks(self) -> Int { @disk.capacity - @disk.free_blocks() }
+pub fn Pool.used_blocks(self) -> Int {
+  claim @is_misused() or result == disk.count_blocks(@disk.in_use.keys())
+
+  @disk.capacity - @disk.free_blocks()
+}
 
 // Says whether a block of the live tree is in no snapshot.
 pub fn Pool.is_fresh(self, block: Block) -> Bool { block.birth > @timeline.newest_time }
+
+pub proof fn fresh_means_in_no_snapshot(pool: Pool, block: Block) {
+  require not pool.is_misused(), pool.is_live(block)
+  claim pool.is_fresh(block) == every id: SnapshotId { not pool.holds(id, block) }
+
+  prove pool.is_fresh(block) or pool.holds(pool.timeline.newest(), block)
+}
 
 pub fn Pool.bytes(self, place: Place) -> [u8] { @disk.bytes(place) }
 
@@ -129,6 +168,7 @@ pub fn Pool.prefetch_next(self, size: PieceSize) { @disk.prefetch_next(size) }
 // This is the only way for another module to change a block.
 pub inline fn Pool.edit_bytes(edit self, block: Block, change: fn(edit [u8])) {
   require @is_fresh(block)
+  claim @has_traded(old self, block, block)
 
   @ledger.touch(block)
   @disk.edit_bytes(block, change)
@@ -136,6 +176,9 @@ pub inline fn Pool.edit_bytes(edit self, block: Block, change: fn(edit [u8])) {
 
 // Returns a fresh block, which may still hold what its last user left in it.
 pub fn Pool.allocate(edit self, kind: Kind, size: PieceSize) -> Block {
+  claim @is_fresh(result) and @has_traded(old self, zero_block, result)
+  claim @is_misused() or not (old self).is_in_use(result)
+
   fresh = @disk.allocate(kind, size, @timeline.now)
   @ledger.add(fresh)
   fresh
@@ -144,7 +187,10 @@ pub fn Pool.allocate(edit self, kind: Kind, size: PieceSize) -> Block {
 // Returns a fresh block for the live tree to use in place of this one. It has the same bytes, cut
 // short or padded with zeros to a size.
 pub fn Pool.make_fresh(edit self, block: Block, kind: Kind, size: PieceSize) -> Block {
+  claim @is_fresh(result) and @has_traded(old self, block, result)
+
   if @is_fresh(block) {
+    @ledger.touch(block)
     return if size == block.place.size() { block } else { @resize(block, size) }
   }
 
@@ -157,6 +203,7 @@ pub fn Pool.make_fresh(edit self, block: Block, kind: Kind, size: PieceSize) -> 
 
 fn Pool.resize(edit self, block: Block, size: PieceSize) -> Block {
   proved require @is_fresh(block)
+  claim @is_fresh(result) and @has_traded(old self, block, result)
 
   resized = @disk.resize(block, size)
   @ledger.drop(block)
@@ -166,6 +213,8 @@ fn Pool.resize(edit self, block: Block, size: PieceSize) -> Block {
 
 // Records that the live tree has dropped a block.
 pub fn Pool.release(edit self, block: Block) {
+  claim @has_traded(old self, block, zero_block)
+
   if block == zero_block { return }
 
   proof neighbors_of(@timeline, origin)
@@ -194,6 +243,12 @@ pub fn Pool.snapshot_names(self) -> List<Text> { @timeline.names() }
 // Every block in the live tree stops being fresh, without any of them being touched.
 pub fn Pool.take_snapshot(edit self, name: Str, root: Block) {
   require @find_snapshot(name) is none
+  claim @find_snapshot(name) == @timeline.newest()
+  claim @timeline.snapshot(@timeline.newest()).root == root
+  claim every block: Block { @holds(@timeline.newest(), block) == @is_live(block) }
+  claim not (old self).timeline.has(@timeline.newest())
+  claim every id: SnapshotId { id == @timeline.newest() or @keeps_snapshot(old self, id) }
+  claim @is_misused() == (old self).is_misused()
 
   proof neighbors_of(@timeline, origin)
   dead = DeadList.new(@timeline.newest_time)
@@ -201,6 +256,11 @@ pub fn Pool.take_snapshot(edit self, name: Str, root: Block) {
   if Int(added) == @dead.size { @dead.push(dead) } else { @dead[Int(added)] = dead }
   @ledger.take_snapshot(added)
   @images = proof_only(with_item(@images, Int(added), @disk.image()))
+  prove every id: SnapshotId {
+    every block: Block {
+      @holds(id, block) == if id == added { @is_live(block) } else { (old self).holds(id, block) }
+    }
+  }
 }
 
 // No later snapshot has a block that's on this one's dead list, and no earlier one has a block born
@@ -210,6 +270,12 @@ pub fn Pool.blocks_only_in(self, id: SnapshotId) -> Int { @dead[Int(id)].price()
 pub fn Pool.delete_snapshot(edit self, deleted: SnapshotId) {
   proved require @timeline.has(deleted)
   claim @free_blocks() == (old self).free_blocks() + (old self).blocks_only_in(deleted)
+  claim not @timeline.has(deleted) and @is_misused() == (old self).is_misused()
+  claim every id: SnapshotId {
+    id == deleted or @timeline.snapshot(id) == (old @timeline).snapshot(id)
+  }
+
+  claim @is_misused() or @has_freed_just(old self, deleted)
 
   proof neighbors_of(@timeline, deleted)
   (previous, next) = @timeline.around(deleted)
@@ -255,14 +321,36 @@ pub fn Pool.delete_snapshot(edit self, deleted: SnapshotId) {
   }
 }
 
+// Says that what only one snapshot had has been freed, and nothing else.
+pub spec fn Pool.has_freed_just(self, before: Pool, id: SnapshotId) -> Bool {
+  every block: Block {
+    @is_in_use(block) == (before.is_in_use(block) and not before.is_only_in(id, block))
+  }
+}
+
 pub fn Pool.is_newest(self, id: SnapshotId) -> Bool { id == @newest() }
 
 pub fn Pool.delete_snapshots_after(edit self, id: SnapshotId) {
   proved require @timeline.has(id)
+  claim @timeline.newest() == id and @is_misused() == (old self).is_misused()
+  claim every other: SnapshotId {
+    if (old @timeline).time_of(other) <= (old @timeline).time_of(id)
+        and (old @timeline).has(other) {
+      @timeline.snapshot(other) == (old @timeline).snapshot(other)
+    } else {
+      not @timeline.has(other)
+    }
+  }
 
   while not @is_newest(id) {
-    invariant @timeline.has(id)
+    invariant @timeline.has(id) and @is_misused() == (old self).is_misused()
+    invariant every other: SnapshotId {
+      @timeline.snapshot(other) == (old @timeline).snapshot(other)
+        or (not @timeline.has(other)
+          and (old @timeline).time_of(other) > (old @timeline).time_of(id))
+    }
 
+    proof neighbors_of(@timeline, origin)
     @delete_snapshot(@newest())
   }
 }
@@ -272,6 +360,8 @@ pub fn Pool.delete_snapshots_after(edit self, id: SnapshotId) {
 pub fn Pool.roll_back(edit self, fresh_blocks: [Block]) -> Block {
   proved require @timeline.has(@timeline.newest())
   require fresh_blocks.all(block => @is_fresh(block))
+  claim result == @timeline.snapshot(@timeline.newest()).root
+  claim every block: Block { @is_live(block) == @holds(@timeline.newest(), block) }
 
   for block in fresh_blocks { @release(block) }
   @revive_newest()
