@@ -17,7 +17,7 @@ pub type Pool {
   disk: Disk,
   pub readonly timeline: Timeline = Timeline.new(),
   dead: List<DeadList> = [DeadList.new(0)],  // There's one for each id.
-  ledger: Ledger = Ledger.new(),
+  ledger: Ledger,
   images: ProofOnly<List<List<u8>>> = proof_only([[]]),  // The disk, when each snapshot was taken.
 }
   claim @is_misused() or @disk.is_sound()
@@ -133,10 +133,10 @@ spec fn Pool.is_last_to_hold(self, id: SnapshotId, block: Block) -> Bool {
   @holds(id, block) and not (if next == origin { @is_live(block) } else { @holds(next, block) })
 }
 
-pub fn Pool.new(capacity: Capacity) -> Pool {
+pub fn Pool.new(capacity: Capacity, is_checked: Bool = false) -> Pool {
   claim not result.is_misused() and result.free_blocks() == capacity
 
-  Pool { disk: Disk.new(capacity) }
+  Pool { disk: Disk.new(capacity), ledger: Ledger.new(is_checked) }
 }
 
 pub fn Pool.free_blocks(self) -> Int { @disk.free_blocks() }

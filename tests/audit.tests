@@ -2,7 +2,7 @@
 // tree in full.
 
 import ../storage/disk { Block, zero_block }
-import ../storage/pool { Pool, is_all_else_free }
+import ../storage/pool { Pool, blocks_in_ledger, is_all_else_free }
 import ../tree/index
 import ../tree/page { Page }
 import ../tree/record { stamped }
@@ -48,17 +48,21 @@ fn blocks_under(pool: Pool, root: Block) -> Set<Block> {
 fn is_counted(block: Block) -> Bool { block.place.kind() is :block }
 
 pub fn audit(pool: Pool, live_root: Block) {
-  times = pool.snapshot_names().filter_map(name => pool.find_snapshot(name))
-  held = times.map(time => blocks_under(pool, pool.root_of(time)))
+  ids = pool.snapshot_names().filter_map(name => pool.find_snapshot(name))
+  held = ids.map(id => blocks_under(pool, pool.root_of(id)))
   live = blocks_under(pool, live_root)
   var users = Map<Block, Int>()
   for tree in held + [live] {
     for block in tree { users.increment(block) }
   }
 
+  // The claims are about the ledger, so it has to have just what each root leads to.
+  expect blocks_in_ledger(pool, none) == live
+  for at, id in ids { expect blocks_in_ledger(pool, id) == held[at] }
+
   // A prediction counts the blocks that have no other user, and so does being fresh.
-  for at, time in times {
-    expect pool.blocks_only_in(time)
+  for at, id in ids {
+    expect pool.blocks_only_in(id)
       == held[at].count(block => is_counted(block) and users[block] == 1)
   }
 

@@ -1,7 +1,7 @@
 // Makes random histories, and runs them on both the package and the model.
 
 import random { Rng }
-import snapfs { FileSystem, Item, Problem, View }
+import snapfs { FileSystem, Item, Problem, View, checked_file_system }
 import ./model { Model, Step, Tree }
 
 // A few long names are enough to fill a page, so small trees are deep.
@@ -100,7 +100,7 @@ fn expect_same(fs: FileSystem, model: Model) {
 // Calls inspect after each step, and returns the steps that were refused for lack of space.
 pub fn run_history(seed: u32, capacity: Int, steps: Int, inspect: fn(FileSystem)) -> List<Step> {
   var rng = random.new(seed)
-  var fs = FileSystem.new(capacity)
+  var fs = checked_file_system(capacity)
   var model = Model {}
   var refused = List<Step>()
   for number in 1..=steps {

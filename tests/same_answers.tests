@@ -2,7 +2,7 @@
 // model in model.tests can't do that for space, since it has no blocks.
 
 import random { Rng }
-import snapfs { FileSystem, Problem, View }
+import snapfs { FileSystem, Problem, View, checked_file_system }
 import ./histories { apply, problem_of, random_offset }
 import ./model { Step }
 import ./plain/plain_fs as plain
@@ -117,7 +117,7 @@ fn expect_same_at(view: View, other: plain.View, path: Str, offset: Int) {
 
 fn compare_history(seed: u32, capacity: Int, longest_name: Int, steps: Int) {
   var maker = Maker { rng: random.new(seed), longest_name }
-  var fs = FileSystem.new(capacity), other = plain.FileSystem.new(capacity)
+  var fs = checked_file_system(capacity), other = plain.FileSystem.new(capacity)
   for number in 0..steps {
     step = maker.step(is_shrinking: steps / 2 <= number < steps * 9 / 10)
     expect problem_of(() => apply(edit fs, step)) == problem_of(() => apply_plain(edit other, step))

@@ -44,7 +44,10 @@ type Step = write(Place, Length) | resize(Place) | take_snapshot
 type Steps = List<Step> where it.size <= 24
 
 test "a file reads as it was written, and so do its snapshots" (steps: Steps) {
-  var pool = Pool.new(1000), file = File {}, model = Model {}, kept = List<(File, Model)>()
+  var pool = Pool.new(1000, is_checked: true)
+  var file = File {}
+  var model = Model {}
+  var kept = List<(File, Model)>()
   for index, step in steps {
     match step {
       :write(place, length) => {
@@ -82,13 +85,13 @@ test "a file reads as it was written, and so do its snapshots" (steps: Steps) {
 }
 
 test "the last byte of the largest file takes one block at each level" {
-  var pool = Pool.new(6), file = File {}
+  var pool = Pool.new(6, is_checked: true), file = File {}
   file.write(edit pool, max_file_size - 1, "z")
   expect file.bytes(pool, max_file_size - 2, 2) == [0, 'z'] and pool.free_blocks() == 0
 }
 
 test "bytes that were cut off don't come back when the file grows again" {
-  var pool = Pool.new(4), file = File {}
+  var pool = Pool.new(4, is_checked: true), file = File {}
   file.write(edit pool, 0, List.filled(9000, u8(7)))
   file.resize(edit pool, 2)
   expect pool.used_blocks() == 1
@@ -98,7 +101,7 @@ test "bytes that were cut off don't come back when the file grows again" {
 }
 
 test "a file with no holes can be cut at any block, in an index's parts too" {
-  var pool = Pool.new(200), file = File {}
+  var pool = Pool.new(200, is_checked: true), file = File {}
   file.write(edit pool, 0, List.filled(85 * block_size, u8(7)))
   original = file
   if each(false, true) { pool.take_snapshot("before", zero_block) }

@@ -34,7 +34,10 @@ fn expect_same(names: Names, pool: Pool, model: Model) {
 }
 
 test "a deep tree and its snapshots agree with a Map" (seed: u32) {
-  var rng = random.new(seed), pool = Pool.new(100_000), names = Names {}, model: Model = Map()
+  var rng = random.new(seed)
+  var pool = Pool.new(100_000, is_checked: true)
+  var names = Names {}
+  var model: Model = Map()
   var kept = List<(Names, Model)>(), tallest = 0
   for step in 0..1600 {
     (folder, name) = (rng.below(folders), random_name(edit rng))
@@ -74,7 +77,7 @@ test "a deep tree and its snapshots agree with a Map" (seed: u32) {
 }
 
 test "a tree that loses most of its names gives back most of its pages" {
-  var pool = Pool.new(1000), names = Names {}
+  var pool = Pool.new(1000, is_checked: true), names = Names {}
   all = List.filled_by(5000, number => number.zero_pad(12))
   for name in all {
     names.put(edit pool, names.locate(pool, key_of(0, name)), key_of(0, name), value_of(0))

@@ -19,7 +19,7 @@ fn row_for(edit pool: Pool, entry: Entry) -> Row {
 }
 
 test "a page agrees with a sorted list" (steps: List<Step>) {
-  var pool = Pool.new(1), model = List<Entry>()
+  var pool = Pool.new(1, is_checked: true), model = List<Entry>()
   var place = create(edit pool, 0, []).place
   for step in steps {
     match step {
@@ -55,7 +55,7 @@ test "a page agrees with a sorted list" (steps: List<Step>) {
 }
 
 test "a page can be filled to its last byte" {
-  var pool = Pool.new(1)
+  var pool = Pool.new(1, is_checked: true)
   var place = create(edit pool, 0, []).place
   names = [(1023, 'a'), (1023, 'b'), (1023, 'c'), (921, 'd')].map(((n, c)) => List.filled(n, u8(c)))
   for index, name in names {
@@ -69,7 +69,7 @@ test "a page can be filled to its last byte" {
 }
 
 test "names whose heads all tie are still found" {
-  var pool = Pool.new(1)
+  var pool = Pool.new(1, is_checked: true)
   names = List.filled_by(each(1, 8, 9, 100), number => "same start {(2 * number).zero_pad(3)}")
   rows = names.map(name => {
     row_for(edit pool, Entry { folder: 1, name: name.bytes, value: :file(File {}) })
