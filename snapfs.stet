@@ -11,7 +11,7 @@ import ./storage/pool { Pool }
 import ./storage/timeline { SnapshotId }
 import ./tree/contents { File, FileSize }
 import ./tree/folder_cache { FolderCache }
-import ./tree/names { Names }
+import ./tree/names { Names, Spot }
 import ./tree/paths { Target, Version, as_file }
 import ./tree/record { FolderId, Value }
 
@@ -174,12 +174,8 @@ pub fn FileSystem.remove(edit self, path: Str) fails Problem {
   if value is :folder(id) and @names.any_in(@pool, id, _ => true) { fail :folder_not_empty }
   @check_space(spot.shared_pages)
 
-  match value {
-    :file(file) => file.release(edit @pool)
-    :folder(id) => @cache.forget(id)
-  }
-
-  @names.remove(edit @pool, spot)
+  if value is :file(file) { file.release(edit @pool) }
+  @drop_name(spot)
 }
 
 // Moves a file, or a folder and all that's in it. A file may replace another file, and nothing else
@@ -202,12 +198,24 @@ pub fn FileSystem.rename(edit self, old_path: Str, new_path: Str) fails Problem 
   if pages > @free_blocks() { @check_space(pages - replaced.count_fresh(@pool)) }
 
   replaced.release(edit @pool)
-  if value is :folder(id) { @cache.forget(id) }
   @put(target, value)
-  @names.remove(edit @pool, @names.locate(@pool, source.key))
+  @drop_name(@names.locate(@pool, source.key))
+}
+
+// A folder can't lose its name while the cache still knows a path through it.
+claim never uses Names.remove except [FileSystem.drop_name]
+claim never uses Names.put except [FileSystem.put]
+
+fn FileSystem.drop_name(edit self, spot: Spot) {
+  claim if spot.value is some(:folder(id)) { @cache.has_forgotten(id) }
+
+  if spot.value is some(:folder(id)) { @cache.forget(id) }
+  @names.remove(edit @pool, spot)
 }
 
 fn FileSystem.put(edit self, target: Target, value: Value) {
+  proved require target.spot.value is not some(:folder(_))
+
   @names.put(edit @pool, target.spot, target.key, value)
   paths.remember(edit @cache, @pool, @names, target)
 }

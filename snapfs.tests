@@ -1,4 +1,5 @@
-import ./tests/audit { audit }
+import ./tests/audit { audit, audit_cache }
+import ./tests/folders { shuffle_folders }
 import ./tests/histories { run_history }
 
 fn text_at(view: View, path: Str) -> Text { view.read(path).utf8_lossy() }
@@ -6,6 +7,11 @@ fn text_at(view: View, path: Str) -> Text { view.read(path).utf8_lossy() }
 fn names_in(view: View, path: Str) -> List<Text> { view.list(path).map(entry => entry.name) }
 
 fn blocks_of(count: Int, byte: u8) -> List<u8> { List.filled(count * block_size, byte) }
+
+fn audit_all(fs: FileSystem) {
+  audit(fs.pool, fs.names.root)
+  audit_cache(fs.pool, fs.names.root, fs.cache)
+}
 
 fn sample() -> FileSystem {
   var fs = FileSystem.new(100)
@@ -297,5 +303,9 @@ test "a full disk lets a change use the blocks that it frees" {
 test "after every step, the free blocks and the predictions match a walk of every tree" (
   seed: u32,
 ) {
-  _ = run_history(seed, each(25, 150), 200, fs => audit(fs.pool, fs.names.root))
+  _ = run_history(seed, each(25, 150), 200, audit_all)
+}
+
+test "however folders are moved, a path leads where it should in every version" (seed: u32) {
+  shuffle_folders(seed, fs => audit_cache(fs.pool, fs.names.root, fs.cache))
 }

@@ -3,8 +3,11 @@
 
 import ../storage/disk { Block, zero_block }
 import ../storage/pool { Pool, blocks_in_ledger, is_all_else_free }
+import ../tree/folder_cache { FolderCache, all_remembered }
 import ../tree/index
+import ../tree/names { Names }
 import ../tree/page { Page }
+import ../tree/paths { Version }
 import ../tree/record { stamped }
 
 fn add_pages(edit found: Set<Block>, pool: Pool, block: Block) {
@@ -71,4 +74,17 @@ pub fn audit(pool: Pool, live_root: Block) {
   // All of memory either has one user or can be allocated, and none does both.
   expect pool.used_blocks() == users.count((block, _) => is_counted(block))
   expect is_all_else_free(pool, users.keys().map(block => block.place))
+}
+
+// Follows each remembered path name by name, in every version that the cache would answer for.
+pub fn audit_cache(pool: Pool, live_root: Block, cache: FolderCache) {
+  ids = pool.snapshot_names().filter_map(name => pool.find_snapshot(name))
+  versions = ids.map(id => (pool.root_of(id), pool.time_of(id))) + [(live_root, pool.timeline.now)]
+  empty = FolderCache.new()
+  for (path, folder, since) in all_remembered(cache) {
+    for (root, time) in versions {
+      version = Version { pool, cache: empty, names: Names { root }, time }
+      expect since > time or version.folder_at(path) == folder
+    }
+  }
 }

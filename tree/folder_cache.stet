@@ -25,7 +25,44 @@ pub type Slot {
 // There's one for each folder on a path that was remembered.
 type Link { parent: FolderId, children: Set<FolderId> = Set(), hash: u64 = 0 }
 
-pub type FolderCache { slots: List<Slot> = [], links: Map<FolderId, Link> = Map() }
+type Table { slots: List<Slot> = [] }
+  // A folder has at most one slot, which is where clear will look for it.
+  claim every at, slot in @slots {
+    slot.folder == root_folder or is_in_window(at, slot.hash, @slots.size)
+  }
+  claim every at, slot in @slots {
+    every earlier in 0..at {
+      slot.folder == root_folder or @slots[earlier].folder != slot.folder
+    }
+  }
+
+spec fn is_in_window(at: Int, hash: u64, size: Size) -> Bool {
+  size >= window and 0 <= at - home_of(hash, size) < window
+}
+
+pub type FolderCache { table: Table = Table {}, links: Map<FolderId, Link> = Map() }
+  // Every slot can be reached by links from each folder on its path.
+  claim are_linked(@table.slots, @links)
+  claim every folder, _ in @links { is_attached(folder, @links) }
+
+spec fn are_linked(slots: [Slot], links: Map<FolderId, Link>) -> Bool {
+  every slot in slots {
+    slot.folder == root_folder or links.get(slot.folder)?.hash == slot.hash
+  }
+}
+
+spec fn is_attached(folder: FolderId, links: Map<FolderId, Link>) -> Bool {
+  links.get(folder) is some(link)
+    and (link.parent == root_folder
+      or (links.get(link.parent) is some(above) and above.children.has(folder)))
+}
+
+// Says that no path leads to a folder, and no folder is known to be in it.
+pub spec fn FolderCache.has_forgotten(self, folder: FolderId) -> Bool {
+  folder == root_folder
+    or (every slot in @table.slots { slot.folder != folder }
+      and every other, link in @links { other != folder and link.parent != folder })
+}
 
 pub fn FolderCache.new() -> FolderCache { FolderCache {} }
 
@@ -49,19 +86,21 @@ fn hash_of(path: [u8]) -> u64 {
 }
 
 // Returns the first slot of a hash's window.
-fn FolderCache.home_of(self, hash: u64) -> Int { Int(hash.mul_high(u64(@slots.size - window))) }
+fn home_of(hash: u64, size: Size) -> Int { Int(hash.mul_high(u64(size - window))) }
 
 // Returns the slot that probably says where a path led at a time. Checking its path is a cache
 // miss, so that's left for the caller to do once it has started on others.
 pub fn FolderCache.guess(self, path: [u8], time: Time) -> read Slot? {
   from self
+  claim if result is some(found) { found.since <= time and @table.slots.has(found) }
 
-  if @slots.is_empty() or path.is_empty() { return none }
+  slots = @table.slots
+  if slots.is_empty() or path.is_empty() { return none }
 
   hash = hash_of(path)
-  home = @home_of(hash)
-  @slots.prefetch(home + 1)
-  slot = try @slots[home..home + window].first_where(slot => slot.hash == hash)
+  home = home_of(hash, slots.size)
+  slots.prefetch(home + 1)
+  slot = try slots[home..home + window].first_where(slot => slot.hash == hash)
   if slot.since > time { return none }
 
   for at in 0..path.size + 63 by 64 { slot.path.prefetch(min(at, path.size - 1)) }
@@ -74,9 +113,22 @@ pub fn Slot.has_path(self, path: [u8]) -> Bool { @path == path }
 // that it was given last.
 pub fn FolderCache.remember(edit self, path: [u8], folders: [FolderId], since: Time) {
   require not folders.is_empty(), path.size <= longest_path
+  claim every slot in @table.slots {
+    slot == Slot {}
+      or (old @table).slots.has(slot)
+      or (slot.path == path and slot.folder == folders.last() and slot.since == since)
+  }
 
   var parent = root_folder
-  for folder in folders {
+  for done, folder in folders {
+    invariant are_linked(@table.slots, @links)
+    invariant every known, _ in @links { is_attached(known, @links) }
+    invariant if done == 0 {
+      parent == root_folder
+    } else {
+      parent == folders[done - 1] and @links.has(parent)
+    }
+
     if not @links.has(folder) {
       @links[folder] = Link { parent }
       if parent != root_folder { @links[parent].children.add(folder) }
@@ -85,41 +137,75 @@ pub fn FolderCache.remember(edit self, path: [u8], folders: [FolderId], since: T
     parent = folder
   }
 
-  if @slots.size < 2 * @links.size + window {
-    for slot in replace(edit @slots, List.filled(3 * @links.size + window, Slot {})) {
-      if slot.folder != root_folder { @store(slot) }
-    }
-  }
+  if @table.slots.size < 2 * @links.size + window { @table.resize(3 * @links.size + window) }
 
-  slot = Slot { hash: hash_of(path), folder: parent, since, path }
-  @clear_slot(slot.folder, replace(edit @links[slot.folder].hash, slot.hash))
-  @store(slot)
+  added = Slot { hash: hash_of(path), folder: parent, since, path }
+  @table.clear(parent, replace(edit @links[parent].hash, added.hash))
+  @table.store(added)
 }
 
-fn FolderCache.slot_with(self, folder: FolderId, hash: u64) -> Int? {
-  home = @home_of(hash)
+fn Table.resize(edit self, size: Size) {
+  claim every slot in @slots { slot == Slot {} or (old @slots).has(slot) }
+
+  moving = replace(edit @slots, List.filled(size, Slot {}))
+  for done, moved in take moving {
+    invariant every slot in @slots { slot == Slot {} or (old @slots)[..done].has(slot) }
+
+    if moved.folder != root_folder { @store(moved) }
+  }
+}
+
+fn Table.slot_with(self, folder: FolderId, hash: u64) -> Int? {
+  home = home_of(hash, @slots.size)
   home + (try @slots[home..home + window].find_where(slot => slot.folder == folder))
 }
 
-fn FolderCache.store(edit self, take slot: Slot) {
-  if @slot_with(root_folder, slot.hash) is some(free) { @slots[free] = slot }
+fn Table.store(edit self, take added: Slot) {
+  proved require added.folder == root_folder or every slot in @slots { slot.folder != added.folder }
+  claim every slot in @slots { slot == added or (old @slots).has(slot) }
+
+  if @slot_with(root_folder, added.hash) is some(free) { @slots[free] = added }
 }
 
-fn FolderCache.clear_slot(edit self, folder: FolderId, hash: u64) {
+fn Table.clear(edit self, folder: FolderId, hash: u64) {
+  claim every slot in @slots { slot == Slot {} or (old @slots).has(slot) }
+  claim folder == root_folder or every slot in @slots { slot.folder != folder or slot.hash != hash }
+
   if @slot_with(folder, hash) is some(index) { @slots[index] = Slot {} }
 }
 
 // Forgets every path that leads to a folder or through it.
 pub fn FolderCache.forget(edit self, folder: FolderId) {
+  claim @has_forgotten(folder)
+  claim every slot in @table.slots { slot == Slot {} or (old @table).slots.has(slot) }
+
+  // A folder goes with the one that it's in, so this reaches any depth.
+  claim every inner, link in old @links {
+    if link.parent != root_folder and @has_forgotten(link.parent) { @has_forgotten(inner) }
+  }
+
   parent = @links.get(folder)?.parent else return
   if parent != root_folder { @links[parent].children.swap_remove(folder) }
 
   var pending: List<FolderId> = [folder]
   while pending.pop() is some(next) {
     decreases @links.size
+    invariant are_linked(@table.slots, @links)
+    invariant every slot in @table.slots { slot == Slot {} or (old @table).slots.has(slot) }
+    invariant every known, kept in @links { (old @links).get(known)?.parent == kept.parent }
+    invariant every known, _ in @links {
+      pending.has(known) or (known != folder and is_attached(known, @links))
+    }
 
     link = @links.swap_remove(next) else panic("a link's children have links")
-    @clear_slot(next, link.hash)
-    for child in link.children { pending.push(child) }
+    @table.clear(next, link.hash)
+    spec waiting = pending
+    for child in link.children {
+      invariant every id: FolderId {
+        pending.has(id) == (waiting.has(id) or (link.children.has(id) and not _rest.has(id)))
+      }
+
+      pending.push(child)
+    }
   }
 }

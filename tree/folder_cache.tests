@@ -30,7 +30,7 @@ test "forgetting a folder forgets all that's under it, and nothing else" {
   }
 
   cache.forget(1)
-  expect cache.links.is_empty() and cache.slots.all(slot => slot == Slot {})
+  expect cache.links.is_empty() and cache.table.slots.all(slot => slot == Slot {})
 }
 
 test "no spelling outlives its folder" {
