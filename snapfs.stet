@@ -5,7 +5,9 @@
 
 pub module
 
+import cost
 import ./problem
+import ./storage/arena { Arena }
 import ./storage/disk { Block }
 import ./storage/pool { Pool }
 import ./storage/timeline { SnapshotId }
@@ -40,6 +42,8 @@ pub type View { version: Version }
 
 // Makes an empty file system with room for this many blocks. It takes memory only as it fills.
 pub fn FileSystem.new(capacity: Capacity) -> FileSystem {
+  claim not result.pool.is_misused() and not result.pool.is_checked()
+
   FileSystem {
     pool: Pool.new(capacity),
     names: Names {},
@@ -235,7 +239,10 @@ pub fn FileSystem.take_snapshot(edit self, name: Str) fails Problem {
 
   claim @free_blocks() == (old self).free_blocks()
   claim @pool.has_same_bytes((old self).pool)
-  claim Pool.bytes never called
+  claim Arena.memory never called, Arena.edit_memory never called
+
+  // The work depends only on the name. Stet's count of steps leaves out the growth of a table.
+  claim if not (old @pool).is_checked() { cost.steps() <= name.size }
 
   if @pool.find_snapshot(name) is not none { fail :snapshot_exists }
   @pool.take_snapshot(name, @names.root)
@@ -280,7 +287,7 @@ pub fn FileSystem.delete_snapshot(edit self, name: Str) -> ignorable Int fails P
 
   claim if succeeds { @free_blocks() == (old self).free_blocks() + result }
   claim @pool.has_same_bytes((old self).pool)
-  claim Pool.bytes never called
+  claim Arena.memory never called, Arena.edit_memory never called
 
   free_before = @free_blocks()
   @pool.delete_snapshot(@id_of(name))

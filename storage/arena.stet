@@ -45,8 +45,10 @@ pub fn Arena.new() -> Arena {
   Arena {}
 }
 
-// This is the only way for another module to read or write the memory.
-pub fn Arena.memory(self) -> edit [u8] { @bytes[..] }
+// These two are the only ways for another module to read or write the memory.
+pub fn Arena.memory(self) -> [u8] { @bytes }
+
+pub inline fn Arena.edit_memory(edit self, change: fn(edit [u8])) { change(edit @bytes[..]) }
 
 pub fn Arena.prefetch(self, at: Int) { @bytes.prefetch(at) }
 

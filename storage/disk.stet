@@ -142,7 +142,8 @@ pub inline fn Disk.edit_bytes(edit self, block: Block, change: fn(edit [u8])) {
     @is_sound() and @keeps_bytes(old self, block)
   }
 
-  change(edit @arena.memory()[block.place.start()..block.place.start() + block.place.size()])
+  (start, size) = (block.place.start(), block.place.size())
+  @arena.edit_memory((edit memory) => change(edit memory[start..start + size]))
   proof only_its_bytes_change(old self, self, block)
 }
 
@@ -192,8 +193,11 @@ pub fn Disk.copy_bytes(edit self, source: Place, target: Block) {
 
   (start, size) = (target.place.start(), target.place.size())
   kept = min(source.size(), size)
-  if source.start() != start { @arena.memory().copy_items(source.start(), start, kept) }
-  if kept < size { @arena.memory()[start + kept..start + size].fill(0) }
+  @arena.edit_memory((edit memory) => {
+    if source.start() != start { memory.copy_items(source.start(), start, kept) }
+    if kept < size { memory[start + kept..start + size].fill(0) }
+  })
+
   proof only_its_bytes_change(old self, self, target)
 }
 

@@ -40,6 +40,8 @@ pub type Pool {
 // fresh one out of a rollback.
 pub spec fn Pool.is_misused(self) -> Bool { @ledger.is_misused }
 
+pub spec fn Pool.is_checked(self) -> Bool { @ledger.is_checked }
+
 pub spec fn Pool.is_live(self, block: Block) -> Bool { @ledger.live.has(block) }
 
 // A snapshot holds the blocks that were live when it was taken.
