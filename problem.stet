@@ -11,7 +11,7 @@ pub table Problem  | message: Str {
   invalid_name     | "a path can't have . or .. in it"
   name_too_long    | "a name can't be longer than 1,023 bytes"
   out_of_range     | "an offset or a size is negative, or reaches past 2^62 bytes"
-  too_large        | "the file is larger than max_size"
+  too_large        | "the file is larger than max_size, or than a list can hold"
   disk_full        | "there aren't enough free blocks"
   no_such_snapshot | "no snapshot has that name"
   snapshot_exists  | "a snapshot already has that name"

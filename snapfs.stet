@@ -20,6 +20,9 @@ import ./tree/record { FolderId, Value }
 // Space is counted in blocks of this many bytes.
 pub const block_size = disk.block_size
 
+// No List has room for more bytes than this.
+const longest_list = 1 << 48
+
 pub type Capacity = disk.Capacity
 pub type Problem = problem.Problem
 
@@ -94,7 +97,7 @@ pub fn View.list(self, path: Str) -> List<Entry> fails Problem {
 pub fn View.read(self, path: Str, max_size: Int = contents.max_file_size) -> List<u8>
     fails Problem {
   file = as_file(@version.value_at(path))
-  if file.size > max_size { fail :too_large }
+  if file.size > min(max_size, longest_list) { fail :too_large }
 
   file.read(@version.pool)
 }

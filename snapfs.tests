@@ -125,6 +125,13 @@ test "the largest file fits on a small disk if it's mostly a hole" {
   expect text_at(fs.live(), "/todo") == "shop" and fs.used_blocks() == sample().used_blocks()
 }
 
+test "reading all of a file that no list could hold is refused" {
+  var fs = sample()
+  fs.resize("/todo", each((1 << 48) + 1, 1 << 62))
+  expect fs.live().read("/todo") fails :too_large
+  expect fs.live().read("/todo", max_size: Int.max_value()) fails :too_large
+}
+
 test "a read that's shared among cores puts every piece in its place" {
   var fs = FileSystem.new(100), expected = List.filled((9 << 20) + 5, u8(0))
   fs.write("/big", "")
