@@ -222,6 +222,7 @@ fn FileSystem.drop_name(edit self, spot: Spot) {
 
 fn FileSystem.put(edit self, target: Target, value: Value) {
   proved require target.spot.value is not some(:folder(_))
+  proved require 0 < target.key.name.size <= record.max_name_size
 
   @names.put(edit @pool, target.spot, target.key, value)
   paths.remember(edit @cache, @pool, @names, target)
@@ -243,6 +244,7 @@ pub fn FileSystem.take_snapshot(edit self, name: Str) fails Problem {
   claim @free_blocks() == (old self).free_blocks()
   claim @pool.has_same_bytes((old self).pool)
   claim Arena.memory never called, Arena.edit_memory never called
+  claim never panics except [timeline.tick]
 
   // The work depends only on the name. Stet's count of steps leaves out the growth of a table.
   claim if not (old @pool).is_checked() { cost.steps() <= name.size }
@@ -252,11 +254,16 @@ pub fn FileSystem.take_snapshot(edit self, name: Str) fails Problem {
 }
 
 // Returns the snapshots' names, from oldest to newest.
-pub fn FileSystem.snapshots(self) -> List<Text> { @pool.snapshot_names() }
+pub fn FileSystem.snapshots(self) -> List<Text> {
+  claim never panics
+
+  @pool.snapshot_names()
+}
 
 // Returns the files as they were when a snapshot was taken.
 pub fn FileSystem.snapshot(self, name: Str) -> View fails Problem {
   from self
+  claim never panics
   claim fails == (@pool.find_snapshot(name) is none)
   claim if succeeds and @pool.find_snapshot(name) is some(found) {
     result.version.names.root == @pool.timeline.snapshot(found).root
@@ -272,6 +279,8 @@ pub fn FileSystem.snapshot(self, name: Str) -> View fails Problem {
 // Returns how many blocks deleting a snapshot would free now. A block that two snapshots share
 // counts for neither until the other has gone.
 pub fn FileSystem.blocks_freed_by_deleting(self, name: Str) -> Int fails Problem {
+  claim never panics
+
   @pool.blocks_only_in(@id_of(name))
 }
 
@@ -291,6 +300,9 @@ pub fn FileSystem.delete_snapshot(edit self, name: Str) -> ignorable Int fails P
   claim if succeeds { @free_blocks() == (old self).free_blocks() + result }
   claim @pool.has_same_bytes((old self).pool)
   claim Arena.memory never called, Arena.edit_memory never called
+
+  // Freeing a block relies on its having been allocated, and adds to a counter.
+  claim never panics except [disk.Disk.free, Arena.free]
 
   free_before = @free_blocks()
   @pool.delete_snapshot(@id_of(name))

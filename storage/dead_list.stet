@@ -38,6 +38,7 @@ pub type DeadList {
   claim every block in @shared_list { block.birth <= @previous }
   claim every block in @shared_heap.items() { block.birth <= @previous }
   claim is_heap(@shared_heap.items(), is_younger)
+  claim 0 <= @scans < max_scans
 
 fn is_younger(a: Block, b: Block) -> Bool { a.birth > b.birth }
 

@@ -140,7 +140,11 @@ pub fn Timeline.around(self, id: SnapshotId) -> (SnapshotId, SnapshotId) {
 // Returns the names from oldest to newest.
 pub fn Timeline.names(self) -> List<Text> {
   var names = List<Text>(), id = @entries[Int(origin)].next
+  proof neighbors_of(self, origin)
   while id != origin {
+    invariant @is_in_ring(id)
+
+    proof neighbors_of(self, id)
     names.push(@get(id).name)
     id = @entries[Int(id)].next
   }
@@ -175,7 +179,7 @@ pub fn Timeline.add(edit self, name: Str, root: Block) -> SnapshotId {
   link(edit @entries, previous, added)
   link(edit @entries, added, origin)
   @newest_time = @now
-  @now += 1
+  @now = tick(@now)
 
   prove not (old self).is_in_ring(added)
   prove every id: SnapshotId { id == added or @snapshot(id) == (old self).snapshot(id) }
@@ -239,6 +243,8 @@ pub fn Timeline.remove(edit self, removed: SnapshotId) {
     unfold @is_linked(id)
   }
 }
+
+fn tick(time: Time) -> Time { time + 1 }
 
 fn link(edit entries: [Entry], older: SnapshotId, newer: SnapshotId) {
   entries[Int(older)].next = newer

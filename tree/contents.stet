@@ -64,6 +64,8 @@ pub fn File.read(self, pool: Pool) -> List<u8> {
 
 // Fills a buffer from an offset. The file has to have enough bytes.
 pub fn File.read_at(self, pool: Pool, offset: FileSize, edit buffer: [u8]) {
+  proved require buffer.size <= @size - offset
+
   if buffer.size < large_read { return @fill(pool, offset, edit buffer) }
   buffer.parallel_chunks(
     large_read / 4,
@@ -127,6 +129,7 @@ pub fn File.blocks_to_write(self, pool: Pool, offset: FileSize, size: Size) -> I
 
 pub fn File.write(edit self, edit pool: Pool, offset: FileSize, bytes: [u8]) {
   require bytes.size <= max_file_size - offset
+  proved require bytes.size <= max_file_size - offset
 
   if bytes.is_empty() { return }
   if offset + bytes.size > @size { @grow(edit pool, offset + bytes.size) }

@@ -26,6 +26,7 @@ pub type Slot {
 type Link { parent: FolderId, children: Set<FolderId> = Set(), hash: u64 = 0 }
 
 type Table { slots: List<Slot> = [] }
+  claim @slots.is_empty() or @slots.size >= window
   // A folder has at most one slot, which is where clear will look for it.
   claim every at, slot in @slots {
     slot.folder == root_folder or is_in_window(at, slot.hash, @slots.size)
@@ -92,6 +93,7 @@ fn home_of(hash: u64, size: Size) -> Int { Int(hash.mul_high(u64(size - window))
 // miss, so that's left for the caller to do once it has started on others.
 pub fn FolderCache.guess(self, path: [u8], time: Time) -> read Slot? {
   from self
+  claim never panics
   claim if result is some(found) { found.since <= time and @table.slots.has(found) }
 
   slots = @table.slots
@@ -145,6 +147,7 @@ pub fn FolderCache.remember(edit self, path: [u8], folders: [FolderId], since: T
 }
 
 fn Table.resize(edit self, size: Size) {
+  proved require size >= window
   claim every slot in @slots { slot == Slot {} or (old @slots).has(slot) }
 
   moving = replace(edit @slots, List.filled(size, Slot {}))

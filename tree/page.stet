@@ -27,6 +27,8 @@ const row_space = 25
 pub data Key { head: u64, name: [u8] }
 
 pub fn Key.new(folder: FolderId, name: [u8]) -> Key {
+  claim never panics
+
   (first, _) = heads_in(folder)
   Key {
     head: first | (name.load_le64_padded().swap_bytes() >> (6 + u64(folder).bit_width())),

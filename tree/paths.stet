@@ -34,6 +34,8 @@ fn check_name(name: [u8]) fails Problem {
 
 // Returns a path's folder and its last name, which are both empty for the root folder.
 inline fn split(path: Str) -> ([u8], [u8]) {
+  claim never panics
+
   whole = trimmed(path.bytes)
   slash = whole.find_last('/') else -1
   (whole[..max(slash, 0)], whole[slash + 1..])
@@ -132,6 +134,10 @@ pub fn as_file(value: Value?) -> File fails Problem {
 }
 
 // Says whether a path is the same as another, or leads through it.
-pub fn is_within(path: Str, outer: Str) -> Bool { names_of(path).starts_with(names_of(outer)) }
+pub fn is_within(path: Str, outer: Str) -> Bool {
+  claim never panics
+
+  names_of(path).starts_with(names_of(outer))
+}
 
 fn names_of(path: Str) -> List<Str> { path.split('/').filter(name => not name.is_empty()) }
