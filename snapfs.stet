@@ -57,7 +57,11 @@ pub fn FileSystem.new(capacity: Capacity) -> FileSystem {
 
 pub fn FileSystem.free_blocks(self) -> Int { @pool.free_blocks() }
 
-pub fn FileSystem.used_blocks(self) -> Int { @pool.used_blocks() }
+pub fn FileSystem.used_blocks(self) -> Int {
+  claim @pool.is_misused() or result == @pool.count_in_use()
+
+  @pool.used_blocks()
+}
 
 // Returns the files as they are now.
 pub fn FileSystem.live(self) -> View { View { version: @live_version() } }
@@ -280,6 +284,7 @@ pub fn FileSystem.snapshot(self, name: Str) -> View fails Problem {
 // counts for neither until the other has gone.
 pub fn FileSystem.blocks_freed_by_deleting(self, name: Str) -> Int fails Problem {
   claim never panics
+  claim fails == (@pool.find_snapshot(name) is none)
 
   @pool.blocks_only_in(@id_of(name))
 }

@@ -18,6 +18,7 @@ pub type Ledger {
 }
   // The checks miss nothing that the proofs rely on.
   claim not (@is_checked and @is_misused)
+  claim every method { @is_checked == old @is_checked }
   claim if @is_checked { is_copy(@real_live, @live) }
   claim every id, blocks in @real_held {
     @is_checked and Int(id) < @held.size and is_copy(blocks, @held[Int(id)])

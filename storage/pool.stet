@@ -51,6 +51,8 @@ pub spec fn Pool.holds(self, id: SnapshotId, block: Block) -> Bool {
 
 pub spec fn Pool.is_in_use(self, block: Block) -> Bool { @disk.in_use.has(block) }
 
+pub spec fn Pool.count_in_use(self) -> Int { disk.count_blocks(@disk.in_use.keys()) }
+
 pub spec fn Pool.is_only_in(self, id: SnapshotId, block: Block) -> Bool {
   @holds(id, block)
     and not @is_live(block)
@@ -137,6 +139,7 @@ spec fn Pool.is_last_to_hold(self, id: SnapshotId, block: Block) -> Bool {
 
 pub fn Pool.new(capacity: Capacity, is_checked: Bool = false) -> Pool {
   claim not result.is_misused() and result.free_blocks() == capacity
+  claim result.is_checked() == is_checked
 
   Pool { disk: Disk.new(capacity), ledger: Ledger.new(is_checked) }
 }
@@ -144,7 +147,7 @@ pub fn Pool.new(capacity: Capacity, is_checked: Bool = false) -> Pool {
 pub fn Pool.free_blocks(self) -> Int { @disk.free_blocks() }
 
 pub fn Pool.used_blocks(self) -> Int {
-  claim @is_misused() or result == disk.count_blocks(@disk.in_use.keys())
+  claim @is_misused() or result == @count_in_use()
 
   @disk.capacity - @disk.free_blocks()
 }
@@ -159,7 +162,11 @@ pub proof fn fresh_means_in_no_snapshot(pool: Pool, block: Block) {
   prove pool.is_fresh(block) or pool.holds(pool.timeline.newest(), block)
 }
 
-pub fn Pool.bytes(self, place: Place) -> [u8] { @disk.bytes(place) }
+pub fn Pool.bytes(self, place: Place) -> [u8] {
+  claim result == stored(@disk.image(), place)
+
+  @disk.bytes(place)
+}
 
 pub fn Pool.prefetch(self, place: Place, size: Int = disk.block_size) {
   @disk.prefetch(place, size)
