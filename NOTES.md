@@ -7,6 +7,11 @@
 - **Does every write go to a new block?** We take a block to be fresh until a snapshot holds it. The
   first change after a snapshot goes to a new block, and later ones reuse that block. A caller can
   only tell by the speed, and by a full disk still taking those writes.
+- **Does "constant work" have to hold for every single snapshot?** We take it to mean work that
+  doesn't depend on the files, and is constant on average. Now and then the tables of snapshots grow,
+  which takes time for each snapshot that there is.
+- **Should `read` have a lower limit by default?** A sparse file can be larger than memory, and
+  reading all of it then ends the program. The spec gives no limit, so that's left to `max_size`.
 
 ## Rules that must always hold
 1. A snapshot's names and bytes never change.
@@ -21,6 +26,7 @@
   slashes are ignored, and `.` and `..` are refused. Any other text is a name, compared byte by byte.
 - Writing no bytes changes nothing, even past the end of a file. Zeros that are written take space,
   and only a gap doesn't.
+- Reading a whole file of more than 2^48 bytes is refused, whatever `max_size` is.
 - Space is counted in whole blocks, however little memory they take. Memory that's freed is used
   again, but only goes back to the system when the file system is dropped.
 - A snapshot's name can be any text, and can be used again once that snapshot is deleted.

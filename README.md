@@ -86,27 +86,63 @@ snapshots sometimes grow.
 
 ## What's proved
 
-These are about calls that return or fail. Nothing proves that a call can't panic.
+The proofs cover storage/, the calls on snapshots and part of the folder cache. They stop at the two
+trees, whose contents are only tested. Unless they mention panics, they're about calls that return
+or fail. So a snapshot's blocks are proved to stay as they are, under the condition below, and it's
+tested that its names and files are read from just those blocks.
 
-- Deleting a snapshot raises the count of free blocks by exactly the number that was predicted just
-  before, and returns that number. That they're the right blocks is only tested.
-- Taking or deleting a snapshot changes no byte of any block, and never calls the function through
-  which names and files are read. Taking one leaves the count of free blocks as it was.
+These always hold:
+
 - A change that's refused leaves the file system exactly as it was.
+- No call changes a snapshot's name, time or root block. A deletion removes just the snapshot that it
+  names, and a rollback just the newer ones.
+- A rollback gives the live tree the snapshot's root block. It's refused only if there's no such
+  snapshot, or there are newer ones that it wasn't told to delete.
+- A prediction counts the blocks on the snapshot's dead list that were born after the previous
+  snapshot. Deleting it raises the count of free blocks by exactly that number, and returns it.
+- Taking or deleting a snapshot neither reads nor writes a byte of any block. Taking one leaves the
+  count of free blocks as it was.
+- The work of taking a snapshot is bounded by the length of its name, however many files and
+  snapshots there are. That's by Stet's count of steps, which leaves out the time for a list or a
+  hash table to grow. So a single call can still be slow, when the tables of snapshots do.
+- Listing, opening or pricing snapshots never panics. Taking one panics only if the 64-bit clock
+  runs out. Deleting one can't panic, except in the step that frees a block, which is only tested.
+- No change stores a name that's too long, no `write_at` goes past 2^62 bytes, and no `read_at` goes
+  past the end of its file.
+- A name is only removed by one function. If it's a folder's, the cache then has no path to that
+  folder, or to any that it had recorded as being under it. The cache never gives a path for a time
+  before the one that it was stored with.
+
+The rest hold **provided that the trees use the pool properly**. They may only change or drop a block
+that they were given and haven't dropped, and a rollback has to find all the fresh ones. Here the
+live tree *has* those blocks, and a snapshot *holds* the ones that were live when it was taken.
+
+- No byte of a block changes while a snapshot holds it.
+- A block is in use exactly as long as a snapshot holds it or the live tree has it. Deleting a
+  snapshot frees just the blocks that nothing else has, and after a rollback the live tree has just
+  the snapshot's.
+- `used_blocks()` counts exactly the blocks in use. No two overlap, none is freed twice, and all
+  other memory is free to be allocated again.
+- A dead list has each block that its snapshot holds and the successor doesn't, once. A live block
+  is fresh exactly if no snapshot holds it.
 
 ## What's checked at run time
 
-Every edit of a name or a file first checks that its block was born after the newest snapshot.
+Every edit of a name or a file first checks that its block was born after the newest snapshot. That
+snapshot's time is proved to be right, but the birth time comes from the tree's reference.
 
 ## What's only tested
 
-- A snapshot's names and bytes never change, files read back as they were written, and a rollback
-  restores them. Random histories are compared with a model that keeps whole copies, on roomy disks
-  and on full ones.
-- A block is free exactly when neither a snapshot nor the live tree uses it, and a prediction counts
-  exactly the blocks that only its snapshot uses. Both are compared with a walk of every tree, after
-  each step of a random history. So is the memory, of which each piece is either used once or free.
+- The trees use the pool properly. Random histories run on a *checked* pool (storage/ledger.stet),
+  which keeps a set of the live blocks with their birth times, and is proved to panic at any misuse.
+  An ordinary pool doesn't pay for that.
+- A root leads to exactly the blocks that the proofs take its tree to have. That's compared with a
+  walk of every tree after each step, and so are the predictions and the free memory.
+- Files read back as they were written, in the live tree, in each snapshot and after a rollback.
+  Random histories are compared with a model that keeps whole copies, on roomy disks and full ones.
+- The cache is given the right folders and time for a path, and a rollback forgets the right ones.
+  After each step, every cached path is followed name by name in each version that it answers for.
+- Calls on files and folders don't panic, whatever paths and numbers they get. But running out of
+  memory ends the program, as a `read` of a huge sparse file can unless you pass `max_size`.
 - Every answer, count of blocks and refusal is that of the plain version in tests/plain, on random
   histories. test/home.sh compares a digest of the benchmark's answers with the one that it gave.
-
-That taking a snapshot is constant work is only measured, by bench/main.stet.
