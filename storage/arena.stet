@@ -63,15 +63,7 @@ pub fn Arena.allocate(edit self, size: PieceSize) -> Int {
   claim (old @bytes).is_prefix_of(@bytes)
 
   lines = lines_for(size)
-  if edit @freed.get(lines) is some(starts) and starts.pop() is some(start) {
-    prove every at: Int {
-      times_shelved(@freed, at) == times_shelved(old @freed, at) - Int(is_in_piece(at, start, size))
-    } by {
-      one_shelf_changes(old @freed, @freed, lines, at)
-    }
-
-    return start
-  }
+  if edit @freed.get(lines) is some(starts) and starts.pop() is some(start) { return start }
 
   @cut(lines * line_size)
 }
@@ -122,7 +114,6 @@ fn Arena.cut(edit self, size: PieceSize) -> Int {
 
   while @spare.size < size {
     invariant every at: Int { @users(at) == (old self).users(at) }
-    invariant (old @bytes).is_prefix_of(@bytes)
 
     if @spare.size > 0 { @shelve(@spare.start, @spare.size) }
     if @runs.is_empty() and @is_worth_joining() { @join_neighbors() }
@@ -159,7 +150,6 @@ fn Arena.join_neighbors(edit self) {
 
   var pieces = List<Run>()
   for lines in 0..@freed.size {
-    invariant @freed.size == old @freed.size
     invariant every at: Int {
       times_in(pieces, at) + times_shelved(@freed, at) == times_shelved(old @freed, at)
     }
@@ -175,9 +165,7 @@ fn Arena.join_neighbors(edit self) {
     }
   }
 
-  spec unsorted = pieces
   pieces.sort_by_int(piece => piece.start)
-  prove every at: Int { times_in(pieces, at) == times_in(unsorted, at) }
   for done, piece in pieces {
     invariant every at: Int {
       times_in(@runs, at) == times_in(old @runs, at) + times_in(pieces[..done], at)

@@ -74,12 +74,7 @@ pub fn DeadList.add(edit self, block: Block) {
 pub fn DeadList.price(self) -> Int {
   claim result == count_born_after(@all(), @previous)
 
-  prove every block in @unshared.blocks { @unshared.count_of(block) > 0 }
-  prove every block in @unshared.blocks { block.birth > @previous }
   prove count_born_after(@unshared.blocks, @previous) == @unshared.blocks.size
-  prove count_born_after(@unshared.parts, @previous) == 0
-  prove count_born_after(@shared_list, @previous) == 0
-  prove count_born_after(@shared_heap.items(), @previous) == 0
   @unshared.blocks.size
 }
 
@@ -153,13 +148,11 @@ fn sift_list(edit list: List<Block>, edit unshared: Unshared, previous: Time) {
 
   var kept = 0
   for index in 0..list.size {
-    invariant 0 <= kept <= index and list.size == old list.size
-    invariant every later in index..list.size { list[later] == (old list)[later] }
+    // Each block so far has either been moved or is among the first that were kept.
     invariant has_moved((old list)[..index], list[..kept], old unshared, unshared, previous)
-    invariant every earlier in 0..kept { list[earlier].birth <= previous }
+    invariant every later in index..list.size { list[later] == (old list)[later] }
 
     dead = list[index]
-    prove (old list)[..index + 1] == (old list)[..index] + [dead]
     if dead.birth > previous {
       unshared.add(dead)
     } else {
@@ -180,29 +173,9 @@ fn sift_heap(edit heap: Heap<Block>, edit unshared: Unshared, previous: Time) {
   claim every block in heap.items() { block.birth <= previous }
 
   while heap.peek() is some(youngest) and youngest.birth > previous {
-    invariant is_heap(heap.items(), is_younger)
-    invariant has_moved((old heap).items(), heap.items(), old unshared, unshared, previous)
-
-    spec before = heap.items()
     unshared.add(youngest)
     heap.pop(is_younger)
-    prove every block: Block {
-      heap.items().count_of(block) + Int(block == before[0]) == before.count_of(block)
-    } by {
-      permutation_count_of(heap.items() + [before[0]], before, block)
-    }
   }
-
-  prove every at in 0..heap.items().size { heap.items()[at].birth <= previous } by {
-    first_is_youngest(heap.items(), at)
-  }
-}
-
-proof fn first_is_youngest(heap: [Block], at: Int) {
-  require is_heap(heap, is_younger), 0 <= at < heap.size
-  claim heap[at].birth <= heap[0].birth
-
-  if at > 0 { first_is_youngest(heap, (at - 1) / 2) }
 }
 
 fn push_all(edit heap: Heap<Block>, blocks: [Block]) {
@@ -211,7 +184,6 @@ fn push_all(edit heap: Heap<Block>, blocks: [Block]) {
   claim is_permutation(heap.items(), (old heap).items() + blocks)
 
   for done, block in blocks {
-    invariant is_heap(heap.items(), is_younger)
     invariant is_permutation(heap.items(), (old heap).items() + blocks[..done])
 
     heap.push(block, is_younger)

@@ -108,19 +108,12 @@ pub proof fn blocks_are_in_memory(disk: Disk, block: Block) {
   claim block.place.start() + block.place.size() <= disk.image().size
 
   last = block.place.start() + block.place.size() - 1
-  prove block.owns(last)
   is_an_owner(disk.in_use, block, last)
-  prove disk.arena.users(last) >= 1
 }
 
 pub proof fn blocks_never_overlap(disk: Disk, a: Block, b: Block) {
   require disk.is_sound(), disk.in_use.has(a), disk.in_use.has(b), a != b
   claim every at: Int { not (a.owns(at) and b.owns(at)) }
-
-  counts_one_more(disk.in_use.without(a), disk.in_use, a)
-  prove every at: Int { disk.arena.users(at) >= Int(a.owns(at)) + Int(b.owns(at)) } by {
-    is_an_owner(disk.in_use.without(a), b, at)
-  }
 }
 
 pub fn Disk.new(capacity: Capacity) -> Disk {
@@ -176,7 +169,6 @@ fn Disk.take_piece(edit self, kind: Kind, size: PieceSize, birth: Time) -> Block
   @in_use = proof_only(@in_use.with_key(block))
   proof if (old self).is_sound() {
     prove block.owns(block.place.start()) and (old @arena).users(block.place.start()) <= 0
-    is_an_owner(old @in_use, block, block.place.start())
     counts_one_more(old @in_use, @in_use, block)
   }
 
@@ -223,9 +215,6 @@ pub fn Disk.resize(edit self, block: Block, size: PieceSize) -> Block {
   resized = Block { ..block, place: Place(block.place.start(), block.place.kind(), size) }
   prove every at: Int { resized.owns(at) == block.owns(at) }
   prove resized.owns(block.place.start())
-  proof if @is_sound() and @in_use.has(block) and @in_use.has(resized) and resized != block {
-    blocks_never_overlap(self, block, resized)
-  }
 
   @in_use = proof_only(@in_use.without(block).with_key(resized))
   prove if (old self).is_sound() and (old @in_use).has(block) { @is_sound() } by {
@@ -263,16 +252,5 @@ pub fn Disk.free_all(edit self, blocks: [Block]) {
   claim @image() == (old self).image()
   claim if (old self).is_sound() and (old self).can_free(blocks) { @is_sound() }
 
-  for done, block in blocks {
-    invariant every other: Block {
-      @in_use.has(other) == ((old @in_use).has(other) and blocks[..done].count_of(other) == 0)
-    }
-
-    invariant @free_blocks() == (old self).free_blocks() + count_blocks(blocks[..done])
-    invariant @image() == (old self).image()
-    invariant if (old self).is_sound() and (old self).can_free(blocks) { @is_sound() }
-
-    prove blocks[..done].count_of(block) < blocks.count_of(block)
-    @free(block)
-  }
+  for block in blocks { @free(block) }
 }

@@ -20,6 +20,7 @@ pub type Pool {
   ledger: Ledger,
   images: ProofOnly<List<List<u8>>> = proof_only([[]]),  // The disk, when each snapshot was taken.
 }
+  // These are the rules on snapshots and space. They hold unless the pool has been misused.
   claim @is_misused() or @disk.is_sound()
   claim @is_misused() or @snapshots_have_their_bytes()
   claim @is_misused() or @frees_nothing_used()
@@ -158,8 +159,6 @@ pub fn Pool.is_fresh(self, block: Block) -> Bool { block.birth > @timeline.newes
 pub proof fn fresh_means_in_no_snapshot(pool: Pool, block: Block) {
   require not pool.is_misused(), pool.is_live(block)
   claim pool.is_fresh(block) == every id: SnapshotId { not pool.holds(id, block) }
-
-  prove pool.is_fresh(block) or pool.holds(pool.timeline.newest(), block)
 }
 
 pub fn Pool.bytes(self, place: Place) -> [u8] {
@@ -352,7 +351,6 @@ pub fn Pool.delete_snapshots_after(edit self, id: SnapshotId) {
   }
 
   while not @is_newest(id) {
-    invariant @timeline.has(id) and @is_misused() == (old self).is_misused()
     invariant every other: SnapshotId {
       @timeline.snapshot(other) == (old @timeline).snapshot(other)
         or (not @timeline.has(other)

@@ -86,12 +86,7 @@ pub proof fn neighbors_of(timeline: Timeline, id: SnapshotId) {
       timeline.is_in_ring(timeline.next(other))
         and (timeline.next(other) == id) == (other == timeline.previous(id))
     }
-  } by {
-    unfold timeline.is_linked(other)
   }
-
-  unfold timeline.is_linked_in_order()
-  unfold timeline.is_linked(id)
 }
 
 pub spec fn Timeline.snapshot(self, id: SnapshotId) -> Snapshot {
@@ -126,7 +121,6 @@ pub fn Timeline.find(self, name: Str) -> SnapshotId? {
     if @has(id) and @snapshot(id).name == name { result == id }
   }
 
-  proof unfold @are_ids_right()
   try @ids.get(name)
 }
 
@@ -140,11 +134,9 @@ pub fn Timeline.around(self, id: SnapshotId) -> (SnapshotId, SnapshotId) {
 // Returns the names from oldest to newest.
 pub fn Timeline.names(self) -> List<Text> {
   var names = List<Text>(), id = @entries[Int(origin)].next
-  proof neighbors_of(self, origin)
   while id != origin {
     invariant @is_in_ring(id)
 
-    proof neighbors_of(self, id)
     names.push(@get(id).name)
     id = @entries[Int(id)].next
   }

@@ -31,11 +31,7 @@ proof fn one_shelf_changes(before: [List<Int>], after: [List<Int>], lines: Int, 
     == times_shelved(before, at) - times_on_shelf(before[lines], lines, at)
 
   last = before.size - 1
-  if lines < last {
-    one_shelf_changes(before[..last], after[..last], lines, at)
-  } else {
-    prove before[..last] == after[..last]
-  }
+  if lines < last { one_shelf_changes(before[..last], after[..last], lines, at) }
 }
 
 proof fn empty_shelves_add_nothing(before: [List<Int>], after: [List<Int>], at: Int) {

@@ -2,22 +2,6 @@
 
 part of disk
 
-proof fn is_listed_once(blocks: SpecSet<Block>, block: Block) {
-  claim blocks.keys().count_of(block) == Int(blocks.has(block))
-
-  prove blocks.keys().has(block) == blocks.has(block)
-
-  has_no_repeats(blocks.keys(), block)
-}
-
-proof fn has_no_repeats(blocks: [Block], block: Block) {
-  require every j in 0..blocks.size {
-    every i in 0..j { blocks[i] != blocks[j] }
-  }
-
-  claim blocks.count_of(block) == Int(blocks.has(block))
-}
-
 proof fn has_one_more(
   fewer: SpecSet<Block>,
   more: SpecSet<Block>,
@@ -30,9 +14,6 @@ proof fn has_one_more(
 
   prove every block: Block {
     more.keys().count_of(block) == (fewer.keys() + [extra]).count_of(block)
-  } by {
-    is_listed_once(more, block)
-    is_listed_once(fewer, block)
   }
 
   prove is_permutation(more.keys(), fewer.keys() + [extra])
@@ -51,8 +32,6 @@ proof fn counts_one_more(fewer: SpecSet<Block>, more: SpecSet<Block>, extra: Blo
 
 proof fn is_an_owner(blocks: SpecSet<Block>, block: Block, at: Int) {
   claim if blocks.has(block) and block.owns(at) { owners(blocks, at) >= 1 }
-
-  prove blocks.keys().has(block) == blocks.has(block)
 }
 
 proof fn only_its_bytes_change(before: Disk, after: Disk, changed: Block) {

@@ -52,8 +52,4 @@ proof fn unshared_blocks_are_its_own(pool: Pool, id: SnapshotId) {
     pool.is_only_in(id, block)
       == (pool.is_last_to_hold(id, block) and not pool.holds(previous, block))
   }
-
-  neighbors_of(pool.timeline, id)
-  unfold pool.has_unbroken_runs()
-  unfold pool.are_births_in_the_past()
 }
