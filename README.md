@@ -101,10 +101,7 @@ These always hold:
 - A prediction counts the blocks on the snapshot's dead list that were born after the previous
   snapshot. Deleting it raises the count of free blocks by exactly that number, and returns it.
 - Taking or deleting a snapshot neither reads nor writes a byte of any block. Taking one leaves the
-  count of free blocks as it was.
-- The work of taking a snapshot is bounded by the length of its name, however many files and
-  snapshots there are. That's by Stet's count of steps, which leaves out the time for a list or a
-  hash table to grow. So a single call can still be slow, when the tables of snapshots do.
+  disk, the count of free blocks and every dead list as they were.
 - Listing, opening or pricing snapshots never panics. Taking one panics only if the 64-bit clock
   runs out. Deleting one can't panic, except in the step that frees a block, which is only tested.
 - No change stores a name that's too long, no `write_at` goes past 2^62 bytes, and no `read_at` goes
@@ -146,3 +143,6 @@ snapshot's time is proved to be right, but the birth time comes from the tree's 
   memory ends the program, as a `read` of a huge sparse file can unless you pass `max_size`.
 - Every answer, count of blocks and refusal is that of the plain version in tests/plain, on random
   histories. test/home.sh compares a digest of the benchmark's answers with the one that it gave.
+- Taking a snapshot is constant work. test/constant_work.stet compares its usual time on a tiny file
+  system with that on a large one that has a long history. A single call can still be slow, when the
+  tables of snapshots grow, and bench/main.stet prints the slowest of a million (about 8 ms).

@@ -5,7 +5,6 @@
 
 pub module
 
-import cost
 import ./problem
 import ./storage/arena { Arena }
 import ./storage/disk { Block }
@@ -249,9 +248,7 @@ pub fn FileSystem.take_snapshot(edit self, name: Str) fails Problem {
   claim @pool.has_same_bytes((old self).pool)
   claim Arena.memory never called, Arena.edit_memory never called
   claim never panics except [timeline.tick]
-
-  // The work depends only on the name. Stet's count of steps leaves out the growth of a table.
-  claim if not (old @pool).is_checked() { cost.steps() <= name.size }
+  claim @pool.has_same_space(old @pool)
 
   if @pool.find_snapshot(name) is not none { fail :snapshot_exists }
   @pool.take_snapshot(name, @names.root)

@@ -117,6 +117,18 @@ fn odd_loads() {
   })
 }
 
+// The average hides the calls in which a table grows.
+fn the_slowest_snapshot() {
+  var fs = FileSystem.new(0), slowest = 0us
+  for number in 0..1_000_000 {
+    start = Clock.monotonic()
+    fs.take_snapshot("{number}")
+    slowest = max(slowest, Clock.monotonic() - start)
+  }
+
+  Console.print("  the slowest of another 1,000,000 took {slowest}")
+}
+
 fn main() {
   a_year_of_snapshots()
   a_long_dead_list("oldest first", _ => {})
@@ -128,4 +140,5 @@ fn main() {
 
   var fs = FileSystem.new(0)
   time("take one of 1,000,000 snapshots", 1_000_000, number => fs.take_snapshot("{number}"))
+  the_slowest_snapshot()
 }

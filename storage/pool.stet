@@ -385,3 +385,10 @@ fn Pool.revive_newest(edit self) -> Block {
 }
 
 pub spec fn Pool.has_same_bytes(self, other: Pool) -> Bool { @disk.image() == other.disk.image() }
+
+// Says that the disk, and each dead list that there was before, are just as they were.
+pub spec fn Pool.has_same_space(self, before: Pool) -> Bool {
+  identical(@disk, before.disk) and every id: SnapshotId {
+    if before.timeline.has(id) { identical(@dead.get(Int(id)), before.dead.get(Int(id))) }
+  }
+}
