@@ -67,6 +67,24 @@ test "a name can have 1,023 bytes" {
   expect fs.write("n".repeat(1024), "x") fails :name_too_long
 }
 
+test "long names take less than a block each, even in an order that keeps splitting one page" {
+  // Each name sorts just after the previous round's shorter one.
+  var fs = FileSystem.new(1 << 20), stem = "", written = List<Text>()
+  for round in 0..45 {
+    shorter = 2 * round + 2
+    for step in 0..5 * round + 7 {
+      name = "{stem}{999 - step}".pad_end(if step == shorter { 975 } else { 1023 }, '!')
+      fs.write(name, "")
+      written.push(name)
+    }
+
+    stem.add("{999 - shorter}")
+  }
+
+  expect names_in(fs.live(), "/") == written.sorted()
+  expect fs.used_blocks() < written.size
+}
+
 test "removing everything frees every block" {
   var fs = sample()
   for path in ["/docs/plan", "/docs", "/todo"] { fs.remove(path) }
