@@ -5,7 +5,7 @@
 
 import ../storage/disk { Block, Place, zero_block }
 import ../storage/pool { Pool }
-import ./page { Key, Page, Row }
+import ./page { Key, Page, Row, RowSpace }
 import ./record { FolderId, Value, stamped }
 
 // Each level takes at least twice as many insertions to reach as the one below.
@@ -162,17 +162,34 @@ fn insert(edit pool: Pool, place: Place, index: Int, row: Row) -> (Place, Place?
     return (page.insert(edit pool, place, index, row), none)
   }
 
-  (level, half) = (full.level, (full.used() + row.space()) / 2)
-  var rows = full.rows(), middle = 0, used = 0
+  level = full.level
+  var rows = full.rows()
   rows.insert(index, row)
-  while used < half {
-    used += rows[middle].space()
-    middle += 1
-  }
-
+  middle = split_point(rows.map(each_row => each_row.space()))
   record.release(edit pool, place)
   left = page.create(edit pool, level, rows[..middle])
   (left.place, page.create(edit pool, level, rows[middle..]).place)
+}
+
+// Takes the space of each row of a page that has overflowed, and returns how many rows go into its
+// lower half.
+fn split_point(spaces: [RowSpace]) -> Int {
+  require page.room < spaces.sum() <= page.room + page.space_for(record.max_name_size)
+
+  // If a half could have one row, each insertion could add a page at every level.
+  claim 2 <= result <= spaces.size - 2
+  claim spaces[..result].sum() <= page.room and spaces[result..].sum() <= page.room
+
+  half = spaces.sum() / 2
+  var middle = 0, used = 0
+  while used < half {
+    invariant used == spaces[..middle].sum()
+
+    used += spaces[middle]
+    middle += 1
+  }
+
+  middle
 }
 
 // Removes the key that was found. This allocates no more than the shared pages on the way to it,

@@ -76,6 +76,34 @@ test "a deep tree and its snapshots agree with a Map" (seed: u32) {
   expect is_all_else_free(pool, [])
 }
 
+fn fewest_rows(pool: Pool, place: Place) -> Int {
+  here = Page(pool, place)
+  if here.level == 0 { return here.count }
+  here.rows().map(row => min(here.count, fewest_rows(pool, row.child))).min() else 0
+}
+
+// So n names take fewer than n pages, in fewer than log2(n) + 1 levels.
+test "whatever the sizes and the order of the names, a growing tree forks at every page" (
+  seed: u32,
+) {
+  var rng = random.new(seed), pool = Pool.new(10_000), names = Names {}
+  var numbers = List.filled_by(200, number => number)
+  match rng.below(3) {
+    0 => numbers.reverse()
+    1 => rng.shuffle(edit numbers)
+    else => {}
+  }
+
+  shortest = [3, 500, 950][rng.below(3)]
+  for number in numbers {
+    name = number.zero_pad(3).pad_end(rng.between(shortest, record.max_name_size), '_')
+    names.put(edit pool, names.locate(pool, key_of(0, name)), key_of(0, name), value_of(0))
+  }
+
+  expect fewest_rows(pool, names.root.place) >= 2
+  expect pool.used_blocks() < numbers.size
+}
+
 test "a tree that loses most of its names gives back most of its pages" {
   var pool = Pool.new(1000, is_checked: true), names = Names {}
   all = List.filled_by(5000, number => number.zero_pad(12))

@@ -21,6 +21,8 @@ const child_at = 16
 pub const room = block_size - 6
 const row_space = 25
 
+pub type RowSpace = Int where row_space <= it <= row_space + record.max_name_size
+
 // Keys are ordered by folder and then by name, so a folder's entries are side by side. The head is
 // a number that sorts the same way, so a search only reads names when heads tie. From the top, its
 // bits are the width of the folder's id (6), that id, and as much of the name as there's room for.
@@ -48,7 +50,7 @@ pub data Row { head: u64, record: Place, child: Place = zero_block.place }
 
 pub fn space_for(name_size: Int) -> Int { row_space + name_size }
 
-pub fn Row.space(self) -> Int { space_for(record.name_size(@record)) }
+pub fn Row.space(self) -> RowSpace { space_for(record.name_size(@record)) }
 
 fn row_size(level: Int) -> Int {
   if level == 0 { 16 } else { 24 }
