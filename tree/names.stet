@@ -8,7 +8,8 @@ import ../storage/pool { Pool }
 import ./page { Key, Page, Row, RowSpace }
 import ./record { FolderId, Value, stamped }
 
-// Each level takes at least twice as many insertions to reach as the one below.
+// A split leaves at least two rows in each half, so each level takes at least twice as many
+// insertions to reach as the one below.
 const max_levels = 64
 
 pub data Names { root: Block = zero_block }
@@ -182,7 +183,7 @@ fn split_point(spaces: [RowSpace]) -> Int {
 
   half = spaces.sum() / 2
   var middle = 0, used = 0
-  while used < half {
+  while used < half and middle < spaces.size - 2 {
     invariant used == spaces[..middle].sum()
 
     used += spaces[middle]

@@ -136,7 +136,9 @@ fn insert(edit pool: Pool, block: Block, index: Int, key: Key, value: Value) -> 
   right = pool.allocate()
   for side in [block, right] { page.clear(edit pool.edit_bytes(side), page.level(full)) }
   for at in 0..=page.count(full) {
-    edit side = pool.edit_bytes(if page.used(pool.bytes(block)) < half { block } else { right })
+    // The last two always go in the upper half.
+    is_lower = page.used(pool.bytes(block)) < half and at < page.count(full) - 1
+    edit side = pool.edit_bytes(if is_lower { block } else { right })
     if at == index {
       page.append(edit side, key, value)
     } else {
