@@ -370,8 +370,28 @@ pub fn Pool.roll_back(edit self, fresh_blocks: [Block]) -> Block {
   claim result == @timeline.snapshot(@timeline.newest()).root
   claim every block: Block { @is_live(block) == @holds(@timeline.newest(), block) }
 
-  for block in fresh_blocks { @release(block) }
+  // Given the right blocks, the pool does the rest, so its rules still hold.
+  claim if (old self).are_all_fresh_blocks(fresh_blocks) {
+    @is_misused() == (old self).is_misused()
+  }
+
+  for done, block in fresh_blocks {
+    invariant if (old self).is_misused() { @is_misused() }
+    invariant if (old self).are_all_fresh_blocks(fresh_blocks) and not (old self).is_misused() {
+      not @is_misused() and @are_all_fresh_blocks(fresh_blocks[done..])
+    }
+
+    @release(block)
+  }
+
   @revive_newest()
+}
+
+// Says that a list has each fresh block of the live tree once, and nothing else.
+spec fn Pool.are_all_fresh_blocks(self, blocks: [Block]) -> Bool {
+  every block: Block {
+    blocks.count_of(block) == Int(@is_live(block) and @is_fresh(block))
+  }
 }
 
 fn Pool.revive_newest(edit self) -> Block {
