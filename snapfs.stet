@@ -63,7 +63,11 @@ pub fn FileSystem.used_blocks(self) -> Int {
 }
 
 // Returns the files as they are now.
-pub fn FileSystem.live(self) -> View { View { version: @live_version() } }
+pub fn FileSystem.live(self) -> View {
+  claim result.version.names.root == @names.root and result.version.time == @pool.timeline.now
+
+  View { version: @live_version() }
+}
 
 fn FileSystem.live_version(self) -> Version {
   Version { pool: @pool, cache: @cache, names: @names, time: @pool.timeline.now }
@@ -244,6 +248,7 @@ pub fn FileSystem.take_snapshot(edit self, name: Str) fails Problem {
     if (old @pool).timeline.has(id) { @pool.keeps_snapshot(old @pool, id) }
   }
 
+  claim @keeps_live_tree(old self)
   claim @free_blocks() == (old self).free_blocks()
   claim @pool.has_same_bytes((old self).pool)
   claim Arena.memory never called, Arena.edit_memory never called
@@ -252,6 +257,14 @@ pub fn FileSystem.take_snapshot(edit self, name: Str) fails Problem {
 
   if @pool.find_snapshot(name) is not none { fail :snapshot_exists }
   @pool.take_snapshot(name, @names.root)
+}
+
+// Says that the live tree has the root and the blocks that it had before, and that the pool's rules
+// still protect those if they did.
+spec fn FileSystem.keeps_live_tree(self, before: FileSystem) -> Bool {
+  @names.root == before.names.root
+    and @pool.is_misused() == before.pool.is_misused()
+    and every block: Block { @pool.is_live(block) == before.pool.is_live(block) }
 }
 
 // Returns the snapshots' names, from oldest to newest.
@@ -299,6 +312,7 @@ pub fn FileSystem.delete_snapshot(edit self, name: Str) -> ignorable Int fails P
       and every id: SnapshotId { id == deleted or @pool.keeps_snapshot(old @pool, id) }
   }
 
+  claim @keeps_live_tree(old self)
   claim if succeeds { @free_blocks() == (old self).free_blocks() + result }
   claim @pool.has_same_bytes((old self).pool)
   claim Arena.memory never called, Arena.edit_memory never called
