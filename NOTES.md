@@ -11,7 +11,9 @@
   doesn't depend on the files, and is constant on average. Now and then the tables of snapshots grow,
   which takes time for each snapshot that there is.
 - **Should `read` have a lower limit by default?** A sparse file can be larger than memory, and
-  reading all of it then ends the program. The spec gives no limit, so that's left to `max_size`.
+  reading all of it then ends the program. The spec gives no limit, so that's left to `max_size`,
+  and `stet check` warns a server that doesn't pass it. A default limit would stop the crash, but
+  would refuse some large files that fit.
 
 ## Rules that must always hold
 1. A snapshot's names and bytes never change.

@@ -5,6 +5,7 @@
 
 pub module
 
+import system
 import ./problem
 import ./storage/arena { Arena }
 import ./storage/disk { Block }
@@ -100,8 +101,9 @@ pub fn View.list(self, path: Str) -> List<Entry> fails Problem {
 }
 
 // Returns a whole file, with zeros for its holes. Holes let a file be far larger than the disk or
-// memory, so if someone else chose its size, pass max_size or use read_at.
-pub fn View.read(self, path: Str, max_size: Int = contents.max_file_size) -> List<u8>
+// memory, so if someone else chose its size, pass max_size or use read_at. By default there's no
+// limit, and `stet check` warns a server that leaves it out.
+pub fn View.read(self, path: Str, max_size: Int = system.default_decode_limit) -> List<u8>
     fails Problem {
   file = as_file(@version.value_at(path))
   if file.size > min(max_size, longest_list) { fail :too_large }
