@@ -9,7 +9,11 @@
   only tell by the speed, and by a full disk still taking those writes.
 - **Does "constant work" have to hold for every single snapshot?** We take it to mean work that
   doesn't depend on the files, and is constant on average. Now and then the tables of snapshots grow,
-  which takes time for each snapshot that there is.
+  which takes time for each snapshot that there is: about 10 ms at a million. Avoiding that would
+  take tables that grow a little at each call.
+- **Should a full disk always let you remove or rename a file?** It doesn't, as the last two rules
+  below say, and the way out is to delete a snapshot or roll back. The alternative is to keep a few
+  blocks in reserve, which files couldn't use.
 - **Should `read` have a lower limit by default?** A sparse file can be larger than memory, and
   reading all of it then ends the program. The spec gives no limit, so that's left to `max_size`,
   and `stet check` warns a server that doesn't pass it. A default limit would stop the crash, but
@@ -27,13 +31,15 @@
 - A path always starts from the root folder, with or without a leading `/`. Repeated and trailing
   slashes are ignored, and `.` and `..` are refused. Any other text is a name, compared byte by byte.
 - Writing no bytes changes nothing, even past the end of a file. Zeros that are written take space,
-  and only a gap doesn't.
+  and only a gap doesn't, apart from the few index blocks that a longer file needs.
 - Reading a whole file of more than 2^48 bytes is refused, whatever `max_size` is.
-- Space is counted in whole blocks, however little memory they take. Memory that's freed is used
-  again, but only goes back to the system when the file system is dropped.
+- Space is counted in whole blocks, whatever memory they take. That's often less than 4 KiB, but a
+  page of short names takes more, so the capacity isn't a limit on memory. Memory that's freed is
+  used again, but only goes back to the system when the file system is dropped.
 - A snapshot's name can be any text, and can be used again once that snapshot is deleted.
 - On a full disk, even a removal is refused if a snapshot holds the page that has the name. Taking
   and deleting snapshots, and rolling back, never need a block.
 - A change that adds or moves a name may be refused with a few blocks still free, since it asks for
-  enough to split every page on its way. Other changes are refused only if they need more blocks
-  than there are.
+  enough to split every page on its way. A rename also counts a page twice if both names are under
+  it, and a removal asks for a copy of each page on its way that a snapshot holds. Other changes are
+  refused only if they need more blocks than there are.

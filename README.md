@@ -86,10 +86,11 @@ snapshots sometimes grow.
 
 ## What's proved
 
-The proofs cover storage/, the calls on snapshots and part of the folder cache. They stop at the two
-trees, whose contents are only tested. Unless they mention panics, they're about calls that return
-or fail. So a snapshot's blocks are proved to stay as they are, under the condition below, and it's
-tested that its names and files are read from just those blocks.
+The proofs cover which blocks are kept and freed, the calls on snapshots and part of the folder
+cache. What's written or copied into a block is only tested, and so are the two trees' contents.
+Unless they mention panics, the proofs are about calls that return or fail. So a snapshot's blocks
+are proved to stay as they are, under the condition below, and it's tested that its names and files
+are read from just those blocks.
 
 These always hold:
 
@@ -102,13 +103,15 @@ These always hold:
   snapshot. Deleting it raises the count of free blocks by exactly that number, and returns it.
 - Taking or deleting a snapshot neither reads nor writes a byte of any block. Taking one leaves the
   disk, the count of free blocks and every dead list as they were.
+- Taking or deleting a snapshot leaves the live tree with the same root and the same blocks.
 - Listing, opening or pricing snapshots never panics. Taking one panics only if the 64-bit clock
   runs out. Deleting one can't panic, except in the step that frees a block, which is only tested.
 - No change stores a name that's too long, no `write_at` goes past 2^62 bytes, and no `read_at` goes
   past the end of its file.
-- A name is only removed by one function. If it's a folder's, the cache then has no path to that
-  folder, or to any that it had recorded as being under it. The cache never gives a path for a time
-  before the one that it was stored with.
+- A page of names is split at a point that leaves at least two rows in each half, and no more than
+  fit. That's what keeps the tree short, in whatever order names arrive.
+- When a folder is removed or moved, the cache has no path left to it, or to any that it had recorded
+  as being under it. The cache never gives a path for a time before the one that it was stored with.
 
 The rest hold **provided that the trees use the pool properly**. They may only change or drop a block
 that they were given and haven't dropped, and a rollback has to find all the fresh ones. Here the
@@ -137,6 +140,9 @@ snapshot's time is proved to be right, but the birth time comes from the tree's 
   walk of every tree after each step, and so are the predictions and the free memory.
 - Files read back as they were written, in the live tree, in each snapshot and after a rollback.
   Random histories are compared with a model that keeps whole copies, on roomy disks and full ones.
+- `snapshots()` lists every snapshot, from oldest to newest. That's compared with the model too.
+- In a name tree that has only grown, every page that came from a split has two rows or more, so
+  the tree has fewer pages than names.
 - The cache is given the right folders and time for a path, and a rollback forgets the right ones.
   After each step, every cached path is followed name by name in each version that it answers for.
 - Calls on files and folders don't panic, whatever paths and numbers they get. But running out of
