@@ -161,8 +161,6 @@ pub fn Timeline.add(edit self, name: Str, root: Block) -> SnapshotId {
   }
 
   proof neighbors_of(self, origin)
-  proof unfold @are_ids_right()
-  proof unfold @is_linked_in_order()
   previous = @entries[Int(origin)].previous
   added = @unused_ids.pop() else SnapshotId(@entries.size)
   if Int(added) == @entries.size { @entries.push(Entry {}) }
@@ -189,7 +187,6 @@ pub fn Timeline.add(edit self, name: Str, root: Block) -> SnapshotId {
     if @is_in_ring(id) { @is_linked(id) }
   } by {
     if id != added { neighbors_of(old self, id) }
-    unfold @is_linked(id)
   }
 
   added
