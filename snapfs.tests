@@ -143,6 +143,25 @@ test "the largest file fits on a small disk if it's mostly a hole" {
   expect text_at(fs.live(), "/todo") == "shop" and fs.used_blocks() == sample().used_blocks()
 }
 
+// Returns a disk of 10 blocks on which /a is "hello", and then a hole.
+fn with_sparse_file(size: Int) -> FileSystem {
+  var fs = FileSystem.new(10)
+  fs.write("/a", "hello")
+  fs.resize("/a", size)
+  fs
+}
+
+test "reading all of a huge sparse file is refused, and the file is still there" {
+  size = each(1 << 47, 1 << 48)
+  fs = with_sparse_file(size)
+  expect fs.used_blocks() == 6
+  expect fs.live().read("/a") fails :too_large
+
+  var buffer = [u8(0); 5]
+  expect fs.live().stat("/a") == Item.file(size) and fs.used_blocks() == 6
+  expect fs.live().read_at("/a", 0, edit buffer) == 5 and buffer[..] == "hello"
+}
+
 test "reading all of a file that no list could hold is refused" {
   var fs = sample()
   fs.resize("/todo", each((1 << 48) + 1, 1 << 62))
