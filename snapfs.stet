@@ -105,10 +105,33 @@ pub fn View.list(self, path: Str) -> List<Entry> fails Problem {
 // limit, and `stet check` warns a server that leaves it out.
 pub fn View.read(self, path: Str, max_size: Int = system.default_decode_limit) -> List<u8>
     fails Problem {
+  claim if @stat(path) returns some(:file(size)) {
+    if size > max_size or size > 1 << 48 {
+      fails :too_large
+    } else {
+      succeeds and result.size == size
+    }
+  }
+
+  // A file is refused before any memory is taken for it.
+  claim before File.read(whole, _) { whole.size <= max_size }
+
   file = as_file(@version.value_at(path))
   if file.size > min(max_size, longest_list) { fail :too_large }
 
   file.read(@version.pool)
+}
+
+// No other call loads a whole file, so none can go round that limit.
+claim never uses File.read except [View.read]
+
+// Whatever size someone gave a file, a read with no max_size never returns more than 1 GiB. It's
+// refused only if the file is larger than that.
+pub proof fn default_read_is_bounded(view: View, path: Str) {
+  claim if view.read(path) returns bytes { bytes.size <= 1 << 30 }
+  claim if view.stat(path) returns some(:file(size)) {
+    (view.read(path) fails :too_large) == (size > 1 << 30)
+  }
 }
 
 // Fills a buffer from an offset in a file, and returns how many bytes it read. That's less than the

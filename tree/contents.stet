@@ -50,6 +50,8 @@ fn File.block_at(self, pool: Pool, level: Level, offset: Int) -> Block {
 }
 
 pub fn File.read(self, pool: Pool) -> List<u8> {
+  claim result.size == @size
+
   var bytes = List<u8>()
   if @size >= large_read {
     bytes = List.filled(@size, 0)
