@@ -14,10 +14,6 @@
 - **Should a full disk always let you remove or rename a file?** It doesn't, as the last two rules
   below say, and the way out is to delete a snapshot or roll back. The alternative is to keep a few
   blocks in reserve, which files couldn't use.
-- **Should `read` have a lower limit by default?** A sparse file can be larger than memory, and
-  reading all of it then ends the program. The spec gives no limit, so that's left to `max_size`,
-  and `stet check` warns a server that doesn't pass it. A default limit would stop the crash, but
-  would refuse some large files that fit.
 
 ## Rules that must always hold
 1. A snapshot's names and bytes never change.
@@ -26,13 +22,17 @@
 4. I read back what I wrote, and after a rollback I read exactly what the snapshot holds.
 5. A change that's refused, even by a full disk, changes nothing.
 6. Taking a snapshot is constant work, and deleting one looks at dead lists and never at my files.
+7. A whole read that gives no `max_size` never takes memory for more than 1 GiB of a file, whatever
+   size the file has.
+8. A whole read gives me every byte of the file or is refused. It never gives me just a part.
 
 ## Other rules
 - A path always starts from the root folder, with or without a leading `/`. Repeated and trailing
   slashes are ignored, and `.` and `..` are refused. Any other text is a name, compared byte by byte.
 - Writing no bytes changes nothing, even past the end of a file. Zeros that are written take space,
   and only a gap doesn't, apart from the few index blocks that a longer file needs.
-- Reading a whole file of more than 2^48 bytes is refused, whatever `max_size` is.
+- The limit on a whole read goes only by the file's size in the version that's being read, whether
+  that's live or a snapshot. It doesn't matter how large or full the disk is.
 - Space is counted in whole blocks, whatever memory they take. That's often less than 4 KiB, but a
   page of short names takes more, so the capacity isn't a limit on memory. Memory that's freed is
   used again, but only goes back to the system when the file system is dropped.

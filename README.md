@@ -44,6 +44,13 @@ demo/main.stet is a longer example. Build it with `stet build demo/main.stet -o 
 A call that's refused fails with a `Problem`, such as `:not_found` or `:disk_full`. The format allows
 names of 1,023 bytes, files of 2^62 bytes and disks of 2^32 - 1 blocks.
 
+`read(path)` returns a whole file of up to 1 GiB (2^30 bytes), counting its gaps, and refuses a
+larger one as `:too_large`. There are two ways to read a larger file:
+
+- `read_at(path, offset, edit buffer)` reads any file, a piece at a time.
+- `read(path, max_size: n)` replaces the limit with a lower or a higher one. If you raise it, it's up
+  to you to have the memory. A file of more than 2^48 bytes is refused whatever you pass.
+
 ## How it works
 
 Names are in one B+ tree, and each file's bytes are in a radix tree (tree/). Both are stored in
@@ -146,7 +153,7 @@ snapshot's time is proved to be right, but the birth time comes from the tree's 
 - The cache is given the right folders and time for a path, and a rollback forgets the right ones.
   After each step, every cached path is followed name by name in each version that it answers for.
 - Calls on files and folders don't panic, whatever paths and numbers they get. But running out of
-  memory ends the program, as a `read` of a huge sparse file can unless you pass `max_size`.
+  memory ends the program, as a `read` of a huge sparse file can if you raise `max_size`.
 - Every answer, count of blocks and refusal is that of the plain version in tests/plain, on random
   histories. test/home.sh compares a digest of the benchmark's answers with the one that it gave.
 - Taking a snapshot is constant work. test/constant_work.stet compares its usual time on a tiny file

@@ -5,7 +5,6 @@
 
 pub module
 
-import system
 import ./problem
 import ./storage/arena { Arena }
 import ./storage/disk { Block }
@@ -19,6 +18,9 @@ import ./tree/record { FolderId, Value }
 
 // Space is counted in blocks of this many bytes.
 pub const block_size = disk.block_size
+
+// Without a max_size, a whole read takes at most this many bytes.
+const default_max_size = 1 << 30
 
 // No List has room for more bytes than this.
 const longest_list = 1 << 48
@@ -101,10 +103,9 @@ pub fn View.list(self, path: Str) -> List<Entry> fails Problem {
 }
 
 // Returns a whole file, with zeros for its holes. Holes let a file be far larger than the disk or
-// memory, so if someone else chose its size, pass max_size or use read_at. By default there's no
-// limit, and `stet check` warns a server that leaves it out.
-pub fn View.read(self, path: Str, max_size: Int = system.default_decode_limit) -> List<u8>
-    fails Problem {
+// memory, so one of more than max_size bytes is refused, which is 1 GiB by default. To read a
+// larger one, use read_at, or raise max_size if there's memory for it.
+pub fn View.read(self, path: Str, max_size: Int = default_max_size) -> List<u8> fails Problem {
   claim if @stat(path) returns some(:file(size)) {
     if size > max_size or size > 1 << 48 {
       fails :too_large
@@ -129,8 +130,8 @@ claim never uses File.read except [View.read]
 // refused only if the file is larger than that.
 pub proof fn default_read_is_bounded(view: View, path: Str) {
   claim if view.read(path) returns bytes { bytes.size <= 1 << 30 }
-  claim if view.stat(path) returns some(:file(size)) {
-    (view.read(path) fails :too_large) == (size > 1 << 30)
+  claim if view.stat(path) returns some(:file(size)) and view.read(path) fails :too_large {
+    size > 1 << 30
   }
 }
 

@@ -108,6 +108,11 @@ fn expect_same_at(view: View, other: plain.View, path: Str, offset: Int) {
 
   expect bytes == other_bytes
 
+  // A file that's only just within the default limit would be slow to compare.
+  if (view.stat(path) catch _ { none }) is some(:file(size)) and not 300_000 < size <= 1 << 30 {
+    expect answer_of(() => "{view.read(path).size}") == answer_of(() => "{other.read(path).size}")
+  }
+
   var buffer = [u8(1); 9000], other_buffer = [u8(1); 9000]
   expect answer_of(() => "{view.read_at(path, offset, edit buffer)}")
     == answer_of(() => "{other.read_at(path, offset, edit other_buffer)}")

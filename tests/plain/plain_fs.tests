@@ -61,11 +61,10 @@ pub fn View.list(self, path: Str) -> List<Entry> fails Problem {
 }
 
 // Returns a whole file, with zeros for its holes. Holes let a file be far larger than the disk or
-// memory, so if someone else chose its size, pass max_size or use read_at.
-pub fn View.read(self, path: Str, max_size: Int = contents.max_file_size) -> List<u8>
-    fails Problem {
+// memory, so it's refused above max_size, and always above 2^48 bytes.
+pub fn View.read(self, path: Str, max_size: Int = 1024 * 1024 * 1024) -> List<u8> fails Problem {
   file = as_file(paths.value_at(@pool, @names, path))
-  if file.size > max_size { fail :too_large }
+  if file.size > max_size or file.size > 1 << 48 { fail :too_large }
 
   var bytes = List<u8>()
   bytes.reserve_exact(file.size)
