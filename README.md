@@ -93,11 +93,11 @@ snapshots sometimes grow.
 
 ## What's proved
 
-The proofs cover which blocks are kept and freed, the calls on snapshots and part of the folder
-cache. What's written or copied into a block is only tested, and so are the two trees' contents.
-Unless they mention panics, the proofs are about calls that return or fail. So a snapshot's blocks
-are proved to stay as they are, under the condition below, and it's tested that its names and files
-are read from just those blocks.
+The proofs cover which blocks are kept and freed, the calls on snapshots, the size of a whole read
+and part of the folder cache. What's written or copied into a block is only tested, and so are the
+two trees' contents. Unless they mention panics, the proofs are about calls that return or fail. So
+a snapshot's blocks are proved to stay as they are, under the condition below, and it's tested that
+its names and files are read from just those blocks.
 
 These always hold:
 
@@ -115,6 +115,10 @@ These always hold:
   runs out. Deleting one can't panic, except in the step that frees a block, which is only tested.
 - No change stores a name that's too long, no `write_at` goes past 2^62 bytes, and no `read_at` goes
   past the end of its file.
+- A whole read of a file returns exactly as many bytes as `stat` says it has, or is refused as
+  `:too_large`. It's refused just when that size is over `max_size` or 2^48, and without `max_size`,
+  just when it's over 1 GiB. A file that's over the limit is never loaded. That they're the right
+  bytes is only tested, and so is the memory that a read takes.
 - A page of names is split at a point that leaves at least two rows in each half, and no more than
   fit. That's what keeps the tree short, in whatever order names arrive.
 - When a folder is removed or moved, the cache has no path left to it, or to any that it had recorded
@@ -154,6 +158,8 @@ snapshot's time is proved to be right, but the birth time comes from the tree's 
   After each step, every cached path is followed name by name in each version that it answers for.
 - Calls on files and folders don't panic, whatever paths and numbers they get. But running out of
   memory ends the program, as a `read` of a huge sparse file can if you raise `max_size`.
+- A whole read takes memory for one copy of the file, and a refused one takes none for it.
+  test/large_read.stet measures the peak for a file of 1 GiB, and for larger ones that are refused.
 - Every answer, count of blocks and refusal is that of the plain version in tests/plain, on random
   histories. test/home.sh compares a digest of the benchmark's answers with the one that it gave.
 - Taking a snapshot is constant work. test/constant_work.stet compares its usual time on a tiny file
