@@ -1,19 +1,7 @@
 # Notes
 
 ## Open questions
-- **What happens to newer snapshots when you roll back to an older one?** The spec doesn't say. Dead
-  lists only work on a history with no branches, so the newer ones can't stay. A rollback is refused
-  while there are any, unless the caller asks for them to be deleted.
-- **Does every write go to a new block?** We take a block to be fresh until a snapshot holds it. The
-  first change after a snapshot goes to a new block, and later ones reuse that block. A caller can
-  only tell by the speed, and by a full disk still taking those writes.
-- **Does "constant work" have to hold for every single snapshot?** We take it to mean work that
-  doesn't depend on the files, and is constant on average. Now and then the tables of snapshots grow,
-  which takes time for each snapshot that there is: about 10 ms at a million. Avoiding that would
-  take tables that grow a little at each call.
-- **Should a full disk always let you remove or rename a file?** It doesn't, as the last two rules
-  below say, and the way out is to delete a snapshot or roll back. The alternative is to keep a few
-  blocks in reserve, which files couldn't use.
+None.
 
 ## Rules that must always hold
 1. A snapshot's names and bytes never change.
@@ -21,7 +9,8 @@
 3. The space predicted for deleting a snapshot is the space that comes back.
 4. I read back what I wrote, and after a rollback I read exactly what the snapshot holds.
 5. A change that's refused, even by a full disk, changes nothing.
-6. Taking a snapshot is constant work, and deleting one looks at dead lists and never at my files.
+6. Taking a snapshot is constant work on average, and never depends on my files. It may pause now
+   and then, as the tables of snapshots grow. Deleting one looks at dead lists and never at my files.
 7. A whole read that gives no `max_size` never takes memory for more than 1 GiB of a file, whatever
    size the file has.
 8. A whole read gives me every byte of the file or is refused. It never gives me just a part.
@@ -37,8 +26,11 @@
   page of short names takes more, so the capacity isn't a limit on memory. Memory that's freed is
   used again, but only goes back to the system when the file system is dropped.
 - A snapshot's name can be any text, and can be used again once that snapshot is deleted.
-- On a full disk, even a removal is refused if a snapshot holds the page that has the name. Taking
-  and deleting snapshots, and rolling back, never need a block.
+- A rollback past newer snapshots is refused, unless it's told to delete them.
+- A block that no snapshot holds may be rewritten in place. So the first change after a snapshot goes
+  to a new block, and later ones reuse that block, even on a full disk.
+- No blocks are kept in reserve. On a full disk, even a removal is refused if a snapshot holds the
+  page that has the name. Taking and deleting snapshots, and rolling back, never need a block.
 - A change that adds or moves a name may be refused with a few blocks still free, since it asks for
   enough to split every page on its way. A rename also counts a page twice if both names are under
   it, and a removal asks for a copy of each page on its way that a snapshot holds. Other changes are

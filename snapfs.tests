@@ -295,13 +295,14 @@ test "a snapshot's name is its own until it's deleted" {
 
 test "on a full disk, a snapshot has to go before a file that it holds can" {
   var fs = FileSystem.new(2)
-  fs.write("/a", "x")
+  fs.write("/a", "hello")
   fs.take_snapshot("full")
   expect fs.remove("/a") fails :disk_full
+  expect text_at(fs.live(), "/a") == "hello"
 
   expect fs.delete_snapshot("full") == 0
   fs.remove("/a")
-  expect fs.free_blocks() == 2
+  expect fs.free_blocks() == 2 and fs.used_blocks() == 0
 }
 
 test "a rollback restores the files, and frees all that was written since" {
