@@ -14,6 +14,13 @@ None.
 7. A whole read that gives no `max_size` never takes memory for more than 1 GiB of a file, whatever
    size the file has.
 8. A whole read gives me every byte of the file or is refused. It never gives me just a part.
+9. The price of a group is exactly the space that comes back when I delete it, whether all at once
+   or one by one in any order.
+10. No call deletes a snapshot while it's pinned.
+11. Deleting what a plan names gives me the room that I asked for, and wouldn't if I spared any one
+    of them.
+12. Groups, pins and plans need no block, and never look at my files. The work of a price, a group's
+    deletion or a plan doesn't grow with the square of the number of snapshots.
 
 ## Other rules
 - A path always starts from the root folder, with or without a leading `/`. Repeated and trailing
@@ -26,7 +33,16 @@ None.
   page of short names takes more, so the capacity isn't a limit on memory. Memory that's freed is
   used again, but only goes back to the system when the file system is dropped.
 - A snapshot's name can be any text, and can be used again once that snapshot is deleted.
-- A rollback past newer snapshots is refused, unless it's told to delete them.
+- A rollback past newer snapshots is refused as `newer_snapshots`, unless it's told to delete them.
+  Then it's refused as `snapshot_pinned` if any of those is pinned. I can roll back to a pinned
+  snapshot, and a rollback changes no pin.
+- A group is any list of snapshots' names, and a repeated name counts once. An empty one costs 0.
+  It's deleted whole or not at all. An unknown name is `no_such_snapshot`, even if another is pinned.
+- Pins aren't counted: pinning twice or unpinning twice does nothing more. A new snapshot is never
+  pinned, even if an earlier one had its name. A pin changes no price.
+- A plan is for a number of free blocks in all, and is empty if that many are free. Otherwise it
+  takes the unpinned snapshots from the oldest on until they're enough, and then spares each one that
+  it can, from the newest back. It's refused as `disk_full` if all of them aren't enough.
 - A block that no snapshot holds may be rewritten in place. So the first change after a snapshot goes
   to a new block, and later ones reuse that block, even on a full disk.
 - No blocks are kept in reserve. On a full disk, even a removal is refused if a snapshot holds the
