@@ -37,8 +37,9 @@ demo/main.stet is a longer example. Build it with `stet build demo/main.stet -o 
 | `live()`, `snapshot(name)` | Return a View, which has `read`, `read_at`, `list` and `stat`. |
 | `take_snapshot(name)`, `snapshots()` | Take a snapshot, and list them from oldest to newest. |
 | `blocks_freed_by_deleting(name)` | Predicts what deleting just that snapshot would free. |
-| `delete_snapshot(name)` | Deletes any snapshot, and returns how many blocks that freed. |
-| `roll_back(name)` | Discards all changes since a snapshot. If there are newer ones, it fails, unless you pass `delete_newer: true` to delete them. |
+| `delete_snapshot(name)` | Deletes any snapshot that isn't pinned, and returns how many blocks that freed. |
+| `pin_snapshot(name)`, `unpin_snapshot(name)`, `pinned_snapshots()` | Protect a snapshot, stop protecting it, and list the pinned ones from oldest to newest. A call that would delete one fails with `:snapshot_pinned`. |
+| `roll_back(name)` | Discards all changes since a snapshot. If there are newer ones, it fails, unless you pass `delete_newer: true` to delete them and none is pinned. |
 | `used_blocks()`, `free_blocks()` | Count the space, including what names and indexes take. |
 
 A call that's refused fails with a `Problem`, such as `:not_found` or `:disk_full`. The format allows

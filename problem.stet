@@ -16,6 +16,7 @@ pub table Problem  | message: Str {
   no_such_snapshot | "no snapshot has that name"
   snapshot_exists  | "a snapshot already has that name"
   newer_snapshots  | "rolling back would delete newer snapshots, so it needs delete_newer"
+  snapshot_pinned  | "that would delete a pinned snapshot"
 }
 
 Problem is Shown {

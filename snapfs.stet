@@ -41,6 +41,17 @@ pub unique type FileSystem { pool: Pool, names: Names, cache: FolderCache, last_
   claim every pub method except [take_snapshot, delete_snapshot, roll_back] {
     every id: SnapshotId { @pool.keeps_snapshot(old @pool, id) }
   }
+  // No call deletes a snapshot while it's pinned, and only two calls change a pin.
+  claim every pub method {
+    every id: SnapshotId {
+      if (old self).is_pinned(id) {
+        @pool.timeline.has(id) and @pool.keeps_snapshot(old @pool, id)
+      }
+    }
+  }
+  claim every pub method except [pin_snapshot, unpin_snapshot] {
+    every id: SnapshotId { @is_pinned(id) == (old self).is_pinned(id) }
+  }
 
 // Reads one version of the files. It borrows the file system, which can't change while it's in use.
 pub type View { version: Version }
@@ -267,6 +278,7 @@ pub fn FileSystem.take_snapshot(edit self, name: Str) fails Problem {
   claim if succeeds {
     @pool.find_snapshot(name) is some(taken)
       and @pool.timeline.snapshot(taken).root == @names.root
+      and not @is_pinned(taken)
       and every block: Block { @pool.holds(taken, block) == @pool.is_live(block) }
   }
 
@@ -316,6 +328,33 @@ pub fn FileSystem.snapshot(self, name: Str) -> View fails Problem {
   View { version: Version { pool: @pool, cache: @cache, names, time: @pool.time_of(id) } }
 }
 
+// Keeps a snapshot from being deleted until it's unpinned. Pinning it again does nothing.
+pub fn FileSystem.pin_snapshot(edit self, name: Str) fails Problem {
+  claim if (old @pool).find_snapshot(name) is none { fails :no_such_snapshot } else { succeeds }
+  claim every id: SnapshotId {
+    @is_pinned(id) == ((old self).is_pinned(id) or @pool.find_snapshot(name) == id)
+  }
+
+  claim @keeps_live_tree(old self) and @pool.has_same_space(old @pool)
+
+  @pool.set_pinned(@id_of(name), true)
+}
+
+// It does nothing if the snapshot isn't pinned.
+pub fn FileSystem.unpin_snapshot(edit self, name: Str) fails Problem {
+  claim if (old @pool).find_snapshot(name) is none { fails :no_such_snapshot } else { succeeds }
+  claim every id: SnapshotId {
+    @is_pinned(id) == ((old self).is_pinned(id) and @pool.find_snapshot(name) != id)
+  }
+
+  claim @keeps_live_tree(old self) and @pool.has_same_space(old @pool)
+
+  @pool.set_pinned(@id_of(name), false)
+}
+
+// Returns the pinned snapshots' names, from oldest to newest.
+pub fn FileSystem.pinned_snapshots(self) -> List<Text> { @names_of(@pool.timeline.pinned()) }
+
 // Returns how many blocks deleting a snapshot would free now. A block that two snapshots share
 // counts for neither until the other has gone.
 pub fn FileSystem.blocks_freed_by_deleting(self, name: Str) -> Int fails Problem {
@@ -325,14 +364,18 @@ pub fn FileSystem.blocks_freed_by_deleting(self, name: Str) -> Int fails Problem
   @pool.blocks_only_in(@id_of(name))
 }
 
-// Returns how many blocks were freed.
+// Returns how many blocks were freed. A pinned snapshot is refused.
 pub fn FileSystem.delete_snapshot(edit self, name: Str) -> ignorable Int fails Problem {
-  claim fails == ((old self).pool.find_snapshot(name) is none)
-  claim if (old self).blocks_freed_by_deleting(name) returns predicted {
-    succeeds and result == predicted
+  claim if (old @pool).find_snapshot(name) is none { fails :no_such_snapshot }
+  claim if (old @pool).find_snapshot(name) is some(found) {
+    if (old self).is_pinned(found) { fails :snapshot_pinned } else { succeeds }
   }
 
-  claim if (old @pool).find_snapshot(name) is some(deleted) {
+  claim if succeeds and (old self).blocks_freed_by_deleting(name) returns predicted {
+    result == predicted
+  }
+
+  claim if succeeds and (old @pool).find_snapshot(name) is some(deleted) {
     not @pool.timeline.has(deleted)
       and (@pool.is_misused() or @pool.has_freed_just(old @pool, deleted))
       and every id: SnapshotId { id == deleted or @pool.keeps_snapshot(old @pool, id) }
@@ -346,18 +389,27 @@ pub fn FileSystem.delete_snapshot(edit self, name: Str) -> ignorable Int fails P
   // Freeing a block relies on its having been allocated, and adds to a counter.
   claim never panics except [disk.Disk.free, Arena.free]
 
+  id = @id_of(name)
+  if @is_pinned(id) { fail :snapshot_pinned }
+
   free_before = @free_blocks()
-  @pool.delete_snapshot(@id_of(name))
+  @pool.delete_snapshot(id)
   @free_blocks() - free_before
 }
 
 // Discards every change since a snapshot, and keeps the snapshot. Newer ones can't survive that, so
-// if there are any, this fails unless it's told to delete them.
+// if there are any, this fails unless it's told to delete them and none is pinned.
 pub fn FileSystem.roll_back(edit self, name: Str, delete_newer: Bool = false) fails Problem {
   spec before = (old @pool).timeline
   claim if before.find(name) is none { fails :no_such_snapshot }
   claim if before.find(name) is some(target) {
-    if delete_newer or target == before.newest() { succeeds } else { fails :newer_snapshots }
+    if not delete_newer and target != before.newest() {
+      fails :newer_snapshots
+    } else if before.has_pin_after(target) {
+      fails :snapshot_pinned
+    } else {
+      succeeds
+    }
   }
 
   // The live tree is the snapshot's again.
@@ -379,6 +431,7 @@ pub fn FileSystem.roll_back(edit self, name: Str, delete_newer: Bool = false) fa
 
   id = @id_of(name)
   if not @pool.is_newest(id) and not delete_newer { fail :newer_snapshots }
+  if @pool.timeline.has_pin_after(id) { fail :snapshot_pinned }
 
   @pool.delete_snapshots_after(id)
   var fresh_blocks = List<Block>()
@@ -389,6 +442,12 @@ pub fn FileSystem.roll_back(edit self, name: Str, delete_newer: Bool = false) fa
 fn FileSystem.id_of(self, name: Str) -> SnapshotId fails Problem {
   @pool.find_snapshot(name) else fail :no_such_snapshot
 }
+
+fn FileSystem.names_of(self, ids: [SnapshotId]) -> List<Text> {
+  ids.map(id => @pool.timeline.get(id).name)
+}
+
+fn FileSystem.is_pinned(self, id: SnapshotId) -> Bool { @pool.timeline.is_pinned(id) }
 
 // Says whether some pages and a write are sure to fit, which saves pricing the write exactly.
 fn FileSystem.has_plenty(self, pages: Int, size: Size) -> Bool {

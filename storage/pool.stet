@@ -248,6 +248,12 @@ pub fn Pool.root_of(self, id: SnapshotId) -> Block { @timeline.get(id).root }
 // Returns the names from oldest to newest.
 pub fn Pool.snapshot_names(self) -> List<Text> { @timeline.names() }
 
+pub fn Pool.set_pinned(edit self, id: SnapshotId, is_pinned: Bool) {
+  proved require @timeline.has(id)
+
+  @timeline.set_pinned(id, is_pinned)
+}
+
 // Every block in the live tree stops being fresh, without any of them being touched.
 pub fn Pool.take_snapshot(edit self, name: Str, root: Block) {
   require @find_snapshot(name) is none
@@ -276,7 +282,7 @@ pub fn Pool.take_snapshot(edit self, name: Str, root: Block) {
 pub fn Pool.blocks_only_in(self, id: SnapshotId) -> Int { @dead[Int(id)].price() }
 
 pub fn Pool.delete_snapshot(edit self, deleted: SnapshotId) {
-  proved require @timeline.has(deleted)
+  proved require @timeline.has(deleted) and not @timeline.is_pinned(deleted)
   claim @free_blocks() == (old self).free_blocks() + (old self).blocks_only_in(deleted)
   claim not @timeline.has(deleted) and @is_misused() == (old self).is_misused()
   claim every id: SnapshotId {
@@ -340,6 +346,10 @@ pub fn Pool.is_newest(self, id: SnapshotId) -> Bool { id == @newest() }
 
 pub fn Pool.delete_snapshots_after(edit self, id: SnapshotId) {
   proved require @timeline.has(id)
+  proved require every other: SnapshotId {
+    if @timeline.is_pinned(other) { @timeline.time_of(other) <= @timeline.time_of(id) }
+  }
+
   claim @timeline.newest() == id and @is_misused() == (old self).is_misused()
   claim every other: SnapshotId {
     if (old @timeline).time_of(other) <= (old @timeline).time_of(id)

@@ -1,4 +1,4 @@
-// The snapshots' names, times and roots, in the order that they were taken.
+// The snapshots' names, times, roots and pins, in the order that they were taken.
 
 import ./disk { Block, Time, zero_block }
 
@@ -24,6 +24,7 @@ pub type Timeline {
   entries: List<Entry> = [Entry {}],
   unused_ids: List<SnapshotId> = [],
   ids: Map<Text, SnapshotId> = Map(),
+  pins: Set<SnapshotId> = Set(),
 }
   claim @entries.size > 0 and @time_of(origin) == 0
   // The copy is never stale, and no snapshot is newer.
@@ -31,6 +32,8 @@ pub type Timeline {
   claim every id: SnapshotId { @time_of(id) <= @newest_time }
   claim @is_linked_in_order()
   claim @are_ids_right()
+  // A pin never outlasts its snapshot, so it can't pass to a new one that gets the same id.
+  claim every id in @pins { @has(id) }
 
 pub spec fn Timeline.has(self, id: SnapshotId) -> Bool { @time_of(id) > 0 }
 
@@ -144,6 +147,38 @@ pub fn Timeline.names(self) -> List<Text> {
   names
 }
 
+pub fn Timeline.is_pinned(self, id: SnapshotId) -> Bool { @pins.has(id) }
+
+pub fn Timeline.set_pinned(edit self, id: SnapshotId, is_pinned: Bool) {
+  proved require @has(id)
+  claim every other: SnapshotId {
+    @is_pinned(other) == if other == id { is_pinned } else { (old self).is_pinned(other) }
+  }
+
+  if is_pinned { @pins.add(id) } else { @pins.swap_remove(id) }
+}
+
+// Returns the pinned snapshots from oldest to newest.
+pub fn Timeline.pinned(self) -> List<SnapshotId> { @in_order(@pins) }
+
+pub fn Timeline.in_order(self, ids: Set<SnapshotId>) -> List<SnapshotId> {
+  ids.keys().sorted_by(id => @get(id).time)
+}
+
+// It walks the newer snapshots and not the pins, so that old pins don't slow a rollback.
+pub fn Timeline.has_pin_after(self, id: SnapshotId) -> Bool {
+  proved require @has(id)
+  claim result == any other: SnapshotId { @is_pinned(other) and @time_of(other) > @time_of(id) }
+
+  var newer = @entries[Int(id)].next
+  while newer != origin {
+    if @is_pinned(newer) { return true }
+    newer = @entries[Int(newer)].next
+  }
+
+  false
+}
+
 pub fn Timeline.add(edit self, name: Str, root: Block) -> SnapshotId {
   require @find(name) is none
   claim not (old self).is_in_ring(result)
@@ -193,7 +228,7 @@ pub fn Timeline.add(edit self, name: Str, root: Block) -> SnapshotId {
 }
 
 pub fn Timeline.remove(edit self, removed: SnapshotId) {
-  proved require @has(removed)
+  proved require @has(removed) and not @is_pinned(removed)
   spec before = (old self).previous(removed)
   spec after = (old self).next(removed)
   claim not @has(removed) and @id_limit() == (old self).id_limit()

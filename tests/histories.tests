@@ -38,7 +38,7 @@ fn random_bytes(edit rng: Rng) -> List<u8> { rng.bytes([0, 1, 30, 30, 4096, 9000
 fn random_step(edit rng: Rng, model: Model) -> Step {
   (existing, any_path) = (existing_path(edit rng, model.live), random_path(edit rng, model.live))
   snapshot = "s{rng.below(6)}"
-  match rng.below(100) {
+  match rng.below(106) {
     0..=21 => :write(any_path, random_bytes(edit rng))
     22..=39 => :write_at(existing, random_offset(edit rng), random_bytes(edit rng))
     40..=47 => :resize(existing, random_offset(edit rng))
@@ -47,7 +47,9 @@ fn random_step(edit rng: Rng, model: Model) -> Step {
     69..=76 => :rename(existing, any_path)
     77..=88 => :take_snapshot(snapshot)
     89..=96 => :delete_snapshot(snapshot)
-    else => :roll_back(snapshot, rng.chance(0.5))
+    97..=99 => :roll_back(snapshot, rng.chance(0.5))
+    100..=101 => :pin(snapshot)
+    else => :unpin(snapshot)
   }
 }
 
@@ -62,9 +64,12 @@ pub fn apply(edit fs: FileSystem, step: Step) fails Problem {
     :take_snapshot(name) => fs.take_snapshot(name)
     :delete_snapshot(name) => {
       (predicted, free) = (fs.blocks_freed_by_deleting(name), fs.free_blocks())
-      expect fs.delete_snapshot(name) == predicted and fs.free_blocks() == free + predicted
+      freed = fs.delete_snapshot(name)
+      expect freed == predicted and fs.free_blocks() == free + predicted
     }
     :roll_back(name, delete_newer) => fs.roll_back(name, delete_newer)
+    :pin(name) => fs.pin_snapshot(name)
+    :unpin(name) => fs.unpin_snapshot(name)
   }
 }
 
@@ -94,6 +99,9 @@ fn expect_same_files(view: View, tree: Tree) {
 fn expect_same(fs: FileSystem, model: Model) {
   expect_same_files(fs.live(), model.live)
   expect fs.snapshots() == model.snapshots.map(snapshot => snapshot.name)
+  expect fs.pinned_snapshots()
+    == model.snapshots.filter(snapshot => snapshot.is_pinned).map(snapshot => snapshot.name)
+
   for snapshot in model.snapshots { expect_same_files(fs.snapshot(snapshot.name), snapshot.tree) }
 }
 
@@ -131,4 +139,5 @@ test "the files and the snapshots agree with whole copies" (seed: u32) {
 test "a change that doesn't fit leaves no trace" (seed: u32) {
   refused = run_history(seed, each(5, 30), 200, _ => {})
   expect not refused.any(step => step is :take_snapshot(_) | :delete_snapshot(_) | :roll_back(_, _))
+  expect not refused.any(step => step is :pin(_) | :unpin(_))
 }

@@ -13,6 +13,8 @@ pub type Step =
   | take_snapshot(Text)
   | delete_snapshot(Text)
   | roll_back(Text, Bool)
+  | pin(Text)
+  | unpin(Text)
 
 // A file is zeros, with each write laid over them in turn. That lets it be of any size.
 pub data Write { offset: Int, bytes: List<u8> }
@@ -21,7 +23,7 @@ pub type Node = file(File) | folder
 
 // A path here is "/a/b", and the root folder's is "".
 pub data Tree { nodes: Map<Text, Node> = Map.of_pairs([("", :folder)]) }
-pub data Snapshot { name: Text, tree: Tree }
+pub data Snapshot { name: Text, tree: Tree, is_pinned: Bool = false }
 pub data Model { live: Tree = Tree {}, snapshots: List<Snapshot> = [] }
 
 pub fn File.bytes(self, start: Int, end: Int) -> List<u8> {
@@ -102,12 +104,18 @@ pub fn Model.apply(edit self, step: Step) fails Problem {
       if @snapshots.any(snapshot => snapshot.name == name) { fail :snapshot_exists }
       @snapshots.push(Snapshot { name, tree: @live })
     }
-    :delete_snapshot(name) => @snapshots.remove(@position(name))
+    :delete_snapshot(name) => {
+      if @snapshots[@position(name)].is_pinned { fail :snapshot_pinned }
+      @snapshots.remove(@position(name))
+    }
     :roll_back(name, delete_newer) => {
       position = @position(name)
       if position + 1 < @snapshots.size and not delete_newer { fail :newer_snapshots }
+      if @snapshots[position + 1..].any(newer => newer.is_pinned) { fail :snapshot_pinned }
       @snapshots.truncate(position + 1)
       @live = @snapshots[position].tree
     }
+    :pin(name) => @snapshots[@position(name)].is_pinned = true
+    :unpin(name) => @snapshots[@position(name)].is_pinned = false
   }
 }

@@ -60,7 +60,7 @@ fn Maker.offset(edit self) -> Int {
 fn Maker.step(edit self, is_shrinking: Bool) -> Step {
   if is_shrinking and @rng.chance(0.7) { return :remove(@file()) }
   snapshot = "s{@rng.below(8)}"
-  match @rng.below(200) {
+  match @rng.below(206) {
     0..=69 => :write(@new_path(false), @bytes())
     70..=84 => :write(@file(), @bytes())
     85..=114 => :write_at(@file(), @offset(), @bytes())
@@ -73,7 +73,9 @@ fn Maker.step(edit self, is_shrinking: Bool) -> Step {
     174..=177 => :rename(@folder(), @new_path(true))
     178..=189 => :take_snapshot(snapshot)
     190..=196 => :delete_snapshot(snapshot)
-    else => :roll_back(snapshot, @rng.chance(0.3))
+    197..=199 => :roll_back(snapshot, @rng.chance(0.3))
+    200..=201 => :pin(snapshot)
+    else => :unpin(snapshot)
   }
 }
 
@@ -88,6 +90,8 @@ fn apply_plain(edit fs: plain.FileSystem, step: Step) fails Problem {
     :take_snapshot(name) => fs.take_snapshot(name)
     :delete_snapshot(name) => fs.delete_snapshot(name)
     :roll_back(name, delete_newer) => fs.roll_back(name, delete_newer)
+    :pin(name) => fs.pin_snapshot(name)
+    :unpin(name) => fs.unpin_snapshot(name)
   }
 }
 
@@ -129,7 +133,7 @@ fn compare_history(seed: u32, capacity: Int, longest_name: Int, steps: Int) {
     expect fs.used_blocks() == other.used_blocks() and fs.free_blocks() == other.free_blocks()
 
     names = fs.snapshots()
-    expect names == other.snapshots()
+    expect names == other.snapshots() and fs.pinned_snapshots() == other.pinned_snapshots()
     expect names.all(
       name => fs.blocks_freed_by_deleting(name) == other.blocks_freed_by_deleting(name)
     )

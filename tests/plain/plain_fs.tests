@@ -21,7 +21,12 @@ pub type Item = file(Int) | folder
 pub data Entry { name: Text, item: Item }
 
 // It's unique so that a whole disk is never copied by accident.
-pub unique type FileSystem { pool: Pool, names: Names, last_folder: FolderId }
+pub unique type FileSystem {
+  pool: Pool,
+  names: Names,
+  last_folder: FolderId,
+  pins: Set<Text> = Set(),
+}
 
 // Reads one version of the files. It borrows the file system, which can't change while it's in use.
 pub type View { pool: read Pool, names: Names }
@@ -193,6 +198,20 @@ pub fn FileSystem.snapshot(self, name: Str) -> View fails Problem {
   View { pool: @pool, names: Names { root: @pool.root_of(@time_of(name)) } }
 }
 
+pub fn FileSystem.pin_snapshot(edit self, name: Str) fails Problem {
+  _ = @time_of(name)
+  @pins.add(name)
+}
+
+pub fn FileSystem.unpin_snapshot(edit self, name: Str) fails Problem {
+  _ = @time_of(name)
+  @pins.swap_remove(name)
+}
+
+pub fn FileSystem.pinned_snapshots(self) -> List<Text> {
+  @snapshots().filter(name => @pins.has(name))
+}
+
 // Returns how many blocks deleting a snapshot would free now. A block that two snapshots share
 // counts for neither until the other has gone.
 pub fn FileSystem.blocks_freed_by_deleting(self, name: Str) -> Int fails Problem {
@@ -201,16 +220,18 @@ pub fn FileSystem.blocks_freed_by_deleting(self, name: Str) -> Int fails Problem
 
 // Returns how many blocks were freed.
 pub fn FileSystem.delete_snapshot(edit self, name: Str) -> ignorable Int fails Problem {
+  if @pins.has(name) { fail :snapshot_pinned }
   free_before = @free_blocks()
   @pool.delete_snapshot(@time_of(name))
   @free_blocks() - free_before
 }
 
 // Discards every change since a snapshot, and keeps the snapshot. Newer ones can't survive that, so
-// if there are any, this fails unless it's told to delete them.
+// if there are any, this fails unless it's told to delete them and none is pinned.
 pub fn FileSystem.roll_back(edit self, name: Str, delete_newer: Bool = false) fails Problem {
   time = @time_of(name)
   if not @pool.is_newest(time) and not delete_newer { fail :newer_snapshots }
+  if @pins.any(pinned => @time_of(pinned) > time) { fail :snapshot_pinned }
 
   @pool.delete_snapshots_after(time)
   var fresh_blocks = List<disk.Block>()
