@@ -38,6 +38,8 @@ demo/main.stet is a longer example. Build it with `stet build demo/main.stet -o 
 | `take_snapshot(name)`, `snapshots()` | Take a snapshot, and list them from oldest to newest. |
 | `blocks_freed_by_deleting(name)` | Predicts what deleting just that snapshot would free. |
 | `delete_snapshot(name)` | Deletes any snapshot that isn't pinned, and returns how many blocks that freed. |
+| `blocks_freed_by_deleting_group(names)` | Predicts what deleting all of those would free, including the blocks that only they share. |
+| `delete_group(names)` | Deletes all of those or none, and returns how many blocks that freed. |
 | `pin_snapshot(name)`, `unpin_snapshot(name)`, `pinned_snapshots()` | Protect a snapshot, stop protecting it, and list the pinned ones from oldest to newest. A call that would delete one fails with `:snapshot_pinned`. |
 | `roll_back(name)` | Discards all changes since a snapshot. If there are newer ones, it fails, unless you pass `delete_newer: true` to delete them and none is pinned. |
 | `used_blocks()`, `free_blocks()` | Count the space, including what names and indexes take. |
@@ -62,6 +64,8 @@ blocks, and each block has a birth time (storage/). A snapshot is just the root 
 - When the live tree drops a block that isn't fresh, it goes on the newest snapshot's *dead list*.
 - Deleting a snapshot frees the blocks on its dead list that were born after the previous snapshot,
   and hands the rest to that one. Those blocks are kept apart, so a snapshot's price is always ready.
+- A group's price counts the blocks on each member's dead list that were born after the nearest
+  older snapshot that stays.
 - A rollback walks only the fresh part of the live tree, and frees it.
 
 A block always counts as 4 KiB, but takes only the memory that it uses. The versions of a page of

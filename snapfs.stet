@@ -37,8 +37,8 @@ pub unique type FileSystem { pool: Pool, names: Names, cache: FolderCache, last_
   claim every pub method {
     if fails { identical(self, old self) }
   }
-  // No change to the files touches a snapshot. The other three say which ones they keep.
-  claim every pub method except [take_snapshot, delete_snapshot, roll_back] {
+  // No change to the files touches a snapshot. The other four say which ones they keep.
+  claim every pub method except [take_snapshot, delete_snapshot, delete_group, roll_back] {
     every id: SnapshotId { @pool.keeps_snapshot(old @pool, id) }
   }
   // No call deletes a snapshot while it's pinned, and only two calls change a pin.
@@ -397,6 +397,24 @@ pub fn FileSystem.delete_snapshot(edit self, name: Str) -> ignorable Int fails P
   @free_blocks() - free_before
 }
 
+// Returns how many blocks deleting all of these snapshots would free now, once any pins were off.
+// That includes the blocks that only they share. They can be in any order, and a repeat counts
+// once.
+pub fn FileSystem.blocks_freed_by_deleting_group(self, names: [Text]) -> Int fails Problem {
+  @pool.price_group(@group_of(names))
+}
+
+// Deletes all of these snapshots, or none if any is unknown or pinned. Returns how many blocks were
+// freed.
+pub fn FileSystem.delete_group(edit self, names: [Text]) -> ignorable Int fails Problem {
+  group = @group_of(names)
+  if group.any(id => @is_pinned(id)) { fail :snapshot_pinned }
+
+  free_before = @free_blocks()
+  @pool.delete_group(group)
+  @free_blocks() - free_before
+}
+
 // Discards every change since a snapshot, and keeps the snapshot. Newer ones can't survive that, so
 // if there are any, this fails unless it's told to delete them and none is pinned.
 pub fn FileSystem.roll_back(edit self, name: Str, delete_newer: Bool = false) fails Problem {
@@ -441,6 +459,13 @@ pub fn FileSystem.roll_back(edit self, name: Str, delete_newer: Bool = false) fa
 
 fn FileSystem.id_of(self, name: Str) -> SnapshotId fails Problem {
   @pool.find_snapshot(name) else fail :no_such_snapshot
+}
+
+// Returns each of these snapshots once, from oldest to newest.
+fn FileSystem.group_of(self, names: [Text]) -> List<SnapshotId> fails Problem {
+  var ids = Set<SnapshotId>()
+  for name in names { ids.add(@id_of(name)) }
+  @pool.timeline.in_order(ids)
 }
 
 fn FileSystem.names_of(self, ids: [SnapshotId]) -> List<Text> {

@@ -78,6 +78,21 @@ pub fn DeadList.price(self) -> Int {
   @unshared.blocks.size
 }
 
+// Returns what the price would be if the previous snapshot were one from an earlier time.
+pub fn DeadList.price_after(self, time: Time) -> Int {
+  require time <= @previous
+  claim result == count_born_after(@all(), time)
+
+  if time == @previous { return @price() }
+  @price()
+    + @shared_list.count(block => is_block_born_after(block, time))
+    + @shared_heap.unordered().count(block => is_block_born_after(block, time))
+}
+
+fn is_block_born_after(block: Block, time: Time) -> Bool {
+  block.place.kind() is :block and block.birth > time
+}
+
 spec fn count_born_after(blocks: [Block], time: Time) -> Int {
   blocks.count(block => block.place.kind() is :block and block.birth > time)
 }

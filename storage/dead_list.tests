@@ -18,6 +18,7 @@ test "merged lists free just the blocks born after a time" (a: [Birth], b: [Birt
 
   // With enough of these, the blocks move to the heap.
   for previous in reverse time..30 {
+    expect list.price_after(Time(time)) == a.count(birth => birth > time)
     list.sift(Time(previous))
     expect list.price() == a.count(birth => birth > previous)
   }

@@ -38,7 +38,7 @@ fn random_bytes(edit rng: Rng) -> List<u8> { rng.bytes([0, 1, 30, 30, 4096, 9000
 fn random_step(edit rng: Rng, model: Model) -> Step {
   (existing, any_path) = (existing_path(edit rng, model.live), random_path(edit rng, model.live))
   snapshot = "s{rng.below(6)}"
-  match rng.below(106) {
+  match rng.below(109) {
     0..=21 => :write(any_path, random_bytes(edit rng))
     22..=39 => :write_at(existing, random_offset(edit rng), random_bytes(edit rng))
     40..=47 => :resize(existing, random_offset(edit rng))
@@ -49,7 +49,8 @@ fn random_step(edit rng: Rng, model: Model) -> Step {
     89..=96 => :delete_snapshot(snapshot)
     97..=99 => :roll_back(snapshot, rng.chance(0.5))
     100..=101 => :pin(snapshot)
-    else => :unpin(snapshot)
+    102..=105 => :unpin(snapshot)
+    else => :delete_group(List.filled_by(rng.below(4), _ => "s{rng.below(6)}"))
   }
 }
 
@@ -65,6 +66,11 @@ pub fn apply(edit fs: FileSystem, step: Step) fails Problem {
     :delete_snapshot(name) => {
       (predicted, free) = (fs.blocks_freed_by_deleting(name), fs.free_blocks())
       freed = fs.delete_snapshot(name)
+      expect freed == predicted and fs.free_blocks() == free + predicted
+    }
+    :delete_group(names) => {
+      (predicted, free) = (fs.blocks_freed_by_deleting_group(names), fs.free_blocks())
+      freed = fs.delete_group(names)
       expect freed == predicted and fs.free_blocks() == free + predicted
     }
     :roll_back(name, delete_newer) => fs.roll_back(name, delete_newer)
@@ -139,5 +145,5 @@ test "the files and the snapshots agree with whole copies" (seed: u32) {
 test "a change that doesn't fit leaves no trace" (seed: u32) {
   refused = run_history(seed, each(5, 30), 200, _ => {})
   expect not refused.any(step => step is :take_snapshot(_) | :delete_snapshot(_) | :roll_back(_, _))
-  expect not refused.any(step => step is :pin(_) | :unpin(_))
+  expect not refused.any(step => step is :pin(_) | :unpin(_) | :delete_group(_))
 }

@@ -1,5 +1,6 @@
 // Groups, pins and plans.
 
+import random
 import snapfs { Capacity, FileSystem, View, checked_file_system }
 
 const all_four: List<Text> = ["s1", "s2", "s3", "s4"]
@@ -22,11 +23,84 @@ fn four_snapshots(capacity: Capacity = 20) -> FileSystem {
   fs
 }
 
+test "a group's price includes the blocks that only its members share" {
+  fs = four_snapshots()
+  expect fs.blocks_freed_by_deleting_group(["s2", "s3"]) == 6
+  expect fs.blocks_freed_by_deleting_group(["s3", "s2", "s3"]) == 6
+  expect fs.blocks_freed_by_deleting_group(["s1", "s2"]) == 3
+  expect fs.blocks_freed_by_deleting_group(["s1", "s3"]) == 2
+  expect fs.blocks_freed_by_deleting_group(["s1", "s3", "s4"]) == 4
+  expect fs.blocks_freed_by_deleting_group(all_four) == 10
+  expect fs.blocks_freed_by_deleting_group([]) == 0
+  expect fs.blocks_freed_by_deleting_group(["s2", "nope"]) fails :no_such_snapshot
+  expect fs.used_blocks() == 12
+}
+
+test "a group is deleted whole or not at all" {
+  var fs = four_snapshots()
+  expect fs.delete_group(["s2", "nope"]) fails :no_such_snapshot
+  expect fs.delete_group([]) == 0 and fs.snapshots() == all_four
+
+  expect fs.delete_group(["s3", "s2", "s3"]) == 6
+  expect fs.snapshots() == ["s1", "s4"] and fs.used_blocks() == 6
+  expect fs.blocks_freed_by_deleting("s1") == 2 and fs.blocks_freed_by_deleting("s4") == 2
+  expect text_of_a(fs.snapshot("s1")) == "one" and text_of_a(fs.snapshot("s4")) == "two"
+  expect text_of_a(fs.live()) == "three"
+}
+
+test "a removed file that 24 snapshots hold is in their price together, and in none alone" {
+  var fs = FileSystem.new(3000)
+  fs.write("/video", List.filled(10 << 20, u8(1)))
+  for hour in 0..24 { fs.take_snapshot("{hour}") }
+  fs.remove("/video")
+
+  names = fs.snapshots()
+  expect names.all(name => fs.blocks_freed_by_deleting_group([name]) == 0)
+  expect fs.blocks_freed_by_deleting_group(names) == 2565 and fs.delete_group(names) == 2565
+}
+
+// Returns a long history, in which files last for a few snapshots or for many. Some snapshots have
+// been deleted, so the rest have inherited dead lists, and ids aren't in the order of time.
+fn long_history(seed: u32) -> FileSystem {
+  var fs = FileSystem.new(1000), rng = random.new(seed)
+  for number in 0..40 {
+    for _ in 0..rng.below(3) {
+      fs.write("/{rng.below(rng.between(1, 12))}", List.filled(rng.below(9000), u8(1)))
+    }
+
+    fs.take_snapshot("{number}")
+    if rng.chance(0.5) {
+      fs.delete_snapshot(fs.snapshots()[rng.below(fs.snapshots().size)])
+    }
+  }
+
+  fs
+}
+
+test "a group's price comes back, whether it's deleted at once or one by one in any order" (
+  seed: u32,
+) {
+  var at_once = long_history(seed), one_by_one = long_history(seed), rng = random.new(seed)
+  share = each(0.5, 0.9)
+  var group = at_once.snapshots().filter(_ => rng.chance(share))
+  rng.shuffle(edit group)
+  price = at_once.blocks_freed_by_deleting_group(group)
+  free = at_once.free_blocks()
+
+  expect at_once.delete_group(group) == price
+  for name in group { one_by_one.delete_snapshot(name) }
+  expect at_once.free_blocks() == free + price and one_by_one.free_blocks() == free + price
+  expect at_once.snapshots() == one_by_one.snapshots()
+}
+
 test "a pinned snapshot can't be deleted or rolled past until it's unpinned once" {
   var fs = four_snapshots()
   for _ in 0..2 { fs.pin_snapshot("s3") }
   expect fs.delete_snapshot("s3") fails :snapshot_pinned
   expect fs.blocks_freed_by_deleting("s3") == 1
+  expect fs.delete_group(["s2", "s3"]) fails :snapshot_pinned
+  expect fs.blocks_freed_by_deleting_group(["s2", "s3"]) == 6
+  expect fs.delete_group(["s3", "nope"]) fails :no_such_snapshot
   expect fs.roll_back("s2") fails :newer_snapshots
   expect fs.roll_back(each("s1", "s2"), delete_newer: true) fails :snapshot_pinned
   expect fs.snapshots() == all_four and text_of_a(fs.live()) == "three"

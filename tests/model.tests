@@ -12,6 +12,7 @@ pub type Step =
   | rename(Text, Text)
   | take_snapshot(Text)
   | delete_snapshot(Text)
+  | delete_group(List<Text>)
   | roll_back(Text, Bool)
   | pin(Text)
   | unpin(Text)
@@ -107,6 +108,11 @@ pub fn Model.apply(edit self, step: Step) fails Problem {
     :delete_snapshot(name) => {
       if @snapshots[@position(name)].is_pinned { fail :snapshot_pinned }
       @snapshots.remove(@position(name))
+    }
+    :delete_group(names) => {
+      positions = names.map(name => @position(name))
+      if positions.any(position => @snapshots[position].is_pinned) { fail :snapshot_pinned }
+      @snapshots.retain(snapshot => not names.has(snapshot.name))
     }
     :roll_back(name, delete_newer) => {
       position = @position(name)

@@ -60,7 +60,7 @@ fn Maker.offset(edit self) -> Int {
 fn Maker.step(edit self, is_shrinking: Bool) -> Step {
   if is_shrinking and @rng.chance(0.7) { return :remove(@file()) }
   snapshot = "s{@rng.below(8)}"
-  match @rng.below(206) {
+  match @rng.below(209) {
     0..=69 => :write(@new_path(false), @bytes())
     70..=84 => :write(@file(), @bytes())
     85..=114 => :write_at(@file(), @offset(), @bytes())
@@ -75,7 +75,8 @@ fn Maker.step(edit self, is_shrinking: Bool) -> Step {
     190..=196 => :delete_snapshot(snapshot)
     197..=199 => :roll_back(snapshot, @rng.chance(0.3))
     200..=201 => :pin(snapshot)
-    else => :unpin(snapshot)
+    202..=205 => :unpin(snapshot)
+    else => :delete_group(List.filled_by(@rng.below(4), _ => "s{@rng.below(8)}"))
   }
 }
 
@@ -89,6 +90,7 @@ fn apply_plain(edit fs: plain.FileSystem, step: Step) fails Problem {
     :rename(old_path, new_path) => fs.rename(old_path, new_path)
     :take_snapshot(name) => fs.take_snapshot(name)
     :delete_snapshot(name) => fs.delete_snapshot(name)
+    :delete_group(names) => fs.delete_group(names)
     :roll_back(name, delete_newer) => fs.roll_back(name, delete_newer)
     :pin(name) => fs.pin_snapshot(name)
     :unpin(name) => fs.unpin_snapshot(name)
@@ -137,6 +139,9 @@ fn compare_history(seed: u32, capacity: Int, longest_name: Int, steps: Int) {
     expect names.all(
       name => fs.blocks_freed_by_deleting(name) == other.blocks_freed_by_deleting(name)
     )
+
+    group = names.filter(_ => maker.rng.chance(0.7))
+    expect fs.blocks_freed_by_deleting_group(group) == other.blocks_freed_by_deleting_group(group)
 
     if step is :write_at(path, offset, _) {
       expect_same_at(fs.live(), other.live(), path, max(0, offset - 4200))

@@ -226,6 +226,19 @@ pub fn FileSystem.delete_snapshot(edit self, name: Str) -> ignorable Int fails P
   @free_blocks() - free_before
 }
 
+pub fn FileSystem.blocks_freed_by_deleting_group(self, names: [Text]) -> Int fails Problem {
+  @pool.blocks_only_in_group(Set.of(names.map(name => @time_of(name))))
+}
+
+pub fn FileSystem.delete_group(edit self, names: [Text]) -> ignorable Int fails Problem {
+  for name in names { _ = @time_of(name) }
+  if names.any(name => @pins.has(name)) { fail :snapshot_pinned }
+
+  var freed = 0
+  for name in Set.of(names) { freed += @delete_snapshot(name) }
+  freed
+}
+
 // Discards every change since a snapshot, and keeps the snapshot. Newer ones can't survive that, so
 // if there are any, this fails unless it's told to delete them and none is pinned.
 pub fn FileSystem.roll_back(edit self, name: Str, delete_newer: Bool = false) fails Problem {

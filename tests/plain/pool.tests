@@ -99,6 +99,17 @@ pub fn Pool.blocks_only_in(self, time: Time) -> Int {
   snapshot.dead.count_born_after(snapshot.previous)
 }
 
+pub fn Pool.blocks_only_in_group(self, group: Set<Time>) -> Int {
+  var count = 0
+  for time in group {
+    var survivor = time
+    while group.has(survivor) { survivor = @snapshots[survivor].previous }
+    count += @snapshots[time].dead.count_born_after(survivor)
+  }
+
+  count
+}
+
 pub fn Pool.delete_snapshot(edit self, time: Time) {
   var snapshot = @snapshots.swap_remove(time) else panic("a time comes from find_snapshot")
   @times.swap_remove(snapshot.name)
