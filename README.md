@@ -41,6 +41,7 @@ demo/main.stet is a longer example. Build it with `stet build demo/main.stet -o 
 | `blocks_freed_by_deleting_group(names)` | Predicts what deleting all of those would free, including the blocks that only they share. |
 | `delete_group(names)` | Deletes all of those or none, and returns how many blocks that freed. |
 | `pin_snapshot(name)`, `unpin_snapshot(name)`, `pinned_snapshots()` | Protect a snapshot, stop protecting it, and list the pinned ones from oldest to newest. A call that would delete one fails with `:snapshot_pinned`. |
+| `plan_for_free_blocks(wanted)` | Says which unpinned snapshots to delete to have that many free blocks in all. |
 | `roll_back(name)` | Discards all changes since a snapshot. If there are newer ones, it fails, unless you pass `delete_newer: true` to delete them and none is pinned. |
 | `used_blocks()`, `free_blocks()` | Count the space, including what names and indexes take. |
 
@@ -66,6 +67,8 @@ blocks, and each block has a birth time (storage/). A snapshot is just the root 
   and hands the rest to that one. Those blocks are kept apart, so a snapshot's price is always ready.
 - A group's price counts the blocks on each member's dead list that were born after the nearest
   older snapshot that stays.
+- A plan adds up that price from the oldest snapshot on. Then it goes back, and acts out the
+  deletions that it needs on copies of the dead lists, so it never prices a group from scratch.
 - A rollback walks only the fresh part of the live tree, and frees it.
 
 A block always counts as 4 KiB, but takes only the memory that it uses. The versions of a page of

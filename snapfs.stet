@@ -415,6 +415,13 @@ pub fn FileSystem.delete_group(edit self, names: [Text]) -> ignorable Int fails 
   @free_blocks() - free_before
 }
 
+// Returns the snapshots to delete, from oldest to newest, to have this many free blocks in all. It
+// takes unpinned ones from the oldest on until they're enough, and then spares each one that it
+// can, from the newest back. If all the unpinned ones aren't enough, it fails with :disk_full.
+pub fn FileSystem.plan_for_free_blocks(self, wanted: Int) -> List<Text> fails Problem {
+  @names_of(@pool.plan(wanted) else fail :disk_full)
+}
+
 // Discards every change since a snapshot, and keeps the snapshot. Newer ones can't survive that, so
 // if there are any, this fails unless it's told to delete them and none is pinned.
 pub fn FileSystem.roll_back(edit self, name: Str, delete_newer: Bool = false) fails Problem {

@@ -122,6 +122,15 @@ pub fn DeadList.free_unshared(edit self, edit disk: Disk) {
   @unshared = Unshared {}
 }
 
+// Takes off the list what free_unshared would, and frees nothing. It's only for a copy of a list.
+pub fn DeadList.forget_unshared(edit self) {
+  claim every block: Block {
+    @count_of(block) == if block.birth > @previous { 0 } else { (old self).count_of(block) }
+  }
+
+  @unshared = Unshared {}
+}
+
 // Says that the list has nothing twice, and nothing that's free.
 pub spec fn DeadList.is_all_in_use(self, disk: Disk) -> Bool {
   every block: Block { @count_of(block) <= Int(disk.in_use.has(block)) }

@@ -128,3 +128,83 @@ test "pins are listed from oldest to newest, and need a snapshot but no block" {
   expect fs.unpin_snapshot("nope") fails :no_such_snapshot
   expect fs.pinned_snapshots() == ["s2", "s4", "s1"]
 }
+
+test "a plan takes the oldest snapshots, and spares those that it doesn't need" {
+  fs = four_snapshots()
+  expect fs.free_blocks() == 8
+  expect fs.plan_for_free_blocks(each(Int.min_value(), -1, 0, 8)).is_empty()
+  expect fs.plan_for_free_blocks(9) == ["s1"]
+  expect fs.plan_for_free_blocks(10) == ["s1", "s2"]
+  expect fs.plan_for_free_blocks(14) == ["s2", "s3"]
+  expect fs.plan_for_free_blocks(15) == ["s1", "s2", "s3"]
+  expect fs.plan_for_free_blocks(18) == all_four
+  expect fs.plan_for_free_blocks(each(19, Int.max_value())) fails :disk_full
+  expect fs.snapshots() == all_four
+}
+
+test "a plan goes round a pinned snapshot" {
+  var fs = four_snapshots()
+  fs.pin_snapshot("s2")
+  expect fs.plan_for_free_blocks(10) == ["s1", "s3"]
+  expect fs.plan_for_free_blocks(11) == ["s3", "s4"]
+  expect fs.plan_for_free_blocks(12) == ["s1", "s3", "s4"]
+  expect fs.plan_for_free_blocks(13) fails :disk_full
+}
+
+test "a plan gets me out of a full disk" {
+  var fs = four_snapshots(12)
+  bytes = List.filled(8192, u8(2))
+  expect fs.write("/b", bytes) fails :disk_full
+
+  fs.pin_snapshot("s1")
+  plan = fs.plan_for_free_blocks(6)
+  expect plan == ["s2", "s3"] and fs.delete_group(plan) == 6
+  fs.write("/b", bytes)
+  expect fs.free_blocks() == 3
+}
+
+test "if either of two snapshots could be spared, the newer one is" {
+  var fs = FileSystem.new(20)
+  fs.write("/a", "one")
+  fs.take_snapshot("t1")
+  fs.write("/a", "two")
+  fs.take_snapshot("t2")
+  fs.write("/a", List.filled(12_288, u8(1)))
+  fs.take_snapshot("t3")
+  fs.write("/a", "four")
+
+  expect fs.snapshots().map(name => fs.blocks_freed_by_deleting(name)) == [2, 2, 5]
+  expect fs.free_blocks() == 9 and fs.plan_for_free_blocks(16) == ["t1", "t3"]
+}
+
+// Finds out by really deleting them, from a new copy of a long history.
+fn free_without(seed: u32, names: [Text]) -> Int {
+  var fs = long_history(seed)
+  for name in names { fs.delete_snapshot(name) }
+  fs.free_blocks()
+}
+
+test "a plan is what its steps give with real deletions, and has no snapshot to spare" (seed: u32) {
+  var fs = long_history(seed), rng = random.new(seed)
+  for name in fs.snapshots() {
+    if rng.chance(0.1) { fs.pin_snapshot(name) }
+  }
+
+  unpinned = fs.snapshots().filter(name => not fs.pinned_snapshots().has(name))
+  most = free_without(seed, unpinned)
+  expect fs.plan_for_free_blocks(most + 1) fails :disk_full
+
+  wanted = rng.between(fs.free_blocks(), most)
+  var expected = List<Text>()
+  while free_without(seed, expected) < wanted { expected.push(unpinned[expected.size]) }
+  for name in expected.reversed() {
+    others = expected.filter(other => other != name)
+    if free_without(seed, others) >= wanted { expected = others }
+  }
+
+  plan = fs.plan_for_free_blocks(wanted)
+  expect plan == expected
+  expect plan.all(spared => free_without(seed, plan.filter(name => name != spared)) < wanted)
+  fs.delete_group(plan)
+  expect fs.free_blocks() >= wanted
+}

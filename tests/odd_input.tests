@@ -43,7 +43,7 @@ type Room = Int where 0 <= it <= 40
 
 fn Call.step(self) -> Step {
   path = @path.spelled()
-  match @choice % 12 {
+  match @choice % 15 {
     0 => :write(path, @bytes)
     1..=3 => :write_at(path, @number.value(), @bytes)
     4..=5 => :resize(path, @number.value())
@@ -52,7 +52,10 @@ fn Call.step(self) -> Step {
     8 => :rename(path, @other.spelled())
     9 => :take_snapshot("of {path}")
     10 => :delete_snapshot("of {path}")
-    else => :roll_back("of {path}", true)
+    11 => :roll_back("of {path}", true)
+    12 => :delete_group(["of {path}", "of {@other.spelled()}"])
+    13 => :pin("of {path}")
+    else => :unpin("of {path}")
   }
 }
 
@@ -71,11 +74,13 @@ test "no input causes a panic, or changes a snapshot" (calls: Calls, room: Room)
   fs.take_snapshot("start")
   for call in calls {
     _ = problem_of(() => apply(edit fs, call.step()))
+    _ = problem_of(() => { _ = fs.plan_for_free_blocks(call.number.value()) })
     read_every_way(fs.live(), call.path.spelled(), call.number.value())
     read_every_way(fs.snapshot("start"), call.other.spelled(), call.number.value())
   }
 
   for path in ["/file", "/folder/inner"] { expect fs.snapshot("start").read(path) == path.bytes }
+  for name in fs.pinned_snapshots() { fs.unpin_snapshot(name) }
   fs.roll_back("start", delete_newer: true)
   expect fs.live().list("/folder") == [Entry { name: "inner", item: :file(13) }]
   expect fs.used_blocks() == 3

@@ -143,6 +143,10 @@ fn compare_history(seed: u32, capacity: Int, longest_name: Int, steps: Int) {
     group = names.filter(_ => maker.rng.chance(0.7))
     expect fs.blocks_freed_by_deleting_group(group) == other.blocks_freed_by_deleting_group(group)
 
+    wanted = fs.free_blocks() + maker.rng.below(fs.blocks_freed_by_deleting_group(names) + 2)
+    expect answer_of(() => "{fs.plan_for_free_blocks(wanted)}")
+      == answer_of(() => "{other.plan_for_free_blocks(wanted)}")
+
     if step is :write_at(path, offset, _) {
       expect_same_at(fs.live(), other.live(), path, max(0, offset - 4200))
     }

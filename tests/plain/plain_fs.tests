@@ -239,6 +239,26 @@ pub fn FileSystem.delete_group(edit self, names: [Text]) -> ignorable Int fails 
   freed
 }
 
+// These are the plan's three steps, with every group priced from scratch.
+pub fn FileSystem.plan_for_free_blocks(self, wanted: Int) -> List<Text> fails Problem {
+  var plan = List<Text>()
+  for name in @snapshots() {
+    if not @pins.has(name) and not @is_enough(plan, wanted) { plan.push(name) }
+  }
+
+  if not @is_enough(plan, wanted) { fail :disk_full }
+  for name in plan.reversed() {
+    others = plan.filter(other => other != name)
+    if @is_enough(others, wanted) { plan = others }
+  }
+
+  plan
+}
+
+fn FileSystem.is_enough(self, names: [Text], wanted: Int) -> Bool fails Problem {
+  @free_blocks() + @blocks_freed_by_deleting_group(names) >= wanted
+}
+
 // Discards every change since a snapshot, and keeps the snapshot. Newer ones can't survive that, so
 // if there are any, this fails unless it's told to delete them and none is pinned.
 pub fn FileSystem.roll_back(edit self, name: Str, delete_newer: Bool = false) fails Problem {
