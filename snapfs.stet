@@ -353,7 +353,12 @@ pub fn FileSystem.unpin_snapshot(edit self, name: Str) fails Problem {
 }
 
 // Returns the pinned snapshots' names, from oldest to newest.
-pub fn FileSystem.pinned_snapshots(self) -> List<Text> { @names_of(@pool.timeline.pinned()) }
+pub fn FileSystem.pinned_snapshots(self) -> List<Text> {
+  claim @pool.timeline.is_in_order(@ids_of(result))
+  claim every id: SnapshotId { @ids_of(result).has(id) == @is_pinned(id) }
+
+  @names_of(@pool.timeline.pinned())
+}
 
 // Returns how many blocks deleting a snapshot would free now. A block that two snapshots share
 // counts for neither until the other has gone.
@@ -401,14 +406,39 @@ pub fn FileSystem.delete_snapshot(edit self, name: Str) -> ignorable Int fails P
 // That includes the blocks that only they share. They can be in any order, and a repeat counts
 // once.
 pub fn FileSystem.blocks_freed_by_deleting_group(self, names: [Text]) -> Int fails Problem {
-  @pool.price_group(@group_of(names))
+  claim if @has_all(names) { succeeds } else { fails :no_such_snapshot }
+  claim if succeeds and not @pool.is_misused() { result == @pool.count_only_in(@ids_of(names)) }
+  claim Arena.memory never called
+
+  group = @group_of(names)
+  proof pool.same_members(@pool, group, @ids_of(names))
+  @pool.price_group(group)
 }
 
 // Deletes all of these snapshots, or none if any is unknown or pinned. Returns how many blocks were
 // freed.
 pub fn FileSystem.delete_group(edit self, names: [Text]) -> ignorable Int fails Problem {
+  spec named = (old self).ids_of(names)
+  claim if not (old self).has_all(names) {
+    fails :no_such_snapshot
+  } else if named.any(id => (old self).is_pinned(id)) {
+    fails :snapshot_pinned
+  } else {
+    succeeds and @pool.has_deleted_just(old @pool, named)
+  }
+
+  claim if succeeds and (old self).blocks_freed_by_deleting_group(names) returns predicted {
+    @pool.is_misused() or result == predicted
+  }
+
+  claim @keeps_live_tree(old self)
+  claim if succeeds { @free_blocks() == (old self).free_blocks() + result }
+  claim @pool.has_same_bytes((old self).pool)
+  claim Arena.memory never called, Arena.edit_memory never called
+
   group = @group_of(names)
   if group.any(id => @is_pinned(id)) { fail :snapshot_pinned }
+  proof pool.same_members(@pool, group, named)
 
   free_before = @free_blocks()
   @pool.delete_group(group)
@@ -470,12 +500,36 @@ fn FileSystem.id_of(self, name: Str) -> SnapshotId fails Problem {
 
 // Returns each of these snapshots once, from oldest to newest.
 fn FileSystem.group_of(self, names: [Text]) -> List<SnapshotId> fails Problem {
+  claim if @has_all(names) { succeeds } else { fails :no_such_snapshot }
+  claim if succeeds {
+    @pool.timeline.is_in_order(result)
+      and every id: SnapshotId { result.has(id) == @ids_of(names).has(id) }
+  }
+
   var ids = Set<SnapshotId>()
-  for name in names { ids.add(@id_of(name)) }
+  for done, name in names {
+    invariant @has_all(names[..done])
+    invariant every id: SnapshotId { ids.has(id) == @ids_of(names[..done]).has(id) }
+
+    ids.add(@id_of(name))
+  }
+
   @pool.timeline.in_order(ids)
 }
 
+spec fn FileSystem.has_all(self, names: [Text]) -> Bool {
+  every name in names { @pool.find_snapshot(name) is not none }
+}
+
+// An unknown name gives the origin, which isn't a snapshot.
+spec fn FileSystem.ids_of(self, names: [Text]) -> [SnapshotId] {
+  names.map(name => @pool.find_snapshot(name) else timeline.origin)
+}
+
 fn FileSystem.names_of(self, ids: [SnapshotId]) -> List<Text> {
+  proved require every id in ids { @pool.timeline.has(id) }
+  claim @has_all(result) and @ids_of(result) == ids
+
   ids.map(id => @pool.timeline.get(id).name)
 }
 

@@ -81,12 +81,34 @@ pub fn DeadList.price(self) -> Int {
 // Returns what the price would be if the previous snapshot were one from an earlier time.
 pub fn DeadList.price_after(self, time: Time) -> Int {
   require time <= @previous
-  claim result == count_born_after(@all(), time)
+  claim result == @count_after(time)
 
   if time == @previous { return @price() }
   @price()
     + @shared_list.count(block => is_block_born_after(block, time))
     + @shared_heap.unordered().count(block => is_block_born_after(block, time))
+}
+
+// Counts the blocks on the list that were born after a time.
+pub spec fn DeadList.count_after(self, time: Time) -> Int {
+  opaque
+
+  count_born_after(@all(), time)
+}
+
+// Those blocks can be counted in any other list that has just them.
+pub proof fn same_count(list: DeadList, time: Time, others: [Block]) {
+  require every block: Block {
+    others.count_of(block)
+      == if block.place.kind() is :block and block.birth > time { list.count_of(block) } else { 0 }
+  }
+
+  claim list.count_after(time) == others.size
+
+  spec counted = list.all().filter(block => block.place.kind() is :block and block.birth > time)
+  prove every block: Block { list.all().count_of(block) == list.count_of(block) }
+  prove every block: Block { counted.count_of(block) == others.count_of(block) }
+  prove is_permutation(counted, others)
 }
 
 fn is_block_born_after(block: Block, time: Time) -> Bool {

@@ -5,7 +5,7 @@
 // with the first one taken after its birth. The block is on the dead list of the last one in that
 // run, unless the live tree still has it.
 
-part groups, proofs/pool
+part groups, proofs/groups, proofs/pool
 
 import ./arena { PieceSize }
 import ./dead_list { DeadList }
@@ -250,6 +250,7 @@ pub fn Pool.snapshot_names(self) -> List<Text> { @timeline.names() }
 
 pub fn Pool.set_pinned(edit self, id: SnapshotId, is_pinned: Bool) {
   proved require @timeline.has(id)
+  claim every other: SnapshotId { @keeps_snapshot(old self, other) }
 
   @timeline.set_pinned(id, is_pinned)
 }

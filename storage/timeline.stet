@@ -92,6 +92,16 @@ pub proof fn neighbors_of(timeline: Timeline, id: SnapshotId) {
   }
 }
 
+pub proof fn times_differ(timeline: Timeline) {
+  claim every a: SnapshotId {
+    every b: SnapshotId {
+      if timeline.has(a) and a != b { timeline.time_of(a) != timeline.time_of(b) }
+    }
+  } by {
+    if timeline.has(a) { neighbors_of(timeline, a) }
+  }
+}
+
 pub spec fn Timeline.snapshot(self, id: SnapshotId) -> Snapshot {
   if Int(id) < @entries.size { @entries[Int(id)].snapshot } else { Snapshot {} }
 }
@@ -159,9 +169,24 @@ pub fn Timeline.set_pinned(edit self, id: SnapshotId, is_pinned: Bool) {
 }
 
 // Returns the pinned snapshots from oldest to newest.
-pub fn Timeline.pinned(self) -> List<SnapshotId> { @in_order(@pins) }
+pub fn Timeline.pinned(self) -> List<SnapshotId> {
+  claim @is_in_order(result) and every id: SnapshotId { result.has(id) == @is_pinned(id) }
+
+  @in_order(@pins)
+}
+
+// Says that a list has only snapshots, each once, from oldest to newest.
+pub spec fn Timeline.is_in_order(self, ids: [SnapshotId]) -> Bool {
+  every id in ids { @has(id) } and every j in 0..ids.size {
+    every i in 0..j { @time_of(ids[i]) < @time_of(ids[j]) }
+  }
+}
 
 pub fn Timeline.in_order(self, ids: Set<SnapshotId>) -> List<SnapshotId> {
+  proved require every id in ids { @has(id) }
+  claim @is_in_order(result) and every id: SnapshotId { result.has(id) == ids.has(id) }
+
+  proof times_differ(self)
   ids.keys().sorted_by(id => @get(id).time)
 }
 
@@ -171,7 +196,16 @@ pub fn Timeline.has_pin_after(self, id: SnapshotId) -> Bool {
   claim result == any other: SnapshotId { @is_pinned(other) and @time_of(other) > @time_of(id) }
 
   var newer = @entries[Int(id)].next
+  proof neighbors_of(self, id)
   while newer != origin {
+    invariant @is_in_ring(newer) and (newer == origin or @time_of(newer) > @time_of(id))
+    invariant every other: SnapshotId {
+      if @is_pinned(other) and @time_of(other) > @time_of(id) {
+        newer != origin and @time_of(other) >= @time_of(newer)
+      }
+    }
+
+    proof neighbors_of(self, newer)
     if @is_pinned(newer) { return true }
     newer = @entries[Int(newer)].next
   }
