@@ -449,6 +449,27 @@ pub fn FileSystem.delete_group(edit self, names: [Text]) -> ignorable Int fails 
 // takes unpinned ones from the oldest on until they're enough, and then spares each one that it
 // can, from the newest back. If all the unpinned ones aren't enough, it fails with :disk_full.
 pub fn FileSystem.plan_for_free_blocks(self, wanted: Int) -> List<Text> fails Problem {
+  claim if succeeds {
+    @pool.timeline.is_in_order(@ids_of(result))
+      and every id in @ids_of(result) { not @is_pinned(id) }
+  }
+
+  claim if wanted <= @free_blocks() { succeeds and result.is_empty() }
+  claim if not @pool.is_misused() {
+    if @pool.is_enough(@pool.timeline.unpinned(), wanted) {
+      succeeds and @pool.is_plan(@ids_of(result), wanted)
+    } else {
+      fails :disk_full
+    }
+  }
+
+  // Deleting what it names gives the room, and wouldn't if any one of them were spared.
+  claim if succeeds and not @pool.is_misused() {
+    @pool.is_enough(@ids_of(result), wanted) and @pool.has_none_to_spare(@ids_of(result), wanted)
+  }
+
+  claim Arena.memory never called
+
   @names_of(@pool.plan(wanted) else fail :disk_full)
 }
 

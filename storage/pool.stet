@@ -5,7 +5,7 @@
 // with the first one taken after its birth. The block is on the dead list of the last one in that
 // run, unless the live tree still has it.
 
-part groups, proofs/groups, proofs/pool
+part groups, plans, proofs/groups, proofs/plans, proofs/pool
 
 import ./arena { PieceSize }
 import ./dead_list { DeadList }

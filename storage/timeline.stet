@@ -175,6 +175,14 @@ pub fn Timeline.pinned(self) -> List<SnapshotId> {
   @in_order(@pins)
 }
 
+pub spec fn Timeline.unpinned(self) -> [SnapshotId] {
+  opaque
+
+  claim every id: SnapshotId { result.has(id) == (@has(id) and not @is_pinned(id)) }
+
+  @ids.values().filter(id => not @is_pinned(id))
+}
+
 // Says that a list has only snapshots, each once, from oldest to newest.
 pub spec fn Timeline.is_in_order(self, ids: [SnapshotId]) -> Bool {
   every id in ids { @has(id) } and every j in 0..ids.size {
