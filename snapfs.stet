@@ -438,7 +438,6 @@ pub fn FileSystem.delete_group(edit self, names: [Text]) -> ignorable Int fails 
 
   group = @group_of(names)
   if group.any(id => @is_pinned(id)) { fail :snapshot_pinned }
-  proof pool.same_members(@pool, group, named)
 
   free_before = @free_blocks()
   @pool.delete_group(group)

@@ -97,7 +97,7 @@ pub spec fn DeadList.count_after(self, time: Time) -> Int {
   count_born_after(@all(), time)
 }
 
-// Those blocks can be counted in any other list that has just them.
+// Any list that has just those blocks has that size.
 pub proof fn same_count(list: DeadList, time: Time, others: [Block]) {
   require every block: Block {
     others.count_of(block)
@@ -108,7 +108,6 @@ pub proof fn same_count(list: DeadList, time: Time, others: [Block]) {
 
   spec counted = list.all().filter(block => block.place.kind() is :block and block.birth > time)
   prove every block: Block { list.all().count_of(block) == list.count_of(block) }
-  prove every block: Block { counted.count_of(block) == others.count_of(block) }
   prove is_permutation(counted, others)
 }
 

@@ -45,14 +45,7 @@ pub fn Pool.price_group(self, group: [SnapshotId]) -> Int {
 
   var tally = Tally {}
   proof empty_group_is_free(self)
-  for done, id in group {
-    invariant tally.is_for(self, group[..done])
-    invariant tally.newest == if done == 0 { origin } else { group[done - 1] }
-
-    tally.add_newer(self, id, proof_only(group[..done]))
-    prove group[..done] + [id] == group[..done + 1]
-  }
-
+  for done, id in group { tally.add_newer(self, id, proof_only(group[..done])) }
   tally.price
 }
 
@@ -69,7 +62,6 @@ pub fn Pool.delete_group(edit self, group: [SnapshotId]) {
     or @free_blocks() == (old self).free_blocks() + (old self).count_only_in(group)
 
   for done, id in group {
-    invariant @is_misused() == (old self).is_misused()
     invariant every other: SnapshotId {
       if group[..done].has(other) {
         not @timeline.has(other)

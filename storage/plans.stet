@@ -59,14 +59,11 @@ pub fn Pool.plan(self, wanted: Int) -> List<SnapshotId>? {
   var tally = Tally {}, taken = List<SnapshotId>(), prices_before = List<Int>()
   var id = origin
   while tally.price < needed {
-    invariant @timeline.is_in_ring(id) and @timeline.is_in_order(taken)
     invariant @timeline.time_of(tally.newest) <= @timeline.time_of(id)
     invariant every other: SnapshotId {
       taken.has(other)
         == (@timeline.unpinned().has(other) and @timeline.time_of(other) <= @timeline.time_of(id))
     }
-
-    invariant tally.is_for(self, taken) and @are_prices_before(taken, prices_before)
 
     proof neighbors_of(@timeline, id)
     id = @timeline.around(id).1
@@ -77,7 +74,6 @@ pub fn Pool.plan(self, wanted: Int) -> List<SnapshotId>? {
 
     if @timeline.is_pinned(id) { continue }
 
-    proof one_more_price(self, taken, prices_before, id, tally.price)
     prices_before.push(tally.price)
     tally.add_newer(self, id, proof_only(taken))
     taken.push(id)
@@ -110,11 +106,10 @@ fn Pool.spare_unneeded(
   var doomed = Rehearsal {}
   proof empty_group_is_free(self)
   for at, id in reverse group {
-    invariant doomed.is_for(self)
     invariant every member in doomed.newest_first { group[at..].has(member) }
+
+    // What's still in the plan is always enough.
     invariant @is_misused() or @count_only_in(group[..at] + doomed.newest_first) >= needed
-    invariant @is_misused()
-      or every newer in group[at..] { @is_decided(group, doomed.newest_first, newer, needed) }
 
     spec newer = doomed.newest_first
 
@@ -159,10 +154,7 @@ fn Rehearsal.add_older(edit self, pool: Pool, id: SnapshotId) {
   var dead = copy pool.dead[Int(id)]
   handed_down = replace(edit @handed_down, DeadList.new(0))
   if @newest_first.last() == pool.timeline.around(id).1 { dead.inherit(handed_down) }
-  proof if not pool.is_misused() {
-    lists_merge(old self, pool, id, dead)
-    older_member_adds(pool, @newest_first, id, dead)
-  }
+  proof if not pool.is_misused() { older_member_adds(pool, @newest_first, id, dead) }
 
   @price += dead.price()
   dead.forget_unshared()

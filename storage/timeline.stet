@@ -97,8 +97,6 @@ pub proof fn times_differ(timeline: Timeline) {
     every b: SnapshotId {
       if timeline.has(a) and a != b { timeline.time_of(a) != timeline.time_of(b) }
     }
-  } by {
-    if timeline.has(a) { neighbors_of(timeline, a) }
   }
 }
 

@@ -43,7 +43,6 @@ pub proof fn same_members(pool: Pool, a: [SnapshotId], b: [SnapshotId]) {
   claim pool.count_only_in(a) == pool.count_only_in(b)
 
   more_members(pool, a, b)
-  more_members(pool, b, a)
 }
 
 // One group has more blocks than another by those on a list that were born after a time.
@@ -81,16 +80,11 @@ proof fn newer_member_adds(pool: Pool, group: [SnapshotId], id: SnapshotId, surv
     == pool.count_only_in(group) + pool.dead[Int(id)].count_after(time)
 
   neighbors_of(pool.timeline, id)
-  prove every block: Block {
-    if pool.is_last_to_hold(id, block) and block.birth > time {
-      pool.is_only_in_group(group + [id], block)
-    }
-  }
 
+  // The new member adds just the blocks whose run ends with it and starts after the survivor.
   prove every block: Block {
-    if pool.is_only_in_group(group + [id], block) and pool.holds(id, block) {
-      pool.is_last_to_hold(id, block) and block.birth > time
-    }
+    (pool.is_only_in_group(group + [id], block) and pool.holds(id, block))
+      == (pool.is_last_to_hold(id, block) and block.birth > time)
   }
 
   count_grows_by(pool, group, group + [id], pool.dead[Int(id)], time)
@@ -120,6 +114,4 @@ proof fn space_comes_back(before: Pool, after: Pool, group: [SnapshotId]) {
   }
 
   prove is_permutation(after.disk.in_use.keys(), left)
-  prove after.count_in_use() == disk.count_blocks(left)
-  prove before.count_in_use() == disk.count_blocks(left) + before.count_only_in(group)
 }

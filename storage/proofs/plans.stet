@@ -7,20 +7,6 @@ spec fn Pool.are_prices_before(self, group: [SnapshotId], prices: [Int]) -> Bool
     and (@is_misused() or every at in 0..group.size { prices[at] == @count_only_in(group[..at]) })
 }
 
-proof fn one_more_price(
-  pool: Pool,
-  group: [SnapshotId],
-  prices: [Int],
-  id: SnapshotId,
-  price: Int,
-) {
-  require pool.are_prices_before(group, prices)
-  require pool.is_misused() or price == pool.count_only_in(group)
-  claim pool.are_prices_before(group + [id], prices + [price])
-
-  prove every at in 0..=group.size { (group + [id])[..at] == group[..at] }
-}
-
 // Says that a block would be on a snapshot's dead list once a group of newer ones was deleted.
 spec fn Pool.would_be_last(self, group: [SnapshotId], id: SnapshotId, block: Block) -> Bool {
   @holds(id, block) and not @is_live(block) and every other: SnapshotId {
@@ -51,38 +37,6 @@ spec fn Rehearsal.is_for(self, pool: Pool) -> Bool {
     }
 }
 
-// A snapshot's own dead list, with what the next one hands down, is all that it would be left with.
-proof fn lists_merge(before: Rehearsal, pool: Pool, id: SnapshotId, merged: DeadList) {
-  spec group = before.newest_first
-  spec next = pool.timeline.next(id)
-
-  require not pool.is_misused(), pool.timeline.has(id), before.is_for(pool)
-  require every newer in group { pool.timeline.time_of(id) < pool.timeline.time_of(newer) }
-  require every block: Block {
-    merged.count_of(block)
-      == pool.dead[Int(id)].count_of(block)
-        + if group.last() == next { before.handed_down.count_of(block) } else { 0 }
-  }
-
-  claim every block: Block {
-    merged.count_of(block) == Int(pool.would_be_last(group, id, block))
-  }
-
-  neighbors_of(pool.timeline, id)
-  timeline.times_differ(pool.timeline)
-  prove group.has(next) == (group.last() == next)
-  prove every block: Block {
-    if pool.is_last_to_hold(id, block) { pool.would_be_last(group, id, block) }
-  }
-
-  prove every block: Block {
-    (pool.would_be_last(group, id, block) and not pool.is_last_to_hold(id, block))
-      == (group.has(next)
-        and block.birth <= pool.timeline.time_of(id)
-        and pool.would_be_last(group, next, block))
-  }
-}
-
 proof fn older_member_adds(pool: Pool, group: [SnapshotId], id: SnapshotId, merged: DeadList) {
   require not pool.is_misused(), pool.timeline.has(id)
   require every newer in group { pool.timeline.time_of(id) < pool.timeline.time_of(newer) }
@@ -95,6 +49,8 @@ proof fn older_member_adds(pool: Pool, group: [SnapshotId], id: SnapshotId, merg
     == pool.count_only_in(group) + merged.count_after(merged.previous)
 
   neighbors_of(pool.timeline, id)
+
+  // The new member adds just the blocks whose run starts with it and ends within the group.
   prove every block: Block {
     (pool.is_only_in_group(group + [id], block) and pool.holds(id, block))
       == (pool.would_be_last(group, id, block) and block.birth > merged.previous)
@@ -184,7 +140,6 @@ proof fn one_more_decided(
   claim every id in group[at..] { pool.is_decided(group, after, id, needed) }
 
   spec turn = group[at]
-  prove every id in before { pool.timeline.time_of(id) > pool.timeline.time_of(turn) }
   prove every id: SnapshotId { pool.older_than(group, turn).has(id) == group[..at].has(id) }
   prices_add_up(pool, group[..at], turn, before)
   same_members(
@@ -193,7 +148,6 @@ proof fn one_more_decided(
     pool.older_than(group, turn) + pool.newer_than(after, turn),
   )
   same_members(pool, group[..at + 1] + before, group[..at] + (before + [turn]))
-  prove pool.is_decided(group, after, turn, needed)
   prove every id in group[at + 1..] { pool.is_decided(group, after, id, needed) } by {
     same_price_without(pool, group, before, group, after, id)
   }
