@@ -55,6 +55,31 @@ larger one as `:too_large`. There are two ways to read a larger file:
 - `read(path, max_size: n)` replaces the limit with a lower or a higher one. If you raise it, it's up
   to you to have the memory. A file of more than 2^48 bytes is refused whatever you pass.
 
+## Getting out of a full disk
+
+A block that several snapshots hold is in none of their own prices, so a large file that you removed
+may only come back with a whole group of them. Pin the ones that you need, and ask for a plan:
+
+```stet
+fn make_room(edit fs: FileSystem) {
+  fs.pin_snapshot("before the upgrade")
+
+  plan = fs.plan_for_free_blocks(500)  // That's 500 in all, counting those that are free already.
+  Console.print("Deleting {plan} will free {fs.blocks_freed_by_deleting_group(plan)} blocks.")
+  fs.delete_group(plan)
+}
+```
+
+None of these calls needs a block. Then try the change that was refused again.
+
+A plan takes the unpinned snapshots from the oldest on until they're enough, and then spares each
+one that it can, from the newest back. So it has none to spare, though another group might be
+shorter. It's for the disk as it is now, so delete it before you change anything else.
+
+If all the unpinned snapshots aren't enough, the plan fails with `:disk_full`. Ask for less, or unpin
+some. If it's the live files that take the space, remove one and plan again. Where even that removal
+is refused, first delete the snapshots that hold its page of names, though their price may be 0.
+
 ## How it works
 
 Names are in one B+ tree, and each file's bytes are in a radix tree (tree/). Both are stored in
@@ -99,6 +124,9 @@ all start alike, using a tiny disk, and deleting from among thousands of snapsho
 takes under 0.5 µs, on average over a million. That's an average because the tables that list the
 snapshots sometimes grow.
 
+With 20,000 snapshots, pricing them all, making a plan and deleting it each take under 10 ms. With
+100,000 they take 15 to 65 ms (test/many_snapshots.stet).
+
 ## What's proved
 
 The proofs cover which blocks are kept and freed, the calls on snapshots, the size of a whole read
@@ -110,17 +138,27 @@ its names and files are read from just those blocks.
 These always hold:
 
 - A change that's refused leaves the file system exactly as it was.
-- No call changes a snapshot's name, time or root block. A deletion removes just the snapshot that it
-  names, and a rollback just the newer ones.
+- No call changes a snapshot's name, time or root block. A deletion removes just the snapshots that
+  it names, and a rollback just the newer ones.
+- No call deletes a snapshot while it's pinned. Only pinning and unpinning change a pin, and just the
+  one that they name. A new snapshot isn't pinned, and the pinned list has each pin, oldest first.
+- A deletion, of one snapshot or a group, is refused just if a name is unknown or else if one is
+  pinned. A group's price is refused just if a name is unknown.
+- A plan names only unpinned snapshots, each once, from oldest to newest. It's empty if there's
+  enough room already.
 - A rollback gives the live tree the snapshot's root block. It's refused only if there's no such
-  snapshot, or there are newer ones that it wasn't told to delete.
+  snapshot, there are newer ones that it wasn't told to delete, or a newer one is pinned.
 - A prediction counts the blocks on the snapshot's dead list that were born after the previous
   snapshot. Deleting it raises the count of free blocks by exactly that number, and returns it.
 - Taking or deleting a snapshot neither reads nor writes a byte of any block. Taking one leaves the
   disk, the count of free blocks and every dead list as they were.
-- Taking or deleting a snapshot leaves the live tree with the same root and the same blocks.
-- Listing, opening or pricing snapshots never panics. Taking one panics only if the 64-bit clock
-  runs out. Deleting one can't panic, except in the step that frees a block, which is only tested.
+- Deleting a group neither reads nor writes a byte of any block, and a group's price and a plan
+  read none. Pinning and unpinning leave the disk and every dead list as they were.
+- Taking, pinning, unpinning or deleting snapshots leaves the live tree with the same root and the
+  same blocks.
+- `snapshots()` never panics, and nor does opening or pricing one snapshot. Taking one panics only if
+  the 64-bit clock runs out. Deleting one can't panic, except in the step that frees a block, which
+  is only tested.
 - No change stores a name that's too long, no `write_at` goes past 2^62 bytes, and no `read_at` goes
   past the end of its file.
 - A whole read of a file returns exactly as many bytes as `stat` says it has, or is refused as
@@ -140,6 +178,10 @@ live tree *has* those blocks, and a snapshot *holds* the ones that were live whe
 - A block is in use exactly as long as a snapshot holds it or the live tree has it. Deleting a
   snapshot frees just the blocks that nothing else has, and after a rollback the live tree has just
   the snapshot's.
+- A group's price is the number of blocks that only its snapshots hold. Deleting them raises the
+  count of free blocks by exactly that number, whether all at once or one by one in any order.
+- A plan is the list that its steps give. Deleting it gives the room that was asked for, and wouldn't
+  if any one were spared. It's refused just when all the unpinned snapshots aren't enough.
 - `used_blocks()` counts exactly the blocks in use. No two overlap, none is freed twice, and all
   other memory is free to be allocated again.
 - A dead list has each block that its snapshot holds and the successor doesn't, once. A live block
@@ -170,6 +212,8 @@ snapshot's time is proved to be right, but the birth time comes from the tree's 
   test/large_read.stet measures the peak for a file of 1 GiB, and for larger ones that are refused.
 - Every answer, count of blocks and refusal is that of the plain version in tests/plain, on random
   histories. test/home.sh compares a digest of the benchmark's answers with the one that it gave.
+- The calls for groups, pins and plans don't panic, and a price, a plan or a group's deletion doesn't
+  take quadratic time. test/many_snapshots.stet times those on histories of up to 100,000 snapshots.
 - Taking a snapshot is constant work. test/constant_work.stet compares its usual time on a tiny file
   system with that on a large one that has a long history. A single call can still be slow, when the
   tables of snapshots grow, and bench/main.stet prints the slowest of a million (about 8 ms).
