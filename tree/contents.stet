@@ -3,11 +3,11 @@
 // Level 0 holds the data, and a block at any higher level is an index of 1,024 children. The tree
 // is just tall enough for the file's size. A hole of any size is the zero block. A block of data is
 // stored as far as it has been written, and never past the end of the file. The rest reads as
-// zeros, so a file can grow without clearing anything.
+// zeros, so a file can grow without clearing anything. No index has a child past the end either.
 
 import ../storage/disk { Block, block_size, zero_block }
 import ../storage/pool { Pool }
-import ./index { child, set_child }
+import ./index { Children, child, set_child }
 
 // This is what five levels of indexes can reach.
 pub const max_file_size = 1 << 62
@@ -205,7 +205,7 @@ fn blocks_to_trim(pool: Pool, block: Block, level: Level, size: Int, kept: Int) 
 
   var count = 0
   if kept == 0 {
-    each_fresh_under(pool, block, level, size, fresh => { count -= fresh.place.blocks() })
+    each_fresh_under(pool, block, level, fresh => { count -= fresh.place.blocks() })
     return count
   }
 
@@ -225,7 +225,7 @@ pub fn File.resize(edit self, edit pool: Pool, size: FileSize) {
   for level in reverse height_for(size) + 1..height_for(@size) + 1 {
     first = child(pool, @root, 0)
     for slot in 1..slots_for(@size, level) {
-      release_under(edit pool, child(pool, @root, slot), level - 1, size_under(@size, level, slot))
+      release_under(edit pool, child(pool, @root, slot), level - 1)
     }
 
     index.release(edit pool, replace(edit @root, first))
@@ -236,9 +236,7 @@ pub fn File.resize(edit self, edit pool: Pool, size: FileSize) {
   @size = size
 }
 
-pub fn File.release(self, edit pool: Pool) {
-  release_under(edit pool, @root, height_for(@size), @size)
-}
+pub fn File.release(self, edit pool: Pool) { release_under(edit pool, @root, height_for(@size)) }
 
 // Returns how many children it takes to hold some bytes under a block at this level.
 fn slots_for(size: Int, level: Level) -> Int { size.ceil_div(span(level - 1)) }
@@ -255,7 +253,7 @@ fn trim(edit pool: Pool, block: Block, level: Level, size: Int, kept: Int) -> Bl
 
   if block == zero_block or kept == size { return block }
   if kept == 0 {
-    release_under(edit pool, block, level, size)
+    release_under(edit pool, block, level)
     return zero_block
   }
 
@@ -266,7 +264,7 @@ fn trim(edit pool: Pool, block: Block, level: Level, size: Int, kept: Int) -> Bl
   // This frees all that it can before it copies anything, which a full disk relies on.
   last = slots_for(kept, level) - 1
   for slot in last + 1..slots_for(size, level) {
-    release_under(edit pool, child(pool, block, slot), level - 1, size_under(size, level, slot))
+    release_under(edit pool, child(pool, block, slot), level - 1)
   }
 
   fresh = index.truncate(edit pool, block, last)
@@ -276,15 +274,14 @@ fn trim(edit pool: Pool, block: Block, level: Level, size: Int, kept: Int) -> Bl
   fresh
 }
 
-fn release_under(edit pool: Pool, block: Block, level: Level, size: Int) {
+fn release_under(edit pool: Pool, block: Block, level: Level) {
   decreases level
 
   if block == zero_block { return }
   if level == 0 { return pool.release(block) }
-  for slot in 0..slots_for(size, level) {
-    release_under(edit pool, child(pool, block, slot), level - 1, size_under(size, level, slot))
-  }
 
+  var children = Children(block)
+  while children.next(pool) is some((_, below)) { release_under(edit pool, below, level - 1) }
   index.release(edit pool, block)
 }
 
@@ -297,11 +294,11 @@ pub fn File.count_fresh(self, pool: Pool) -> Int {
 
 // Calls visit with each of the file's blocks and parts that no snapshot holds.
 pub fn File.each_fresh(self, pool: Pool, visit: fn(Block)) {
-  each_fresh_under(pool, @root, height_for(@size), @size, visit)
+  each_fresh_under(pool, @root, height_for(@size), visit)
 }
 
 // A snapshot that holds a block also holds everything under it.
-fn each_fresh_under(pool: Pool, block: Block, level: Level, size: Int, visit: fn(Block)) {
+fn each_fresh_under(pool: Pool, block: Block, level: Level, visit: fn(Block)) {
   decreases level
 
   if not pool.is_fresh(block) { return }
@@ -309,13 +306,7 @@ fn each_fresh_under(pool: Pool, block: Block, level: Level, size: Int, visit: fn
   visit(block)
   if level == 0 { return }
   index.each_part(pool, block, part => if pool.is_fresh(part) { visit(part) })
-  for slot in 0..slots_for(size, level) {
-    each_fresh_under(
-      pool,
-      child(pool, block, slot),
-      level - 1,
-      size_under(size, level, slot),
-      visit,
-    )
-  }
+
+  var children = Children(block)
+  while children.next(pool) is some((_, below)) { each_fresh_under(pool, below, level - 1, visit) }
 }

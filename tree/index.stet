@@ -33,6 +33,26 @@ pub fn child(pool: Pool, index: Block, slot: Int) -> Block {
   if slot < direct_slots { found } else { reference_at(pool, found, position_in_part(slot)) }
 }
 
+// Goes through an index's children in order, leaving out the holes. It steps over a missing part
+// all at once, so its work goes by what's stored. It doesn't borrow the pool, which may be edited
+// on the way.
+pub type Children { index: Block, slot: Int = 0 }
+
+pub fn Children.new(index: Block) -> Children { Children { index } }
+
+// Returns the next child's slot, and the child.
+pub inline fn Children.next(edit self, pool: Pool) -> (Int, Block)? {
+  while position_of(@slot) < reference_count(@index) {
+    slot = @slot
+    var found = reference_at(pool, @index, position_of(slot))
+    @slot += if slot >= direct_slots and found == zero_block { part_slots } else { 1 }
+    if slot >= direct_slots { found = reference_at(pool, found, position_in_part(slot)) }
+    if found != zero_block { return (slot, found) }
+  }
+
+  none
+}
+
 // Returns a fresh index with the same children, and room for those up to a slot.
 pub fn make_fresh(edit pool: Pool, index: Block, last_slot: Int) -> Block {
   size = max(index.place.size(), (position_of(last_slot) + 1) * reference_size)
