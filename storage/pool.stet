@@ -192,6 +192,15 @@ pub fn Pool.allocate(edit self, kind: Kind, size: PieceSize) -> Block {
   fresh
 }
 
+// Returns a fresh block with the same bytes as one that the live tree needn't have.
+pub fn Pool.duplicate(edit self, block: Block) -> Block {
+  claim @is_fresh(result) and @has_traded(old self, zero_block, result)
+
+  fresh = @allocate(block.place.kind(), block.place.size())
+  @disk.copy_bytes(block.place, fresh)
+  fresh
+}
+
 // Returns a fresh block for the live tree to use in place of this one. It has the same bytes, cut
 // short or padded with zeros to a size.
 pub fn Pool.make_fresh(edit self, block: Block, kind: Kind, size: PieceSize) -> Block {

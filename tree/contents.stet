@@ -285,6 +285,41 @@ fn release_under(edit pool: Pool, block: Block, level: Level) {
   index.release(edit pool, block)
 }
 
+// Returns how many blocks the file has, which is exactly how many a duplicate would use up.
+pub fn File.count_blocks(self, pool: Pool) -> Int { count_under(pool, @root, height_for(@size)) }
+
+fn count_under(pool: Pool, block: Block, level: Level) -> Int {
+  decreases level
+
+  if block == zero_block { return 0 }
+  if level == 0 { return 1 }
+
+  var count = 1, children = Children(block)
+  while children.next(pool) is some((_, below)) { count += count_under(pool, below, level - 1) }
+  count
+}
+
+// Returns a file with the same bytes and the same holes, all in fresh blocks.
+pub fn File.duplicate(self, edit pool: Pool) -> File {
+  File { size: @size, root: duplicate_under(edit pool, @root, height_for(@size)) }
+}
+
+fn duplicate_under(edit pool: Pool, block: Block, level: Level) -> Block {
+  decreases level
+
+  if block == zero_block { return zero_block }
+  if level == 0 { return pool.duplicate(block) }
+
+  parent = index.empty_like(edit pool, block)
+  var children = Children(block)
+  while children.next(pool) is some((slot, below)) {
+    duplicate = duplicate_under(edit pool, below, level - 1)
+    set_child(edit pool, parent, slot, duplicate)
+  }
+
+  parent
+}
+
 // Returns how many blocks releasing the file would free.
 pub fn File.count_fresh(self, pool: Pool) -> Int {
   var count = 0

@@ -40,7 +40,7 @@ fn expect_same(file: File, pool: Pool, model: Model) {
   }
 }
 
-type Step = write(Place, Length) | resize(Place) | take_snapshot
+type Step = write(Place, Length) | resize(Place) | take_snapshot | restore(u8)
 type Steps = List<Step> where it.size <= 24
 
 test "a file reads as it was written, and so do its snapshots" (steps: Steps) {
@@ -72,6 +72,15 @@ test "a file reads as it was written, and so do its snapshots" (steps: Steps) {
       :take_snapshot => {
         pool.take_snapshot("{index}", zero_block)
         kept.push((file, model))
+      }
+      :restore(pick) => if not kept.is_empty() {
+        (saved, saved_model) = kept[Int(pick) % kept.size]
+        file.release(edit pool)
+        expected = pool.used_blocks() + saved.count_blocks(pool)
+        file = saved.duplicate(edit pool)
+        expect pool.used_blocks() == expected
+
+        model = saved_model
       }
     }
   }
@@ -116,5 +125,24 @@ test "a file with no holes can be cut at any block, in an index's parts too" {
     pool.delete_snapshot(id)
   }
 
+  expect pool.used_blocks() == 0 and is_all_else_free(pool, [])
+}
+
+test "a duplicate has the same bytes in as many blocks, and shares none with the original" {
+  var pool = Pool.new(172, is_checked: true), original = File {}
+  bytes = List.filled_by(85 * block_size - 7, at => u8(at % 251))
+  original.write(edit pool, 0, bytes)
+  expect original.count_blocks(pool) == 86
+
+  duplicate = original.duplicate(edit pool)
+  expect pool.free_blocks() == 0
+
+  // This reuses the original's memory.
+  original.release(edit pool)
+  var other = File {}
+  other.write(edit pool, 0, List.filled(bytes.size, u8(7)))
+  expect duplicate.read(pool) == bytes
+
+  for file in [duplicate, other] { file.release(edit pool) }
   expect pool.used_blocks() == 0 and is_all_else_free(pool, [])
 }

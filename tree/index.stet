@@ -59,7 +59,12 @@ pub fn make_fresh(edit pool: Pool, index: Block, last_slot: Int) -> Block {
   pool.make_fresh(index, :block, size)
 }
 
-// The index has to come from make_fresh.
+// Returns a fresh index with no children, and room for all of another's.
+pub fn empty_like(edit pool: Pool, index: Block) -> Block {
+  pool.make_fresh(zero_block, :block, index.place.size())
+}
+
+// The index has to be fresh, and have room for the slot.
 pub fn set_child(edit pool: Pool, index: Block, slot: Int, block: Block) {
   position = position_of(slot)
   if slot < direct_slots { return set_reference(edit pool, index, position, block) }
