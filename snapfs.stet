@@ -253,6 +253,23 @@ pub fn FileSystem.rename(edit self, old_path: Str, new_path: Str) fails Problem 
   @drop_name(@names.locate(@pool, source.key))
 }
 
+// Makes the live file at a path what it is in a snapshot, whether or not there's one there now.
+// That takes as many blocks as the file has in the snapshot, or none if it's untouched since.
+pub fn FileSystem.restore(edit self, name: Str, path: Str) fails Problem {
+  saved = as_file(@snapshot(name).version.value_at(path))
+  target = @live_version().target(path) else fail :is_a_folder
+  spot = target.spot
+  if spot.value == Value.file(saved) { return }
+
+  replaced = if spot.value is none { File {} } else { as_file(spot.value) }
+  @check_space(spot.blocks_to_put() + saved.count_blocks(@pool) - replaced.count_fresh(@pool))
+
+  // The snapshot's blocks can't be shared, since the live tree never takes back a dead block.
+  replaced.release(edit @pool)
+  file = saved.duplicate(edit @pool)
+  @put(target, :file(file))
+}
+
 // A folder can't lose its name while the cache still knows a path through it.
 claim never uses Names.remove except [FileSystem.drop_name]
 claim never uses Names.put except [FileSystem.put]

@@ -1,0 +1,174 @@
+// Bringing back one file from a snapshot.
+
+import snapfs { Capacity, FileSystem, Item, View, checked_file_system }
+
+fn text_at(view: View, path: Str) -> Text { view.read(path).utf8_lossy() }
+
+fn four_bytes_at(view: View, path: Str, offset: Int) -> List<u8> {
+  var buffer = List.filled(4, u8(1))
+  buffer.truncate(view.read_at(path, offset, edit buffer))
+  buffer
+}
+
+fn three_blocks() -> List<u8> { List.filled_by(12_288, at => u8(at % 251)) }
+
+// It takes 4 blocks: a page and a block of data each for s1 and the live tree.
+fn one_then_two(capacity: Capacity) -> FileSystem {
+  var fs = checked_file_system(capacity)
+  fs.write("/a", "one")
+  fs.take_snapshot("s1")
+  fs.write("/a", "two")
+  fs
+}
+
+test "one file comes back from an older snapshot, and the rest of the work stays" {
+  var fs = checked_file_system(100)
+  fs.write("/a", "one")
+  fs.write("/b", "x")
+  fs.take_snapshot("s1")
+  fs.write("/a", "two")
+  fs.write("/b", "y")
+  fs.take_snapshot("s2")
+  fs.write("/a", List.filled(20_000, u8(1)))
+
+  fs.restore("s1", "/a")
+  expect text_at(fs.live(), "/a") == "one" and fs.live().stat("/a") == Item.file(3)
+  expect text_at(fs.live(), "/b") == "y"
+  expect fs.snapshots() == ["s1", "s2"] and fs.used_blocks() == 8
+}
+
+test "a removed file comes back from a pinned snapshot, once its folder is there" {
+  var fs = checked_file_system(100)
+  fs.make_folder("/d")
+  fs.write("/d/f", three_blocks())
+  fs.take_snapshot("s1")
+  fs.pin_snapshot("s1")
+  fs.remove("/d/f")
+  fs.remove("/d")
+  expect fs.restore("s1", "/d/f") fails :not_found
+
+  fs.write("/d", "a file")
+  expect fs.restore("s1", "/d/f") fails :not_a_folder
+
+  fs.remove("/d")
+  fs.make_folder("/d")
+  fs.restore("s1", "/d/f")
+  expect fs.live().read("/d/f") == three_blocks() and fs.pinned_snapshots() == ["s1"]
+}
+
+test "a restore is refused for the first problem that applies" {
+  var fs = checked_file_system(100)
+  fs.write("/a", "one")
+  fs.make_folder("/d")
+  fs.take_snapshot("s1")
+  fs.write("/new", "x")
+  fs.remove("/a")
+  fs.make_folder("/a")
+
+  expect fs.restore("nope", "/../x") fails :no_such_snapshot
+  expect fs.restore("s1", "/new") fails :not_found
+  expect fs.restore("s1", "/a/x") fails :not_a_folder
+  expect fs.restore("s1", "/..") fails :invalid_name
+  expect fs.restore("s1", "n".repeat(1024)) fails :name_too_long
+  for path in ["/d", "/", "/a"] { expect fs.restore("s1", path) fails :is_a_folder }
+  expect text_at(fs.live(), "/new") == "x"
+}
+
+test "a problem with the live path comes before a full disk" {
+  var fs = one_then_two(4)
+  fs.remove("/a")
+  fs.make_folder("/a")
+  fs.write("/b", "x")
+  expect fs.free_blocks() == 0
+  expect fs.restore("s1", "/a") fails :is_a_folder
+}
+
+test "an empty file replaces a live one, and is created if there's none" {
+  var fs = checked_file_system(100)
+  fs.write("/e", "")
+  fs.take_snapshot("s1")
+  if each(true, false) { fs.write("/e", "later") } else { fs.remove("/e") }
+
+  fs.restore("s1", "/e")
+  expect fs.live().stat("/e") == Item.file(0)
+}
+
+test "gaps stay gaps, in a file of any size" {
+  (size, blocks) = each((1 << 40, 8), (1 << 62, 12))
+  var fs = checked_file_system(100)
+  fs.write("/img", "head")
+  fs.write_at("/img", size - 4, "tail")
+  fs.take_snapshot("s1")
+  expect fs.used_blocks() == blocks
+
+  fs.remove("/img")
+  fs.restore("s1", "/img")
+  expect fs.live().stat("/img") == Item.file(size) and fs.used_blocks() == 2 * blocks
+  expect four_bytes_at(fs.live(), "/img", 0) == "head".bytes
+  expect four_bytes_at(fs.live(), "/img", size - 4) == "tail".bytes
+  expect four_bytes_at(fs.live(), "/img", size / 2) == [0, 0, 0, 0]
+}
+
+test "a file that differs only in its size is restored" {
+  var fs = checked_file_system(100)
+  fs.write("/a", each("", "one"))
+  fs.resize("/a", 10)
+  fs.take_snapshot("s1")
+  fs.resize("/a", 20)
+
+  fs.restore("s1", "/a")
+  expect fs.live().read("/a") == fs.snapshot("s1").read("/a")
+}
+
+test "an untouched file needs no block" {
+  var fs = checked_file_system(5)
+  fs.write("/a", three_blocks())
+  fs.take_snapshot("s1")
+  expect fs.free_blocks() == 0
+
+  fs.restore("s1", "/a")
+  expect fs.used_blocks() == 5 and fs.live().read("/a") == three_blocks()
+}
+
+test "a file stays untouched through moves, other changes and newer snapshots" {
+  var fs = checked_file_system(100)
+  fs.write("/a", three_blocks())
+  fs.take_snapshot("s1")
+  fs.rename("/a", "/b")
+  fs.write("/other", "x")
+  fs.take_snapshot("s2")
+  fs.rename("/b", "/a")
+  fs.take_snapshot("s3")
+  used = fs.used_blocks()
+
+  fs.restore("s1", "/a")
+  expect fs.used_blocks() == used
+}
+
+test "the blocks that replacing the live file frees count as room" {
+  var fs = one_then_two(4)
+  expect fs.free_blocks() == 0
+
+  fs.restore("s1", "/a")
+  expect text_at(fs.live(), "/a") == "one"
+}
+
+test "a restore that doesn't fit changes nothing" {
+  var fs = one_then_two(each(4, 5))
+  fs.take_snapshot("s2")
+
+  expect fs.restore("s1", "/a") fails :disk_full
+  expect text_at(fs.live(), "/a") == "two" and fs.used_blocks() == 4
+}
+
+test "a restored file outlives its snapshot, and changing it changes no snapshot" {
+  var fs = one_then_two(6)
+  fs.take_snapshot("s2")
+  fs.restore("s1", "/a")
+  fs.write_at("/a", 0, "O")
+  expect text_at(fs.snapshot("s1"), "/a") == "one" and text_at(fs.snapshot("s2"), "/a") == "two"
+
+  expect fs.blocks_freed_by_deleting_group(["s1", "s2"]) == 4 and fs.delete_group(["s1", "s2"]) == 4
+  fs.write("/b", three_blocks())
+  expect text_at(fs.live(), "/a") == "One"
+}
