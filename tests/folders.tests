@@ -16,7 +16,7 @@ fn random_step(edit rng: Rng, tree: Tree, number: Int) -> Step {
   folder = random_folder(edit rng, tree)
   new_path = "{random_folder(edit rng, tree)}/{["a", "b"][rng.below(2)]}"
   snapshot = "s{rng.below(3)}"
-  match rng.below(20) {
+  match rng.below(22) {
     0..=3 => :write("{folder}/file", List.filled(number, 1))
     4..=5 => :remove("{folder}/file")
     6..=7 if folder != "" => :remove(folder)
@@ -24,6 +24,7 @@ fn random_step(edit rng: Rng, tree: Tree, number: Int) -> Step {
     12..=13 => :take_snapshot(snapshot)
     14 => :delete_snapshot(snapshot)
     15 => :roll_back(snapshot, true)
+    16..=17 => :restore(snapshot, "{folder}/file")
     else => :make_folder(new_path)
   }
 }

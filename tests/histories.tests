@@ -35,10 +35,20 @@ pub fn random_offset(edit rng: Rng) -> Int {
 
 fn random_bytes(edit rng: Rng) -> List<u8> { rng.bytes([0, 1, 30, 30, 4096, 9000][rng.below(6)]) }
 
+// Most are of a path that the snapshot has.
+fn random_restore(edit rng: Rng, model: Model, name: Str) -> Step {
+  snapshot = model.snapshots.first_where(snapshot => snapshot.name == name)
+  if snapshot is some(found) and rng.chance(0.8) {
+    return :restore(name, existing_path(edit rng, found.tree))
+  }
+
+  :restore(name, existing_path(edit rng, model.live))
+}
+
 fn random_step(edit rng: Rng, model: Model) -> Step {
   (existing, any_path) = (existing_path(edit rng, model.live), random_path(edit rng, model.live))
   snapshot = "s{rng.below(6)}"
-  match rng.below(109) {
+  match rng.below(119) {
     0..=21 => :write(any_path, random_bytes(edit rng))
     22..=39 => :write_at(existing, random_offset(edit rng), random_bytes(edit rng))
     40..=47 => :resize(existing, random_offset(edit rng))
@@ -50,6 +60,7 @@ fn random_step(edit rng: Rng, model: Model) -> Step {
     97..=99 => :roll_back(snapshot, rng.chance(0.5))
     100..=101 => :pin(snapshot)
     102..=105 => :unpin(snapshot)
+    106..=115 => random_restore(edit rng, model, snapshot)
     else => :delete_group(List.filled_by(rng.below(4), _ => "s{rng.below(6)}"))
   }
 }
@@ -62,6 +73,7 @@ pub fn apply(edit fs: FileSystem, step: Step) fails Problem {
     :make_folder(path) => fs.make_folder(path)
     :remove(path) => fs.remove(path)
     :rename(old_path, new_path) => fs.rename(old_path, new_path)
+    :restore(name, path) => fs.restore(name, path)
     :take_snapshot(name) => fs.take_snapshot(name)
     :delete_snapshot(name) => {
       (predicted, free) = (fs.blocks_freed_by_deleting(name), fs.free_blocks())
@@ -111,6 +123,12 @@ fn expect_same(fs: FileSystem, model: Model) {
   for snapshot in model.snapshots { expect_same_files(fs.snapshot(snapshot.name), snapshot.tree) }
 }
 
+// No other step here writes more than 4 blocks of data, 4 of block numbers and 8 pages. A restore
+// brings back all of a file's writes, and each has at most 4 blocks of data and 5 above them.
+fn most_blocks_for(step: Step, model: Model) -> Int {
+  if step is :restore(name, path) { 9 * model.saved_file(name, path).writes.size + 8 } else { 16 }
+}
+
 // Calls inspect after each step, and returns the steps that were refused for lack of space.
 pub fn run_history(seed: u32, capacity: Int, steps: Int, inspect: fn(FileSystem)) -> List<Step> {
   var rng = random.new(seed)
@@ -123,14 +141,14 @@ pub fn run_history(seed: u32, capacity: Int, steps: Int, inspect: fn(FileSystem)
     problem = problem_of(() => apply(edit fs, step))
     if problem is not none { expect fs.used_blocks() == used }
     if problem == Problem.disk_full {
-      // No step here writes more than 4 blocks of data, 4 of block numbers and 8 pages.
-      expect fs.free_blocks() < 16
+      expect fs.free_blocks() < most_blocks_for(step, model)
       refused.push(step)
     } else {
       expect problem == problem_of(() => model.apply(step))
     }
 
     inspect(fs)
+    if step is :restore(_, _) and problem is none { expect_same_files(fs.live(), model.live) }
     if number % 50 == 0 { expect_same(fs, model) }
   }
 

@@ -10,6 +10,7 @@ pub type Step =
   | make_folder(Text)
   | remove(Text)
   | rename(Text, Text)
+  | restore(Text, Text)
   | take_snapshot(Text)
   | delete_snapshot(Text)
   | delete_group(List<Text>)
@@ -74,6 +75,10 @@ fn Model.position(self, name: Str) -> Int {
   @snapshots.find_where(snapshot => snapshot.name == name) else fail Problem.no_such_snapshot
 }
 
+pub fn Model.saved_file(self, name: Str, path: Str) -> File fails Problem {
+  @snapshots[@position(name)].tree.file(path)
+}
+
 pub fn Model.apply(edit self, step: Step) fails Problem {
   match step {
     :write(path, bytes) => {
@@ -101,6 +106,11 @@ pub fn Model.apply(edit self, step: Step) fails Problem {
       @live.nodes.swap_remove(path)
     }
     :rename(old_path, new_path) => @live.rename(old_path, new_path)
+    :restore(name, path) => {
+      saved = @saved_file(name, path)
+      if @live.find(path) is some(:folder) { fail :is_a_folder }
+      @live.nodes[path] = :file(saved)
+    }
     :take_snapshot(name) => {
       if @snapshots.any(snapshot => snapshot.name == name) { fail :snapshot_exists }
       @snapshots.push(Snapshot { name, tree: @live })

@@ -43,7 +43,7 @@ type Room = Int where 0 <= it <= 40
 
 fn Call.step(self) -> Step {
   path = @path.spelled()
-  match @choice % 15 {
+  match @choice % 17 {
     0 => :write(path, @bytes)
     1..=3 => :write_at(path, @number.value(), @bytes)
     4..=5 => :resize(path, @number.value())
@@ -55,6 +55,8 @@ fn Call.step(self) -> Step {
     11 => :roll_back("of {path}", true)
     12 => :delete_group(["of {path}", "of {@other.spelled()}"])
     13 => :pin("of {path}")
+    14 => :restore("start", path)
+    15 => :restore("of {@other.spelled()}", path)
     else => :unpin("of {path}")
   }
 }

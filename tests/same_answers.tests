@@ -60,7 +60,7 @@ fn Maker.offset(edit self) -> Int {
 fn Maker.step(edit self, is_shrinking: Bool) -> Step {
   if is_shrinking and @rng.chance(0.7) { return :remove(@file()) }
   snapshot = "s{@rng.below(8)}"
-  match @rng.below(209) {
+  match @rng.below(229) {
     0..=69 => :write(@new_path(false), @bytes())
     70..=84 => :write(@file(), @bytes())
     85..=114 => :write_at(@file(), @offset(), @bytes())
@@ -76,6 +76,8 @@ fn Maker.step(edit self, is_shrinking: Bool) -> Step {
     197..=199 => :roll_back(snapshot, @rng.chance(0.3))
     200..=201 => :pin(snapshot)
     202..=205 => :unpin(snapshot)
+    206..=223 => :restore(snapshot, @file())
+    224..=225 => :restore(snapshot, @folder())
     else => :delete_group(List.filled_by(@rng.below(4), _ => "s{@rng.below(8)}"))
   }
 }
@@ -88,6 +90,7 @@ fn apply_plain(edit fs: plain.FileSystem, step: Step) fails Problem {
     :make_folder(path) => fs.make_folder(path)
     :remove(path) => fs.remove(path)
     :rename(old_path, new_path) => fs.rename(old_path, new_path)
+    :restore(name, path) => fs.restore(name, path)
     :take_snapshot(name) => fs.take_snapshot(name)
     :delete_snapshot(name) => fs.delete_snapshot(name)
     :delete_group(names) => fs.delete_group(names)
@@ -150,6 +153,8 @@ fn compare_history(seed: u32, capacity: Int, longest_name: Int, steps: Int) {
     if step is :write_at(path, offset, _) {
       expect_same_at(fs.live(), other.live(), path, max(0, offset - 4200))
     }
+
+    if step is :restore(_, path) { expect_same_at(fs.live(), other.live(), path, 0) }
 
     path = if maker.rng.chance(0.1) { maker.folder() } else { maker.file() }
     offset = maker.offset()

@@ -237,6 +237,46 @@ fn release_under(edit pool: Pool, block: Block, level: Level, size: Int) {
   pool.release(block)
 }
 
+pub fn File.count_blocks(self, pool: Pool) -> Int { count_under(pool, @root, height_for(@size)) }
+
+fn count_under(pool: Pool, block: Block, level: Level) -> Int {
+  decreases level
+
+  if block == zero_block { return 0 }
+
+  var count = 1
+  if level > 0 {
+    for slot in 0..1024 {
+      count += count_under(pool, child(pool, block, slot), level - 1)
+    }
+  }
+
+  count
+}
+
+// Returns the same file in fresh blocks.
+pub fn File.duplicate(self, edit pool: Pool) -> File {
+  File { size: @size, root: duplicate_under(edit pool, @root, height_for(@size)) }
+}
+
+fn duplicate_under(edit pool: Pool, block: Block, level: Level) -> Block {
+  decreases level
+
+  if block == zero_block { return zero_block }
+
+  fresh = pool.allocate()
+  bytes = copy pool.bytes(block)
+  pool.edit_bytes(fresh)[..].copy_from(bytes)
+  if level > 0 {
+    for slot in 0..1024 {
+      duplicate = duplicate_under(edit pool, child(pool, block, slot), level - 1)
+      set_child(edit pool, fresh, slot, duplicate)
+    }
+  }
+
+  fresh
+}
+
 // Returns how many blocks releasing the file would free.
 pub fn File.count_fresh(self, pool: Pool) -> Int {
   var count = 0

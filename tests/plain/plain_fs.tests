@@ -182,6 +182,20 @@ pub fn FileSystem.rename(edit self, old_path: Str, new_path: Str) fails Problem 
   @names.remove(edit @pool, old_key)
 }
 
+// Makes the live file at a path what it is in a snapshot.
+pub fn FileSystem.restore(edit self, name: Str, path: Str) fails Problem {
+  saved = as_file(paths.value_at(@pool, Names { root: @pool.root_of(@time_of(name)) }, path))
+  key = paths.key_for(@pool, @names, path) else fail :is_a_folder
+  spot = @names.locate(@pool, key)
+  replaced = if spot.value is none { File {} } else { as_file(spot.value) }
+  if spot.value is not none and replaced == saved { return }
+  @check_space(spot.blocks_to_put() + saved.count_blocks(@pool) - replaced.count_fresh(@pool))
+
+  replaced.release(edit @pool)
+  file = saved.duplicate(edit @pool)
+  @names.put(edit @pool, spot, key, :file(file))
+}
+
 // Keeps the files as they are now, under a name. It takes no blocks, and touches none.
 pub fn FileSystem.take_snapshot(edit self, name: Str) fails Problem {
   if @pool.find_snapshot(name) is not none { fail :snapshot_exists }
