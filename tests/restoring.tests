@@ -172,3 +172,20 @@ test "a restored file outlives its snapshot, and changing it changes no snapshot
   fs.write("/b", three_blocks())
   expect text_at(fs.live(), "/a") == "One"
 }
+
+test "a restore that splits a page of names asks for the room that a write would" {
+  (capacity, fits) = each((3, false), (4, true))
+  names = ["a", "b", "c", "d"].map(letter => letter.repeat(1023))
+  var fs = checked_file_system(capacity)
+  fs.write(names[0], "")
+  fs.take_snapshot("s1")
+  fs.rename(names[0], names[1])
+  for name in names[2..] { fs.write(name, "") }
+
+  if fits {
+    fs.restore("s1", names[0])
+    expect fs.live().list("/").map(entry => entry.name) == names and fs.free_blocks() == 0
+  } else {
+    expect fs.write(names[0], "") fails :disk_full and fs.restore("s1", names[0]) fails :disk_full
+  }
+}

@@ -1,0 +1,92 @@
+// Restores files with huge gaps, and one that's too large for a whole read, and checks the time and
+// the memory that it takes. It needs a little over 2 GiB.
+
+import snapfs { FileSystem, block_size }
+import unix
+
+const mib = 1 << 20
+
+// This is room for the program itself.
+const overhead = 32 * mib
+
+fn peak_memory() -> Int {
+  :ok(_, _, peak) = Process.resource_usage() else panic("the system reports a process's memory")
+  peak
+}
+
+// The other scripts run at the same time, so a clock's time would count their work too.
+fn cpu_time() -> Duration {
+  :ok(user, system, _) = Process.resource_usage() else panic("the system reports a process's time")
+  1us * (user + system)
+}
+
+// Restores /a from s over a copy of itself, and returns the best time of a few.
+fn time_restore(edit fs: FileSystem) -> Duration {
+  used = fs.used_blocks()
+  fs.remove("/a")
+  fs.restore("s", "/a")
+
+  var best = 1h
+  for _ in 0..5 {
+    start = cpu_time()
+    fs.restore("s", "/a")
+    best = min(best, cpu_time() - start)
+  }
+
+  if fs.used_blocks() != 2 * used { panic("{used} blocks became {fs.used_blocks()}") }
+  Console.print("  {used} blocks took {best}")
+  best
+}
+
+fn the_largest_file() {
+  Console.print("A file of 2^62 bytes that's nearly all a gap:")
+  var fs = FileSystem.new(100)
+  fs.write("/a", "head")
+  fs.write_at("/a", (1 << 62) - 4, "tail")
+  fs.take_snapshot("s")
+  if time_restore(edit fs) > 100ms { panic("that took too long") }
+  if peak_memory() > overhead { panic("that took {peak_memory()} bytes") }
+}
+
+fn time_scattered(count: Int, stride: Int) -> Duration {
+  var fs = FileSystem.new(100_000)
+  fs.write("/a", "")
+  for number in 1..=count { fs.write_at("/a", number * stride - 1, "x") }
+  fs.take_snapshot("s")
+  time_restore(edit fs)
+}
+
+// Both files have about 40,000 blocks. In the second, most are indexes with one child, and trying
+// all of their slots would take over 10 times as long as the first.
+fn scattered_blocks() {
+  Console.print("Blocks that are side by side, and then 2^48 bytes apart:")
+  dense = time_scattered(40_000, block_size)
+  if time_scattered(10_000, 1 << 48) > dense * 7 { panic("the gaps made it slow") }
+}
+
+fn a_file_with_no_gaps() {
+  Console.print("A file of 1,025 MiB with no gaps:")
+  var fs = FileSystem.new(1 << 20), chunk = List.filled(mib, u8(0))
+  fs.write("/a", "")
+  for number in 0..1025 {
+    fs.write_at("/a", number * mib, List.filled(mib, u8(number % 251)))
+  }
+
+  fs.take_snapshot("s")
+
+  // The copy takes as much memory as the original did, and nothing else is held on the way.
+  before = peak_memory()
+  _ = time_restore(edit fs)
+  if peak_memory() > 2 * before + overhead { panic("that took {peak_memory()} bytes") }
+
+  for number in 0..1025 {
+    count = fs.live().read_at("/a", number * mib, edit chunk)
+    if count != mib or chunk.any(byte => byte != u8(number % 251)) { panic("it read back wrong") }
+  }
+}
+
+fn main() {
+  the_largest_file()
+  scattered_blocks()
+  a_file_with_no_gaps()
+}
