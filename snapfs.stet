@@ -256,6 +256,32 @@ pub fn FileSystem.rename(edit self, old_path: Str, new_path: Str) fails Problem 
 // Makes the live file at a path what it is in a snapshot, whether or not there's one there now.
 // That takes as many blocks as the file has in the snapshot, or none if it's untouched since.
 pub fn FileSystem.restore(edit self, name: Str, path: Str) fails Problem {
+  claim if (old @pool).find_snapshot(name) is none { fails :no_such_snapshot }
+
+  // It's refused as a read of the snapshot would be, but never for the file's size.
+  claim if (old self).snapshot(name) returns view and view.read(path) fails problem {
+    problem is :too_large or fails problem
+  }
+
+  claim never fails :too_large
+
+  // Then it's refused for what's at the live path. If that's the snapshot's own file, there's
+  // nothing to do, even on a full disk.
+  claim if (old self).snapshot(name) returns view
+      and view.version.value_at(path) returns some(:file(kept)) {
+    if (old self).live_version().target(path) fails problem {
+      fails problem
+    } else if (old self).live_version().target(path) returns some(live) {
+      if live.spot.value is some(:folder(_)) {
+        fails :is_a_folder
+      } else if live.spot.value == Value.file(kept) {
+        succeeds and identical(self, old self)
+      } else {
+        succeeds or fails :disk_full
+      }
+    }
+  }
+
   saved = as_file(@snapshot(name).version.value_at(path))
   target = @live_version().target(path) else fail :is_a_folder
   spot = target.spot

@@ -195,6 +195,10 @@ pub fn Pool.allocate(edit self, kind: Kind, size: PieceSize) -> Block {
 // Returns a fresh block with the same bytes as one that the live tree needn't have.
 pub fn Pool.duplicate(edit self, block: Block) -> Block {
   claim @is_fresh(result) and @has_traded(old self, zero_block, result)
+  claim if not @is_misused() and (old self).is_in_use(block) {
+    not (old self).is_in_use(result)
+      and stored(@disk.image(), result.place) == stored((old @disk).image(), block.place)
+  }
 
   fresh = @allocate(block.place.kind(), block.place.size())
   @disk.copy_bytes(block.place, fresh)
