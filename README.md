@@ -42,6 +42,7 @@ demo/main.stet is a longer example. Build it with `stet build demo/main.stet -o 
 | `delete_group(names)` | Deletes all of those or none, and returns how many blocks that freed. |
 | `pin_snapshot(name)`, `unpin_snapshot(name)`, `pinned_snapshots()` | Protect a snapshot, stop protecting it, and list the pinned ones from oldest to newest. A call that would delete one fails with `:snapshot_pinned`. |
 | `plan_for_free_blocks(wanted)` | Says which unpinned snapshots to delete to have that many free blocks in all. |
+| `restore(name, path)` | Makes one live file what it is in a snapshot, and changes nothing else. |
 | `roll_back(name)` | Discards all changes since a snapshot. If there are newer ones, it fails, unless you pass `delete_newer: true` to delete them and none is pinned. |
 | `used_blocks()`, `free_blocks()` | Count the space, including what names and indexes take. |
 
@@ -54,6 +55,29 @@ larger one as `:too_large`. There are two ways to read a larger file:
 - `read_at(path, offset, edit buffer)` reads any file, a piece at a time.
 - `read(path, max_size: n)` replaces the limit with a lower or a higher one. If you raise it, it's up
   to you to have the memory. A file of more than 2^48 bytes is refused whatever you pass.
+
+## Bringing back one file
+
+```stet
+fn bring_back_essay(edit fs: FileSystem) {
+  fs.restore("09:00", "/essay")  // It's replaced if it's there, and created if it isn't.
+}
+```
+
+Any snapshot will do, pinned or not, and a file of any size. Folders aren't restored, and missing
+ones aren't made.
+
+A restore makes a copy, which takes as many blocks as the file has in that snapshot, counting its
+indexes, plus the pages of names that a write would need. That's so even if only one byte has changed.
+Gaps stay gaps, so a 100 MiB image that has 5 blocks takes 5 more. If the live file hasn't been
+touched since that snapshot, it does nothing and needs no block.
+
+It's refused for the first of these that applies:
+
+1. The snapshot is unknown: `:no_such_snapshot`.
+2. The path isn't a file in the snapshot: what reading it there gives, such as `:not_found`.
+3. A file can't be at that path now: what writing it gives, such as `:is_a_folder`.
+4. There isn't room, counting the blocks that replacing the live file frees: `:disk_full`.
 
 ## Getting out of a full disk
 
@@ -95,6 +119,8 @@ blocks, and each block has a birth time (storage/). A snapshot is just the root 
 - A plan adds up that price from the oldest snapshot on. Then it goes back, and acts out the
   deletions that it needs on copies of the dead lists, so it never prices a group from scratch.
 - A rollback walks only the fresh part of the live tree, and frees it.
+- A restore copies a file's tree to fresh blocks, and steps over its gaps. It can't share the
+  snapshot's blocks, since the dead lists rely on the live tree never taking back one that it dropped.
 
 A block always counts as 4 KiB, but takes only the memory that it uses. The versions of a page of
 names or of a large index share the parts that didn't change, so copying one moves about 1 KiB. A
@@ -127,13 +153,16 @@ snapshots sometimes grow.
 With 20,000 snapshots, pricing them all, making a plan and deleting it each take under 10 ms. With
 100,000 they take 15 to 65 ms (test/many_snapshots.stet).
 
+A restore takes 1 to 3 µs for each block that the file has, whatever its gaps. That's about 0.2 s for
+1 GiB of data, and 10 µs for a file of 2^62 bytes with data only at its ends (test/large_restore.stet).
+
 ## What's proved
 
 The proofs cover which blocks are kept and freed, the calls on snapshots, the size of a whole read
-and part of the folder cache. What's written or copied into a block is only tested, and so are the
-two trees' contents. Unless they mention panics, the proofs are about calls that return or fail. So
-a snapshot's blocks are proved to stay as they are, under the condition below, and it's tested that
-its names and files are read from just those blocks.
+and part of the folder cache. What's written or copied into a block is only tested, apart from a
+restore's copy of one block, and so are the two trees' contents. Unless they mention panics, the
+proofs are about calls that return or fail. So a snapshot's blocks are proved to stay as they are,
+under the condition below, and it's tested that its names and files are read from just those blocks.
 
 These always hold:
 
@@ -148,6 +177,10 @@ These always hold:
   enough room already.
 - A rollback gives the live tree the snapshot's root block. It's refused only if there's no such
   snapshot, there are newer ones that it wasn't told to delete, or a newer one is pinned.
+- A restore is refused for an unknown snapshot, then as a read of that path in the snapshot is, and
+  then for a problem with the live path. Otherwise only `:disk_full` refuses it, and it never fails
+  with `:too_large`. If the live name leads to the same size and root block as the snapshot's, it
+  succeeds and changes nothing. Following the paths and counting the room are only tested.
 - A prediction counts the blocks on the snapshot's dead list that were born after the previous
   snapshot. Deleting it raises the count of free blocks by exactly that number, and returns it.
 - Taking or deleting a snapshot neither reads nor writes a byte of any block. Taking one leaves the
@@ -182,6 +215,8 @@ live tree *has* those blocks, and a snapshot *holds* the ones that were live whe
   count of free blocks by exactly that number, whether all at once or one by one in any order.
 - A plan is the list that its steps give. Deleting it gives the room that was asked for, and wouldn't
   if any one were spared. It's refused just when all the unpinned snapshots aren't enough.
+- When a restore copies a block of data that's in use, the copy is a new block with the same bytes.
+  Putting the copies together as a file is only tested.
 - `used_blocks()` counts exactly the blocks in use. No two overlap, none is freed twice, and all
   other memory is free to be allocated again.
 - A dead list has each block that its snapshot holds and the successor doesn't, once. A live block
@@ -201,6 +236,9 @@ snapshot's time is proved to be right, but the birth time comes from the tree's 
   walk of every tree after each step, and so are the predictions and the free memory.
 - Files read back as they were written, in the live tree, in each snapshot and after a rollback.
   Random histories are compared with a model that keeps whole copies, on roomy disks and full ones.
+- A restored file has the snapshot's size and bytes, and no other file changes. That's compared with
+  the model after each restore. The blocks that it takes are compared with the plain version, and
+  test/large_restore.stet checks its time and memory, with huge gaps and with none.
 - `snapshots()` lists every snapshot, from oldest to newest. That's compared with the model too.
 - In a name tree that has only grown, every page that came from a split has two rows or more, so
   the tree has fewer pages than names.
