@@ -69,8 +69,8 @@ ones aren't made.
 
 A restore makes a copy, which takes as many blocks as the file has in that snapshot, counting its
 indexes, plus the pages of names that a write would need. That's so even if only one byte has changed.
-Gaps stay gaps, so a 100 MiB image that has 5 blocks takes 5 more. If the live file hasn't been
-touched since that snapshot, it does nothing and needs no block.
+Gaps stay gaps, so a 100 MiB image that has 5 blocks takes 5 more, and those pages. If the live file
+hasn't been touched since that snapshot, it does nothing and needs no block.
 
 It's refused for the first of these that applies:
 
