@@ -129,13 +129,13 @@ test "a file with no holes can be cut at any block, in an index's parts too" {
 }
 
 test "a duplicate has the same bytes in as many blocks, and shares none with the original" {
-  var pool = Pool.new(172, is_checked: true), original = File {}
+  var pool = Pool.new(1000, is_checked: true), original = File {}
   bytes = List.filled_by(85 * block_size - 7, at => u8(at % 251))
   original.write(edit pool, 0, bytes)
   expect original.count_blocks(pool) == 86
 
   duplicate = original.duplicate(edit pool)
-  expect pool.free_blocks() == 0
+  expect pool.used_blocks() == 2 * 86
 
   // This reuses the original's memory.
   original.release(edit pool)
