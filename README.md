@@ -153,7 +153,7 @@ snapshots sometimes grow.
 With 20,000 snapshots, pricing them all, making a plan and deleting it each take under 10 ms. With
 100,000 they take 15 to 65 ms (test/many_snapshots.stet).
 
-A restore takes 1 to 3 µs for each block that the file has, whatever its gaps. That's about 0.2 s for
+A restore takes about 1 µs for each block that the file has, whatever its gaps. That's 0.2 s for
 1 GiB of data, and 10 µs for a file of 2^62 bytes with data only at its ends (test/large_restore.stet).
 
 ## What's proved

@@ -58,6 +58,16 @@ pub fn Block.store(self, edit bytes: [u8], at: Int) {
   bytes.store_le64(at + 8, u64(@birth))
 }
 
+// Returns the position of the first stored block, from a start, that isn't the zero block. It's
+// enough to look at the place, since no other block is empty.
+pub fn first_nonzero_block(bytes: [u8], start: Int) -> Int? {
+  for position in start..bytes.size / reference_size {
+    if bytes.load_le64(position * reference_size) != 0 { return position }
+  }
+
+  none
+}
+
 pub type Disk {
   pub readonly capacity: Capacity,
   used_blocks: Size = 0,

@@ -1,5 +1,6 @@
 // Restores files with huge gaps, and one that's too large for a whole read, and checks the time and
-// the memory that it takes. It needs a little over 2 GiB.
+// the memory that it takes. It needs a little over 2 GiB. Don't start it by `stet run`, whose own
+// memory would count towards the peak.
 
 import snapfs { FileSystem, block_size }
 import unix
@@ -57,7 +58,8 @@ fn time_scattered(count: Int, stride: Int) -> Duration {
 }
 
 // Both files have about 40,000 blocks. In the second, most are indexes with one child, and trying
-// all of their slots would take over 10 times as long as the first.
+// all of their slots would take over 10 times as long as the first. It takes about twice as long,
+// both when it's optimized and in the development build that `stet test` makes.
 fn scattered_blocks() {
   Console.print("Blocks that are side by side, and then 2^48 bytes apart:")
   dense = time_scattered(40_000, block_size)

@@ -4,7 +4,7 @@
 // instead, so changing one child of a large index copies little. Whatever isn't stored is the zero
 // block.
 
-import ../storage/disk { Block, reference_size, zero_block }
+import ../storage/disk { Block, first_nonzero_block, reference_size, zero_block }
 import ../storage/pool { Pool }
 
 const direct_slots = 16
@@ -20,6 +20,13 @@ fn position_in_part(slot: Int) -> Int { (slot - direct_slots) % part_slots }
 fn reference_at(pool: Pool, holder: Block, position: Int) -> Block {
   at = position * reference_size
   if at < holder.place.size() { Block.load(pool.bytes(holder.place), at) } else { zero_block }
+}
+
+// Returns the position of a holder's first reference from a start that isn't a hole, and its block.
+fn next_reference(pool: Pool, holder: Block, start: Int) -> (Int, Block)? {
+  bytes = pool.bytes(holder.place)
+  position = first_nonzero_block(bytes, start) else return none
+  (position, Block.load(bytes, position * reference_size))
 }
 
 fn set_reference(edit pool: Pool, holder: Block, position: Int, block: Block) {
@@ -42,12 +49,19 @@ pub fn Children.new(index: Block) -> Children { Children { index } }
 
 // Returns the next child's slot, and the child.
 pub inline fn Children.next(edit self, pool: Pool) -> (Int, Block)? {
-  while position_of(@slot) < reference_count(@index) {
-    slot = @slot
-    var found = reference_at(pool, @index, position_of(slot))
-    @slot += if slot >= direct_slots and found == zero_block { part_slots } else { 1 }
-    if slot >= direct_slots { found = reference_at(pool, found, position_in_part(slot)) }
-    if found != zero_block { return (slot, found) }
+  while next_reference(pool, @index, position_of(@slot)) is some((position, found)) {
+    if position < direct_slots {
+      @slot = position + 1
+      return (position, found)
+    }
+
+    first_slot = direct_slots + (position - direct_slots) * part_slots
+    if next_reference(pool, found, max(@slot - first_slot, 0)) is some((offset, below)) {
+      @slot = first_slot + offset + 1
+      return (first_slot + offset, below)
+    }
+
+    @slot = first_slot + part_slots
   }
 
   none
