@@ -158,68 +158,86 @@ A restore takes about 1 µs for each block that the file has, whatever its gaps.
 
 ## What's proved
 
-The proofs cover which blocks are kept and freed, the calls on snapshots, the size of a whole read
-and part of the folder cache. What's written or copied into a block is only tested, apart from a
-restore's copy of one block, and so are the two trees' contents. Unless they mention panics, the
-proofs are about calls that return or fail. So a snapshot's blocks are proved to stay as they are,
-under the condition below, and it's tested that its names and files are read from just those blocks.
+The proofs are mostly about snapshots and the blocks that they hold. **What's in your files is only
+tested.** So is which blocks a change to a file takes or gives up, and whether there's room for it.
+For example, it's proved (on the condition below) that a snapshot's blocks never change, and it's
+tested that reading the snapshot gives you the names and bytes that you saved.
 
-These always hold:
+A proof rules out a panic only where it says so, and none rules out running out of memory.
+
+### These always hold
+
+Changes and reads:
 
 - A change that's refused leaves the file system exactly as it was.
-- No call changes a snapshot's name, time or root block. A deletion removes just the snapshots that
-  it names, and a rollback just the newer ones.
-- No call deletes a snapshot while it's pinned. Only pinning and unpinning change a pin, and just the
-  one that they name. A new snapshot isn't pinned, and the pinned list has each pin, oldest first.
-- A deletion, of one snapshot or a group, is refused just if a name is unknown or else if one is
-  pinned. A group's price is refused just if a name is unknown.
-- A plan names only unpinned snapshots, each once, from oldest to newest. It's empty if there's
-  enough room already.
-- A rollback gives the live tree the snapshot's root block. It's refused only if there's no such
-  snapshot, there are newer ones that it wasn't told to delete, or a newer one is pinned.
-- A restore is refused for an unknown snapshot, then as a read of that path in the snapshot is, and
-  then for a problem with the live path. Otherwise only `:disk_full` refuses it, and it never fails
-  with `:too_large`. If the live name leads to the same size and root block as the snapshot's, it
-  succeeds and changes nothing. Following the paths and counting the room are only tested.
-- A prediction counts the blocks on the snapshot's dead list that were born after the previous
-  snapshot. Deleting it raises the count of free blocks by exactly that number, and returns it.
-- Taking or deleting a snapshot neither reads nor writes a byte of any block. Taking one leaves the
-  disk, the count of free blocks and every dead list as they were.
-- Deleting a group neither reads nor writes a byte of any block, and a group's price and a plan
-  read none. Pinning and unpinning leave the disk and every dead list as they were.
-- Taking, pinning, unpinning or deleting snapshots leaves the live tree with the same root and the
-  same blocks.
-- `snapshots()` never panics, and nor does opening or pricing one snapshot. Taking one panics only if
-  the 64-bit clock runs out. Deleting one can't panic, except in the step that frees a block, which
-  is only tested.
 - No change stores a name that's too long, no `write_at` goes past 2^62 bytes, and no `read_at` goes
   past the end of its file.
-- A whole read of a file returns exactly as many bytes as `stat` says it has, or is refused as
-  `:too_large`. It's refused just when that size is over `max_size` or 2^48, and without `max_size`,
-  just when it's over 1 GiB. A file that's over the limit is never loaded. That they're the right
-  bytes is only tested, and so is the memory that a read takes.
-- A page of names is split at a point that leaves at least two rows in each half, and no more than
-  fit. That's what keeps the tree short, in whatever order names arrive.
-- When a folder is removed or moved, the cache has no path left to it, or to any that it had recorded
-  as being under it. The cache never gives a path for a time before the one that it was stored with.
+- `read` returns exactly as many bytes as `stat` says the file has, or is refused as `:too_large`
+  before the file is loaded. It's refused exactly when the size is over `max_size` (1 GiB by default)
+  or over 2^48.
 
-The rest hold **provided that the trees use the pool properly**. They may only change or drop a block
-that they were given and haven't dropped, and a rollback has to find all the fresh ones. Here the
-live tree *has* those blocks, and a snapshot *holds* the ones that were live when it was taken.
+Snapshots:
+
+- No call changes a snapshot's name, time or root block. A deletion removes only the snapshots that
+  it names, and a rollback only the newer ones.
+- Deleting a snapshot frees exactly as many blocks as was predicted, and returns that number.
+- A deletion, of one snapshot or a group, is refused if a name is unknown, or else if one is pinned.
+  A price is refused if a name is unknown. Nothing else refuses them.
+- Taking, pinning, unpinning or deleting snapshots leaves the live tree with the same root block and
+  the same blocks. Taking, pinning and unpinning also leave the disk and the dead lists as they were.
+- Taking or deleting snapshots neither reads nor writes a byte of any block. A group's price and a
+  plan read none either.
+- Listing the snapshots never panics, and nor does opening or pricing one. Taking one panics only if
+  the 64-bit clock runs out. Deleting one can panic only in the step that frees a block.
+
+Pins and plans:
+
+- No call deletes a snapshot while it's pinned.
+- Only pinning and unpinning change a pin, and only the one that they name. A new snapshot isn't
+  pinned. `pinned_snapshots()` lists exactly the pinned ones, oldest first.
+- A plan names only unpinned snapshots, each once, oldest first. It's empty if there's enough room
+  already.
+
+Rollbacks and restores:
+
+- A rollback gives the live tree the snapshot's root block. It's refused only if there's no such
+  snapshot, there are newer ones that it wasn't told to delete, or a newer one is pinned.
+- A restore is refused only for the four reasons under "Bringing back one file", in that order, and
+  never as `:too_large`. Following the paths and counting the room are only tested.
+- A restore succeeds and changes nothing if the live file still has the size and the root block that
+  it has in the snapshot.
+
+Inside the package:
+
+- The point that's worked out for splitting a page of names leaves at least two rows in each half,
+  and no more than fit. That the tree stays short as a result is only tested.
+- When `remove` or `rename` drops a folder's name, the folder cache forgets that folder and those
+  that it had recorded under it. The cache never answers for a time before the one stored with a path.
+
+### These hold on one condition
+
+The *pool* (storage/pool.stet) hands out blocks to the code for files and folders. That code may only
+change or give up a block that it has, and a rollback has to give up every block that was taken since
+the snapshot. **That it keeps to this is only tested.**
+
+Below, the live tree *has* each block that it was given and hasn't given up, and a snapshot *holds*
+the blocks that the live tree had when it was taken. It's only tested that those are the blocks that
+your files really use, and so that removing a file gives up its blocks and no others.
 
 - No byte of a block changes while a snapshot holds it.
-- A block is in use exactly as long as a snapshot holds it or the live tree has it. Deleting a
-  snapshot frees just the blocks that nothing else has, and after a rollback the live tree has just
-  the snapshot's.
-- A group's price is the number of blocks that only its snapshots hold. Deleting them raises the
-  count of free blocks by exactly that number, whether all at once or one by one in any order.
-- A plan is the list that its steps give. Deleting it gives the room that was asked for, and wouldn't
-  if any one were spared. It's refused just when all the unpinned snapshots aren't enough.
-- When a restore copies a block of data that's in use, the copy is a new block with the same bytes.
-  Putting the copies together as a file is only tested.
+- A block is in use exactly as long as a snapshot holds it or the live tree has it. So deleting a
+  snapshot frees just the blocks that nothing else has. After a rollback, the live tree has exactly
+  the snapshot's blocks.
+- A group's price is the number of blocks that only its snapshots hold. Deleting them frees exactly
+  that many, whether all at once or one by one in any order.
+- A plan is the one described under "Getting out of a full disk". Deleting it gives the room that you
+  asked for, and wouldn't if you spared any one snapshot. It's refused exactly when all the unpinned
+  snapshots aren't enough.
+- The pool's step for copying one block gives a new block with the same bytes. That a restore uses it
+  to rebuild the right file is only tested.
 - `used_blocks()` counts exactly the blocks in use. No two overlap, none is freed twice, and all
   other memory is free to be allocated again.
-- A dead list has each block that its snapshot holds and the successor doesn't, once. A live block
+- A snapshot's dead list has each block that it holds and its successor doesn't, once. A live block
   is fresh exactly if no snapshot holds it.
 
 ## What's checked at run time
@@ -229,7 +247,7 @@ snapshot's time is proved to be right, but the birth time comes from the tree's 
 
 ## What's only tested
 
-- The trees use the pool properly. Random histories run on a *checked* pool (storage/ledger.stet),
+- The proofs' one condition holds. Random histories run on a *checked* pool (storage/ledger.stet),
   which keeps a set of the live blocks with their birth times, and is proved to panic at any misuse.
   An ordinary pool doesn't pay for that.
 - A root leads to exactly the blocks that the proofs take its tree to have. That's compared with a
@@ -244,8 +262,9 @@ snapshot's time is proved to be right, but the birth time comes from the tree's 
   the tree has fewer pages than names.
 - The cache is given the right folders and time for a path, and a rollback forgets the right ones.
   After each step, every cached path is followed name by name in each version that it answers for.
-- Calls on files and folders don't panic, whatever paths and numbers they get. But running out of
-  memory ends the program, as a `read` of a huge sparse file can if you raise `max_size`.
+- Rollbacks and calls on files and folders don't panic, whatever paths and numbers they get, and a
+  change that doesn't fit is refused as `:disk_full`. But running out of memory ends the program, as
+  a `read` of a huge sparse file can if you raise `max_size`.
 - A whole read takes memory for one copy of the file, and a refused one takes none for it.
   test/large_read.stet measures the peak for a file of 1 GiB, and for larger ones that are refused.
 - Every answer, count of blocks and refusal is that of the plain version in tests/plain, on random
