@@ -1,0 +1,32 @@
+// A gap takes no space, however it came about.
+
+import snapfs { checked_file_system }
+
+test "writing far out and cutting it off again leaves no block behind" {
+  (start, blocks) = each(("", 1), ("head", 4))
+  var fs = checked_file_system(100), buffer = [u8(1); 4]
+  fs.write("/a", start)
+  for round in 1..=1000 {
+    fs.write_at("/a", (round << 22) + 8192, "x")
+    fs.resize("/a", (round << 22) + 4096)
+    expect fs.used_blocks() == blocks
+  }
+
+  expect fs.live().read_at("/a", 0, edit buffer) == 4
+  expect buffer[..] == start.pad_end(4, '\u{0}')
+}
+
+test "a cut that leaves only a gap needs no room for an index" {
+  var fs = checked_file_system(4)
+  fs.write("/a", "")
+  fs.write_at("/a", 8192, "x")
+  fs.take_snapshot("s1")
+  expect fs.used_blocks() == 3
+
+  fs.resize("/a", 5000)
+  expect fs.used_blocks() == 4 and fs.live().read("/a") == List.filled(5000, u8(0))
+  expect fs.snapshot("s1").read("/a") == concat([List.filled(8192, u8(0)), "x"])
+
+  expect fs.blocks_freed_by_deleting("s1") == 3 and fs.delete_snapshot("s1") == 3
+  expect fs.used_blocks() == 1
+}
