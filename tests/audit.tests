@@ -31,10 +31,15 @@ fn add_contents(edit found: Set<Block>, pool: Pool, block: Block, height: Int) {
   add_once(edit found, block)
   if height == 0 { return }
   index.each_part(pool, block, part => add_once(edit found, part))
+  var has_child = false
   for slot in 0..1024 {
     child = index.child(pool, block, slot)
-    if child != zero_block { add_contents(edit found, pool, child, height - 1) }
+    if child == zero_block { continue }
+    has_child = true
+    add_contents(edit found, pool, child, height - 1)
   }
+
+  expect has_child  // Or it would be a block that's all gap.
 }
 
 fn add_once(edit found: Set<Block>, block: Block) {

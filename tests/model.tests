@@ -18,15 +18,30 @@ pub type Step =
   | pin(Text)
   | unpin(Text)
 
-// A file is zeros, with each write laid over them in turn. That lets it be of any size.
+// A file is zeros, with each write laid over them in turn. That lets it be of any size. It also
+// has the numbers of the 4 KiB pieces that were written in. The others are its gaps.
 pub data Write { offset: Int, bytes: List<u8> }
-pub data File { size: Int, writes: List<Write> }
+pub data File { size: Int = 0, writes: List<Write> = [], pieces: Set<Int> = Set() }
 pub type Node = file(File) | folder
 
 // A path here is "/a/b", and the root folder's is "".
 pub data Tree { nodes: Map<Text, Node> = Map.of_pairs([("", :folder)]) }
 pub data Snapshot { name: Text, tree: Tree, is_pinned: Bool = false }
 pub data Model { live: Tree = Tree {}, snapshots: List<Snapshot> = [] }
+
+fn File.write(edit self, offset: Int, bytes: [u8]) {
+  if bytes.is_empty() { return }
+
+  @size = max(@size, offset + bytes.size)
+  @writes.push(Write { offset, bytes })
+  for number in offset / 4096..=(offset + bytes.size - 1) / 4096 { @pieces.add(number) }
+}
+
+fn File.resize(edit self, size: Int) {
+  @size = size
+  for edit write in @writes { write.bytes.truncate(max(0, size - write.offset)) }
+  @pieces.retain(number => number * 4096 < size)
+}
 
 pub fn File.bytes(self, start: Int, end: Int) -> List<u8> {
   var out = List.filled(end - start, u8(0))
@@ -51,7 +66,7 @@ fn Tree.find(self, path: Str) -> Node? {
 
 fn Tree.existing(self, path: Str) -> Node { @find(path) else fail Problem.not_found }
 
-fn Tree.file(self, path: Str) -> File {
+pub fn Tree.file(self, path: Str) -> File fails Problem {
   :file(file) = @existing(path) else fail Problem.is_a_folder
   file
 }
@@ -83,18 +98,19 @@ pub fn Model.apply(edit self, step: Step) fails Problem {
   match step {
     :write(path, bytes) => {
       if @live.find(path) is some(:folder) { fail :is_a_folder }
-      @live.nodes[path] = :file(File { size: bytes.size, writes: [Write { offset: 0, bytes }] })
+      var file = File {}
+      file.write(0, bytes)
+      @live.nodes[path] = :file(file)
     }
     :write_at(path, offset, bytes) => {
       var file = @live.file(path)
-      if bytes.is_empty() { return }
-      file.writes.push(Write { offset, bytes })
-      @live.nodes[path] = :file(File { ..file, size: max(file.size, offset + bytes.size) })
+      file.write(offset, bytes)
+      @live.nodes[path] = :file(file)
     }
     :resize(path, size) => {
-      var writes = @live.file(path).writes
-      for edit write in writes { write.bytes.truncate(max(0, size - write.offset)) }
-      @live.nodes[path] = :file(File { size, writes })
+      var file = @live.file(path)
+      file.resize(size)
+      @live.nodes[path] = :file(file)
     }
     :make_folder(path) => {
       if @live.find(path) is not none { fail :already_exists }

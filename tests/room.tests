@@ -1,0 +1,84 @@
+// Works out the room that one file should take from just its size and its written pieces, and holds
+// every change to that. It knows nothing of how the package gets there.
+
+import random { Rng }
+import snapfs { FileSystem, checked_file_system }
+import ./histories { apply, problem_of }
+import ./model { File, Model, Step }
+
+// A block's level, and its number among those at that level. Level 0 has the pieces.
+type Position = (Int, Int)
+
+// Returns some pieces, and the indexes above them in a file of this size.
+fn with_indexes(pieces: Set<Int>, size: Int) -> Set<Position> {
+  height = [12, 22, 32, 42, 52].count(bits => size > 1 << bits)
+  var positions = Set<Position>()
+  for number in pieces {
+    for level in 0..=height { positions.add((level, number >> (10 * level))) }
+  }
+
+  positions
+}
+
+fn blocks_of(file: File) -> Set<Position> { with_indexes(file.pieces, file.size) }
+
+// Most are near the start of one of a few pieces, so that changes often meet. Those are at the
+// edges of an index's parts, and of every level.
+fn random_offset(edit rng: Rng) -> Int {
+  first = if rng.chance(0.5) { 0 } else { rng.between(1, 2) << (10 * rng.between(1, 4)) }
+  piece = first + [0, 0, 1, 1, 2, 15, 16, 48][rng.below(8)]
+  max(0, piece * 4096 + [0, 0, 0, -1, 1, 100][rng.below(6)])
+}
+
+// There are few kinds, so that a piece often reads as it did before.
+fn random_bytes(edit rng: Rng) -> List<u8> {
+  List.filled([1, 1, 3, 4096, 8193][rng.below(5)], u8(rng.below(2)))
+}
+
+fn random_step(edit rng: Rng) -> Step {
+  snapshot = "s{rng.below(3)}"
+  match rng.below(20) {
+    0 => :write("/a", if rng.chance(0.5) { [] } else { random_bytes(edit rng) })
+    1..=6 => :write_at("/a", random_offset(edit rng), random_bytes(edit rng))
+    7..=11 => :resize("/a", random_offset(edit rng))
+    12..=14 => :take_snapshot(snapshot)
+    15 => :delete_snapshot(snapshot)
+    else => :restore(snapshot, "/a")
+  }
+}
+
+// That leaves out the one page of names.
+fn blocks_in_live_file(fs: FileSystem) -> Int {
+  fs.used_blocks() - fs.blocks_freed_by_deleting_group(fs.snapshots()) - 1
+}
+
+test "whatever was done to a file, it has just its written pieces and the indexes above them" (
+  seed: u32,
+) {
+  var rng = random.new(seed), fs = checked_file_system(1000), model = Model {}
+  for step in [Step.write("/a", [])] + List.filled_by(60, _ => random_step(edit rng)) {
+    expect problem_of(() => apply(edit fs, step)) == problem_of(() => model.apply(step))
+    expect blocks_in_live_file(fs) == blocks_of(model.live.file("/a")).size
+  }
+}
+
+fn used_after(steps: [Step]) -> Int {
+  var fs = FileSystem.new(1000)
+  for step in steps { apply(edit fs, step) }
+  fs.used_blocks()
+}
+
+test "a change to a file is refused only if what it leaves doesn't fit" (seed: u32) {
+  var rng = random.new(seed), done: List<Step> = [:write("/a", [])]
+  capacity = rng.between(2, 30)
+  var fs = checked_file_system(capacity)
+  apply(edit fs, done[0])
+  for _ in 0..60 {
+    step = random_step(edit rng)
+    problem = problem_of(() => apply(edit fs, step))
+    if problem is none { done.push(step) }
+    if problem is some(:disk_full) { expect used_after(done + [step]) > capacity }
+  }
+
+  expect fs.used_blocks() == used_after(done)
+}
