@@ -1,7 +1,9 @@
 # Notes
 
 ## Open questions
-None.
+- Is a gap always a whole 4 KiB piece? I took it so. If I write a byte at offset 5,000 and cut the
+  file to 4,500, its second piece keeps a block, just as if I had written zeros there. To free it,
+  each piece would have to know which of its bytes were written.
 
 ## Rules that must always hold
 1. A snapshot's names and bytes never change.
@@ -26,12 +28,16 @@ None.
 15. A restore never takes more blocks than the file has in that snapshot, besides the pages of names
     that a write would need. Its time and memory don't grow with the size of the file's gaps.
 16. Restoring a file that hasn't been touched since that snapshot does nothing, and needs no block.
+17. A part of a file that's all gap takes no block, whatever was done to the file before. A file has
+    just its written pieces and the indexes above them.
 
 ## Other rules
 - A path always starts from the root folder, with or without a leading `/`. Repeated and trailing
   slashes are ignored, and `.` and `..` are refused. Any other text is a name, compared byte by byte.
 - Writing no bytes changes nothing, even past the end of a file. Zeros that are written take space,
-  and only a gap doesn't, apart from the few index blocks that a longer file needs.
+  and only a gap doesn't. A piece counts as written until a cut takes off all of it.
+- A cut is refused only if what it leaves doesn't fit. Like a write, it copies the piece that it
+  falls in and the indexes above that, if a snapshot holds them and they still lead to data.
 - The limit on a whole read goes only by the file's size in the version that's being read, whether
   that's live or a snapshot. It doesn't matter how large or full the disk is.
 - Space is counted in whole blocks, whatever memory they take. That's often less than 4 KiB, but a

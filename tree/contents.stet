@@ -3,7 +3,8 @@
 // Level 0 holds the data, and a block at any higher level is an index of 1,024 children. The tree
 // is just tall enough for the file's size. A hole of any size is the zero block. A block of data is
 // stored as far as it has been written, and never past the end of the file. The rest reads as
-// zeros, so a file can grow without clearing anything. No index has a child past the end either.
+// zeros, so a file can grow without clearing anything. Every index has a child, and none past the
+// end.
 
 import ../storage/disk { Block, block_size, zero_block }
 import ../storage/pool { Pool }
@@ -187,15 +188,23 @@ fn File.grow(edit self, edit pool: Pool, size: FileSize) {
 pub fn File.blocks_to_resize(self, pool: Pool, size: FileSize) -> Int {
   if @root == zero_block { return 0 }
   if size >= @size { return height_for(size) - height_for(@size) }
-  if size == 0 { return -@count_fresh(pool) }
+  if is_gap_until(pool, @root, height_for(@size), size) { return -@count_fresh(pool) }
 
   // A level that's no longer needed is dropped, and not trimmed, which takes one block fewer.
-  var count = blocks_to_trim(pool, @root, height_for(@size), @size, size)
-  for level in height_for(size) + 1..=height_for(@size) {
-    if @block_at(pool, level, 0) != zero_block { count -= 1 }
-  }
+  dropped = height_for(@size) - height_for(size)
+  blocks_to_trim(pool, @root, height_for(@size), @size, size) - dropped
+}
 
-  count
+// Says whether none of the pieces under a block starts before an offset in its span.
+fn is_gap_until(pool: Pool, block: Block, level: Level, end: Int) -> Bool {
+  decreases level
+
+  if block == zero_block or end <= 0 { return true }
+  if level == 0 { return false }
+
+  var children = Children(block)
+  (slot, first) = children.next(pool) else panic("every index has a child")
+  is_gap_until(pool, first, level - 1, end - slot * span(level - 1))
 }
 
 fn blocks_to_trim(pool: Pool, block: Block, level: Level, size: Int, kept: Int) -> Int {
@@ -204,7 +213,7 @@ fn blocks_to_trim(pool: Pool, block: Block, level: Level, size: Int, kept: Int) 
   if block == zero_block or kept == size { return 0 }
 
   var count = 0
-  if kept == 0 {
+  if is_gap_until(pool, block, level, kept) {
     each_fresh_under(pool, block, level, fresh => { count -= fresh.place.blocks() })
     return count
   }
@@ -252,7 +261,7 @@ fn trim(edit pool: Pool, block: Block, level: Level, size: Int, kept: Int) -> Bl
   decreases level
 
   if block == zero_block or kept == size { return block }
-  if kept == 0 {
+  if is_gap_until(pool, block, level, kept) {
     release_under(edit pool, block, level)
     return zero_block
   }

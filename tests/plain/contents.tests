@@ -136,7 +136,7 @@ fn File.grow(edit self, edit pool: Pool, size: FileSize) {
 pub fn File.blocks_to_resize(self, pool: Pool, size: FileSize) -> Int {
   if @root == zero_block { return 0 }
   if size >= @size { return height_for(size) - height_for(@size) }
-  if size == 0 { return -@count_fresh(pool) }
+  if not has_piece_before(pool, @root, height_for(@size), size) { return -@count_fresh(pool) }
 
   // A level that's no longer needed is dropped, and not trimmed, which takes one block fewer.
   var count = blocks_to_trim(pool, @root, height_for(@size), @size, size)
@@ -147,13 +147,26 @@ pub fn File.blocks_to_resize(self, pool: Pool, size: FileSize) -> Int {
   count
 }
 
+fn has_piece_before(pool: Pool, block: Block, level: Level, end: Int) -> Bool {
+  decreases level
+
+  if block == zero_block or end == 0 { return false }
+  if level == 0 { return true }
+  for slot in 0..slots_for(end, level) {
+    below = child(pool, block, slot)
+    if has_piece_before(pool, below, level - 1, size_under(end, level, slot)) { return true }
+  }
+
+  false
+}
+
 fn blocks_to_trim(pool: Pool, block: Block, level: Level, size: Int, kept: Int) -> Int {
   decreases level
 
   if block == zero_block or kept == size { return 0 }
 
   var count = 0
-  if kept == 0 {
+  if not has_piece_before(pool, block, level, kept) {
     each_fresh_under(pool, block, level, size, _ => { count -= 1 })
     return count
   }
@@ -203,7 +216,7 @@ fn trim(edit pool: Pool, block: Block, level: Level, size: Int, kept: Int) -> Bl
   decreases level
 
   if block == zero_block or kept == size { return block }
-  if kept == 0 {
+  if not has_piece_before(pool, block, level, kept) {
     release_under(edit pool, block, level, size)
     return zero_block
   }
