@@ -189,3 +189,75 @@ test "a restore that splits a page of names asks for the room that a write would
     expect fs.write(names[0], "") fails :disk_full and fs.restore("s1", names[0]) fails :disk_full
   }
 }
+
+// Returns a disk on which one byte of a 40 MiB file has changed since s1.
+fn one_byte_changed(capacity: Capacity) -> FileSystem {
+  var fs = FileSystem.new(capacity)
+  fs.write("/a", three_blocks().repeat(3414)[..40 << 20])
+  fs.take_snapshot("s1")
+  fs.write_at("/a", 5, "x")
+  fs
+}
+
+test "undoing a change of one byte takes room for one piece" {
+  var fs = one_byte_changed(15_000)
+  fs.take_snapshot("s2")
+  expect fs.used_blocks() == 10_256
+
+  fs.restore("s1", "/a")
+  expect fs.used_blocks() == 10_260
+  expect fs.live().read("/a") == fs.snapshot("s1").read("/a")
+  expect four_bytes_at(fs.live(), "/a", 4) == [4, 5, 6, 7]
+  expect four_bytes_at(fs.snapshot("s2"), "/a", 4) == [4, 'x', 6, 7]
+}
+
+test "restoring a file again doesn't store it again" {
+  var fs = one_byte_changed(100_000)
+  for name in ["s2", "s3", "s4"] {
+    fs.restore("s1", "/a")
+    fs.take_snapshot(name)
+    expect fs.used_blocks() == 10_256
+  }
+}
+
+test "a file that was rewritten with the same bytes needs no block" {
+  var fs = checked_file_system(4)
+  for name in ["s1", "s2"] {
+    fs.write("/a", "one")
+    fs.take_snapshot(name)
+  }
+
+  expect fs.free_blocks() == 0
+  fs.restore("s1", "/a")
+  expect text_at(fs.live(), "/a") == "one" and fs.used_blocks() == 4
+}
+
+test "pieces are compared whatever the two files' sizes" {
+  var fs = checked_file_system(100), start = [u8(0); 8192]
+  fs.write("/a", three_blocks()[..8192])
+  fs.take_snapshot("s1")
+  fs.write_at("/a", 1 << 40, "x")
+  fs.take_snapshot("s2")
+  expect fs.used_blocks() == 10
+
+  fs.restore("s1", "/a")
+  expect fs.live().read("/a") == three_blocks()[..8192] and fs.used_blocks() == 11
+
+  fs.restore("s2", "/a")
+  expect fs.live().stat("/a") == Item.file((1 << 40) + 1) and fs.used_blocks() == 16
+  expect fs.live().read_at("/a", 0, edit start) == 8192 and start[..] == three_blocks()[..8192]
+  expect four_bytes_at(fs.live(), "/a", (1 << 40) - 1) == [0, 'x']
+}
+
+test "zeros that were written become the snapshot's gap again" {
+  var fs = checked_file_system(100)
+  fs.write("/a", "head")
+  fs.resize("/a", 1 << 20)
+  fs.take_snapshot("s1")
+  fs.write_at("/a", 4096, List.filled(8192, u8(0)))
+  fs.take_snapshot("s2")
+
+  fs.restore("s1", "/a")
+  fs.delete_group(["s1", "s2"])
+  expect fs.used_blocks() == 3
+}
