@@ -2,7 +2,7 @@
 // every change to that. It knows nothing of how the package gets there.
 
 import random { Rng }
-import snapfs { FileSystem, checked_file_system }
+import snapfs { FileSystem, Item, View, checked_file_system }
 import ./histories { apply, problem_of }
 import ./model { File, Model, Step }
 
@@ -21,6 +21,22 @@ fn with_indexes(pieces: Set<Int>, size: Int) -> Set<Position> {
 }
 
 fn blocks_of(file: File) -> Set<Position> { with_indexes(file.pieces, file.size) }
+
+// Returns what a piece reads as, or none for a gap.
+fn piece_of(file: File, number: Int) -> List<u8>? {
+  if file.pieces.has(number) { file.bytes(number * 4096, (number + 1) * 4096) } else { none }
+}
+
+// Returns what a restore should take if a snapshot holds all of the live tree. That's the saved
+// file's blocks that differ, are above a difference or are missing, and the page of names.
+fn room_to_restore(live: File, saved: File) -> Int {
+  var differing = live.pieces.union(saved.pieces)
+  differing.retain(number => piece_of(live, number) != piece_of(saved, number))
+  if differing.is_empty() and live.size == saved.size { return 0 }
+
+  kept = blocks_of(live).difference(with_indexes(differing, saved.size))
+  blocks_of(saved).difference(kept).size + 1
+}
 
 // Most are near the start of one of a few pieces, so that changes often meet. Those are at the
 // edges of an index's parts, and of every level.
@@ -47,6 +63,10 @@ fn random_step(edit rng: Rng) -> Step {
   }
 }
 
+fn random_history(edit rng: Rng) -> List<Step> {
+  [Step.write("/a", [])] + List.filled_by(60, _ => random_step(edit rng))
+}
+
 // That leaves out the one page of names.
 fn blocks_in_live_file(fs: FileSystem) -> Int {
   fs.used_blocks() - fs.blocks_freed_by_deleting_group(fs.snapshots()) - 1
@@ -56,9 +76,42 @@ test "whatever was done to a file, it has just its written pieces and the indexe
   seed: u32,
 ) {
   var rng = random.new(seed), fs = checked_file_system(1000), model = Model {}
-  for step in [Step.write("/a", [])] + List.filled_by(60, _ => random_step(edit rng)) {
+  for step in random_history(edit rng) {
     expect problem_of(() => apply(edit fs, step)) == problem_of(() => model.apply(step))
     expect blocks_in_live_file(fs) == blocks_of(model.live.file("/a")).size
+  }
+}
+
+fn expect_same_file(view: View, file: File) {
+  expect view.stat("/a") == Item.file(file.size)
+  for number in file.pieces {
+    var buffer = List.filled(4096, u8(0))
+    _ = view.read_at("/a", number * 4096, edit buffer)
+    expect piece_of(file, number) == buffer
+  }
+}
+
+test "a restore gives exactly the snapshot's file, and takes room only for what differs" (
+  seed: u32,
+) {
+  var rng = random.new(seed), fs = checked_file_system(1000), model = Model {}
+  for step in random_history(edit rng) {
+    is_all_held = step is :restore(_, _) and rng.chance(0.5)
+    if is_all_held { fs.take_snapshot("just before") }
+    (used, before) = (fs.used_blocks(), model.live)
+    expect problem_of(() => apply(edit fs, step)) == problem_of(() => model.apply(step))
+    if step is not :restore(_, _) { continue }
+
+    restored = model.live.file("/a")
+    expect_same_file(fs.live(), restored)
+    expect blocks_in_live_file(fs) == blocks_of(restored).size
+
+    (taken, room) = (fs.used_blocks() - used, room_to_restore(before.file("/a"), restored))
+    expect if is_all_held { taken == room } else { taken <= room }
+    if is_all_held {
+      expect_same_file(fs.snapshot("just before"), before.file("/a"))
+      fs.delete_snapshot("just before")
+    }
   }
 }
 
