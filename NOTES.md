@@ -23,11 +23,14 @@
     of them.
 12. Groups, pins and plans need no block, and never look at my files. The work of a price, a group's
     deletion or a plan doesn't grow with the square of the number of snapshots.
-13. After a restore, the live file has exactly the size and the bytes that it has in the snapshot.
+13. After a restore, the live file has exactly the size, the bytes and the gaps that it has in the
+    snapshot.
 14. A restore changes no other file, and no pin.
-15. A restore never takes more blocks than the file has in that snapshot, besides the pages of names
-    that a write would need. Its time and memory don't grow with the size of the file's gaps.
-16. Restoring a file that hasn't been touched since that snapshot does nothing, and needs no block.
+15. A restore takes blocks only for the pieces that differ from the snapshot's, the indexes above
+    those, and the pages of names that a write would need. Its time and memory don't grow with the
+    size of the file's gaps.
+16. Restoring a file that already has the snapshot's size, bytes and gaps does nothing, and needs no
+    block.
 17. A part of a file that's all gap takes no block, whatever was done to the file before. A file has
     just its written pieces and the indexes above them.
 
@@ -56,9 +59,10 @@
   it can, from the newest back. It's refused as `disk_full` if all of them aren't enough.
 - A restore is refused for the first of these: the snapshot is unknown, the path isn't a file there
   (as a read would say), a file can't be at that path now (as a write would say), or there isn't
-  room. The blocks that replacing the live file frees count as room. No file is too large for it.
-- A restore goes by where the live file is stored, and doesn't compare bytes. A file that was moved
-  away and back is untouched. One that was rewritten with the same bytes, or restored, is copied again.
+  room. The blocks that the restore frees count as room. No file is too large for it.
+- A restore compares the pieces at the same offset by what they read as, with zeros past the end of
+  either file. A gap differs from written zeros. If the saved file needs more levels of indexes than
+  the live one has, those take blocks too.
 - A block that no snapshot holds may be rewritten in place. So the first change after a snapshot goes
   to a new block, and later ones reuse that block, even on a full disk.
 - No blocks are kept in reserve. On a full disk, even a removal is refused if a snapshot holds the

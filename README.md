@@ -67,17 +67,19 @@ fn bring_back_essay(edit fs: FileSystem) {
 Any snapshot will do, pinned or not, and a file of any size. Folders aren't restored, and missing
 ones aren't made.
 
-A restore makes a copy, which takes as many blocks as the file has in that snapshot, counting its
-indexes, plus the pages of names that a write would need. That's so even if only one byte has changed.
-Gaps stay gaps, so a 100 MiB image that has 5 blocks takes 5 more, and those pages. If the live file
-hasn't been touched since that snapshot, it does nothing and needs no block.
+A restore takes blocks only for the 4 KiB pieces that differ from the snapshot's, the indexes above
+those, and the pages of names that a write would need. So undoing a one-byte change to a file of
+40 MiB takes 4 blocks or so. Pieces at the same offset are compared by what they read as, whatever
+the two files' sizes. But a gap differs from written zeros, so the file gets exactly the snapshot's
+gaps. If the live file already has the snapshot's size, bytes and gaps, a restore does nothing and
+needs no block. If there's no live file, every piece is copied.
 
 It's refused for the first of these that applies:
 
 1. The snapshot is unknown: `:no_such_snapshot`.
 2. The path isn't a file in the snapshot: what reading it there gives, such as `:not_found`.
 3. A file can't be at that path now: what writing it gives, such as `:is_a_folder`.
-4. There isn't room, counting the blocks that replacing the live file frees: `:disk_full`.
+4. There isn't room, counting the blocks that the restore frees: `:disk_full`.
 
 ## Getting out of a full disk
 
@@ -119,8 +121,9 @@ blocks, and each block has a birth time (storage/). A snapshot is just the root 
 - A plan adds up that price from the oldest snapshot on. Then it goes back, and acts out the
   deletions that it needs on copies of the dead lists, so it never prices a group from scratch.
 - A rollback walks only the fresh part of the live tree, and frees it.
-- A restore copies a file's tree to fresh blocks, and steps over its gaps. It can't share the
-  snapshot's blocks, since the dead lists rely on the live tree never taking back one that it dropped.
+- A restore walks the two trees side by side, and steps over the gaps and the blocks that they share.
+  It copies the pieces that differ. It can't take the snapshot's own blocks for those, since the dead
+  lists rely on the live tree never taking back one that it dropped.
 
 A block always counts as 4 KiB, but takes only the memory that it uses. The versions of a page of
 names or of a large index share the parts that didn't change, so copying one moves about 1 KiB. A
@@ -153,8 +156,9 @@ snapshots sometimes grow.
 With 20,000 snapshots, pricing them all, making a plan and deleting it each take under 10 ms. With
 100,000 they take 15 to 65 ms (test/many_snapshots.stet).
 
-A restore takes about 1 µs for each block that the file has, whatever its gaps. That's 0.2 s for
-1 GiB of data, and 10 µs for a file of 2^62 bytes with data only at its ends (test/large_restore.stet).
+A restore takes about 1 µs for each block that it copies or compares, whatever the file's gaps. That's
+0.2 s for 1 GiB of data, and 10 µs for a file of 2^62 bytes with data only at its ends
+(test/large_restore.stet).
 
 ## What's proved
 

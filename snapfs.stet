@@ -254,7 +254,7 @@ pub fn FileSystem.rename(edit self, old_path: Str, new_path: Str) fails Problem 
 }
 
 // Makes the live file at a path what it is in a snapshot, whether or not there's one there now.
-// That takes as many blocks as the file has in the snapshot, or none if it's untouched since.
+// That takes blocks only for the pieces that differ, and for the indexes and pages above them.
 pub fn FileSystem.restore(edit self, name: Str, path: Str) fails Problem {
   claim if (old @pool).find_snapshot(name) is none { fails :no_such_snapshot }
 
@@ -285,14 +285,12 @@ pub fn FileSystem.restore(edit self, name: Str, path: Str) fails Problem {
   saved = as_file(@snapshot(name).version.value_at(path))
   target = @live_version().target(path) else fail :is_a_folder
   spot = target.spot
-  if spot.value == Value.file(saved) { return }
+  var file = if spot.value is none { File {} } else { as_file(spot.value) }
+  needed = file.blocks_to_restore(@pool, saved)
+  if needed is none and spot.value is not none { return }
+  @check_space(spot.blocks_to_put() + (needed else 0))
 
-  replaced = if spot.value is none { File {} } else { as_file(spot.value) }
-  @check_space(spot.blocks_to_put() + saved.count_blocks(@pool) - replaced.count_fresh(@pool))
-
-  // The snapshot's blocks can't be shared, since the live tree never takes back a dead block.
-  replaced.release(edit @pool)
-  file = saved.duplicate(edit @pool)
+  file.restore(edit @pool, saved)
   @put(target, :file(file))
 }
 

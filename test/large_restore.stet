@@ -21,22 +21,24 @@ fn cpu_time() -> Duration {
   1us * (user + system)
 }
 
-// Restores /a from s over a copy of itself, and returns the best time of a few.
-fn time_restore(edit fs: FileSystem) -> Duration {
+// Restores /a from s where there's no file, and then over that copy, which has every block
+// compared. Returns the best time of a few for each.
+fn time_restore(edit fs: FileSystem) -> (Duration, Duration) {
   used = fs.used_blocks()
-  fs.remove("/a")
-  fs.restore("s", "/a")
-
-  var best = 1h
+  var copying = 1h, comparing = 1h
   for _ in 0..5 {
+    fs.remove("/a")
     start = cpu_time()
     fs.restore("s", "/a")
-    best = min(best, cpu_time() - start)
+    middle = cpu_time()
+    fs.restore("s", "/a")
+    copying = min(copying, middle - start)
+    comparing = min(comparing, cpu_time() - middle)
   }
 
   if fs.used_blocks() != 2 * used { panic("{used} blocks became {fs.used_blocks()}") }
-  Console.print("  {used} blocks took {best}")
-  best
+  Console.print("  {used} blocks took {copying} to copy, and {comparing} to compare")
+  (copying, comparing)
 }
 
 fn the_largest_file() {
@@ -45,11 +47,12 @@ fn the_largest_file() {
   fs.write("/a", "head")
   fs.write_at("/a", (1 << 62) - 4, "tail")
   fs.take_snapshot("s")
-  if time_restore(edit fs) > 100ms { panic("that took too long") }
+  (copying, comparing) = time_restore(edit fs)
+  if copying + comparing > 100ms { panic("that took too long") }
   if peak_memory() > overhead { panic("that took {peak_memory()} bytes") }
 }
 
-fn time_scattered(count: Int, stride: Int) -> Duration {
+fn time_scattered(count: Int, stride: Int) -> (Duration, Duration) {
   var fs = FileSystem.new(100_000)
   fs.write("/a", "")
   for number in 1..=count { fs.write_at("/a", number * stride - 1, "x") }
@@ -63,7 +66,8 @@ fn time_scattered(count: Int, stride: Int) -> Duration {
 fn scattered_blocks() {
   Console.print("Blocks that are side by side, and then 2^48 bytes apart:")
   dense = time_scattered(40_000, block_size)
-  if time_scattered(10_000, 1 << 48) > dense * 7 { panic("the gaps made it slow") }
+  sparse = time_scattered(10_000, 1 << 48)
+  if sparse.0 > dense.0 * 7 or sparse.1 > dense.1 * 7 { panic("the gaps made it slow") }
 }
 
 fn a_file_with_no_gaps() {

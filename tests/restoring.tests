@@ -261,3 +261,36 @@ test "zeros that were written become the snapshot's gap again" {
   fs.delete_group(["s1", "s2"])
   expect fs.used_blocks() == 3
 }
+
+test "a full disk lets a restore use what it frees, wherever in the file that is" {
+  (saved_at, live_at) = each((0, 8192), (8192, 0), (1 << 22, 2 << 22), (0, 1 << 40), (1 << 40, 0))
+  var fs = checked_file_system(12)
+  fs.write("/a", "")
+  fs.write_at("/a", saved_at, "saved")
+  fs.resize("/a", 1 << 41)
+  fs.take_snapshot("s1")
+  fs.resize("/a", 0)
+  fs.write_at("/a", live_at, "live")
+  fs.resize("/a", 1 << 41)
+  for name in ["/b", "/c"] { fs.write(name, "x") }
+  expect fs.free_blocks() == 0
+
+  fs.restore("s1", "/a")
+  expect four_bytes_at(fs.live(), "/a", saved_at) == "save".bytes
+  expect four_bytes_at(fs.live(), "/a", live_at) == [0, 0, 0, 0] and fs.free_blocks() == 0
+}
+
+test "a piece that ends sooner is kept only if the rest of the other is zeros" {
+  (live, blocks) = each(("one\u{0}\u{0}", 1), ("one\u{0}!", 2), ("on", 2))
+  var fs = checked_file_system(100)
+  fs.write("/a", "one")
+  fs.take_snapshot("s1")
+  fs.write("/a", live)
+  fs.take_snapshot("s2")
+
+  fs.restore("s1", "/a")
+  expect text_at(fs.live(), "/a") == "one" and fs.used_blocks() == 4 + blocks
+
+  fs.resize("/a", 6)
+  expect text_at(fs.live(), "/a") == "one\u{0}\u{0}\u{0}"
+}

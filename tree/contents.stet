@@ -2,9 +2,9 @@
 //
 // Level 0 holds the data, and a block at any higher level is an index of 1,024 children. The tree
 // is just tall enough for the file's size. A hole of any size is the zero block. A block of data is
-// stored as far as it has been written, and never past the end of the file. The rest reads as
-// zeros, so a file can grow without clearing anything. Every index has a child, and none past the
-// end.
+// stored as far as it has been written, and has only zeros past the end of the file. The rest reads
+// as zeros, so a file can grow without clearing anything. Every index has a child, and none past
+// the end.
 
 import ../storage/disk { Block, block_size, zero_block }
 import ../storage/pool { Pool }
@@ -211,13 +211,9 @@ fn blocks_to_trim(pool: Pool, block: Block, level: Level, size: Int, kept: Int) 
   decreases level
 
   if block == zero_block or kept == size { return 0 }
+  if is_gap_until(pool, block, level, kept) { return -count_fresh_under(pool, block, level) }
 
   var count = 0
-  if is_gap_until(pool, block, level, kept) {
-    each_fresh_under(pool, block, level, fresh => { count -= fresh.place.blocks() })
-    return count
-  }
-
   if level > 0 {
     for slot in slot_for(kept, level)..slots_for(size, level) {
       (size_here, kept_here) = (size_under(size, level, slot), size_under(kept, level, slot))
@@ -231,7 +227,14 @@ fn blocks_to_trim(pool: Pool, block: Block, level: Level, size: Int, kept: Int) 
 pub fn File.resize(edit self, edit pool: Pool, size: FileSize) {
   if size >= @size { return @grow(edit pool, size) }
 
-  for level in reverse height_for(size) + 1..height_for(@size) + 1 {
+  @lower(edit pool, height_for(size))
+  @root = trim(edit pool, @root, height_for(size), @size, size)
+  @size = size
+}
+
+// Cuts a file to what a tree of this height can hold. It takes no block.
+fn File.lower(edit self, edit pool: Pool, height: Level) {
+  for level in reverse height + 1..height_for(@size) + 1 {
     first = child(pool, @root, 0)
     for slot in 1..slots_for(@size, level) {
       release_under(edit pool, child(pool, @root, slot), level - 1)
@@ -240,9 +243,6 @@ pub fn File.resize(edit self, edit pool: Pool, size: FileSize) {
     index.release(edit pool, replace(edit @root, first))
     @size = size_under(@size, level, 0)
   }
-
-  @root = trim(edit pool, @root, height_for(size), @size, size)
-  @size = size
 }
 
 pub fn File.release(self, edit pool: Pool) { release_under(edit pool, @root, height_for(@size)) }
@@ -294,8 +294,7 @@ fn release_under(edit pool: Pool, block: Block, level: Level) {
   index.release(edit pool, block)
 }
 
-// Returns how many blocks the file has, which is exactly how many a duplicate would use up.
-pub fn File.count_blocks(self, pool: Pool) -> Int { count_under(pool, @root, height_for(@size)) }
+fn File.count_blocks(self, pool: Pool) -> Int { count_under(pool, @root, height_for(@size)) }
 
 fn count_under(pool: Pool, block: Block, level: Level) -> Int {
   decreases level
@@ -308,22 +307,108 @@ fn count_under(pool: Pool, block: Block, level: Level) -> Int {
   count
 }
 
-// Returns a file with the same bytes and the same holes, all in fresh blocks.
-pub fn File.duplicate(self, edit pool: Pool) -> File {
-  File { size: @size, root: duplicate_under(edit pool, @root, height_for(@size)) }
+// Returns exactly how many free blocks a restore would use up, which is negative if it frees some.
+// Returns none if the file already has the saved one's size, bytes and holes.
+pub fn File.blocks_to_restore(self, pool: Pool, saved: File) -> Int? {
+  level = min(height_for(@size), height_for(saved.size))
+  (start, saved_start) = (@block_at(pool, level, 0), saved.block_at(pool, level, 0))
+  count = blocks_to_match(pool, start, saved_start, level)
+  if @size == saved.size { return count }
+
+  // If one tree is taller, the rest of it has nothing to be compared with.
+  added = saved.count_blocks(pool) - count_under(pool, saved_start, level)
+  freed = @count_fresh(pool) - count_fresh_under(pool, start, level)
+  (count else 0) + added - freed
 }
 
-fn duplicate_under(edit pool: Pool, block: Block, level: Level) -> Block {
+// Returns none if they match already.
+fn blocks_to_match(pool: Pool, block: Block, saved: Block, level: Level) -> Int? {
   decreases level
 
-  if block == zero_block { return zero_block }
-  if level == 0 { return pool.duplicate(block) }
+  if block == saved { return none }
+  if block == zero_block { return count_under(pool, saved, level) }
+  if saved == zero_block { return -count_fresh_under(pool, block, level) }
 
-  parent = index.empty_like(edit pool, block)
+  copies = Int(not pool.is_fresh(block))
+  if level == 0 {
+    return if is_same_piece(pool, block, saved) { none } else { copies }
+  }
+
+  var count: Int? = none
+  for (_, below, saved_below) in index.unshared_children(pool, block, saved) {
+    needed = blocks_to_match(pool, below, saved_below, level - 1) else continue
+    count = (count else copies) + needed
+  }
+
+  count
+}
+
+// Says whether two blocks of data read alike. A hole isn't like any.
+fn is_same_piece(pool: Pool, a: Block, b: Block) -> Bool {
+  a != zero_block and b != zero_block and read_alike(pool.bytes(a.place), pool.bytes(b.place))
+}
+
+fn read_alike(a: [u8], b: [u8]) -> Bool {
+  common = min(a.size, b.size)
+  a[..common] == b[..common]
+    and a[common..].all(byte => byte == 0)
+    and b[common..].all(byte => byte == 0)
+}
+
+// Gives the file a saved one's size, bytes and holes, and keeps each block that's already right.
+// The others are copied, since the live tree never takes back a block that it has dropped.
+pub fn File.restore(edit self, edit pool: Pool, saved: File) {
+  // This frees all that it can before it copies anything, which a full disk relies on.
+  level = min(height_for(@size), height_for(saved.size))
+  @lower(edit pool, level)
+  @root = free_in_holes(edit pool, @root, saved.block_at(pool, level, 0), level)
+
+  @grow(edit pool, saved.size)
+  @root = restore_under(edit pool, @root, saved.root, height_for(saved.size))
+}
+
+// Frees the fresh blocks that are where the saved tree has holes, and returns the block to use in
+// this one's place. It may leave an index empty, but only one that restore_under will fill.
+fn free_in_holes(edit pool: Pool, block: Block, saved: Block, level: Level) -> Block {
+  decreases level
+
+  if saved == zero_block {
+    release_under(edit pool, block, level)
+    return zero_block
+  }
+
+  if level == 0 or not pool.is_fresh(block) { return block }
+
   var children = Children(block)
   while children.next(pool) is some((slot, below)) {
-    duplicate = duplicate_under(edit pool, below, level - 1)
-    set_child(edit pool, parent, slot, duplicate)
+    left = free_in_holes(edit pool, below, child(pool, saved, slot), level - 1)
+    if left != below { set_child(edit pool, block, slot, left) }
+  }
+
+  block
+}
+
+// Returns the block that takes this one's place.
+fn restore_under(edit pool: Pool, block: Block, saved: Block, level: Level) -> Block {
+  decreases level
+
+  if saved == zero_block {
+    release_under(edit pool, block, level)
+    return zero_block
+  }
+
+  if level == 0 {
+    if is_same_piece(pool, block, saved) { return block }
+    pool.release(block)
+    return pool.duplicate(saved)
+  }
+
+  var parent = block
+  for (slot, below, saved_below) in index.unshared_children(pool, block, saved) {
+    restored = restore_under(edit pool, below, saved_below, level - 1)
+    if restored == below { continue }
+    parent = index.make_fresh(edit pool, parent, slot)
+    set_child(edit pool, parent, slot, restored)
   }
 
   parent
@@ -331,8 +416,12 @@ fn duplicate_under(edit pool: Pool, block: Block, level: Level) -> Block {
 
 // Returns how many blocks releasing the file would free.
 pub fn File.count_fresh(self, pool: Pool) -> Int {
+  count_fresh_under(pool, @root, height_for(@size))
+}
+
+fn count_fresh_under(pool: Pool, block: Block, level: Level) -> Int {
   var count = 0
-  @each_fresh(pool, fresh => { count += fresh.place.blocks() })
+  each_fresh_under(pool, block, level, fresh => { count += fresh.place.blocks() })
   count
 }
 

@@ -75,9 +75,9 @@ test "a file reads as it was written, and so do its snapshots" (steps: Steps) {
       }
       :restore(pick) => if not kept.is_empty() {
         (saved, saved_model) = kept[Int(pick) % kept.size]
-        file.release(edit pool)
-        expected = pool.used_blocks() + saved.count_blocks(pool)
-        file = saved.duplicate(edit pool)
+        expected = pool.used_blocks() + (file.blocks_to_restore(pool, saved) else 0)
+        file.restore(edit pool, saved)
+        expect file.blocks_to_restore(pool, saved) is none
         expect pool.used_blocks() == expected
 
         model = saved_model
@@ -128,13 +128,14 @@ test "a file with no holes can be cut at any block, in an index's parts too" {
   expect pool.used_blocks() == 0 and is_all_else_free(pool, [])
 }
 
-test "a duplicate has the same bytes in as many blocks, and shares none with the original" {
+test "a file that's restored from nothing has as many blocks as the original, and shares none" {
   var pool = Pool.new(1000, is_checked: true), original = File {}
   bytes = List.filled_by(85 * block_size - 7, at => u8(at % 251))
   original.write(edit pool, 0, bytes)
   expect original.count_blocks(pool) == 86
 
-  duplicate = original.duplicate(edit pool)
+  var duplicate = File {}
+  duplicate.restore(edit pool, original)
   expect pool.used_blocks() == 2 * 86
 
   // This reuses the original's memory.

@@ -67,15 +67,25 @@ pub inline fn Children.next(edit self, pool: Pool) -> (Int, Block)? {
   none
 }
 
+// Returns each slot at which two indexes don't have the same block, and the child of each there.
+pub fn unshared_children(pool: Pool, a: Block, b: Block) -> List<(Int, Block, Block)> {
+  var found = List<(Int, Block, Block)>(), of_a = Children(a), of_b = Children(b)
+  while of_a.next(pool) is some((slot, below)) {
+    other = child(pool, b, slot)
+    if other != below { found.push((slot, below, other)) }
+  }
+
+  while of_b.next(pool) is some((slot, other)) {
+    if child(pool, a, slot) == zero_block { found.push((slot, zero_block, other)) }
+  }
+
+  found
+}
+
 // Returns a fresh index with the same children, and room for those up to a slot.
 pub fn make_fresh(edit pool: Pool, index: Block, last_slot: Int) -> Block {
   size = max(index.place.size(), (position_of(last_slot) + 1) * reference_size)
   pool.make_fresh(index, :block, size)
-}
-
-// Returns a fresh index with no children, and room for all of another's.
-pub fn empty_like(edit pool: Pool, index: Block) -> Block {
-  pool.make_fresh(zero_block, :block, index.place.size())
 }
 
 // The index has to be fresh, and have room for the slot.

@@ -250,44 +250,83 @@ fn release_under(edit pool: Pool, block: Block, level: Level, size: Int) {
   pool.release(block)
 }
 
-pub fn File.count_blocks(self, pool: Pool) -> Int { count_under(pool, @root, height_for(@size)) }
+// A block's level, and the offset at which it starts.
+type Position = (Level, Int)
 
-fn count_under(pool: Pool, block: Block, level: Level) -> Int {
+fn File.blocks(self, pool: Pool) -> Map<Position, Block> {
+  var blocks = Map<Position, Block>()
+  add_blocks(edit blocks, pool, @root, height_for(@size), 0)
+  blocks
+}
+
+fn add_blocks(edit blocks: Map<Position, Block>, pool: Pool, block: Block, level: Level, at: Int) {
   decreases level
 
-  if block == zero_block { return 0 }
+  if block == zero_block { return }
 
-  var count = 1
-  if level > 0 {
-    for slot in 0..1024 {
-      count += count_under(pool, child(pool, block, slot), level - 1)
+  blocks[(level, at)] = block
+  if level == 0 { return }
+  for slot in 0..1024 {
+    add_blocks(edit blocks, pool, child(pool, block, slot), level - 1, at + slot * span(level - 1))
+  }
+}
+
+// Says whether two blocks at a level have the same bytes and the same holes under them.
+fn is_alike(pool: Pool, a: Block, b: Block, level: Level) -> Bool {
+  decreases level
+
+  if a == zero_block or b == zero_block { return a == b }
+  if level == 0 { return pool.bytes(a) == pool.bytes(b) }
+  for slot in 0..1024 {
+    if not is_alike(pool, child(pool, a, slot), child(pool, b, slot), level - 1) { return false }
+  }
+
+  true
+}
+
+pub fn File.is_same_as(self, pool: Pool, other: File) -> Bool {
+  @size == other.size and is_alike(pool, @root, other.root, height_for(@size))
+}
+
+// Returns the blocks that are like the saved file's in the same position.
+fn File.kept_by_restoring(self, pool: Pool, saved: File) -> Map<Position, Block> {
+  var kept = @blocks(pool)
+  kept.retain(((level, at), block) => is_alike(pool, block, saved.block_at(pool, level, at), level))
+  kept
+}
+
+// Returns exactly how many free blocks a restore would use up, which is negative if it frees some.
+pub fn File.blocks_to_restore(self, pool: Pool, saved: File) -> Int {
+  kept = @kept_by_restoring(pool, saved)
+  freed = @blocks(pool).count((position, block) => pool.is_fresh(block) and not kept.has(position))
+  saved.blocks(pool).size - kept.size - freed
+}
+
+pub fn File.restore(edit self, edit pool: Pool, saved: File) {
+  var blocks = @kept_by_restoring(pool, saved)
+  for position, block in @blocks(pool) {
+    if not blocks.has(position) { pool.release(block) }
+  }
+
+  // A parent is listed before its children.
+  height = height_for(saved.size)
+  for (level, at), original in saved.blocks(pool) {
+    if not blocks.has((level, at)) {
+      bytes = copy pool.bytes(if level == 0 { original } else { zero_block })
+      fresh = pool.allocate()
+      pool.edit_bytes(fresh)[..].copy_from(bytes)
+      blocks[(level, at)] = fresh
+    }
+
+    if level == height { continue }
+    (parent, slot) = (blocks[(level + 1, at - at % span(level + 1))], slot_for(at, level + 1))
+    if child(pool, parent, slot) == zero_block {
+      set_child(edit pool, parent, slot, blocks[(level, at)])
     }
   }
 
-  count
-}
-
-// Returns the same file in fresh blocks.
-pub fn File.duplicate(self, edit pool: Pool) -> File {
-  File { size: @size, root: duplicate_under(edit pool, @root, height_for(@size)) }
-}
-
-fn duplicate_under(edit pool: Pool, block: Block, level: Level) -> Block {
-  decreases level
-
-  if block == zero_block { return zero_block }
-
-  fresh = pool.allocate()
-  bytes = copy pool.bytes(block)
-  pool.edit_bytes(fresh)[..].copy_from(bytes)
-  if level > 0 {
-    for slot in 0..1024 {
-      duplicate = duplicate_under(edit pool, child(pool, block, slot), level - 1)
-      set_child(edit pool, fresh, slot, duplicate)
-    }
-  }
-
-  fresh
+  @size = saved.size
+  @root = if saved.root == zero_block { zero_block } else { blocks[(height, 0)] }
 }
 
 // Returns how many blocks releasing the file would free.

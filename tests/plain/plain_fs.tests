@@ -187,12 +187,11 @@ pub fn FileSystem.restore(edit self, name: Str, path: Str) fails Problem {
   saved = as_file(paths.value_at(@pool, Names { root: @pool.root_of(@time_of(name)) }, path))
   key = paths.key_for(@pool, @names, path) else fail :is_a_folder
   spot = @names.locate(@pool, key)
-  replaced = if spot.value is none { File {} } else { as_file(spot.value) }
-  if spot.value is not none and replaced == saved { return }
-  @check_space(spot.blocks_to_put() + saved.count_blocks(@pool) - replaced.count_fresh(@pool))
+  var file = if spot.value is none { File {} } else { as_file(spot.value) }
+  if spot.value is not none and file.is_same_as(@pool, saved) { return }
+  @check_space(spot.blocks_to_put() + file.blocks_to_restore(@pool, saved))
 
-  replaced.release(edit @pool)
-  file = saved.duplicate(edit @pool)
+  file.restore(edit @pool, saved)
   @names.put(edit @pool, spot, key, :file(file))
 }
 
