@@ -136,6 +136,7 @@ pub fn as_file(value: Value?) -> File fails Problem {
 // Says whether a path is the same as another, or leads through it.
 pub fn is_within(path: Str, outer: Str) -> Bool {
   claim never panics
+  claim never allocates  // A path can be as deep as the disk has folders.
 
   names_of(path).starts_with(names_of(outer))
 }

@@ -1,0 +1,99 @@
+// Fills a disk with chains of folders, uses them in many ways, and checks how much memory the using
+// added. Its arguments are the disk's capacity, and how deep each chain is. A process has only one
+// peak, so test/folder_memory.sh runs it once for each shape.
+
+import snapfs { FileSystem, block_size }
+import unix
+
+// This many folders are moved together from one chain to the next.
+const crowd = 2000
+
+fn peak_memory() -> Int {
+  :ok(_, _, peak) = Process.resource_usage() else panic("the system reports a process's memory")
+  peak
+}
+
+// Makes /top/0/a/a…, /top/1/a/a… and so on, and returns how many. It builds each from the bottom
+// up, so that no path through it has been used yet.
+fn fill(edit fs: FileSystem, depth: Int) -> Int {
+  for path in ["/top", "/crowd"] { fs.make_folder(path) }
+  for number in 0..crowd { fs.make_folder("/crowd/{number}") }
+
+  var count = 0
+  while fs.free_blocks() > 40 + depth / 70 {
+    fs.make_folder("/chain")
+    for _ in 1..depth {
+      fs.make_folder("/above")
+      fs.rename("/chain", "/above/a")
+      fs.rename("/above", "/chain")
+    }
+
+    fs.rename("/chain", "/top/{count}")
+    count += 1
+  }
+
+  count
+}
+
+fn use_folder(edit fs: FileSystem, path: Str) {
+  fs.write("{path}/f", "")
+  fs.remove("{path}/f")
+}
+
+// Each round's paths are longer, so they can't just reuse the memory of those before.
+fn use_with_longer_paths(edit fs: FileSystem, count: Int, below: Str) {
+  for size in [1, 30, 100, 200, 400, 600, 800, 1000] {
+    top = "n".repeat(size)
+    fs.rename("/top", top)
+    for number in 0..count { use_folder(edit fs, "{top}/{number}{below}") }
+    fs.rename(top, "/top")
+  }
+}
+
+fn use_with_other_spellings(edit fs: FileSystem, count: Int, below: Str) {
+  for slashes in [1, 900, 2] {
+    top = "top{"/".repeat(slashes)}"
+    for number in 0..count { use_folder(edit fs, "{top}{number}{below}") }
+  }
+}
+
+fn move_the_deepest(edit fs: FileSystem, count: Int, below: Str) {
+  for number in 0..count {
+    path = "/top/{number}{below}"
+    fs.rename(path, "{path}-moved")
+    fs.rename("{path}-moved", path)
+  }
+}
+
+// Few folders are in use at once, but each of many has had all of those in it.
+fn move_the_crowd(edit fs: FileSystem, count: Int) {
+  var home = "/crowd"
+  for chain in 0..min(count, 300) {
+    for number in 0..crowd {
+      fs.rename("{home}/{number}", "/top/{chain}/{number}")
+      use_folder(edit fs, "/top/{chain}/{number}")
+    }
+
+    home = "/top/{chain}"
+  }
+}
+
+fn main() {
+  [capacity, depth] = Env.args().filter_map(arg => arg.to_int()) else panic("it takes two numbers")
+  var fs = FileSystem.new(capacity)
+  fs.take_snapshot("empty")
+  count = fill(edit fs, depth)
+  if count == 0 { panic("no chain fits") }
+  below = "/a".repeat(depth - 1)
+
+  before = peak_memory()
+  move_the_crowd(edit fs, count)
+  move_the_deepest(edit fs, count, below)
+  use_with_longer_paths(edit fs, count, below)
+  use_with_other_spellings(edit fs, count, below)
+  fs.roll_back("empty")
+
+  (added, allowed) = (peak_memory() - before, capacity * block_size + (4 << 20))
+  Console.print("{count} chains of {depth} added {added >> 10} KiB, of {allowed >> 10} allowed")
+  if added > allowed { panic("using the folders took too much memory") }
+}
