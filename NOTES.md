@@ -33,6 +33,8 @@
     block.
 17. A part of a file that's all gap takes no block, whatever was done to the file before. A file has
     just its written pieces and the indexes above them.
+18. Using my folders, however many, deep or long-named, never adds more than the disk's size plus
+    4 MiB to the memory that the stored names and bytes take. No call is refused for this.
 
 ## Other rules
 - A path always starts from the root folder, with or without a leading `/`. Repeated and trailing
@@ -43,9 +45,7 @@
   falls in and the indexes above that, if a snapshot holds them and they still lead to data.
 - The limit on a whole read goes only by the file's size in the version that's being read, whether
   that's live or a snapshot. It doesn't matter how large or full the disk is.
-- Space is counted in whole blocks, whatever memory they take. That's often less than 4 KiB, but a
-  page of short names takes more, so the capacity isn't a limit on memory. Memory that's freed is
-  used again, but only goes back to the system when the file system is dropped.
+- Space is counted in whole blocks, whatever memory they take.
 - A snapshot's name can be any text, and can be used again once that snapshot is deleted.
 - A rollback past newer snapshots is refused as `newer_snapshots`, unless it's told to delete them.
   Then it's refused as `snapshot_pinned` if any of those is pinned. I can roll back to a pinned

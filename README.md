@@ -106,6 +106,26 @@ If all the unpinned snapshots aren't enough, the plan fails with `:disk_full`. A
 some. If it's the live files that take the space, remove one and plan again. Where even that removal
 is refused, first delete the snapshots that hold its page of names, though their price may be 0.
 
+## How much memory to allow
+
+A disk takes memory only as it fills. For a full one, allow about **4 times its size plus 4 MiB**,
+which is 160 MiB for 10,000 blocks:
+
+| What takes it | Times the disk's size |
+|-|-|
+| The stored names and bytes, if they're mostly files' bytes | About 1, or less if the files are small |
+| The same, if they're mostly short names of folders or empty files | About 2, and at most about 3 |
+| Using folders, however many, deep or long-named | At most 1 more, plus 4 MiB |
+
+That doesn't count these:
+
+- Snapshots take no blocks, so the capacity doesn't limit them. Each takes about 300 bytes and its
+  name, and 16 bytes for each block or name that it holds and the next version doesn't.
+- What a call returns is yours. A whole read counts the file's gaps, and a listing has every name.
+- A rollback needs about 30 bytes for each block or name that it discards.
+- Freed memory is used again, but only goes back to the system when the file system is dropped. Some
+  may be in scraps that are too small for a larger block.
+
 ## How it works
 
 Names are in one B+ tree, and each file's bytes are in a radix tree (tree/). Both are stored in
@@ -128,6 +148,8 @@ blocks, and each block has a birth time (storage/). A snapshot is just the root 
 A block always counts as 4 KiB, but takes only the memory that it uses. The versions of a page of
 names or of a large index share the parts that didn't change, so copying one moves about 1 KiB. A
 change also remembers which folder its path led to, which saves later calls a search for each name.
+That cache has a budget, and starts again from nothing when it's full. It has room for about 1,500
+folders, and 1.5 more for each block of the disk, or half as many if their paths are 500 bytes long.
 
 ## Speed
 
@@ -152,6 +174,9 @@ the plain version, by up to twice: the first change in a new or moved folder, cr
 all start alike, using a tiny disk, and deleting from among thousands of snapshots. Taking a snapshot
 takes under 0.5 µs, on average over a million. That's an average because the tables that list the
 snapshots sometimes grow.
+
+If more folders are in use at once than the cache has room for, calls in them take 2 to 8 times as
+long. Most of those folders would have to hold no data, or the disk would fill first.
 
 With 20,000 snapshots, pricing them all, making a plan and deleting it each take under 10 ms. With
 100,000 they take 15 to 65 ms (test/many_snapshots.stet).

@@ -244,6 +244,7 @@ test "a rename can't lose a folder" {
   var fs = sample()
   fs.make_folder("/docs/inner")
   expect fs.rename("/docs", each("/docs/x", "docs//inner/x")) fails :into_itself
+  expect fs.rename("docs//inner/", "//docs/inner//x/") fails :into_itself
   expect fs.rename(each("/todo", "/docs/inner"), "/docs") fails :already_exists
   expect fs.rename("/docs", "/todo") fails :already_exists
   expect fs.rename("/", "/x") fails :is_root
@@ -381,5 +382,12 @@ test "after every step, the free blocks and the predictions match a walk of ever
 }
 
 test "however folders are moved, a path leads where it should in every version" (seed: u32) {
-  shuffle_folders(seed, fs => audit_cache(fs.pool, fs.names.root, fs.cache))
+  var fs = checked_file_system(1000)
+  shuffle_folders(seed, edit fs, now => audit_cache(now.pool, now.names.root, now.cache))
+}
+
+test "a folder cache that keeps running out of memory changes no answer" (seed: u32) {
+  var fs = checked_file_system(1000)
+  fs.cache = FolderCache.new(3000)
+  shuffle_folders(seed, edit fs, now => audit_cache(now.pool, now.names.root, now.cache))
 }

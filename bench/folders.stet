@@ -50,6 +50,23 @@ fn use_with_longer_paths(edit fs: FileSystem, count: Int, below: Str) {
   }
 }
 
+// Each round uses a batch of folders by paths of one length, and then moves most of them. The rest
+// are scattered through the memory that the round took, so it's hard to reuse for longer paths.
+fn use_and_keep_a_few(edit fs: FileSystem, count: Int) {
+  var end = 0
+  for size in [20, 60, 150, 400, 1000] {
+    first = end
+    end = min(count, first + (fs.used_blocks() + 1024) * 600 / (800 + 2 * size))
+    top = "top{"/".repeat(size)}"
+    for number in first..end { use_folder(edit fs, "{top}{number}") }
+    for number in first..end {
+      if number % 4 == 0 { continue }
+      fs.rename("/top/{number}", "/top/moved")
+      fs.rename("/top/moved", "/top/{number}")
+    }
+  }
+}
+
 fn use_with_other_spellings(edit fs: FileSystem, count: Int, below: Str) {
   for slashes in [1, 900, 2] {
     top = "top{"/".repeat(slashes)}"
@@ -87,6 +104,7 @@ fn main() {
   below = "/a".repeat(depth - 1)
 
   before = peak_memory()
+  use_and_keep_a_few(edit fs, count)
   move_the_crowd(edit fs, count)
   move_the_deepest(edit fs, count, below)
   use_with_longer_paths(edit fs, count, below)

@@ -85,7 +85,7 @@ pub fn audit(pool: Pool, live_root: Block) {
 pub fn audit_cache(pool: Pool, live_root: Block, cache: FolderCache) {
   ids = pool.snapshot_names().filter_map(name => pool.find_snapshot(name))
   versions = ids.map(id => (pool.root_of(id), pool.time_of(id))) + [(live_root, pool.timeline.now)]
-  empty = FolderCache.new()
+  empty = FolderCache.new(0)
   for (path, folder, since) in all_remembered(cache) {
     for (root, time) in versions {
       version = Version { pool, cache: empty, names: Names { root }, time }

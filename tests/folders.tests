@@ -2,7 +2,7 @@
 // keeps coming back for another one.
 
 import random { Rng }
-import snapfs { FileSystem, Item, View, checked_file_system }
+import snapfs { FileSystem, Item, View }
 import ./histories { apply, problem_of }
 import ./model { Model, Step, Tree }
 
@@ -42,8 +42,8 @@ fn expect_same_at(view: View, tree: Tree, path: Str) {
   }
 }
 
-pub fn shuffle_folders(seed: u32, inspect: fn(FileSystem)) {
-  var rng = random.new(seed), fs = checked_file_system(1000), model = Model {}, seen = Set<Text>()
+pub fn shuffle_folders(seed: u32, edit fs: FileSystem, inspect: fn(FileSystem)) {
+  var rng = random.new(seed), model = Model {}, seen = Set<Text>()
   for number in 1..=120 {
     step = random_step(edit rng, model.live, number)
     expect problem_of(() => apply(edit fs, step)) == problem_of(() => model.apply(step))

@@ -2,7 +2,8 @@
 // name. A path has been right ever since the youngest record on it was born, so it also answers for
 // the snapshots since then.
 //
-// Whoever moves or drops a folder's record has to call forget.
+// Whoever moves or drops a folder's record has to call forget. The cache also has a budget of
+// memory, and starts again from nothing when a new path might not fit.
 
 import ../storage/disk { Time }
 import ./record { FolderId, root_folder }
@@ -14,6 +15,10 @@ const window = 16
 // A chain of very deep folders would take memory by the square of its length.
 pub const longest_path = 1024
 
+// Returns about the most bytes that this much takes, as measured with the allocator's waste and the
+// tables that were outgrown. A folder has a link, a set of children and three slots.
+fn cost_of(folders: Size, path_bytes: Int) -> Int { 800 * folders + 2 * path_bytes }
+
 // A slot is free if it has the root folder, which is never stored.
 pub type Slot {
   hash: u64 = 0,
@@ -23,9 +28,24 @@ pub type Slot {
 }
 
 // There's one for each folder on a path that was remembered.
-type Link { parent: FolderId, children: Set<FolderId> = Set(), hash: u64 = 0 }
+type Link {
+  parent: FolderId,
+  children: Set<FolderId> = Set(),
+  most_children: Size = 0,  // How many the set has had since it was last shrunk.
+  hash: u64 = 0,
+}
 
-type Table { slots: List<Slot> = [] }
+// The budget only counts the children that are left, so the set mustn't keep room for many more.
+fn Link.remove_child(edit self, child: FolderId) {
+  @most_children = max(@most_children, @children.size)
+  @children.swap_remove(child)
+  if @most_children > 2 * @children.size + 4 {
+    @children.shrink_to_fit()
+    @most_children = @children.size
+  }
+}
+
+type Table { slots: List<Slot> = [], path_bytes: Int = 0 }
   claim @slots.is_empty() or @slots.size >= window
   // A folder has at most one slot, which is where clear will look for it.
   claim every at, slot in @slots {
@@ -41,7 +61,7 @@ spec fn is_in_window(at: Int, hash: u64, size: Size) -> Bool {
   size >= window and 0 <= at - home_of(hash, size) < window
 }
 
-pub type FolderCache { table: Table = Table {}, links: Map<FolderId, Link> = Map() }
+pub type FolderCache { budget: Size, table: Table = Table {}, links: Map<FolderId, Link> = Map() }
   // Every slot can be reached by links from each folder on its path.
   claim are_linked(@table.slots, @links)
   claim every folder, _ in @links { is_attached(folder, @links) }
@@ -65,7 +85,8 @@ pub spec fn FolderCache.has_forgotten(self, folder: FolderId) -> Bool {
       and every other, link in @links { other != folder and link.parent != folder })
 }
 
-pub fn FolderCache.new() -> FolderCache { FolderCache {} }
+// The budget is in bytes.
+pub fn FolderCache.new(budget: Size) -> FolderCache { FolderCache { budget } }
 
 fn fold(a: u64, b: u64) -> u64 { (a *% b) ^ a.mul_high(b) }
 
@@ -121,6 +142,10 @@ pub fn FolderCache.remember(edit self, path: [u8], folders: [FolderId], since: T
       or (slot.path == path and slot.folder == folders.last() and slot.since == since)
   }
 
+  needed = cost_of(folders.size, path.size)
+  if needed > @budget { return }
+  if cost_of(@links.size, @table.path_bytes) + needed > @budget { self = FolderCache.new(@budget) }
+
   var parent = root_folder
   for done, folder in folders {
     invariant are_linked(@table.slots, @links)
@@ -151,6 +176,7 @@ fn Table.resize(edit self, size: Size) {
   claim every slot in @slots { slot == Slot {} or (old @slots).has(slot) }
 
   moving = replace(edit @slots, List.filled(size, Slot {}))
+  @path_bytes = 0
   for done, moved in take moving {
     invariant every slot in @slots { slot == Slot {} or (old @slots)[..done].has(slot) }
 
@@ -167,14 +193,20 @@ fn Table.store(edit self, take added: Slot) {
   proved require added.folder == root_folder or every slot in @slots { slot.folder != added.folder }
   claim every slot in @slots { slot == added or (old @slots).has(slot) }
 
-  if @slot_with(root_folder, added.hash) is some(free) { @slots[free] = added }
+  if @slot_with(root_folder, added.hash) is some(free) {
+    @path_bytes += added.path.size - @slots[free].path.size
+    @slots[free] = added
+  }
 }
 
 fn Table.clear(edit self, folder: FolderId, hash: u64) {
   claim every slot in @slots { slot == Slot {} or (old @slots).has(slot) }
   claim folder == root_folder or every slot in @slots { slot.folder != folder or slot.hash != hash }
 
-  if @slot_with(folder, hash) is some(index) { @slots[index] = Slot {} }
+  if @slot_with(folder, hash) is some(index) {
+    @path_bytes -= @slots[index].path.size
+    @slots[index] = Slot {}
+  }
 }
 
 // Forgets every path that leads to a folder or through it.
@@ -188,7 +220,7 @@ pub fn FolderCache.forget(edit self, folder: FolderId) {
   }
 
   parent = @links.get(folder)?.parent else return
-  if parent != root_folder { @links[parent].children.swap_remove(folder) }
+  if parent != root_folder { @links[parent].remove_child(folder) }
 
   var pending: List<FolderId> = [folder]
   while pending.pop() is some(next) {

@@ -1,10 +1,12 @@
+const plenty = 1 << 20
+
 fn FolderCache.find(self, path: [u8], time: Time) -> FolderId? {
   slot = try @guess(path, time)
   if slot.has_path(path) { slot.folder } else { none }
 }
 
 test "a path only answers for the time since it became right" {
-  var cache = FolderCache.new()
+  var cache = FolderCache.new(plenty)
   expect cache.find("a/b", 9) is none
 
   cache.remember("a/b", [1, 2], 5)
@@ -13,7 +15,7 @@ test "a path only answers for the time since it became right" {
 }
 
 test "forgetting a folder forgets all that's under it, and nothing else" {
-  var cache = FolderCache.new()
+  var cache = FolderCache.new(plenty)
   for number in 0..200 {
     cache.remember(
       "top/{number % 2}/{number}",
@@ -34,7 +36,7 @@ test "forgetting a folder forgets all that's under it, and nothing else" {
 }
 
 test "no spelling outlives its folder" {
-  var cache = FolderCache.new()
+  var cache = FolderCache.new(plenty)
   cache.remember("a/b", [1, 2], 1)
   cache.remember("a//b", [1, 2], 1)
   expect cache.find("a//b", 1) == 2
@@ -47,9 +49,28 @@ test "paths whose hashes collide are never mistaken for each other" {
   // A first word that cancels the hash's constant hides the word after it.
   start = u64(0xa076_1d64_78bd_642f).le_bytes()
   paths = List.filled_by(2 * window, number => concat([start, number.zero_pad(8)]))
-  var cache = FolderCache.new()
+  var cache = FolderCache.new(plenty)
   for number, path in paths { cache.remember(path, [FolderId(1 + number)], 1) }
   for number, path in paths {
     expect cache.find(path, 1) == (if number == 0 { some(FolderId(1)) } else { none })
   }
+}
+
+test "a full cache starts again, and knows the newest path" {
+  var cache = FolderCache.new(10_000)
+  for number in 1..=100 {
+    cache.remember("{number}", [FolderId(number)], 1)
+    expect cache.find("{number}", 1) == FolderId(number) and cache.links.size <= 12
+  }
+}
+
+test "folders that come and go never push out one that stays" {
+  var cache = FolderCache.new(10_000)
+  cache.remember("kept", [1], 1)
+  for number in 2..1000 {
+    for path in ["kept/new", "kept//new"] { cache.remember(path, [1, FolderId(number)], 1) }
+    cache.forget(FolderId(number))
+  }
+
+  expect cache.find("kept", 1) == 1
 }

@@ -138,7 +138,14 @@ pub fn is_within(path: Str, outer: Str) -> Bool {
   claim never panics
   claim never allocates  // A path can be as deep as the disk has folders.
 
-  names_of(path).starts_with(names_of(outer))
-}
+  var rest = path
+  for name in outer.split('/') {
+    if name.is_empty() { continue }
 
-fn names_of(path: Str) -> List<Str> { path.split('/').filter(name => not name.is_empty()) }
+    (first, after) = rest.trim_chars("/").cut('/')
+    if first != name { return false }
+    rest = after else ""
+  }
+
+  true
+}
