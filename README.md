@@ -234,10 +234,15 @@ Rollbacks and restores:
 - A restore is refused only for the four reasons under "Bringing back one file", in that order, and
   never as `:too_large`. Following the paths and counting the room are only tested.
 - A restore succeeds and changes nothing if the live file still has the size and the root block that
-  it has in the snapshot.
+  it has in the snapshot. That it also does so for any other file with the same size, bytes and gaps
+  is only tested.
 
 Inside the package:
 
+- The step that compares two pieces for a restore calls them alike exactly when their bytes are equal,
+  with zeros after the shorter one. Choosing the pieces to compare is only tested.
+- The folder cache's estimate of its memory, from its number of folders and the bytes of its paths,
+  is never over a third of what using folders may add. Its real memory is only measured.
 - The point that's worked out for splitting a page of names leaves at least two rows in each half,
   and no more than fit. That the tree stays short as a result is only tested.
 - When `remove` or `rename` drops a folder's name, the folder cache forgets that folder and those
@@ -285,7 +290,12 @@ snapshot's time is proved to be right, but the birth time comes from the tree's 
   Random histories are compared with a model that keeps whole copies, on roomy disks and full ones.
 - A restored file has the snapshot's size and bytes, and no other file changes. That's compared with
   the model after each restore. The blocks that it takes are compared with the plain version, and
-  test/large_restore.stet checks its time and memory, with huge gaps and with none.
+  with a count of the model's pieces that differ (tests/room.tests). test/large_restore.stet checks
+  its time and memory, with huge gaps and with none.
+- A file has just its written pieces and the indexes above them, whatever was done to it, and a write
+  into it, a cut or a restore is refused only if what it leaves doesn't fit (tests/room.tests).
+- Using folders adds no more memory than the disk's size plus 4 MiB. test/folder_memory.sh and
+  test/many_folders.stet measure the peak, with folders that are many, deep and long-named.
 - `snapshots()` lists every snapshot, from oldest to newest. That's compared with the model too.
 - In a name tree that has only grown, every page that came from a split has two rows or more, so
   the tree has fewer pages than names.

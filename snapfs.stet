@@ -34,6 +34,7 @@ pub data Entry { name: Text, item: Item }
 
 // It's unique so that a whole disk is never copied by accident.
 pub unique type FileSystem { pool: Pool, names: Names, cache: FolderCache, last_folder: FolderId }
+  claim every pub method { @cache.budget == old @cache.budget }
   claim every pub method {
     if fails { identical(self, old self) }
   }
@@ -59,6 +60,7 @@ pub type View { version: Version }
 // Makes an empty file system with room for this many blocks. It takes memory only as it fills.
 pub fn FileSystem.new(capacity: Capacity) -> FileSystem {
   claim not result.pool.is_misused() and not result.pool.is_checked()
+  claim result.cache.budget <= (capacity * 4096 + (4 << 20)) / 3
 
   FileSystem {
     pool: Pool.new(capacity),
@@ -296,6 +298,7 @@ pub fn FileSystem.restore(edit self, name: Str, path: Str) fails Problem {
 
   file.restore(edit @pool, saved)
   @put(target, :file(file))
+  proof pool.history_keeps_snapshots(old @pool, @pool)
 }
 
 // A folder can't lose its name while the cache still knows a path through it.

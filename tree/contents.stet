@@ -310,6 +310,8 @@ fn count_under(pool: Pool, block: Block, level: Level) -> Int {
 // Returns exactly how many free blocks a restore would use up, which is negative if it frees some.
 // Returns none if the file already has the saved one's size, bytes and holes.
 pub fn File.blocks_to_restore(self, pool: Pool, saved: File) -> Int? {
+  claim if self == saved { result is none }
+
   level = min(height_for(@size), height_for(saved.size))
   (start, saved_start) = (@block_at(pool, level, 0), saved.block_at(pool, level, 0))
   count = blocks_to_match(pool, start, saved_start, level)
@@ -324,6 +326,7 @@ pub fn File.blocks_to_restore(self, pool: Pool, saved: File) -> Int? {
 // Returns none if they match already.
 fn blocks_to_match(pool: Pool, block: Block, saved: Block, level: Level) -> Int? {
   decreases level
+  claim if block == saved { result is none }
 
   if block == saved { return none }
   if block == zero_block { return count_under(pool, saved, level) }
@@ -349,6 +352,8 @@ fn is_same_piece(pool: Pool, a: Block, b: Block) -> Bool {
 }
 
 fn read_alike(a: [u8], b: [u8]) -> Bool {
+  claim result == every at in 0..max(a.size, b.size) { (a.get(at) else 0) == (b.get(at) else 0) }
+
   common = min(a.size, b.size)
   a[..common] == b[..common]
     and a[common..].all(byte => byte == 0)
@@ -358,6 +363,8 @@ fn read_alike(a: [u8], b: [u8]) -> Bool {
 // Gives the file a saved one's size, bytes and holes, and keeps each block that's already right.
 // The others are copied, since the live tree never takes back a block that it has dropped.
 pub fn File.restore(edit self, edit pool: Pool, saved: File) {
+  claim @size == saved.size
+
   // This frees all that it can before it copies anything, which a full disk relies on.
   level = min(height_for(@size), height_for(saved.size))
   @lower(edit pool, level)

@@ -46,6 +46,7 @@ fn Link.remove_child(edit self, child: FolderId) {
 }
 
 type Table { slots: List<Slot> = [], path_bytes: Int = 0 }
+  claim @path_bytes == @slots.sum(slot => slot.path.size)
   claim @slots.is_empty() or @slots.size >= window
   // A folder has at most one slot, which is where clear will look for it.
   claim every at, slot in @slots {
@@ -61,7 +62,13 @@ spec fn is_in_window(at: Int, hash: u64, size: Size) -> Bool {
   size >= window and 0 <= at - home_of(hash, size) < window
 }
 
-pub type FolderCache { budget: Size, table: Table = Table {}, links: Map<FolderId, Link> = Map() }
+pub type FolderCache {
+  pub readonly budget: Size,
+  table: Table = Table {},
+  links: Map<FolderId, Link> = Map(),
+}
+  claim cost_of(@links.size, @table.path_bytes) <= @budget
+  claim every method { @budget == old @budget }
   // Every slot can be reached by links from each folder on its path.
   claim are_linked(@table.slots, @links)
   claim every folder, _ in @links { is_attached(folder, @links) }
@@ -148,6 +155,7 @@ pub fn FolderCache.remember(edit self, path: [u8], folders: [FolderId], since: T
 
   var parent = root_folder
   for done, folder in folders {
+    invariant cost_of(@links.size, @table.path_bytes) + needed - cost_of(done, 0) <= @budget
     invariant are_linked(@table.slots, @links)
     invariant every known, _ in @links { is_attached(known, @links) }
     invariant if done == 0 {
@@ -173,12 +181,14 @@ pub fn FolderCache.remember(edit self, path: [u8], folders: [FolderId], since: T
 
 fn Table.resize(edit self, size: Size) {
   proved require size >= window
+  claim @path_bytes <= old @path_bytes
   claim every slot in @slots { slot == Slot {} or (old @slots).has(slot) }
 
   moving = replace(edit @slots, List.filled(size, Slot {}))
   @path_bytes = 0
   for done, moved in take moving {
     invariant every slot in @slots { slot == Slot {} or (old @slots)[..done].has(slot) }
+    invariant @path_bytes <= (old @slots)[..done].sum(slot => slot.path.size)
 
     if moved.folder != root_folder { @store(moved) }
   }
@@ -192,6 +202,7 @@ fn Table.slot_with(self, folder: FolderId, hash: u64) -> Int? {
 fn Table.store(edit self, take added: Slot) {
   proved require added.folder == root_folder or every slot in @slots { slot.folder != added.folder }
   claim every slot in @slots { slot == added or (old @slots).has(slot) }
+  claim @path_bytes <= old @path_bytes + added.path.size
 
   if @slot_with(root_folder, added.hash) is some(free) {
     @path_bytes += added.path.size - @slots[free].path.size
@@ -202,6 +213,7 @@ fn Table.store(edit self, take added: Slot) {
 fn Table.clear(edit self, folder: FolderId, hash: u64) {
   claim every slot in @slots { slot == Slot {} or (old @slots).has(slot) }
   claim folder == root_folder or every slot in @slots { slot.folder != folder or slot.hash != hash }
+  claim @path_bytes <= old @path_bytes
 
   if @slot_with(folder, hash) is some(index) {
     @path_bytes -= @slots[index].path.size

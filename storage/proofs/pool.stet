@@ -53,3 +53,15 @@ proof fn unshared_blocks_are_its_own(pool: Pool, id: SnapshotId) {
       == (pool.is_last_to_hold(id, block) and not pool.holds(previous, block))
   }
 }
+
+// Says that each snapshot has the same blocks, and the same record of what their bytes were.
+pub spec fn Pool.has_same_history(self, before: Pool) -> Bool {
+  identical(@timeline, before.timeline)
+    and identical(@ledger.held, before.ledger.held)
+    and identical(@images, before.images)
+}
+
+pub proof fn history_keeps_snapshots(before: Pool, after: Pool) {
+  require after.has_same_history(before)
+  claim every id: SnapshotId { after.keeps_snapshot(before, id) }
+}
