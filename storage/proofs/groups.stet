@@ -79,8 +79,6 @@ proof fn newer_member_adds(pool: Pool, group: [SnapshotId], id: SnapshotId, surv
   claim pool.count_only_in(group + [id])
     == pool.count_only_in(group) + pool.dead[Int(id)].count_after(time)
 
-  neighbors_of(pool.timeline, id)
-
   // The new member adds just the blocks whose run ends with it and starts after the survivor.
   prove every block: Block {
     (pool.is_only_in_group(group + [id], block) and pool.holds(id, block))
