@@ -199,12 +199,17 @@ pub fn File.blocks_to_resize(self, pool: Pool, size: FileSize) -> Int {
 fn is_gap_until(pool: Pool, block: Block, level: Level, end: Int) -> Bool {
   decreases level
 
-  if block == zero_block or end <= 0 { return true }
+  if block == zero_block or end == 0 { return true }
   if level == 0 { return false }
 
+  // Most cuts fall in a piece that was written, and then no index has to be scanned.
+  last = slot_for(end - 1, level)
+  below = child(pool, block, last)
+  if not is_gap_until(pool, below, level - 1, size_under(end, level, last)) { return false }
+
   var children = Children(block)
-  (slot, first) = children.next(pool) else panic("every index has a child")
-  is_gap_until(pool, first, level - 1, end - slot * span(level - 1))
+  (first, _) = children.next(pool) else panic("every index has a child")
+  first >= last
 }
 
 fn blocks_to_trim(pool: Pool, block: Block, level: Level, size: Int, kept: Int) -> Int {
