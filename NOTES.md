@@ -4,6 +4,8 @@
 - Is a gap always a whole 4 KiB piece? I took it so. If I write a byte at offset 5,000 and cut the
   file to 4,500, its second piece keeps a block, just as if I had written zeros there. To free it,
   each piece would have to know which of its bytes were written.
+- Does rule 18 cover a listing, or a rollback's list of the names that it discards? I took it that it
+  doesn't, since those take as much for files as for folders. README.md says what to allow for them.
 
 ## Rules that must always hold
 1. A snapshot's names and bytes never change.

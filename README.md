@@ -176,14 +176,14 @@ takes under 0.5 µs, on average over a million. That's an average because the ta
 snapshots sometimes grow.
 
 If more folders are in use at once than the cache has room for, calls in them take 2 to 8 times as
-long. Most of those folders would have to hold no data, or the disk would fill first.
+long. With ordinary paths, that takes more folders than the disk has blocks.
 
 With 20,000 snapshots, pricing them all, making a plan and deleting it each take under 10 ms. With
 100,000 they take 15 to 65 ms (test/many_snapshots.stet).
 
-A restore takes about 1 µs for each block that it copies or compares, whatever the file's gaps. That's
-0.2 s for 1 GiB of data, and 10 µs for a file of 2^62 bytes with data only at its ends
-(test/large_restore.stet).
+A restore takes about 1 µs for each block that it copies or compares, whatever the file's gaps.
+That's 0.2 s for 1 GiB of data, and 10 µs for a file of 2^62 bytes with data only at its ends
+(test/large_restore.stet). Undoing a one-byte change to a file of 4 GiB takes 0.1 ms.
 
 ## What's proved
 
