@@ -60,6 +60,25 @@ test "a call on the wrong kind of thing says why it was refused" {
   expect fs.remove("/") fails :is_root
 }
 
+test "the first problem along a path decides the answer" {
+  var fs = FileSystem.new(100)
+  fs.make_folder("/d")
+  fs.write("/a", "one")
+
+  expect fs.live().read("/nope/../a") fails :not_found
+  expect fs.live().read("/a/../a") fails :not_a_folder
+  expect fs.live().read("/d/../a") fails :invalid_name
+  expect fs.live().stat(each("/nope/../a", "/a/../a")) is none
+  expect fs.live().stat("/d/../a") fails :invalid_name
+}
+
+test "names are told apart and ordered by their bytes" {
+  var fs = FileSystem.new(100)
+  names: List<Text> = ["\u{e9}", "e\u{301}", "a", "A", "..."]
+  for name in names { fs.write(name, "") }
+  expect names_in(fs.live(), "/") == names.reversed()
+}
+
 test "a name can have 1,023 bytes" {
   var fs = sample()
   fs.write("n".repeat(1023), "x")
@@ -110,6 +129,22 @@ test "a disk with no blocks is empty and stays so" {
   var fs = FileSystem.new(0)
   expect fs.make_folder("/a") fails :disk_full
   expect fs.live().list("/").is_empty()
+}
+
+test "a rename asks for enough room to split its page of names" {
+  (capacity, fits) = each((2, false), (3, true))
+  (a, b, c, d) = ("a".repeat(1023), "b".repeat(1023), "c".repeat(1023), "d".repeat(1023))
+  var fs = FileSystem.new(capacity)
+  for name in [a, b, c] { fs.write(name, "") }
+  expect fs.used_blocks() == 1
+
+  if fits {
+    fs.rename(a, d)
+    expect names_in(fs.live(), "/") == [b, c, d]
+  } else {
+    expect fs.rename(a, d) fails :disk_full
+    expect names_in(fs.live(), "/") == [a, b, c]
+  }
 }
 
 test "part of a file is written and read" {
@@ -280,6 +315,18 @@ test "changing one byte of a large file copies only the blocks that lead to it" 
   expect fs.delete_snapshot("before") == 3 and fs.used_blocks() == used
 }
 
+test "a cut copies the piece that it falls in, even if it only takes off zeros" {
+  var fs = FileSystem.new(100)
+  fs.write("/a", "one")
+  fs.resize("/a", 10)
+  fs.take_snapshot("s1")
+  expect fs.used_blocks() == 2
+
+  fs.resize("/a", 5)
+  expect fs.live().read("/a") == concat(["one", [0, 0]])
+  expect fs.used_blocks() == 4 and fs.blocks_freed_by_deleting("s1") == 2
+}
+
 test "a snapshot's name is its own until it's deleted" {
   var fs = sample()
   for name in ["b", "a", "c"] { fs.take_snapshot(name) }
@@ -292,6 +339,18 @@ test "a snapshot's name is its own until it's deleted" {
 
   fs.take_snapshot("a")
   expect fs.snapshots() == ["b", "c", "a"]
+}
+
+test "a snapshot's name can be any text" {
+  var fs = FileSystem.new(100)
+  fs.write("/a", "one")
+  names: List<Text> = ["", "a/../b", "n".repeat(2000)]
+  for name in names { fs.take_snapshot(name) }
+
+  expect fs.snapshots() == names
+  for name in names { expect text_at(fs.snapshot(name), "/a") == "one" }
+  expect fs.take_snapshot("") fails :snapshot_exists
+  expect fs.delete_group(names) == 0
 }
 
 test "on a full disk, a snapshot has to go before a file that it holds can" {

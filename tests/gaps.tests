@@ -30,3 +30,16 @@ test "a cut that leaves only a gap needs no room for an index" {
   expect fs.blocks_freed_by_deleting("s1") == 3 and fs.delete_snapshot("s1") == 3
   expect fs.used_blocks() == 1
 }
+
+test "a piece keeps its block until a cut takes off all of it" {
+  var fs = checked_file_system(100)
+  fs.write("/a", "")
+  fs.write_at("/a", 5000, "x")
+  expect fs.used_blocks() == 3
+
+  fs.resize("/a", 4500)
+  expect fs.live().read("/a") == List.filled(4500, u8(0)) and fs.used_blocks() == 3
+
+  fs.resize("/a", 4096)
+  expect fs.used_blocks() == 1
+}

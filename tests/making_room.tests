@@ -163,6 +163,24 @@ test "a plan gets me out of a full disk" {
   expect fs.free_blocks() == 3
 }
 
+test "a pin keeps a plan from deleting the snapshot that I mean to restore from" {
+  var fs = checked_file_system(6)
+  for (name, text) in [("s1", "one"), ("s2", "two"), ("s3", "six")] {
+    fs.write("/a", text)
+    fs.take_snapshot(name)
+  }
+
+  expect fs.restore("s1", "/a") fails :disk_full
+  expect fs.plan_for_free_blocks(2) == ["s1"]
+
+  fs.pin_snapshot("s1")
+  plan = fs.plan_for_free_blocks(2)
+  expect plan == ["s2"] and fs.delete_group(plan) == 2
+
+  fs.restore("s1", "/a")
+  expect text_of_a(fs.live()) == "one" and fs.used_blocks() == 6
+}
+
 test "if either of two snapshots could be spared, the newer one is" {
   var fs = FileSystem.new(20)
   fs.write("/a", "one")

@@ -173,6 +173,22 @@ test "a restored file outlives its snapshot, and changing it changes no snapshot
   expect text_at(fs.live(), "/a") == "One"
 }
 
+test "a file that's restored after a rename shares nothing with the renamed one" {
+  var fs = checked_file_system(100)
+  fs.write("/a", "one")
+  fs.take_snapshot("s1")
+  fs.rename("/a", "/b")
+  fs.restore("s1", "/a")
+  expect text_at(fs.live(), "/a") == "one" and text_at(fs.live(), "/b") == "one"
+  expect fs.used_blocks() == 4
+
+  fs.write("/b", "two")
+  expect text_at(fs.live(), "/a") == "one" and fs.used_blocks() == 5
+
+  fs.roll_back("s1")
+  expect fs.live().list("/").map(entry => entry.name) == ["a"] and fs.used_blocks() == 2
+}
+
 test "a restore that splits a page of names asks for the room that a write would" {
   (capacity, fits) = each((3, false), (4, true))
   names = ["a", "b", "c", "d"].map(letter => letter.repeat(1023))
