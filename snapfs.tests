@@ -1,24 +1,11 @@
-import ./tests/audit { audit, audit_cache }
-import ./tests/folders { shuffle_folders }
-import ./tests/histories { run_history }
-
-fn text_at(view: View, path: Str) -> Text { view.read(path).utf8_lossy() }
-
-fn names_in(view: View, path: Str) -> List<Text> { view.list(path).map(entry => entry.name) }
-
-fn blocks_of(count: Int, byte: u8) -> List<u8> { List.filled(count * block_size, byte) }
+import ./tests/support/audit { audit, audit_cache }
+import ./tests/support/moving_folders { shuffle_folders }
+import ./tests/support/helpers { filled_pieces, names_in, sample, text_at }
+import ./tests/support/histories { run_history }
 
 fn audit_all(fs: FileSystem) {
   audit(fs.pool, fs.names.root)
   audit_cache(fs.pool, fs.names.root, fs.cache)
-}
-
-fn sample() -> FileSystem {
-  var fs = FileSystem.new(100)
-  fs.make_folder("/docs")
-  fs.write("/docs/plan", "first draft")
-  fs.write("/todo", "shop")
-  fs
 }
 
 test "files and folders are listed in order, and read back" {
@@ -112,15 +99,17 @@ test "removing everything frees every block" {
 
 test "a full disk refuses a larger file, and still takes one of the same size" {
   var fs = FileSystem.new(10)
-  fs.write("/big", blocks_of(8, 1))  // It also takes a block of block numbers, and a page of names.
+
+  // It also takes a block of block numbers, and a page of names.
+  fs.write("/big", filled_pieces(8, 1))
   expect fs.free_blocks() == 0
 
-  expect fs.write("/big", blocks_of(9, 2)) fails :disk_full
+  expect fs.write("/big", filled_pieces(9, 2)) fails :disk_full
   expect fs.write("/other", "x") fails :disk_full
-  expect fs.live().read("/big") == blocks_of(8, 1) and names_in(fs.live(), "/") == ["big"]
+  expect fs.live().read("/big") == filled_pieces(8, 1) and names_in(fs.live(), "/") == ["big"]
 
-  fs.write("/big", blocks_of(8, 3))
-  expect fs.live().read("/big") == blocks_of(8, 3)
+  fs.write("/big", filled_pieces(8, 3))
+  expect fs.live().read("/big") == filled_pieces(8, 3)
   fs.remove("/big")
   expect fs.free_blocks() == 10
 }
@@ -305,7 +294,7 @@ test "a snapshot costs nothing, and keeps its names and bytes" {
 
 test "changing one byte of a large file copies only the blocks that lead to it" {
   var fs = FileSystem.new(100)
-  fs.write("/big", blocks_of(50, 1))
+  fs.write("/big", filled_pieces(50, 1))
   fs.take_snapshot("before")
   used = fs.used_blocks()
   fs.write_at("/big", 70_000, "x")
@@ -370,7 +359,7 @@ test "a rollback restores the files, and frees all that was written since" {
   used = fs.used_blocks()
   fs.take_snapshot("good")
   for _ in 0..2 {
-    fs.write("/docs/junk", blocks_of(20, 1))
+    fs.write("/docs/junk", filled_pieces(20, 1))
     fs.remove("/todo")
     fs.roll_back("good")
 
@@ -426,7 +415,7 @@ test "a full disk lets a change use the blocks that it frees" {
   var fs = FileSystem.new(12)
   fs.write("/log", "old lines")
   fs.take_snapshot("short")
-  fs.write_at("/log", block_size, blocks_of(8, 1))
+  fs.write_at("/log", block_size, filled_pieces(8, 1))
   expect fs.free_blocks() == 0
 
   fs.resize("/log", 3)  // This has to copy the first block, which the snapshot holds.

@@ -5,5 +5,5 @@ pub fn is_all_else_free(pool: Pool, used: [Place]) -> Bool {
 
 // Returns the blocks that the claims take a snapshot to hold, or with none the live tree.
 pub fn blocks_in_ledger(pool: Pool, snapshot: SnapshotId?) -> Set<Block> {
-  ledger.blocks_of(pool.ledger, snapshot)
+  ledger.recorded_blocks(pool.ledger, snapshot)
 }

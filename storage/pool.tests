@@ -28,9 +28,9 @@ test "a block stays for exactly as long as something holds it" (steps: List<Step
         kept.push(Kept { name: "{index}", blocks: live, marks })
       }
       :delete_snapshot(pick) => if not kept.is_empty() {
-        time = try pool.find_snapshot(kept.remove(Int(pick) % kept.size).name)
-        expected = pool.free_blocks() + pool.blocks_only_in(time)
-        pool.delete_snapshot(time)
+        id = try pool.find_snapshot(kept.remove(Int(pick) % kept.size).name)
+        expected = pool.free_blocks() + pool.blocks_only_in(id)
+        pool.delete_snapshot(id)
         expect pool.free_blocks() == expected
       }
     }

@@ -1,11 +1,10 @@
 // Groups, pins and plans.
 
 import random
-import snapfs { Capacity, FileSystem, View, checked_file_system }
+import snapfs { Capacity, FileSystem, checked_file_system }
+import ./support/helpers { text_at }
 
 const all_four: List<Text> = ["s1", "s2", "s3", "s4"]
-
-fn text_of_a(view: View) -> Text { view.read("/a").utf8_lossy() }
 
 // Only s2 and s3 hold /big, and s3 and s4 share a version of /a.
 fn four_snapshots(capacity: Capacity = 20) -> FileSystem {
@@ -44,8 +43,8 @@ test "a group is deleted whole or not at all" {
   expect fs.delete_group(["s3", "s2", "s3"]) == 6
   expect fs.snapshots() == ["s1", "s4"] and fs.used_blocks() == 6
   expect fs.blocks_freed_by_deleting("s1") == 2 and fs.blocks_freed_by_deleting("s4") == 2
-  expect text_of_a(fs.snapshot("s1")) == "one" and text_of_a(fs.snapshot("s4")) == "two"
-  expect text_of_a(fs.live()) == "three"
+  expect text_at(fs.snapshot("s1"), "/a") == "one" and text_at(fs.snapshot("s4"), "/a") == "two"
+  expect text_at(fs.live(), "/a") == "three"
 }
 
 test "a removed file that 24 snapshots hold is in their price together, and in none alone" {
@@ -103,7 +102,7 @@ test "a pinned snapshot can't be deleted or rolled past until it's unpinned once
   expect fs.delete_group(["s3", "nope"]) fails :no_such_snapshot
   expect fs.roll_back("s2") fails :newer_snapshots
   expect fs.roll_back(each("s1", "s2"), delete_newer: true) fails :snapshot_pinned
-  expect fs.snapshots() == all_four and text_of_a(fs.live()) == "three"
+  expect fs.snapshots() == all_four and text_at(fs.live(), "/a") == "three"
 
   fs.roll_back("s3", delete_newer: true)
   expect fs.snapshots() == ["s1", "s2", "s3"] and fs.pinned_snapshots() == ["s3"]
@@ -178,7 +177,7 @@ test "a pin keeps a plan from deleting the snapshot that I mean to restore from"
   expect plan == ["s2"] and fs.delete_group(plan) == 2
 
   fs.restore("s1", "/a")
-  expect text_of_a(fs.live()) == "one" and fs.used_blocks() == 6
+  expect text_at(fs.live(), "/a") == "one" and fs.used_blocks() == 6
 }
 
 test "if either of two snapshots could be spared, the newer one is" {

@@ -1,8 +1,8 @@
 // Whatever a caller passes, a call returns or is refused, and the snapshot stays as it was.
 
 import snapfs { Entry, View, checked_file_system }
-import ./histories { apply, problem_of }
-import ./model { Step }
+import ./support/histories { apply, problem_of }
+import ./support/model { Step }
 
 type Known = root | folder | file | inner | fresh | longest
 type AnyPath = known(Known) | under(Known, Text) | other(Text)

@@ -1,8 +1,7 @@
 // Bringing back one file from a snapshot.
 
 import snapfs { Capacity, FileSystem, Item, View, checked_file_system }
-
-fn text_at(view: View, path: Str) -> Text { view.read(path).utf8_lossy() }
+import ./support/helpers { names_in, text_at }
 
 fn four_bytes_at(view: View, path: Str, offset: Int) -> List<u8> {
   var buffer = List.filled(4, u8(1))
@@ -186,7 +185,7 @@ test "a file that's restored after a rename shares nothing with the renamed one"
   expect text_at(fs.live(), "/a") == "one" and fs.used_blocks() == 5
 
   fs.roll_back("s1")
-  expect fs.live().list("/").map(entry => entry.name) == ["a"] and fs.used_blocks() == 2
+  expect names_in(fs.live(), "/") == ["a"] and fs.used_blocks() == 2
 }
 
 test "a restore that splits a page of names asks for the room that a write would" {
@@ -200,7 +199,7 @@ test "a restore that splits a page of names asks for the room that a write would
 
   if fits {
     fs.restore("s1", names[0])
-    expect fs.live().list("/").map(entry => entry.name) == names and fs.free_blocks() == 0
+    expect names_in(fs.live(), "/") == names and fs.free_blocks() == 0
   } else {
     expect fs.write(names[0], "") fails :disk_full and fs.restore("s1", names[0]) fails :disk_full
   }

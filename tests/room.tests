@@ -3,8 +3,8 @@
 
 import random { Rng }
 import snapfs { FileSystem, Item, View, checked_file_system }
-import ./histories { apply, problem_of }
-import ./model { File, Model, Step }
+import ./support/histories { apply, problem_of }
+import ./support/model { File, Model, Step }
 
 // A block's level, and its number among those at that level. Level 0 has the pieces.
 type Position = (Int, Int)
@@ -20,7 +20,8 @@ fn with_indexes(pieces: Set<Int>, size: Int) -> Set<Position> {
   positions
 }
 
-fn blocks_of(file: File) -> Set<Position> { with_indexes(file.pieces, file.size) }
+// Returns the position of each block that a file should have.
+fn positions_in(file: File) -> Set<Position> { with_indexes(file.pieces, file.size) }
 
 // Returns what a piece reads as, or none for a gap.
 fn piece_of(file: File, number: Int) -> List<u8>? {
@@ -34,8 +35,8 @@ fn room_to_restore(live: File, saved: File) -> Int {
   differing.retain(number => piece_of(live, number) != piece_of(saved, number))
   if differing.is_empty() and live.size == saved.size { return 0 }
 
-  kept = blocks_of(live).difference(with_indexes(differing, saved.size))
-  blocks_of(saved).difference(kept).size + 1
+  kept = positions_in(live).difference(with_indexes(differing, saved.size))
+  positions_in(saved).difference(kept).size + 1
 }
 
 // Most are near the start of one of a few pieces, so that changes often meet. Those are at the
@@ -78,7 +79,7 @@ test "whatever was done to a file, it has just its written pieces and the indexe
   var rng = random.new(seed), fs = checked_file_system(1000), model = Model {}
   for step in random_history(edit rng) {
     expect problem_of(() => apply(edit fs, step)) == problem_of(() => model.apply(step))
-    expect blocks_in_live_file(fs) == blocks_of(model.live.file("/a")).size
+    expect blocks_in_live_file(fs) == positions_in(model.live.file("/a")).size
   }
 }
 
@@ -104,7 +105,7 @@ test "a restore gives exactly the snapshot's file, and takes room only for what 
 
     restored = model.live.file("/a")
     expect_same_file(fs.live(), restored)
-    expect blocks_in_live_file(fs) == blocks_of(restored).size
+    expect blocks_in_live_file(fs) == positions_in(restored).size
 
     (taken, room) = (fs.used_blocks() - used, room_to_restore(before.file("/a"), restored))
     expect if is_all_held { taken == room } else { taken <= room }

@@ -1,10 +1,10 @@
 // Runs random histories on both the package and its plain version, and compares every answer. The
-// model in model.tests can't do that for space, since it has no blocks.
+// model in support/model.tests can't do that for space, since it has no blocks.
 
 import random { Rng }
 import snapfs { FileSystem, Problem, View, checked_file_system }
-import ./histories { apply, problem_of, random_offset }
-import ./model { Step }
+import ./support/histories { apply, problem_of, random_offset }
+import ./support/model { Step }
 import ./plain/plain_fs as plain
 
 // The paths that have been used so far. Many of them no longer lead anywhere.

@@ -1,14 +1,14 @@
 // Finds out the slow way what the birth times and dead lists are meant to know, by walking every
 // tree in full.
 
-import ../storage/disk { Block, zero_block }
-import ../storage/pool { Pool, blocks_in_ledger, is_all_else_free }
-import ../tree/folder_cache { FolderCache, all_remembered }
-import ../tree/index
-import ../tree/names { Names }
-import ../tree/page { Page }
-import ../tree/paths { Version }
-import ../tree/record { stamped }
+import ../../storage/disk { Block, zero_block }
+import ../../storage/pool { Pool, blocks_in_ledger, is_all_else_free }
+import ../../tree/folder_cache { FolderCache, all_remembered }
+import ../../tree/index
+import ../../tree/names { Names }
+import ../../tree/page { Page }
+import ../../tree/paths { Version }
+import ../../tree/record { stamped }
 
 fn add_pages(edit found: Set<Block>, pool: Pool, block: Block) {
   if block == zero_block { return }
