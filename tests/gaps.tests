@@ -1,6 +1,19 @@
 // A gap takes no space, however it came about.
 
-import snapfs { checked_file_system }
+import snapfs { Item, checked_file_system }
+import ./support/helpers { sample, text_at }
+
+test "the largest file fits on a small disk if it's mostly a hole" {
+  var fs = sample(), buffer = [u8(9); 3]
+  fs.write_at("/todo", (1 << 62) - 1, "z")
+  expect fs.live().stat("/todo") == Item.file(1 << 62)
+  expect fs.live().read_at("/todo", (1 << 62) - 2, edit buffer) == 2 and buffer == [0, 'z', 9]
+  expect fs.live().read("/todo", max_size: 1 << 20) fails :too_large
+
+  fs.resize("/todo", 4)
+  expect fs.live().read("/todo", max_size: 4).size == 4
+  expect text_at(fs.live(), "/todo") == "shop" and fs.used_blocks() == sample().used_blocks()
+}
 
 test "writing far out and cutting it off again leaves no block behind" {
   (start, blocks) = each(("", 1), ("head", 4))

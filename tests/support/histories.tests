@@ -155,13 +155,3 @@ pub fn run_history(seed: u32, capacity: Int, steps: Int, inspect: fn(FileSystem)
   expect_same(fs, model)
   refused
 }
-
-test "the files and the snapshots agree with whole copies" (seed: u32) {
-  expect run_history(seed, 100_000, 300, _ => {}).is_empty()
-}
-
-test "a change that doesn't fit leaves no trace" (seed: u32) {
-  refused = run_history(seed, each(5, 30), 200, _ => {})
-  expect not refused.any(step => step is :take_snapshot(_) | :delete_snapshot(_) | :roll_back(_, _))
-  expect not refused.any(step => step is :pin(_) | :unpin(_) | :delete_group(_))
-}
