@@ -290,10 +290,11 @@ snapshot's time is proved to be right, but the birth time comes from the tree's 
   Random histories are compared with a model that keeps whole copies, on roomy disks and full ones.
 - A restored file has the snapshot's size and bytes, and no other file changes. That's compared with
   the model after each restore. The blocks that it takes are compared with the plain version, and
-  with a count of the model's pieces that differ (tests/room.tests). test/large_restore.stet checks
+  with a count of the model's pieces that differ (tests/restoring.tests). test/large_restore.stet checks
   its time and memory, with huge gaps and with none.
 - A file has just its written pieces and the indexes above them, whatever was done to it, and a write
-  into it, a cut or a restore is refused only if what it leaves doesn't fit (tests/room.tests).
+  into it, a cut or a restore is refused only if what it leaves doesn't fit (tests/gaps.tests and
+  tests/full_disk.tests).
 - Using folders adds no more memory than the disk's size plus 4 MiB. test/folder_memory.sh and
   test/many_folders.stet measure the peak, with folders that are many, deep and long-named.
 - `snapshots()` lists every snapshot, from oldest to newest. That's compared with the model too.

@@ -1,8 +1,11 @@
 // What a full disk refuses, and what it still allows.
 
-import snapfs { FileSystem, block_size }
+import random
+import snapfs { FileSystem, block_size, checked_file_system }
 import ./support/helpers { filled_pieces, names_in, text_at }
-import ./support/histories { run_history }
+import ./support/histories { apply, problem_of, run_history }
+import ./support/model { Step }
+import ./support/one_file { random_step }
 
 test "a full disk refuses a larger file, and still takes one of the same size" {
   var fs = FileSystem.new(10)
@@ -71,4 +74,25 @@ test "a change that doesn't fit leaves no trace" (seed: u32) {
   refused = run_history(seed, each(5, 30), 200, _ => {})
   expect not refused.any(step => step is :take_snapshot(_) | :delete_snapshot(_) | :roll_back(_, _))
   expect not refused.any(step => step is :pin(_) | :unpin(_) | :delete_group(_))
+}
+
+fn used_after(steps: [Step]) -> Int {
+  var fs = FileSystem.new(1000)
+  for step in steps { apply(edit fs, step) }
+  fs.used_blocks()
+}
+
+test "a change to a file is refused only if what it leaves doesn't fit" (seed: u32) {
+  var rng = random.new(seed), done: List<Step> = [:write("/a", [])]
+  capacity = rng.between(2, 30)
+  var fs = checked_file_system(capacity)
+  apply(edit fs, done[0])
+  for _ in 0..60 {
+    step = random_step(edit rng)
+    problem = problem_of(() => apply(edit fs, step))
+    if problem is none { done.push(step) }
+    if problem is some(:disk_full) { expect used_after(done + [step]) > capacity }
+  }
+
+  expect fs.used_blocks() == used_after(done)
 }

@@ -1,7 +1,11 @@
 // A gap takes no space, however it came about.
 
+import random
 import snapfs { Item, checked_file_system }
 import ./support/helpers { sample, text_at }
+import ./support/histories { apply, problem_of }
+import ./support/model { Model }
+import ./support/one_file { blocks_in_live_file, positions_in, random_history }
 
 test "the largest file fits on a small disk if it's mostly a hole" {
   var fs = sample(), buffer = [u8(9); 3]
@@ -55,4 +59,14 @@ test "a piece keeps its block until a cut takes off all of it" {
 
   fs.resize("/a", 4096)
   expect fs.used_blocks() == 1
+}
+
+test "whatever was done to a file, it has just its written pieces and the indexes above them" (
+  seed: u32,
+) {
+  var rng = random.new(seed), fs = checked_file_system(1000), model = Model {}
+  for step in random_history(edit rng) {
+    expect problem_of(() => apply(edit fs, step)) == problem_of(() => model.apply(step))
+    expect blocks_in_live_file(fs) == positions_in(model.live.file("/a")).size
+  }
 }

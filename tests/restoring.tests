@@ -1,7 +1,13 @@
 // Bringing back one file from a snapshot.
 
+import random
 import snapfs { Capacity, FileSystem, Item, View, checked_file_system }
 import ./support/helpers { names_in, text_at }
+import ./support/histories { apply, problem_of }
+import ./support/model { File, Model }
+import ./support/one_file {
+  blocks_in_live_file, piece_of, positions_in, random_history, room_to_restore,
+}
 
 fn four_bytes_at(view: View, path: Str, offset: Int) -> List<u8> {
   var buffer = List.filled(4, u8(1))
@@ -308,4 +314,37 @@ test "a piece that ends sooner is kept only if the rest of the other is zeros" {
 
   fs.resize("/a", 6)
   expect text_at(fs.live(), "/a") == "one\u{0}\u{0}\u{0}"
+}
+
+fn expect_same_file(view: View, file: File) {
+  expect view.stat("/a") == Item.file(file.size)
+  for number in file.pieces {
+    var buffer = List.filled(4096, u8(0))
+    _ = view.read_at("/a", number * 4096, edit buffer)
+    expect piece_of(file, number) == buffer
+  }
+}
+
+test "a restore gives exactly the snapshot's file, and takes room only for what differs" (
+  seed: u32,
+) {
+  var rng = random.new(seed), fs = checked_file_system(1000), model = Model {}
+  for step in random_history(edit rng) {
+    is_all_held = step is :restore(_, _) and rng.chance(0.5)
+    if is_all_held { fs.take_snapshot("just before") }
+    (used, before) = (fs.used_blocks(), model.live)
+    expect problem_of(() => apply(edit fs, step)) == problem_of(() => model.apply(step))
+    if step is not :restore(_, _) { continue }
+
+    restored = model.live.file("/a")
+    expect_same_file(fs.live(), restored)
+    expect blocks_in_live_file(fs) == positions_in(restored).size
+
+    (taken, room) = (fs.used_blocks() - used, room_to_restore(before.file("/a"), restored))
+    expect if is_all_held { taken == room } else { taken <= room }
+    if is_all_held {
+      expect_same_file(fs.snapshot("just before"), before.file("/a"))
+      fs.delete_snapshot("just before")
+    }
+  }
 }

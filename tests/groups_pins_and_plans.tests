@@ -1,4 +1,4 @@
-// Groups, pins and plans.
+// Pricing and deleting groups of snapshots, pinning them, and planning which to delete.
 
 import random
 import snapfs { Capacity, FileSystem, checked_file_system }
