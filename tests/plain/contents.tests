@@ -1,3 +1,6 @@
+// Part of the plain version, a reference that tests compare the package with (see plain_fs.tests).
+// It differs from the package's file of this name on purpose. Don't tune it, or share code with it.
+//
 // A file's bytes, as a copy-on-write radix tree.
 //
 // Level 0 holds the data, and a block at any higher level holds 1,024 block numbers. The tree is

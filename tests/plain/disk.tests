@@ -1,3 +1,6 @@
+// Part of the plain version, a reference that tests compare the package with (see plain_fs.tests).
+// It differs from the package's file of this name on purpose. Don't tune it, or share code with it.
+//
 // A simulated disk: blocks of bytes, each stamped with the time at which it was allocated.
 //
 // The free list and the dead lists are chains, linked through a table beside the blocks. A block is

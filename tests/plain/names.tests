@@ -1,3 +1,6 @@
+// Part of the plain version, a reference that tests compare the package with (see plain_fs.tests).
+// It differs from the package's file of this name on purpose. Don't tune it, or share code with it.
+//
 // Every name in the file system, as one copy-on-write B+ tree.
 //
 // A child's key is a lower bound on the keys under it. The first child of a page is the exception:

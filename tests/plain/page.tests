@@ -1,3 +1,6 @@
+// Part of the plain version, a reference that tests compare the package with (see plain_fs.tests).
+// It differs from the package's file of this name on purpose. Don't tune it, or share code with it.
+//
 // The layout of one block of the name tree: a sorted row of records of different sizes.
 //
 //   header   level, count and heap size, 2 bytes each

@@ -1,3 +1,6 @@
+// Part of the plain version, a reference that tests compare the package with (see plain_fs.tests).
+// It differs from the package's file of this name on purpose. Don't tune it, or share code with it.
+//
 // Decides when a block may be written and when it's freed. It knows nothing about files.
 //
 // The live tree never takes back a block that it has dropped, except by a rollback that deletes all
