@@ -295,8 +295,8 @@ snapshot's time is proved to be right, but the birth time comes from the tree's 
 - A file has just its written pieces and the indexes above them, whatever was done to it, and a write
   into it, a cut or a restore is refused only if what it leaves doesn't fit (tests/gaps.tests and
   tests/full_disk.tests).
-- Using folders adds no more memory than the disk's size plus 4 MiB. test/folder_memory.sh and
-  test/many_folders.stet measure the peak, with folders that are many, deep and long-named.
+- Using folders adds no more memory than the disk's size plus 4 MiB. test/folder_memory.stet
+  measures the peak, with folders that are many, deep and long-named.
 - `snapshots()` lists every snapshot, from oldest to newest. That's compared with the model too.
 - In a name tree that has only grown, every page that came from a split has two rows or more, so
   the tree has fewer pages than names.

@@ -2,17 +2,12 @@
 // the memory that it takes. It needs a little over 1 GiB.
 
 import snapfs { FileSystem }
-import unix
+import ./support/usage { peak_memory }
 
 const gib = 1 << 30
 
 // This is room for the program itself.
 const overhead = 32 << 20
-
-fn peak_memory() -> Int {
-  :ok(_, _, peak) = Process.resource_usage() else panic("the system reports a process's memory")
-  peak
-}
 
 fn is_refused(fs: FileSystem) -> Bool {
   _ = fs.live().read("/a") catch :too_large { return true }

@@ -1,25 +1,13 @@
 // Restores files with huge gaps, and one that's too large for a whole read, and checks the time and
-// the memory that it takes. It needs a little over 2 GiB. Don't start it by `stet run`, whose own
-// memory would count towards the peak.
+// the memory that it takes. It needs a little over 2 GiB.
 
 import snapfs { FileSystem, block_size }
-import unix
+import ./support/usage { cpu_time, peak_memory }
 
 const mib = 1 << 20
 
 // This is room for the program itself.
 const overhead = 32 * mib
-
-fn peak_memory() -> Int {
-  :ok(_, _, peak) = Process.resource_usage() else panic("the system reports a process's memory")
-  peak
-}
-
-// The other scripts run at the same time, so a clock's time would count their work too.
-fn cpu_time() -> Duration {
-  :ok(user, system, _) = Process.resource_usage() else panic("the system reports a process's time")
-  1us * (user + system)
-}
 
 // Restores /a from s where there's no file, and then over that copy, which has every block
 // compared. Returns the best time of a few for each.

@@ -1,17 +1,16 @@
-// Fills a disk with chains of folders, uses them in many ways, and checks how much memory the using
-// added. Its arguments are the disk's capacity, and how deep each chain is. A process has only one
-// peak, so test/folder_memory.sh runs it once for each shape.
+// Checks the memory that folders take.
+//
+// With no arguments, it fills a disk of 39 MiB with folders, uses each one, and checks the peak.
+//
+// Given a capacity and a depth, it fills a disk with chains of folders, uses them in many ways, and
+// checks how much the using added. A process has only one peak, so test/folder_shapes.sh runs it
+// once for each shape.
 
 import snapfs { FileSystem, block_size }
-import unix
+import ./support/usage { peak_memory }
 
 // This many folders are moved together from one chain to the next.
 const crowd = 2000
-
-fn peak_memory() -> Int {
-  :ok(_, _, peak) = Process.resource_usage() else panic("the system reports a process's memory")
-  peak
-}
 
 // Makes /top/0/a/a…, /top/1/a/a… and so on, and returns how many. It builds each from the bottom
 // up, so that no path through it has been used yet.
@@ -95,8 +94,7 @@ fn move_the_crowd(edit fs: FileSystem, count: Int) {
   }
 }
 
-fn main() {
-  [capacity, depth] = Env.args().filter_map(arg => arg.to_int()) else panic("it takes two numbers")
+fn check_chains(capacity: Int, depth: Int) {
   var fs = FileSystem.new(capacity)
   fs.take_snapshot("empty")
   count = fill(edit fs, depth)
@@ -114,4 +112,26 @@ fn main() {
   (added, allowed) = (peak_memory() - before, capacity * block_size + (4 << 20))
   Console.print("{count} chains of {depth} added {added >> 10} KiB, of {allowed >> 10} allowed")
   if added > allowed { panic("using the folders took too much memory") }
+}
+
+fn check_side_by_side(outer: Str) {
+  var fs = FileSystem.new(10_000), count = 0
+  fs.make_folder(outer)
+  while fs.free_blocks() > 10 {
+    fs.make_folder("{outer}/{count}")
+    use_folder(edit fs, "{outer}/{count}")
+    count += 1
+  }
+
+  Console.print("{count} folders under a name of {outer.size} bytes: {peak_memory() >> 20} MiB")
+  if not 680_000 < count < 686_000 { panic("that isn't about 683,000 folders") }
+  if peak_memory() > 100 << 20 { panic("that took {peak_memory()} bytes") }
+}
+
+fn main() {
+  match Env.args().map(arg => arg.to_int()) {
+    [] => for size in [10, 1000] { check_side_by_side("n".repeat(size)) }
+    [some(capacity), some(depth)] => check_chains(capacity, depth)
+    else => panic("it takes two numbers, or nothing")
+  }
 }

@@ -3,7 +3,7 @@
 # sizes, with folders that are many, deep or both.
 set -eu
 mkdir -p tmp
-stet build bench/folders.stet -o tmp/folders-test
+stet build test/folder_memory.stet -o tmp/folders-test
 for capacity in 100 1000 5000; do
   for depth in 1 4 300; do
     tmp/folders-test $capacity $depth
