@@ -52,7 +52,7 @@ names of 1,023 bytes, files of 2^62 bytes and disks of 2^32 - 1 blocks.
 `read(path)` returns a whole file of up to 1 GiB (2^30 bytes), counting its gaps, and refuses a
 larger one as `:too_large`. There are two ways to read a larger file:
 
-- `read_at(path, offset, edit buffer)` reads any file, a piece at a time.
+- `read_at(path, offset, edit buffer)` reads any file, one buffer at a time.
 - `read(path, max_size: n)` replaces the limit with a lower or a higher one. If you raise it, it's up
   to you to have the memory. A file of more than 2^48 bytes is refused whatever you pass.
 

@@ -119,7 +119,7 @@ pub fn View.list(self, path: Str) -> List<Entry> fails Problem {
   })
 }
 
-// Returns a whole file, with zeros for its holes. Holes let a file be far larger than the disk or
+// Returns a whole file, with zeros for its gaps. Gaps let a file be far larger than the disk or
 // memory, so one of more than max_size bytes is refused, which is 1 GiB by default. To read a
 // larger one, use read_at, or raise max_size if there's memory for it.
 pub fn View.read(self, path: Str, max_size: Int = default_max_size) -> List<u8> fails Problem {

@@ -92,7 +92,7 @@ fn odd_loads() {
     fs.write_at(alike[number % 5000], number / 5000 * 10, "0123456789")
   })
 
-  time("write a byte far into a hole", 100_000, _ => fs.write_at(alike[0], rng.below(1 << 40), "x"))
+  time("write a byte far into a gap", 100_000, _ => fs.write_at(alike[0], rng.below(1 << 40), "x"))
   time("make one of 1,000 nested folders", 1000, _ => {
     deep.add("/ab")
     fs.make_folder(deep)

@@ -1,4 +1,4 @@
-// Says whether these pieces and the free ones cover all of memory, with no gap and no overlap. Each
+// Says whether these cells and the free ones cover all of memory, each byte exactly once. Each cell
 // is a start and a size.
 pub fn is_all_else_free(arena: Arena, used: [(Int, Int)]) -> Bool {
   var all = used.map(((start, size)) => Run { start, size: size.round_up(line_size) })

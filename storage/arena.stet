@@ -1,26 +1,26 @@
-// Hands out pieces of one large list of bytes, in whole cache lines.
+// Hands out *cells*, which are stretches of whole cache lines in one large list of bytes.
 //
-// A piece that's freed waits for the next request of its own size, so neither call touches the
-// piece itself. Neighbors are only joined when the list would otherwise grow while much of it is
+// A cell that's freed waits for the next request of its own size, so neither call touches the
+// cell itself. Neighbors are only joined when the list would otherwise grow while much of it is
 // free.
 
 part proofs/arena
 
 pub const line_size = 64
-pub const max_size = 4096
+pub const max_cell_size = 4096
 
 const least_growth = 1 << 10
 const most_growth = 1 << 16
 
-pub type PieceSize = Int where 0 < it <= max_size
+pub type CellSize = Int where 0 < it <= max_cell_size
 
 type Run { start: Int = 0, size: Int = 0 }
   claim @size >= 0 and @size % line_size == 0
 
 pub type Arena {
   bytes: List<u8> = [],
-  freed: List<List<Int>> = [],  // Where free pieces start, by their number of lines.
-  spare: Run = Run {},          // New pieces are cut from this, and then from the runs.
+  freed: List<List<Int>> = [],  // Where free cells start, by their number of lines.
+  spare: Run = Run {},          // New cells are cut from this, and then from the runs.
   runs: List<Run> = [],
   calls_since_joining: Int = 0,
 }
@@ -32,8 +32,8 @@ pub spec fn Arena.users(self, at: Int) -> Int {
   Int(0 <= at < @bytes.size) - times_free(@freed, @runs, @spare, at)
 }
 
-// Says whether a byte belongs to a piece, or to the rest of its last line.
-pub spec fn is_in_piece(at: Int, start: Int, size: Int) -> Bool {
+// Says whether a byte belongs to a cell, or to the rest of its last line.
+pub spec fn is_in_cell(at: Int, start: Int, size: Int) -> Bool {
   start <= at < start + (size + line_size - 1) / line_size * line_size
 }
 
@@ -54,10 +54,10 @@ pub fn Arena.prefetch(self, at: Int) { @bytes.prefetch(at) }
 
 pub fn lines_for(size: Int) -> Int { (size + line_size - 1) >> 6 }
 
-// Returns where the piece starts. It may still hold what its last user left in it.
-pub fn Arena.allocate(edit self, size: PieceSize) -> Int {
+// Returns where the cell starts. It may still hold what its last user left in it.
+pub fn Arena.allocate(edit self, size: CellSize) -> Int {
   claim every at: Int {
-    @users(at) == (old self).users(at) + Int(is_in_piece(at, result, size))
+    @users(at) == (old self).users(at) + Int(is_in_cell(at, result, size))
   }
 
   claim (old @bytes).is_prefix_of(@bytes)
@@ -68,15 +68,15 @@ pub fn Arena.allocate(edit self, size: PieceSize) -> Int {
   @cut(lines * line_size)
 }
 
-// Starts to load the first few lines of the piece that a request of this size would get.
-pub fn Arena.prefetch_next(self, size: PieceSize) {
+// Starts to load the first few lines of the cell that a request of this size would get.
+pub fn Arena.prefetch_next(self, size: CellSize) {
   start = @freed.get(lines_for(size))?.last() else return
   for line in 0..min(lines_for(size), 12) { @bytes.prefetch(start + line * line_size) }
 }
 
-pub fn Arena.free(edit self, start: Int, size: PieceSize) {
+pub fn Arena.free(edit self, start: Int, size: CellSize) {
   claim every at: Int {
-    @users(at) == (old self).users(at) - Int(is_in_piece(at, start, size))
+    @users(at) == (old self).users(at) - Int(is_in_cell(at, start, size))
   }
 
   claim @bytes == old @bytes
@@ -87,9 +87,9 @@ pub fn Arena.free(edit self, start: Int, size: PieceSize) {
 
 // What's left of a run comes here and not to free. If it counted as a call, runs that are all too
 // small could be joined and shelved forever.
-fn Arena.shelve(edit self, start: Int, size: PieceSize) {
+fn Arena.shelve(edit self, start: Int, size: CellSize) {
   claim every at: Int {
-    @users(at) == (old self).users(at) - Int(is_in_piece(at, start, size))
+    @users(at) == (old self).users(at) - Int(is_in_cell(at, start, size))
   }
 
   lines = lines_for(size)
@@ -97,14 +97,14 @@ fn Arena.shelve(edit self, start: Int, size: PieceSize) {
   spec grown = @freed
   @freed[lines].push(start)
   prove every at: Int {
-    times_shelved(@freed, at) == times_shelved(old @freed, at) + Int(is_in_piece(at, start, size))
+    times_shelved(@freed, at) == times_shelved(old @freed, at) + Int(is_in_cell(at, start, size))
   } by {
     empty_shelves_add_nothing(old @freed, grown, at)
     one_shelf_changes(grown, @freed, lines, at)
   }
 }
 
-fn Arena.cut(edit self, size: PieceSize) -> Int {
+fn Arena.cut(edit self, size: CellSize) -> Int {
   proved require size % line_size == 0
   claim every at: Int {
     @users(at) == (old self).users(at) + Int(result <= at < result + size)
@@ -126,7 +126,7 @@ fn Arena.cut(edit self, size: PieceSize) -> Int {
   start
 }
 
-fn Arena.grow(edit self, size: PieceSize) -> Run {
+fn Arena.grow(edit self, size: CellSize) -> Run {
   proved require size % line_size == 0
 
   run = Run { start: @bytes.size, size: max(size, @bytes.size.clamp(least_growth, most_growth)) }
@@ -134,47 +134,47 @@ fn Arena.grow(edit self, size: PieceSize) -> Run {
   run
 }
 
-// Joining takes time for each free piece, so it waits for enough calls to share that cost.
+// Joining takes time for each free cell, so it waits for enough calls to share that cost.
 fn Arena.is_worth_joining(self) -> Bool {
-  var pieces = 0, size = 0
+  var cells = 0, size = 0
   for lines, starts in @freed {
-    pieces += starts.size
+    cells += starts.size
     size += starts.size * lines * line_size
   }
 
-  size > @bytes.size / 16 and @calls_since_joining > pieces / 2
+  size > @bytes.size / 16 and @calls_since_joining > cells / 2
 }
 
 fn Arena.join_neighbors(edit self) {
   claim every at: Int { @users(at) == (old self).users(at) }
 
-  var pieces = List<Run>()
+  var cells = List<Run>()
   for lines in 0..@freed.size {
     invariant every at: Int {
-      times_in(pieces, at) + times_shelved(@freed, at) == times_shelved(old @freed, at)
+      times_in(cells, at) + times_shelved(@freed, at) == times_shelved(old @freed, at)
     }
 
-    spec earlier = pieces
+    spec earlier = cells
     starts = @freed[lines].take()
     for done, start in starts {
       invariant every at: Int {
-        times_in(pieces, at) == times_in(earlier, at) + times_on_shelf(starts[..done], lines, at)
+        times_in(cells, at) == times_in(earlier, at) + times_on_shelf(starts[..done], lines, at)
       }
 
-      pieces.push(Run { start, size: lines * line_size })
+      cells.push(Run { start, size: lines * line_size })
     }
   }
 
-  pieces.sort_by_int(piece => piece.start)
-  for done, piece in pieces {
+  cells.sort_by_int(cell => cell.start)
+  for done, cell in cells {
     invariant every at: Int {
-      times_in(@runs, at) == times_in(old @runs, at) + times_in(pieces[..done], at)
+      times_in(@runs, at) == times_in(old @runs, at) + times_in(cells[..done], at)
     }
 
-    if edit @runs.last() is some(run) and run.start + run.size == piece.start {
-      run.size += piece.size
+    if edit @runs.last() is some(run) and run.start + run.size == cell.start {
+      run.size += cell.size
     } else {
-      @runs.push(piece)
+      @runs.push(cell)
     }
   }
 

@@ -1,31 +1,30 @@
 import random
 
-type Piece { start: Int, size: Int, mark: u8 }
+type Cell { start: Int, size: Int, mark: u8 }
 
-test "pieces never overlap, and keep their bytes" (seed: u32) {
-  var rng = random.new(seed), arena = Arena.new(), pieces = List<Piece>()
+test "cells never overlap, and keep their bytes" (seed: u32) {
+  var rng = random.new(seed), arena = Arena.new(), cells = List<Cell>()
   for step in 0..1200 {
     // The sizes drift, so what's freed has to be joined and cut again.
-    if pieces.size > 20 and rng.chance(0.6) {
-      piece = pieces.swap_remove(rng.below(pieces.size))
-      expect arena.bytes[piece.start..piece.start + piece.size]
-        == List.filled(piece.size, piece.mark)
-      arena.free(piece.start, piece.size)
+    if cells.size > 20 and rng.chance(0.6) {
+      cell = cells.swap_remove(rng.below(cells.size))
+      expect arena.bytes[cell.start..cell.start + cell.size] == List.filled(cell.size, cell.mark)
+      arena.free(cell.start, cell.size)
     } else {
-      size = rng.between(1, [200, max_size, 1000][step / 100 % 3])
-      piece = Piece { start: arena.allocate(size), size, mark: u8.wrap(step) }
-      expect piece.start % line_size == 0
-      expect pieces.all(other => {
-        other.start + other.size <= piece.start or piece.start + size <= other.start
+      size = rng.between(1, [200, max_cell_size, 1000][step / 100 % 3])
+      cell = Cell { start: arena.allocate(size), size, mark: u8.wrap(step) }
+      expect cell.start % line_size == 0
+      expect cells.all(other => {
+        other.start + other.size <= cell.start or cell.start + size <= other.start
       })
 
-      arena.bytes[piece.start..piece.start + size].fill(piece.mark)
-      pieces.push(piece)
+      arena.bytes[cell.start..cell.start + size].fill(cell.mark)
+      cells.push(cell)
     }
   }
 }
 
-test "pieces that all grow, or all shrink, reuse what they leave behind" {
+test "cells that all grow, or all shrink, reuse what they leave behind" {
   var arena = Arena.new(), sizes = List.filled_by(64, lines => (lines + 1) * line_size)
   if each(false, true) { sizes.reverse() }
   var starts = List.filled_by(500, _ => arena.allocate(sizes[0]))
@@ -43,10 +42,10 @@ test "it grows when no free run is large enough, even once they're joined" {
   var arena = Arena.new()
   starts = List.filled_by(1024, _ => arena.allocate(line_size))
   for at in 0..starts.size by 2 { arena.free(starts[at], line_size) }
-  expect arena.allocate(max_size) == 1024 * line_size
+  expect arena.allocate(max_cell_size) == 1024 * line_size
 }
 
-test "the piece that was freed last is reused first" {
+test "the cell that was freed last is reused first" {
   var arena = Arena.new()
   starts = List.filled_by(3, _ => arena.allocate(100))
   for start in starts { arena.free(start, 100) }

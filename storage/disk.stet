@@ -7,7 +7,7 @@
 
 part proofs/disk
 
-import ./arena { Arena, PieceSize, is_in_piece, line_size, lines_for }
+import ./arena { Arena, CellSize, is_in_cell, line_size, lines_for }
 
 pub const block_size = 4096
 
@@ -26,13 +26,13 @@ pub data Place { bits: u64 }
 pub data Block { place: Place, birth: Time }
 
 // This block is empty, was born before time began, and is never written or freed. It stands for a
-// hole in a file and for an empty tree. Stored, it's all zeros.
+// gap in a file and for an empty tree. Stored, it's all zeros.
 pub const zero_block = Block { place: Place { bits: 0 }, birth: 0 }
 
 // How many bytes a stored Block takes.
 pub const reference_size = 16
 
-fn Place.new(start: Int, kind: Kind, size: PieceSize) -> Place {
+fn Place.new(start: Int, kind: Kind, size: CellSize) -> Place {
   claim result.start() == start and result.kind() == kind and result.size() == size
 
   Place { bits: u64(start) << 15 | u64(Int(kind)) << 14 | u64(size) }
@@ -90,7 +90,7 @@ pub spec fn count_blocks(blocks: [Block]) -> Int {
   blocks.count(block => block.place.kind() is :block)
 }
 
-spec fn Block.owns(self, at: Int) -> Bool { is_in_piece(at, @place.start(), @place.size()) }
+spec fn Block.owns(self, at: Int) -> Bool { is_in_cell(at, @place.start(), @place.size()) }
 
 spec fn owners(blocks: SpecSet<Block>, at: Int) -> Int {
   blocks.keys().count(block => block.owns(at))
@@ -158,16 +158,16 @@ pub fn Disk.prefetch(self, place: Place, size: Int = block_size) {
   }
 }
 
-pub fn Disk.prefetch_next(self, size: PieceSize) { @arena.prefetch_next(size) }
+pub fn Disk.prefetch_next(self, size: CellSize) { @arena.prefetch_next(size) }
 
 // The block may still hold what its last user left in it.
-pub fn Disk.allocate(edit self, kind: Kind, size: PieceSize, birth: Time) -> Block {
+pub fn Disk.allocate(edit self, kind: Kind, size: CellSize, birth: Time) -> Block {
   require kind is :part or @free_blocks() > 0
 
-  @take_piece(kind, size, birth)
+  @take_cell(kind, size, birth)
 }
 
-fn Disk.take_piece(edit self, kind: Kind, size: PieceSize, birth: Time) -> Block {
+fn Disk.take_cell(edit self, kind: Kind, size: CellSize, birth: Time) -> Block {
   claim result.place.kind() == kind and result.place.size() == size and result.birth == birth
   claim identical(@in_use, (old @in_use).with_key(result))
   claim if (old self).is_sound() {
@@ -204,7 +204,7 @@ pub fn Disk.copy_bytes(edit self, source: Place, target: Block) {
 }
 
 // Cuts what a block stores, or adds zeros to it. It may move, but it keeps its birth time.
-pub fn Disk.resize(edit self, block: Block, size: PieceSize) -> Block {
+pub fn Disk.resize(edit self, block: Block, size: CellSize) -> Block {
   claim result.birth == block.birth and result.place.size() == size
   claim if (old self).is_sound() and (old @in_use).has(block) {
     @is_sound()
@@ -216,7 +216,7 @@ pub fn Disk.resize(edit self, block: Block, size: PieceSize) -> Block {
   }
 
   if lines_for(size) != lines_for(block.place.size()) {
-    moved = @take_piece(block.place.kind(), size, block.birth)
+    moved = @take_cell(block.place.kind(), size, block.birth)
     @copy_bytes(block.place, moved)
     @free(block)
     return moved

@@ -7,7 +7,7 @@
 
 part groups, plans, proofs/groups, proofs/plans, proofs/pool
 
-import ./arena { PieceSize }
+import ./arena { CellSize }
 import ./dead_list { DeadList }
 import ./disk { Block, Capacity, Disk, Kind, Place, Time, stored, zero_block }
 import ./ledger { Ledger, with_item }
@@ -171,7 +171,7 @@ pub fn Pool.prefetch(self, place: Place, size: Int = disk.block_size) {
   @disk.prefetch(place, size)
 }
 
-pub fn Pool.prefetch_next(self, size: PieceSize) { @disk.prefetch_next(size) }
+pub fn Pool.prefetch_next(self, size: CellSize) { @disk.prefetch_next(size) }
 
 // This is the only way for another module to change a block.
 pub inline fn Pool.edit_bytes(edit self, block: Block, change: fn(edit [u8])) {
@@ -183,7 +183,7 @@ pub inline fn Pool.edit_bytes(edit self, block: Block, change: fn(edit [u8])) {
 }
 
 // Returns a fresh block, which may still hold what its last user left in it.
-pub fn Pool.allocate(edit self, kind: Kind, size: PieceSize) -> Block {
+pub fn Pool.allocate(edit self, kind: Kind, size: CellSize) -> Block {
   claim @is_fresh(result) and @has_traded(old self, zero_block, result)
   claim @is_misused() or not (old self).is_in_use(result)
 
@@ -207,7 +207,7 @@ pub fn Pool.duplicate(edit self, block: Block) -> Block {
 
 // Returns a fresh block for the live tree to use in place of this one. It has the same bytes, cut
 // short or padded with zeros to a size.
-pub fn Pool.make_fresh(edit self, block: Block, kind: Kind, size: PieceSize) -> Block {
+pub fn Pool.make_fresh(edit self, block: Block, kind: Kind, size: CellSize) -> Block {
   claim @is_fresh(result) and @has_traded(old self, block, result)
 
   if @is_fresh(block) {
@@ -222,7 +222,7 @@ pub fn Pool.make_fresh(edit self, block: Block, kind: Kind, size: PieceSize) -> 
   fresh
 }
 
-fn Pool.resize(edit self, block: Block, size: PieceSize) -> Block {
+fn Pool.resize(edit self, block: Block, size: CellSize) -> Block {
   proved require @is_fresh(block)
   claim @is_fresh(result) and @has_traded(old self, block, result)
 

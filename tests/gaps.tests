@@ -7,7 +7,7 @@ import ./support/histories { apply, problem_of }
 import ./support/model { Model }
 import ./support/one_file { blocks_in_live_file, positions_in, random_history }
 
-test "the largest file fits on a small disk if it's mostly a hole" {
+test "the largest file fits on a small disk if it's mostly a gap" {
   var fs = sample(), buffer = [u8(9); 3]
   fs.write_at("/todo", (1 << 62) - 1, "z")
   expect fs.live().stat("/todo") == Item.file(1 << 62)

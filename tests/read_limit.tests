@@ -3,7 +3,7 @@
 import snapfs { FileSystem, Item }
 import ./support/helpers { sample, text_at }
 
-// Returns a disk of 10 blocks on which /a is "hello", and then a hole.
+// Returns a disk of 10 blocks on which /a is "hello", and then a gap.
 fn with_sparse_file(size: Int) -> FileSystem {
   var fs = FileSystem.new(10)
   fs.write("/a", "hello")

@@ -1,10 +1,12 @@
 // A file's bytes, as a copy-on-write radix tree.
 //
-// Level 0 holds the data, and a block at any higher level is an index of 1,024 children. The tree
-// is just tall enough for the file's size. A hole of any size is the zero block. A block of data is
-// stored as far as it has been written, and has only zeros past the end of the file. The rest reads
-// as zeros, so a file can grow without clearing anything. Every index has a child, and none past
-// the end.
+// A *piece* is 4 KiB of a file, and a *gap* is one or more whole pieces that aren't written. Level
+// 0 has a block for each written piece, and a block at any higher level is an index of 1,024
+// children. The tree is just tall enough for the file's size. A gap of any size is the zero block.
+// Every index has a child, and none past the end.
+//
+// A piece is stored as far as it has been written, and has only zeros past the end of the file. The
+// rest reads as zeros, so a file can grow without clearing anything.
 
 import ../storage/disk { Block, block_size, zero_block }
 import ../storage/pool { Pool }
@@ -59,7 +61,7 @@ pub fn File.read(self, pool: Pool) -> List<u8> {
     @read_at(pool, 0, edit bytes)
   } else {
     bytes.reserve_exact(@size)
-    @each_piece(pool, 0, @size, piece => bytes.extend(piece))
+    @each_slice(pool, 0, @size, slice => bytes.extend(slice))
   }
 
   bytes
@@ -78,14 +80,14 @@ pub fn File.read_at(self, pool: Pool, offset: FileSize, edit buffer: [u8]) {
 
 fn File.fill(self, pool: Pool, offset: FileSize, edit buffer: [u8]) {
   var count = 0
-  @each_piece(pool, offset, buffer.size, piece => {
-    buffer[count..count + piece.size].copy_from(piece)
-    count += piece.size
+  @each_slice(pool, offset, buffer.size, slice => {
+    buffer[count..count + slice.size].copy_from(slice)
+    count += slice.size
   })
 }
 
-// Calls visit with a range of the file's bytes, in order, a piece at a time.
-fn File.each_piece(self, pool: Pool, offset: FileSize, size: FileSize, visit: fn([u8])) {
+// Calls visit with a range of the file's bytes, in order, as slices of at most 4 KiB.
+fn File.each_slice(self, pool: Pool, offset: FileSize, size: FileSize, visit: fn([u8])) {
   require size <= @size - offset
 
   var at = offset, next = @block_at(pool, 0, offset).place
@@ -150,10 +152,10 @@ fn write_under(edit pool: Pool, block: Block, level: Level, offset: Int, bytes: 
   while done < bytes.size {
     slot = slot_for(offset + done, level)
     start = (offset + done) & (span(level - 1) - 1)
-    piece = bytes[done..].first_items(span(level - 1) - start)
-    written = write_under(edit pool, child(pool, parent, slot), level - 1, start, piece)
+    slice = bytes[done..].first_items(span(level - 1) - start)
+    written = write_under(edit pool, child(pool, parent, slot), level - 1, start, slice)
     set_child(edit pool, parent, slot, written)
-    done += piece.size
+    done += slice.size
   }
 
   parent
@@ -313,7 +315,7 @@ fn count_under(pool: Pool, block: Block, level: Level) -> Int {
 }
 
 // Returns exactly how many free blocks a restore would use up, which is negative if it frees some.
-// Returns none if the file already has the saved one's size, bytes and holes.
+// Returns none if the file already has the saved one's size, bytes and gaps.
 pub fn File.blocks_to_restore(self, pool: Pool, saved: File) -> Int? {
   claim if self == saved { result is none }
 
@@ -351,7 +353,7 @@ fn blocks_to_match(pool: Pool, block: Block, saved: Block, level: Level) -> Int?
   count
 }
 
-// Says whether two blocks of data read alike. A hole isn't like any.
+// Says whether two blocks of data read alike. A gap isn't like any.
 fn is_same_piece(pool: Pool, a: Block, b: Block) -> Bool {
   a != zero_block and b != zero_block and read_alike(pool.bytes(a.place), pool.bytes(b.place))
 }
@@ -365,7 +367,7 @@ fn read_alike(a: [u8], b: [u8]) -> Bool {
     and b[common..].all(byte => byte == 0)
 }
 
-// Gives the file a saved one's size, bytes and holes, and keeps each block that's already right.
+// Gives the file a saved one's size, bytes and gaps, and keeps each block that's already right.
 // The others are copied, since the live tree never takes back a block that it has dropped.
 pub fn File.restore(edit self, edit pool: Pool, saved: File) {
   claim @size == saved.size
@@ -373,15 +375,15 @@ pub fn File.restore(edit self, edit pool: Pool, saved: File) {
   // This frees all that it can before it copies anything, which a full disk relies on.
   level = min(height_for(@size), height_for(saved.size))
   @lower(edit pool, level)
-  @root = free_in_holes(edit pool, @root, saved.block_at(pool, level, 0), level)
+  @root = free_in_gaps(edit pool, @root, saved.block_at(pool, level, 0), level)
 
   @grow(edit pool, saved.size)
   @root = restore_under(edit pool, @root, saved.root, height_for(saved.size))
 }
 
-// Frees the fresh blocks that are where the saved tree has holes, and returns the block to use in
+// Frees the fresh blocks that are where the saved tree has gaps, and returns the block to use in
 // this one's place. It may leave an index empty, but only one that restore_under will fill.
-fn free_in_holes(edit pool: Pool, block: Block, saved: Block, level: Level) -> Block {
+fn free_in_gaps(edit pool: Pool, block: Block, saved: Block, level: Level) -> Block {
   decreases level
 
   if saved == zero_block {
@@ -393,7 +395,7 @@ fn free_in_holes(edit pool: Pool, block: Block, saved: Block, level: Level) -> B
 
   var children = Children(block)
   while children.next(pool) is some((slot, below)) {
-    left = free_in_holes(edit pool, below, child(pool, saved, slot), level - 1)
+    left = free_in_gaps(edit pool, below, child(pool, saved, slot), level - 1)
     if left != below { set_child(edit pool, block, slot, left) }
   }
 

@@ -2,7 +2,7 @@ import ../storage/pool { is_all_else_free }
 
 fn File.bytes(self, pool: Pool, offset: FileSize, size: FileSize) -> List<u8> {
   var out = List<u8>()
-  @each_piece(pool, offset, size, piece => out.extend(piece))
+  @each_slice(pool, offset, size, slice => out.extend(slice))
   out
 }
 
@@ -109,7 +109,7 @@ test "bytes that were cut off don't come back when the file grows again" {
   expect file.bytes(pool, 0, 9000) == concat([[7, 7], List.filled(8998, u8(0))])
 }
 
-test "a file with no holes can be cut at any block, in an index's parts too" {
+test "a file with no gaps can be cut at any block, in an index's parts too" {
   var pool = Pool.new(200, is_checked: true), file = File {}
   file.write(edit pool, 0, List.filled(85 * block_size, u8(7)))
   original = file

@@ -22,7 +22,7 @@ fn reference_at(pool: Pool, holder: Block, position: Int) -> Block {
   if at < holder.place.size() { Block.load(pool.bytes(holder.place), at) } else { zero_block }
 }
 
-// Returns the position of a holder's first reference from a start that isn't a hole, and its block.
+// Returns the position of a holder's first reference from a start that isn't a gap, and its block.
 fn next_reference(pool: Pool, holder: Block, start: Int) -> (Int, Block)? {
   bytes = pool.bytes(holder.place)
   position = first_nonzero_block(bytes, start) else return none
@@ -40,7 +40,7 @@ pub fn child(pool: Pool, index: Block, slot: Int) -> Block {
   if slot < direct_slots { found } else { reference_at(pool, found, position_in_part(slot)) }
 }
 
-// Goes through an index's children in order, leaving out the holes. It steps over a missing part
+// Goes through an index's children in order, leaving out the gaps. It steps over a missing part
 // all at once, so its work goes by what's stored. It doesn't borrow the pool, which may be edited
 // on the way.
 pub type Children { index: Block, slot: Int = 0 }

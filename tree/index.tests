@@ -1,7 +1,7 @@
 type Slot = Int where 0 <= it < 1024
 
 // An index can have parts that were never made, and ones whose children have all been cleared.
-test "a walk finds each child once, in order, and no hole" (used: List<Slot>, cleared: List<Slot>) {
+test "a walk finds each child once, in order, and no gap" (used: List<Slot>, cleared: List<Slot>) {
   var pool = Pool.new(2000, is_checked: true)
   var index = make_fresh(edit pool, zero_block, 0)
   for slot in Set.of(used + cleared + each([], [0, 15, 16, 47, 48, 1023])) {

@@ -1,4 +1,4 @@
-// Counts the free pieces that have a byte.
+// Counts the free cells that have a byte.
 
 part of arena
 

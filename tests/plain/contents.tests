@@ -4,7 +4,7 @@
 // A file's bytes, as a copy-on-write radix tree.
 //
 // Level 0 holds the data, and a block at any higher level holds 1,024 block numbers. The tree is
-// just tall enough for the file's size. A hole of any size is the zero block, and everything past
+// just tall enough for the file's size. A gap of any size is the zero block, and everything past
 // the end of the file is zeros, so a file can grow without clearing anything.
 
 import ./disk { Block, block_size, zero_block }
@@ -51,7 +51,7 @@ fn File.block_at(self, pool: Pool, level: Level, offset: Int) -> Block {
 }
 
 // Calls visit with a range of the file's bytes, in order, a block at a time.
-pub fn File.each_piece(self, pool: Pool, offset: FileSize, size: FileSize, visit: fn([u8])) {
+pub fn File.each_slice(self, pool: Pool, offset: FileSize, size: FileSize, visit: fn([u8])) {
   require size <= @size - offset
 
   var at = offset
@@ -101,10 +101,10 @@ fn write_under(edit pool: Pool, block: Block, level: Level, offset: Int, bytes: 
   while done < bytes.size {
     slot = slot_for(offset + done, level)
     start = (offset + done) & (span(level - 1) - 1)
-    piece = bytes[done..].first_items(span(level - 1) - start)
-    written = write_under(edit pool, child(pool, parent, slot), level - 1, start, piece)
+    slice = bytes[done..].first_items(span(level - 1) - start)
+    written = write_under(edit pool, child(pool, parent, slot), level - 1, start, slice)
     set_child(edit pool, parent, slot, written)
-    done += piece.size
+    done += slice.size
   }
 
   parent
@@ -274,7 +274,7 @@ fn add_blocks(edit blocks: Map<Position, Block>, pool: Pool, block: Block, level
   }
 }
 
-// Says whether two blocks at a level have the same bytes and the same holes under them.
+// Says whether two blocks at a level have the same bytes and the same gaps under them.
 fn is_alike(pool: Pool, a: Block, b: Block, level: Level) -> Bool {
   decreases level
 

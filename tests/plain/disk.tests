@@ -18,7 +18,7 @@ pub type Capacity = Int where 0 <= it < 1 << 32
 pub type Time = Size
 
 // This block holds zeros, was born before time began, and is never written or freed. It stands for
-// a hole in a file and for an empty tree, so readers need no special case for either.
+// a gap in a file and for an empty tree, so readers need no special case for either.
 pub const zero_block = Block(0)
 
 // Blocks that are linked from first to last. The ends mean nothing if the size is 0.

@@ -6,7 +6,7 @@
 //   header   level, count and heap size, 2 bytes each
 //   slots    where each record starts, 2 bytes each, in the order of their keys
 //   (free space)
-//   heap     the records, with no gaps, at the end of the block
+//   heap     the records, packed together at the end of the block
 //
 // A record is a folder (8 bytes), a number (8), a block (4), a kind (1), the size of a name (2) and
 // the name. Numbers are little-endian. A block of zeros is an empty leaf.

@@ -65,7 +65,7 @@ pub fn View.list(self, path: Str) -> List<Entry> fails Problem {
   entries
 }
 
-// Returns a whole file, with zeros for its holes. Holes let a file be far larger than the disk or
+// Returns a whole file, with zeros for its gaps. Gaps let a file be far larger than the disk or
 // memory, so it's refused above max_size, and always above 2^48 bytes.
 pub fn View.read(self, path: Str, max_size: Int = 1024 * 1024 * 1024) -> List<u8> fails Problem {
   file = as_file(paths.value_at(@pool, @names, path))
@@ -73,7 +73,7 @@ pub fn View.read(self, path: Str, max_size: Int = 1024 * 1024 * 1024) -> List<u8
 
   var bytes = List<u8>()
   bytes.reserve_exact(file.size)
-  file.each_piece(@pool, 0, file.size, piece => bytes.extend(piece))
+  file.each_slice(@pool, 0, file.size, slice => bytes.extend(slice))
   bytes
 }
 
@@ -85,9 +85,9 @@ pub fn View.read_at(self, path: Str, offset: Int, edit buffer: [u8]) -> Int fail
   if start >= file.size { return 0 }
 
   var count = 0
-  file.each_piece(@pool, start, min(buffer.size, file.size - start), piece => {
-    buffer[count..count + piece.size].copy_from(piece)
-    count += piece.size
+  file.each_slice(@pool, start, min(buffer.size, file.size - start), slice => {
+    buffer[count..count + slice.size].copy_from(slice)
+    count += slice.size
   })
 
   count
