@@ -262,7 +262,7 @@ pub fn FileSystem.rename(edit self, old_path: Str, new_path: Str) fails Problem 
 // Makes the live file at a path what it is in a snapshot, whether or not there's one there now.
 // That takes blocks only for the pieces that differ, and for the indexes and pages above them.
 pub fn FileSystem.restore(edit self, name: Str, path: Str) fails Problem {
-  claim if (old @pool).find_snapshot(name) is none { fails :no_such_snapshot }
+  claim if (old @pool).timeline.find(name) is none { fails :no_such_snapshot }
 
   // It's refused as a read of the snapshot would be, but never for the file's size.
   claim if (old self).snapshot(name) returns view and view.read(path) fails problem {
@@ -322,9 +322,9 @@ fn FileSystem.put(edit self, target: Target, value: Value) {
 
 // Keeps the files as they are now, under a name. It takes no blocks, and touches none.
 pub fn FileSystem.take_snapshot(edit self, name: Str) fails Problem {
-  claim fails == ((old self).pool.find_snapshot(name) is not none)
+  claim fails == ((old self).pool.timeline.find(name) is not none)
   claim if succeeds {
-    @pool.find_snapshot(name) is some(taken)
+    @pool.timeline.find(name) is some(taken)
       and @pool.timeline.snapshot(taken).root == @names.root
       and not @is_pinned(taken)
       and every block: Block { @pool.holds(taken, block) == @pool.is_live(block) }
@@ -341,7 +341,7 @@ pub fn FileSystem.take_snapshot(edit self, name: Str) fails Problem {
   claim never panics except [timeline.tick]
   claim @pool.has_same_space(old @pool)
 
-  if @pool.find_snapshot(name) is not none { fail :snapshot_exists }
+  if @pool.timeline.find(name) is not none { fail :snapshot_exists }
   @pool.take_snapshot(name, @names.root)
 }
 
@@ -357,30 +357,30 @@ spec fn FileSystem.keeps_live_tree(self, before: FileSystem) -> Bool {
 pub fn FileSystem.snapshots(self) -> List<Text> {
   claim never panics
 
-  @pool.snapshot_names()
+  @pool.timeline.names()
 }
 
 // Returns the files as they were when a snapshot was taken.
 pub fn FileSystem.snapshot(self, name: Str) -> View fails Problem {
   from self
   claim never panics
-  claim fails == (@pool.find_snapshot(name) is none)
-  claim if succeeds and @pool.find_snapshot(name) is some(found) {
+  claim fails == (@pool.timeline.find(name) is none)
+  claim if succeeds and @pool.timeline.find(name) is some(found) {
     result.version.names.root == @pool.timeline.snapshot(found).root
       and result.version.time == @pool.timeline.time_of(found)
   }
 
-  id = @id_of(name)
-  names = Names { root: @pool.root_of(id) }
+  taken = @pool.timeline.get(@id_of(name))
+  names = Names { root: taken.root }
   @pool.prefetch(names.root.place)
-  View { version: Version { pool: @pool, cache: @cache, names, time: @pool.time_of(id) } }
+  View { version: Version { pool: @pool, cache: @cache, names, time: taken.time } }
 }
 
 // Keeps a snapshot from being deleted until it's unpinned. Pinning it again does nothing.
 pub fn FileSystem.pin_snapshot(edit self, name: Str) fails Problem {
-  claim if (old @pool).find_snapshot(name) is none { fails :no_such_snapshot } else { succeeds }
+  claim if (old @pool).timeline.find(name) is none { fails :no_such_snapshot } else { succeeds }
   claim every id: SnapshotId {
-    @is_pinned(id) == ((old self).is_pinned(id) or @pool.find_snapshot(name) == id)
+    @is_pinned(id) == ((old self).is_pinned(id) or @pool.timeline.find(name) == id)
   }
 
   claim @keeps_live_tree(old self) and @pool.has_same_space(old @pool)
@@ -390,9 +390,9 @@ pub fn FileSystem.pin_snapshot(edit self, name: Str) fails Problem {
 
 // It does nothing if the snapshot isn't pinned.
 pub fn FileSystem.unpin_snapshot(edit self, name: Str) fails Problem {
-  claim if (old @pool).find_snapshot(name) is none { fails :no_such_snapshot } else { succeeds }
+  claim if (old @pool).timeline.find(name) is none { fails :no_such_snapshot } else { succeeds }
   claim every id: SnapshotId {
-    @is_pinned(id) == ((old self).is_pinned(id) and @pool.find_snapshot(name) != id)
+    @is_pinned(id) == ((old self).is_pinned(id) and @pool.timeline.find(name) != id)
   }
 
   claim @keeps_live_tree(old self) and @pool.has_same_space(old @pool)
@@ -412,15 +412,15 @@ pub fn FileSystem.pinned_snapshots(self) -> List<Text> {
 // counts for neither until the other has gone.
 pub fn FileSystem.blocks_freed_by_deleting(self, name: Str) -> Int fails Problem {
   claim never panics
-  claim fails == (@pool.find_snapshot(name) is none)
+  claim fails == (@pool.timeline.find(name) is none)
 
   @pool.blocks_only_in(@id_of(name))
 }
 
 // Returns how many blocks were freed. A pinned snapshot is refused.
 pub fn FileSystem.delete_snapshot(edit self, name: Str) -> ignorable Int fails Problem {
-  claim if (old @pool).find_snapshot(name) is none { fails :no_such_snapshot }
-  claim if (old @pool).find_snapshot(name) is some(found) {
+  claim if (old @pool).timeline.find(name) is none { fails :no_such_snapshot }
+  claim if (old @pool).timeline.find(name) is some(found) {
     if (old self).is_pinned(found) { fails :snapshot_pinned } else { succeeds }
   }
 
@@ -428,7 +428,7 @@ pub fn FileSystem.delete_snapshot(edit self, name: Str) -> ignorable Int fails P
     result == predicted
   }
 
-  claim if succeeds and (old @pool).find_snapshot(name) is some(deleted) {
+  claim if succeeds and (old @pool).timeline.find(name) is some(deleted) {
     not @pool.timeline.has(deleted)
       and (@pool.is_misused() or @pool.has_freed_just(old @pool, deleted))
       and every id: SnapshotId { id == deleted or @pool.keeps_snapshot(old @pool, id) }
@@ -553,7 +553,7 @@ pub fn FileSystem.roll_back(edit self, name: Str, delete_newer: Bool = false) fa
   }
 
   id = @id_of(name)
-  if not @pool.is_newest(id) and not delete_newer { fail :newer_snapshots }
+  if id != @pool.timeline.newest_id() and not delete_newer { fail :newer_snapshots }
   if @pool.timeline.has_pin_after(id) { fail :snapshot_pinned }
 
   @pool.delete_snapshots_after(id)
@@ -563,7 +563,7 @@ pub fn FileSystem.roll_back(edit self, name: Str, delete_newer: Bool = false) fa
 }
 
 fn FileSystem.id_of(self, name: Str) -> SnapshotId fails Problem {
-  @pool.find_snapshot(name) else fail :no_such_snapshot
+  @pool.timeline.find(name) else fail :no_such_snapshot
 }
 
 // Returns each of these snapshots once, from oldest to newest.
@@ -586,12 +586,12 @@ fn FileSystem.group_of(self, names: [Text]) -> List<SnapshotId> fails Problem {
 }
 
 spec fn FileSystem.has_all(self, names: [Text]) -> Bool {
-  every name in names { @pool.find_snapshot(name) is not none }
+  every name in names { @pool.timeline.find(name) is not none }
 }
 
 // An unknown name gives the origin, which isn't a snapshot.
 spec fn FileSystem.ids_of(self, names: [Text]) -> [SnapshotId] {
-  names.map(name => @pool.find_snapshot(name) else timeline.origin)
+  names.map(name => @pool.timeline.find(name) else timeline.origin)
 }
 
 fn FileSystem.names_of(self, ids: [SnapshotId]) -> List<Text> {

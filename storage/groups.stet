@@ -32,9 +32,9 @@ fn Tally.add_newer(edit self, pool: Pool, id: SnapshotId, group: ProofOnly<List<
   claim @is_for(pool, group + [id]) and @newest == id
 
   proof neighbors_of(pool.timeline, id)
-  previous = pool.timeline.around(id).0
+  previous = pool.timeline.neighbors(id).previous
   if previous != @newest { @survivor = previous }
-  @price += pool.dead[Int(id)].price_after(pool.time_of(@survivor))
+  @price += pool.dead[Int(id)].price_after(pool.timeline.get(@survivor).time)
   @newest = id
   proof if not pool.is_misused() { newer_member_adds(pool, group, id, @survivor) }
 }

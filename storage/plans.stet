@@ -66,7 +66,7 @@ pub fn Pool.plan(self, wanted: Int) -> List<SnapshotId>? {
     }
 
     proof neighbors_of(@timeline, id)
-    id = @timeline.around(id).1
+    id = @timeline.neighbors(id).next
     if id == origin {
       proof same_members(self, taken, @timeline.unpinned())
       return none
@@ -153,7 +153,7 @@ fn Rehearsal.add_older(edit self, pool: Pool, id: SnapshotId) {
   proof neighbors_of(pool.timeline, id)
   var dead = copy pool.dead[Int(id)]
   handed_down = replace(edit @handed_down, DeadList.new(0))
-  if @newest_first.last() == pool.timeline.around(id).1 { dead.inherit(handed_down) }
+  if @newest_first.last() == pool.timeline.neighbors(id).next { dead.inherit(handed_down) }
   proof if not pool.is_misused() { older_member_adds(pool, @newest_first, id, dead) }
 
   @price += dead.price()

@@ -4,6 +4,9 @@
 // the history since. So the snapshots that hold a block are always an unbroken run, which starts
 // with the first one taken after its birth. The block is on the dead list of the last one in that
 // run, unless the live tree still has it.
+//
+// Other modules ask `pool.timeline` about snapshots. Only the pool changes it, since the dead lists
+// have to keep in step.
 
 part groups, plans, proofs/groups, proofs/plans, proofs/pool
 
@@ -11,7 +14,7 @@ import ./arena { CellSize }
 import ./dead_list { DeadList }
 import ./disk { Block, Capacity, Disk, Kind, Place, Time, stored, zero_block }
 import ./ledger { Ledger, with_item }
-import ./timeline { SnapshotId, Timeline, neighbors_of, origin }
+import ./timeline { Neighbors, SnapshotId, Timeline, neighbors_of, origin }
 
 pub type Pool {
   disk: Disk,
@@ -242,24 +245,13 @@ pub fn Pool.release(edit self, block: Block) {
   if @is_fresh(block) {
     @disk.free(block)
   } else {
-    newest = @newest()
+    newest = @timeline.newest_id()
     prove if @is_live(block) and not @is_misused() { @holds(newest, block) }
     @dead[Int(newest)].add(block)
   }
 
   @ledger.drop(block)
 }
-
-fn Pool.newest(self) -> SnapshotId { @timeline.around(origin).0 }
-
-pub fn Pool.find_snapshot(self, name: Str) -> SnapshotId? { @timeline.find(name) }
-
-pub fn Pool.time_of(self, id: SnapshotId) -> Time { @timeline.get(id).time }
-
-pub fn Pool.root_of(self, id: SnapshotId) -> Block { @timeline.get(id).root }
-
-// Returns the names from oldest to newest.
-pub fn Pool.snapshot_names(self) -> List<Text> { @timeline.names() }
 
 pub fn Pool.set_pinned(edit self, id: SnapshotId, is_pinned: Bool) {
   proved require @timeline.has(id)
@@ -270,8 +262,8 @@ pub fn Pool.set_pinned(edit self, id: SnapshotId, is_pinned: Bool) {
 
 // Every block in the live tree stops being fresh, without any of them being touched.
 pub fn Pool.take_snapshot(edit self, name: Str, root: Block) {
-  require @find_snapshot(name) is none
-  claim @find_snapshot(name) == @timeline.newest()
+  require @timeline.find(name) is none
+  claim @timeline.find(name) == @timeline.newest()
   claim @timeline.snapshot(@timeline.newest()).root == root
   claim every block: Block { @holds(@timeline.newest(), block) == @is_live(block) }
   claim not (old self).timeline.has(@timeline.newest())
@@ -306,7 +298,7 @@ pub fn Pool.delete_snapshot(edit self, deleted: SnapshotId) {
   claim @is_misused() or @has_freed_just(old self, deleted)
 
   proof neighbors_of(@timeline, deleted)
-  (previous, next) = @timeline.around(deleted)
+  Neighbors { previous, next } = @timeline.neighbors(deleted)
   proof neighbors_of(@timeline, previous)
   proof if not @is_misused() { unshared_blocks_are_its_own(self, deleted) }
   @timeline.remove(deleted)
@@ -356,8 +348,6 @@ pub spec fn Pool.has_freed_just(self, before: Pool, id: SnapshotId) -> Bool {
   }
 }
 
-pub fn Pool.is_newest(self, id: SnapshotId) -> Bool { id == @newest() }
-
 pub fn Pool.delete_snapshots_after(edit self, id: SnapshotId) {
   proved require @timeline.has(id)
   proved require every other: SnapshotId {
@@ -374,7 +364,7 @@ pub fn Pool.delete_snapshots_after(edit self, id: SnapshotId) {
     }
   }
 
-  while not @is_newest(id) {
+  while @timeline.newest_id() != id {
     invariant every other: SnapshotId {
       @timeline.snapshot(other) == (old @timeline).snapshot(other)
         or (not @timeline.has(other)
@@ -382,7 +372,7 @@ pub fn Pool.delete_snapshots_after(edit self, id: SnapshotId) {
     }
 
     proof neighbors_of(@timeline, origin)
-    @delete_snapshot(@newest())
+    @delete_snapshot(@timeline.newest_id())
   }
 }
 
@@ -422,10 +412,10 @@ fn Pool.revive_newest(edit self) -> Block {
   proved require @timeline.has(@timeline.newest())
 
   proof neighbors_of(@timeline, origin)
-  newest = @newest()
+  newest = @timeline.newest_id()
   @ledger.roll_back(newest, @timeline.newest_time)
   @dead[Int(newest)] = DeadList.new(@dead[Int(newest)].previous)
-  @root_of(newest)
+  @timeline.get(newest).root
 }
 
 pub spec fn Pool.has_same_bytes(self, other: Pool) -> Bool { @disk.image() == other.disk.image() }

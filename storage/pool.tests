@@ -28,7 +28,7 @@ test "a block stays for exactly as long as something holds it" (steps: List<Step
         kept.push(Kept { name: "{index}", blocks: live, marks })
       }
       :delete_snapshot(pick) => if not kept.is_empty() {
-        id = try pool.find_snapshot(kept.remove(Int(pick) % kept.size).name)
+        id = try pool.timeline.find(kept.remove(Int(pick) % kept.size).name)
         expected = pool.free_blocks() + pool.blocks_only_in(id)
         pool.delete_snapshot(id)
         expect pool.free_blocks() == expected
@@ -36,7 +36,7 @@ test "a block stays for exactly as long as something holds it" (steps: List<Step
     }
 
     expect pool.used_blocks() == blocks_in_use(live, kept)
-    expect pool.snapshot_names() == kept.map(snapshot => snapshot.name)
+    expect pool.timeline.names() == kept.map(snapshot => snapshot.name)
     for snapshot in kept {
       expect snapshot.blocks.map(block => mark_of(pool, block)) == snapshot.marks
     }
@@ -49,8 +49,8 @@ test "a block that two snapshots share goes with whichever is deleted last" {
   pool.take_snapshot("a", block)
   pool.take_snapshot("b", block)
   pool.release(block)
-  a = try pool.find_snapshot("a")
-  b = try pool.find_snapshot("b")
+  a = try pool.timeline.find("a")
+  b = try pool.timeline.find("b")
   expect pool.blocks_only_in(a) == 0 and pool.blocks_only_in(b) == 0
 
   (first, last) = each((a, b), (b, a))
@@ -65,6 +65,6 @@ test "deleting the only snapshot makes the live tree's blocks fresh again" {
   block = pool.allocate(:block, 1)
   pool.take_snapshot("a", block)
   expect not pool.is_fresh(block)
-  pool.delete_snapshot(try pool.find_snapshot("a"))
+  pool.delete_snapshot(try pool.timeline.find("a"))
   expect pool.make_fresh(block, :block, 1) == block
 }

@@ -12,6 +12,9 @@ pub const origin: SnapshotId = 0
 // An unused position has the time 0 too.
 pub data Snapshot { name: Text = "", time: Time = 0, root: Block = zero_block }
 
+// The snapshots that were taken just before and just after one. At either end, that's the origin.
+pub data Neighbors { previous: SnapshotId, next: SnapshotId }
+
 type Entry {
   snapshot: Snapshot = Snapshot {},
   previous: SnapshotId = origin,
@@ -100,6 +103,7 @@ pub proof fn times_differ(timeline: Timeline) {
   }
 }
 
+// These are for claims, and answer for any id. Code calls get, neighbors and newest_id.
 pub spec fn Timeline.snapshot(self, id: SnapshotId) -> Snapshot {
   if Int(id) < @entries.size { @entries[Int(id)].snapshot } else { Snapshot {} }
 }
@@ -137,10 +141,12 @@ pub fn Timeline.find(self, name: Str) -> SnapshotId? {
 
 pub fn Timeline.get(self, id: SnapshotId) -> read Snapshot { @entries[Int(id)].snapshot }
 
-// Returns the previous snapshot and the next.
-pub fn Timeline.around(self, id: SnapshotId) -> (SnapshotId, SnapshotId) {
-  (@entries[Int(id)].previous, @entries[Int(id)].next)
+pub fn Timeline.neighbors(self, id: SnapshotId) -> Neighbors {
+  Neighbors { previous: @entries[Int(id)].previous, next: @entries[Int(id)].next }
 }
+
+// Returns the origin if there's no snapshot.
+pub fn Timeline.newest_id(self) -> SnapshotId { @neighbors(origin).previous }
 
 // Returns the names from oldest to newest.
 pub fn Timeline.names(self) -> List<Text> {
@@ -284,7 +290,7 @@ pub fn Timeline.remove(edit self, removed: SnapshotId) {
   proof neighbors_of(self, removed)
   proof neighbors_of(self, origin)
   proof unfold @are_ids_right()
-  (previous, next) = @around(removed)
+  Neighbors { previous, next } = @neighbors(removed)
   snapshot = replace(edit @entries[Int(removed)].snapshot, Snapshot {})
   @ids.swap_remove(snapshot.name)
   @unused_ids.push(removed)

@@ -89,7 +89,7 @@ test "a file reads as it was written, and so do its snapshots" (steps: Steps) {
   for (old_file, old_model) in kept { expect_same(old_file, pool, old_model) }
 
   file.release(edit pool)
-  for name in pool.snapshot_names() { pool.delete_snapshot(try pool.find_snapshot(name)) }
+  for name in pool.timeline.names() { pool.delete_snapshot(try pool.timeline.find(name)) }
   expect pool.used_blocks() == 0
 }
 
@@ -120,7 +120,7 @@ test "a file with no gaps can be cut at any block, in an index's parts too" {
   expect file.read(pool) == List.filled(kept, u8(7)) + List.filled(original.size - kept, u8(0))
 
   file.release(edit pool)
-  if pool.find_snapshot("before") is some(id) {
+  if pool.timeline.find("before") is some(id) {
     expect original.read(pool) == List.filled(original.size, u8(7))
     pool.delete_snapshot(id)
   }

@@ -71,7 +71,7 @@ test "a deep tree and its snapshots agree with a Map" (seed: u32) {
     names.remove(edit pool, names.locate(pool, key_of(folder, name)))
   }
 
-  for name in pool.snapshot_names() { pool.delete_snapshot(try pool.find_snapshot(name)) }
+  for name in pool.timeline.names() { pool.delete_snapshot(try pool.timeline.find(name)) }
   expect names.root == zero_block and pool.used_blocks() == 0
   expect is_all_else_free(pool, [])
 }

@@ -56,8 +56,8 @@ fn blocks_under(pool: Pool, root: Block) -> Set<Block> {
 fn is_counted(block: Block) -> Bool { block.place.kind() is :block }
 
 pub fn audit(pool: Pool, live_root: Block) {
-  ids = pool.snapshot_names().filter_map(name => pool.find_snapshot(name))
-  held = ids.map(id => blocks_under(pool, pool.root_of(id)))
+  ids = pool.timeline.names().filter_map(name => pool.timeline.find(name))
+  held = ids.map(id => blocks_under(pool, pool.timeline.get(id).root))
   live = blocks_under(pool, live_root)
   var users = Map<Block, Int>()
   for tree in held + [live] {
@@ -83,8 +83,9 @@ pub fn audit(pool: Pool, live_root: Block) {
 
 // Follows each remembered path name by name, in every version that the cache would answer for.
 pub fn audit_cache(pool: Pool, live_root: Block, cache: FolderCache) {
-  ids = pool.snapshot_names().filter_map(name => pool.find_snapshot(name))
-  versions = ids.map(id => (pool.root_of(id), pool.time_of(id))) + [(live_root, pool.timeline.now)]
+  ids = pool.timeline.names().filter_map(name => pool.timeline.find(name))
+  var versions = ids.map(id => (pool.timeline.get(id).root, pool.timeline.get(id).time))
+  versions.push((live_root, pool.timeline.now))
   empty = FolderCache.new(0)
   for (path, folder, since) in all_remembered(cache) {
     for (root, time) in versions {
