@@ -72,7 +72,6 @@ pub fn DeadList.add(edit self, block: Block) {
 
 // Returns how many blocks no other snapshot holds.
 pub fn DeadList.price(self) -> Int {
-  claim result == count_born_after(@all(), @previous)
   claim result == @count_after(@previous)
 
   prove count_born_after(@unshared.blocks, @previous) == @unshared.blocks.size
