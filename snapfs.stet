@@ -292,9 +292,9 @@ pub fn FileSystem.restore(edit self, name: Str, path: Str) fails Problem {
   target = @live_version().target(path) else fail :is_a_folder
   spot = target.spot
   var file = if spot.value is none { File {} } else { as_file(spot.value) }
-  needed = file.blocks_to_restore(@pool, saved)
-  if needed is none and spot.value is not none { return }
-  @check_space(spot.blocks_to_put() + (needed else 0))
+  comparison = file.compare_with(@pool, saved)
+  if comparison.is_alike and spot.value is not none { return }
+  @check_space(spot.blocks_to_put() + comparison.blocks_needed)
 
   file.restore(edit @pool, saved)
   @put(target, :file(file))

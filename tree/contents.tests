@@ -75,9 +75,9 @@ test "a file reads as it was written, and so do its snapshots" (steps: Steps) {
       }
       :restore(pick) => if not kept.is_empty() {
         (saved, saved_model) = kept[Int(pick) % kept.size]
-        expected = pool.used_blocks() + (file.blocks_to_restore(pool, saved) else 0)
+        expected = pool.used_blocks() + file.compare_with(pool, saved).blocks_needed
         file.restore(edit pool, saved)
-        expect file.blocks_to_restore(pool, saved) is none
+        expect file.compare_with(pool, saved) == alike
         expect pool.used_blocks() == expected
 
         model = saved_model

@@ -2,43 +2,52 @@
 
 part of contents
 
-// Returns exactly how many free blocks a restore would use up, which is negative if it frees some.
-// Returns none if the file already has the saved one's size, bytes and gaps.
-pub fn File.blocks_to_restore(self, pool: Pool, saved: File) -> Int? {
-  claim if self == saved { result is none }
+// What a restore would find, and what it would take.
+pub data Comparison {
+  is_alike: Bool,  // There's nothing to do, since the size, the bytes and the gaps all match.
+  // Exactly how many free blocks it would use up, or negative if it frees some.
+  blocks_needed: Int,
+}
+
+const alike = Comparison { is_alike: true, blocks_needed: 0 }
+
+fn different(blocks_needed: Int) -> Comparison { Comparison { is_alike: false, blocks_needed } }
+
+pub fn File.compare_with(self, pool: Pool, saved: File) -> Comparison {
+  claim if self == saved { result == alike }
 
   level = min(height_for(@size), height_for(saved.size))
   (start, saved_start) = (@block_at(pool, level, 0), saved.block_at(pool, level, 0))
-  count = blocks_to_match(pool, start, saved_start, level)
-  if @size == saved.size { return count }
+  common = compare_under(pool, start, saved_start, level)
+  if @size == saved.size { return common }
 
   // If one tree is taller, the rest of it has nothing to be compared with.
   added = saved.count_blocks(pool) - count_under(pool, saved_start, level)
   freed = @count_fresh(pool) - count_fresh_under(pool, start, level)
-  (count else 0) + added - freed
+  different(common.blocks_needed + added - freed)
 }
 
-// Returns none if they match already.
-fn blocks_to_match(pool: Pool, block: Block, saved: Block, level: Level) -> Int? {
+fn compare_under(pool: Pool, block: Block, saved: Block, level: Level) -> Comparison {
   decreases level
-  claim if block == saved { result is none }
+  claim if block == saved { result == alike }
 
-  if block == saved { return none }
-  if block == zero_block { return count_under(pool, saved, level) }
-  if saved == zero_block { return -count_fresh_under(pool, block, level) }
+  if block == saved { return alike }
+  if block == zero_block { return different(count_under(pool, saved, level)) }
+  if saved == zero_block { return different(-count_fresh_under(pool, block, level)) }
 
   copies = Int(not pool.is_fresh(block))
   if level == 0 {
-    return if is_same_piece(pool, block, saved) { none } else { copies }
+    return if is_same_piece(pool, block, saved) { alike } else { different(copies) }
   }
 
-  var count: Int? = none
+  var are_all_alike = true, needed_below = 0
   for (_, below, saved_below) in index.unshared_children(pool, block, saved) {
-    needed = blocks_to_match(pool, below, saved_below, level - 1) else continue
-    count = (count else copies) + needed
+    compared = compare_under(pool, below, saved_below, level - 1)
+    if not compared.is_alike { are_all_alike = false }
+    needed_below += compared.blocks_needed
   }
 
-  count
+  if are_all_alike { alike } else { different(copies + needed_below) }
 }
 
 // Gives the file a saved one's size, bytes and gaps, and keeps each block that's already right.
