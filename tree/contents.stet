@@ -51,12 +51,28 @@ fn File.block_at(self, pool: Pool, level: Level, offset: Int) -> Block {
 pub fn File.release(self, edit pool: Pool) { release_under(edit pool, @root, height_for(@size)) }
 
 fn release_under(edit pool: Pool, block: Block, level: Level) {
-  decreases level
+  decreases 2 * level + 1
 
   if block == zero_block { return }
   if level == 0 { return pool.release(block) }
 
-  var children = Children(block)
-  while children.next(pool) is some((_, below)) { release_under(edit pool, below, level - 1) }
+  release_children(edit pool, block, level, first_slot: 0)
   index.release(edit pool, block)
+}
+
+// Releases an index's children from a slot on, and all that's under them.
+inline fn release_children(edit pool: Pool, parent: Block, level: Level, first_slot: Int) {
+  decreases 2 * level
+
+  var children = Children(parent, first_slot)
+  while children.next(pool) is some((_, below)) {
+    // Most children are pieces, so it's worth saving a call for each.
+    if level == 1 { pool.release(below) } else { release_under(edit pool, below, level - 1) }
+  }
+}
+
+// Releases a block and all that's under it, and returns the gap that takes their place.
+fn replace_with_gap(edit pool: Pool, block: Block, level: Level) -> Block {
+  release_under(edit pool, block, level)
+  zero_block
 }

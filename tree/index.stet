@@ -43,9 +43,11 @@ pub fn child(pool: Pool, index: Block, slot: Int) -> Block {
 // Goes through an index's children in order, leaving out the gaps. It steps over a missing part
 // all at once, so its work goes by what's stored. It doesn't borrow the pool, which may be edited
 // on the way.
-pub type Children { index: Block, slot: Int = 0 }
+pub type Children { index: Block, slot: Int }
 
-pub fn Children.new(index: Block) -> Children { Children { index } }
+pub fn Children.new(index: Block, first_slot: Int = 0) -> Children {
+  Children { index, slot: first_slot }
+}
 
 // Returns the next child's slot, and the child.
 pub inline fn Children.next(edit self, pool: Pool) -> (Int, Block)? {

@@ -15,4 +15,9 @@ test "a walk finds each child once, in order, and no gap" (used: List<Slot>, cle
 
   slots = List.filled_by(1024, slot => (slot, child(pool, index, slot)))
   expect found == slots.filter(((_, block)) => block != zero_block)
+
+  first_slot = each(1, 16, 17, 48)
+  var later = List<(Int, Block)>(), rest = Children(index, first_slot)
+  while rest.next(pool) is some(next) { later.push(next) }
+  expect later == found.filter(((slot, _)) => slot >= first_slot)
 }

@@ -54,10 +54,7 @@ fn File.grow(edit self, edit pool: Pool, size: FileSize) {
 fn File.lower(edit self, edit pool: Pool, height: Level) {
   for level in reverse height + 1..height_for(@size) + 1 {
     first = child(pool, @root, 0)
-    for slot in 1..slots_for(@size, level) {
-      release_under(edit pool, child(pool, @root, slot), level - 1)
-    }
-
+    release_children(edit pool, @root, level, first_slot: 1)
     index.release(edit pool, replace(edit @root, first))
     @size = size_under(@size, level, 0)
   }
@@ -69,16 +66,13 @@ fn trim(edit pool: Pool, block: Block, level: Level, size: Int, kept: Int) -> Bl
   decreases level
 
   if block == zero_block or kept == size { return block }
-  if is_gap_until(pool, block, level, kept) {
-    release_under(edit pool, block, level)
-    return zero_block
-  }
-
+  if is_gap_until(pool, block, level, kept) { return replace_with_gap(edit pool, block, level) }
   if level == 0 {
     return pool.make_fresh(block, :block, min(block.place.size(), kept))
   }
 
-  // This frees all that it can before it copies anything, which a full disk relies on.
+  // This frees all that it can before it copies anything, which a full disk relies on. A small cut
+  // has few slots to try, so this is quicker than the scan in release_children.
   last = slots_for(kept, level) - 1
   for slot in last + 1..slots_for(size, level) {
     release_under(edit pool, child(pool, block, slot), level - 1)

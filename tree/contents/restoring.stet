@@ -69,11 +69,7 @@ pub fn File.restore(edit self, edit pool: Pool, saved: File) {
 fn free_in_gaps(edit pool: Pool, block: Block, saved: Block, level: Level) -> Block {
   decreases level
 
-  if saved == zero_block {
-    release_under(edit pool, block, level)
-    return zero_block
-  }
-
+  if saved == zero_block { return replace_with_gap(edit pool, block, level) }
   if level == 0 or not pool.is_fresh(block) { return block }
 
   var children = Children(block)
@@ -85,15 +81,12 @@ fn free_in_gaps(edit pool: Pool, block: Block, saved: Block, level: Level) -> Bl
   block
 }
 
-// Returns the block that takes this one's place.
+// Returns the block that takes this one's place. It makes the gaps that free_in_gaps couldn't,
+// which are under indexes that have to be copied first.
 fn restore_under(edit pool: Pool, block: Block, saved: Block, level: Level) -> Block {
   decreases level
 
-  if saved == zero_block {
-    release_under(edit pool, block, level)
-    return zero_block
-  }
-
+  if saved == zero_block { return replace_with_gap(edit pool, block, level) }
   if level == 0 {
     if is_same_piece(pool, block, saved) { return block }
     pool.release(block)

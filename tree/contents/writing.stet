@@ -26,6 +26,7 @@ pub fn File.blocks_to_write(self, pool: Pool, offset: FileSize, size: Size) -> I
 }
 
 pub fn File.write(edit self, edit pool: Pool, offset: FileSize, bytes: [u8]) {
+  // The `require` saves a guard below, and the `proved require` makes each caller prove it.
   require bytes.size <= max_file_size - offset
   proved require bytes.size <= max_file_size - offset
 
