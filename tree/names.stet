@@ -121,7 +121,7 @@ pub fn Names.put(edit self, edit pool: Pool, spot: Spot, key: Key, value: Value)
   (left, right) = put_under(edit pool, @root.place, spot, row)
   @root = stamped(pool, left)
   if right is some(upper) {
-    first = Row { head: 0, record: record.create(edit pool, "", :folder(0)), child: left }
+    first = Row { head: 0, record: record.create_without_value(edit pool, ""), child: left }
     @root = page.create(edit pool, Page(pool, left).level + 1, [first, row_above(edit pool, upper)])
   }
 }
@@ -153,7 +153,7 @@ fn put_under(edit pool: Pool, place: Place, spot: Spot, row: Row) -> (Place, Pla
 fn row_above(edit pool: Pool, child: Place) -> Row {
   first = Page(pool, child).row(0)
   name = copy record.name(pool, first.record)
-  Row { head: first.head, record: record.create(edit pool, name, :folder(0)), child }
+  Row { head: first.head, record: record.create_without_value(edit pool, name), child }
 }
 
 // If the row doesn't fit, this splits the page and returns both halves.

@@ -4,7 +4,7 @@
 //   rows     the head of a key (8) and its record's place (8), and in a branch a child's place (8)
 //
 // On the disk a row counts as if its record were in the page, and that's what decides when a page
-// is full. Only the name of a branch's record means anything.
+// is full. A branch's record has a name and no value.
 
 import ../storage/disk { Block, Place, block_size, zero_block }
 import ../storage/pool { Pool }

@@ -1,4 +1,8 @@
 // Follows a path through the name tree.
+//
+// The folder cache can save following a folder's path name by name, but it only *guesses*, by a
+// hash. Checking a guess waits for the stored path to come from memory, so target and value_at
+// search the guessed folder meanwhile. They neither answer nor fail until the guess is checked.
 
 import ../problem { Problem }
 import ../storage/disk { Place, Time }
@@ -16,7 +20,7 @@ pub data Version { pool: read Pool, cache: read FolderCache, names: Names, time:
 pub data Target {
   key: Key,
   spot: Spot,
-  uncached: [u8],  // The path of its folder, if that would be worth remembering, and else empty.
+  folder_to_remember: [u8]?,  // The path of its folder, if the cache lacks it and would take it.
 }
 
 // Returns a path without the slashes at its ends.
@@ -48,19 +52,19 @@ pub fn Version.target(self, path: Str) -> Target? fails Problem {
   (folder_path, name) = split(path)
   if name.is_empty() { return none }
 
-  // The search runs while the guess's path is still on its way from memory.
+  // The search comes before the check, so that it overlaps the wait for the guess's path.
   if @cache.guess(folder_path, @time) is some(slot) {
     key = Key(slot.folder, name)
     spot = @names.locate(@pool, key)
     if slot.has_path(folder_path) {
       check_name(name)
-      return Target { key, spot, uncached: folder_path[..0] }
+      return Target { key, spot, folder_to_remember: none }
     }
   }
 
   key = @follow_to(folder_path, name)
-  uncached = if folder_path.size <= longest_path { folder_path } else { folder_path[..0] }
-  Target { key, spot: @names.locate(@pool, key), uncached }
+  folder_to_remember = if 0 < folder_path.size <= longest_path { some(folder_path) } else { none }
+  Target { key, spot: @names.locate(@pool, key), folder_to_remember }
 }
 
 fn Version.follow_to(self, folder_path: [u8], name: [u8]) -> Key fails Problem {
@@ -89,23 +93,24 @@ fn follow(pool: Pool, names: Names, path: [u8], visit: fn(FolderId, Place)) -> F
 
 // Adds a target's folder to the cache. It has to be in the live tree.
 pub fn remember(edit cache: FolderCache, pool: Pool, names: Names, target: Target) {
-  if target.uncached.is_empty() { return }
+  path = target.folder_to_remember else return
 
   var folders = List<FolderId>(), since: Time = 0
-  _ = follow(pool, names, target.uncached, (folder, place) => {
+  _ = follow(pool, names, path, (folder, place) => {
     folders.push(folder)
     since = max(since, stamped(pool, place).birth)
   }) catch _ {
     panic("the path has just been followed")
   }
 
-  cache.remember(target.uncached, folders, since)
+  cache.remember(path, folders, since)
 }
 
 pub fn Version.value_at(self, path: Str) -> Value? fails Problem {
   (folder_path, name) = split(path)
   if name.is_empty() { return Value.folder(root_folder) }
 
+  // As in target, the search overlaps the wait for the guess's path.
   if @cache.guess(folder_path, @time) is some(slot) {
     found = @names.find(@pool, Key(slot.folder, name))
     if slot.has_path(folder_path) {
@@ -119,6 +124,8 @@ pub fn Version.value_at(self, path: Str) -> Value? fails Problem {
 
 pub fn Version.folder_at(self, path: Str) -> FolderId fails Problem {
   whole = trimmed(path.bytes)
+
+  // A right guess is the whole answer here, so there's no search to do before checking it.
   if @cache.guess(whole, @time) is some(slot) and slot.has_path(whole) { return slot.folder }
   as_folder(@value_at(path))
 }

@@ -35,6 +35,17 @@ pub fn value(pool: Pool, record: Place) -> Value {
 }
 
 pub fn create(edit pool: Pool, new_name: [u8], new_value: Value) -> Place {
+  record = allocate(edit pool, new_name)
+  set_value(edit pool, record, new_value)
+  record.place
+}
+
+// Makes a record for a branch's row, which only needs a name. Its value must never be read.
+pub fn create_without_value(edit pool: Pool, new_name: [u8]) -> Place {
+  allocate(edit pool, new_name).place
+}
+
+inline fn allocate(edit pool: Pool, new_name: [u8]) -> Block {
   require new_name.size <= max_name_size
 
   record = pool.allocate(:part, name_at + new_name.size)
@@ -43,8 +54,7 @@ pub fn create(edit pool: Pool, new_name: [u8], new_value: Value) -> Place {
     bytes[name_at..].copy_from(new_name)
   })
 
-  set_value(edit pool, record, new_value)
-  record.place
+  record
 }
 
 // The record has to be fresh.
