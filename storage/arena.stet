@@ -12,6 +12,10 @@ pub const max_cell_size = 4096
 const least_growth = 1 << 10
 const most_growth = 1 << 16
 
+// The processor can only wait for a dozen or so lines at once. Asking for more ahead of time would
+// hold up the search for a path, which this loading is meant to overlap.
+const lines_to_prefetch = 12
+
 pub type CellSize = Int where 0 < it <= max_cell_size
 
 type Run { start: Int = 0, size: Int = 0 }
@@ -71,7 +75,9 @@ pub fn Arena.allocate(edit self, size: CellSize) -> Int {
 // Starts to load the first few lines of the cell that a request of this size would get.
 pub fn Arena.prefetch_next(self, size: CellSize) {
   start = @freed.get(lines_for(size))?.last() else return
-  for line in 0..min(lines_for(size), 12) { @bytes.prefetch(start + line * line_size) }
+  for line in 0..min(lines_for(size), lines_to_prefetch) {
+    @bytes.prefetch(start + line * line_size)
+  }
 }
 
 pub fn Arena.free(edit self, start: Int, size: CellSize) {

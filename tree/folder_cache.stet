@@ -95,23 +95,30 @@ pub spec fn FolderCache.has_forgotten(self, folder: FolderId) -> Bool {
 // The budget is in bytes.
 pub fn FolderCache.new(budget: Size) -> FolderCache { FolderCache { budget } }
 
-fn fold(a: u64, b: u64) -> u64 { (a *% b) ^ a.mul_high(b) }
+// These are arbitrary numbers with well-mixed bits. The hash multiplies words together, so each is
+// combined with one of these first, or else a word of zeros would wipe out the other.
+const hash_seed: u64 = 0x9e37_79b9_7f4a_7c15
+const word_mask: u64 = 0xa076_1d64_78bd_642f
 
+// Adds 16 bytes to a hash, as two words.
+fn mix(hash: u64, first: u64, second: u64) -> u64 {
+  (a, b) = (first ^ word_mask, second ^ hash)
+  (a *% b) ^ a.mul_high(b)
+}
+
+// The last two words are read from the path's end, so they may overlap those before.
 fn hash_of(path: [u8]) -> u64 {
-  var hash = u64(path.size) ^ 0x9e37_79b9_7f4a_7c15, at = 0
+  var hash = u64(path.size) ^ hash_seed, at = 0
   if path.size < 16 {
-    return fold(
-      path.load_le64_padded() ^ 0xa076_1d64_78bd_642f,
-      path.last_items(8).load_le64_padded() ^ hash,
-    )
+    return mix(hash, path.load_le64_padded(), path.last_items(8).load_le64_padded())
   }
 
   while at + 16 < path.size {
-    hash = fold(path.load_le64(at) ^ 0xa076_1d64_78bd_642f, path.load_le64(at + 8) ^ hash)
+    hash = mix(hash, path.load_le64(at), path.load_le64(at + 8))
     at += 16
   }
 
-  fold(path.load_le64(path.size - 16) ^ 0xa076_1d64_78bd_642f, path.load_le64(path.size - 8) ^ hash)
+  mix(hash, path.load_le64(path.size - 16), path.load_le64(path.size - 8))
 }
 
 // Returns the first slot of a hash's window.

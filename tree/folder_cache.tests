@@ -46,8 +46,8 @@ test "no spelling outlives its folder" {
 }
 
 test "paths whose hashes collide are never mistaken for each other" {
-  // A first word that cancels the hash's constant hides the word after it.
-  start = u64(0xa076_1d64_78bd_642f).le_bytes()
+  // A first word that cancels the hash's mask hides the word after it.
+  start = word_mask.le_bytes()
   paths = List.filled_by(2 * window, number => concat([start, number.zero_pad(8)]))
   var cache = FolderCache.new(plenty)
   for number, path in paths { cache.remember(path, [FolderId(1 + number)], 1) }

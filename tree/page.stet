@@ -21,6 +21,14 @@ const child_at = 16
 pub const room = block_size - 6
 const row_space = 25
 
+// These two only affect speed. Rows whose heads tie are tried one by one if there are no more than
+// this many, since most can then be ruled out by the size of their names. More are bisected.
+const few_ties = 8
+
+// A bisection asks for all the records that are left once there are this few, which is about as
+// many as the processor can wait for at once.
+const records_at_once = 16
+
 pub type RowSpace = Int where row_space <= it <= row_space + record.max_name_size
 
 // Keys are ordered by folder and then by name, so a folder's entries are side by side. The head is
@@ -104,11 +112,13 @@ pub inline fn Page.first_from(self, head: u64, start: Int) -> Int {
 // whether it's equal.
 pub inline fn Page.search(self, pool: Pool, key: Key, start: Int) -> (Int, Bool) {
   low = @first_from(key.head, start)
-  var high = if low + 8 < @count and @head(@count - 1) == key.head { @count } else { low }
+
+  // Where many names start alike, the tie may reach the end of the page, and needn't be scanned.
+  var high = if low + few_ties < @count and @head(@count - 1) == key.head { @count } else { low }
   while high < @count and @head(high) == key.head { high += 1 }
 
   // Reading a record is a cache miss, and a name of another size needn't be read.
-  if high - low <= 8 {
+  if high - low <= few_ties {
     for index in low..high {
       if record.name_size(@record(index)) == key.name.size
           and record.name(pool, @record(index)) == key.name {
@@ -123,7 +133,7 @@ pub inline fn Page.search(self, pool: Pool, key: Key, start: Int) -> (Int, Bool)
 fn Page.search_names(self, pool: Pool, name: [u8], start: Int, end: Int) -> (Int, Bool) {
   var low = start, high = end, is_loading = false
   while low < high {
-    if high - low <= 16 and not is_loading {
+    if high - low <= records_at_once and not is_loading {
       for index in low..high { pool.prefetch(@record(index)) }
       is_loading = true
     }

@@ -70,7 +70,10 @@ test "a page can be filled to its last byte" {
 
 test "names whose heads all tie are still found" {
   var pool = Pool.new(1, is_checked: true)
-  names = List.filled_by(each(1, 8, 9, 100), number => "same start {(2 * number).zero_pad(3)}")
+  names = List.filled_by(
+    each(1, few_ties, few_ties + 1, 100),
+    number => "same start {(2 * number).zero_pad(3)}",
+  )
   rows = names.map(name => {
     row_for(edit pool, Entry { folder: 1, name: name.bytes, value: :file(File {}) })
   })

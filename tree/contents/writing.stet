@@ -2,9 +2,16 @@
 
 part of contents
 
-// Returns a bound on blocks_to_write, for any file and offset. Each of the six levels may need a
-// block at either end of the write, and one above the old root.
-pub fn most_blocks_to_write(size: Size) -> Int { 2 * (size / block_size) + 6 * 3 }
+// Returns a bound on blocks_to_write, for any file and offset.
+pub fn most_blocks_to_write(size: Size) -> Int {
+  pieces = size / block_size
+
+  // There's one index for 1,024 blocks below, so all the levels of them come to fewer than this.
+  indexes = pieces
+
+  // Each of the six levels may also need a block at either end, and one above the old root.
+  pieces + indexes + 6 * 3
+}
 
 // Returns exactly how many free blocks a write would use up.
 pub fn File.blocks_to_write(self, pool: Pool, offset: FileSize, size: Size) -> Int {
