@@ -65,14 +65,10 @@ pub fn FileSystem.new(capacity: Capacity) -> FileSystem {
   FileSystem {
     pool: Pool.new(capacity),
     names: Names {},
-    cache: FolderCache.new(folder_memory(capacity) / 3),
+    cache: FolderCache.new(folder_cache.budget_for(capacity)),
     last_folder: record.root_folder,
   }
 }
-
-// Returns how many bytes using folders may add to the memory that the names and the files take. The
-// cache gets a third, since the allocator can't always reuse what it held before it started again.
-fn folder_memory(capacity: Capacity) -> Size { capacity * block_size + (4 << 20) }
 
 pub fn FileSystem.free_blocks(self) -> Int { @pool.free_blocks() }
 

@@ -5,7 +5,7 @@
 // Whoever moves or drops a folder's record has to call forget. The cache also has a budget of
 // memory, and starts again from nothing when a new path might not fit.
 
-import ../storage/disk { Time }
+import ../storage/disk { Capacity, Time, block_size }
 import ./record { FolderId, root_folder }
 
 // A path is stored within this many slots of where its hash points, or not at all. So paths that
@@ -18,6 +18,10 @@ pub const longest_path = 1024
 // Returns about the most bytes that this much takes, as measured with the allocator's waste and the
 // tables that were outgrown. A folder has a link, a set of children and three slots.
 fn cost_of(folders: Size, path_bytes: Int) -> Int { 800 * folders + 2 * path_bytes }
+
+// Returns what cost_of may come to on a disk. Using folders may add the disk's size plus 4 MiB. The
+// cache gets a third, since the allocator can't always reuse what it held before it started again.
+pub fn budget_for(capacity: Capacity) -> Size { (capacity * block_size + (4 << 20)) / 3 }
 
 // A slot is free if it has the root folder, which is never stored.
 pub type Slot {
