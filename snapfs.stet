@@ -14,7 +14,7 @@ import ./storage/arena { Arena }
 import ./storage/disk { Block }
 import ./storage/pool { Pool }
 import ./storage/timeline { SnapshotId }
-import ./tree/contents { File, FileSize }
+import ./tree/contents { File, FileSize, most_blocks_to_write }
 import ./tree/folder_cache { FolderCache }
 import ./tree/names { Names, Spot }
 import ./tree/paths { Target, Version, as_file }

@@ -1,4 +1,8 @@
 // The calls that change the live files and folders.
+//
+// Each finds its target, refuses what's wrong with it, and calls check_room before it changes
+// anything. A change that has a quick upper bound asks has_room about that first, since its
+// exact count walks a file and is only needed on a nearly full disk.
 
 part of snapfs
 
@@ -7,13 +11,13 @@ pub fn FileSystem.write(edit self, path: Str, bytes: [u8]) fails Problem {
   if not bytes.is_empty() { @pool.prefetch_next(min(bytes.size, block_size)) }
   target = @live_version().target(path) else fail :is_a_folder
   spot = target.spot
-  replaced = if spot.value is none { File {} } else { as_file(spot.value) }
+  replaced = file_to_replace(spot)
 
   // The old contents go first, so the new ones can use any blocks that this frees.
   var file = File {}
-  if not @has_plenty(spot.blocks_to_put(), bytes.size) {
-    needed = spot.blocks_to_put() + file.blocks_to_write(@pool, 0, bytes.size)
-    @check_space(needed - replaced.count_fresh(@pool))
+  pages = spot.blocks_to_put()
+  if not @has_room(pages + most_blocks_to_write(bytes.size)) {
+    @check_room(pages + file.blocks_to_write(@pool, 0, bytes.size) - replaced.count_fresh(@pool))
   }
 
   replaced.release(edit @pool)
@@ -29,8 +33,10 @@ pub fn FileSystem.write_at(edit self, path: Str, offset: Int, bytes: [u8]) fails
   var file = as_file(spot.value)
   if not 0 <= offset <= contents.max_file_size - bytes.size { fail :out_of_range }
   if bytes.is_empty() { return }
-  if not @has_plenty(spot.blocks_to_put(), bytes.size) {
-    @check_space(spot.blocks_to_put() + file.blocks_to_write(@pool, offset, bytes.size))
+
+  pages = spot.blocks_to_put()
+  if not @has_room(pages + most_blocks_to_write(bytes.size)) {
+    @check_room(pages + file.blocks_to_write(@pool, offset, bytes.size))
   }
 
   file.write(edit @pool, offset, bytes)
@@ -44,7 +50,7 @@ pub fn FileSystem.resize(edit self, path: Str, size: Int) fails Problem {
   var file = as_file(spot.value)
   new_size = FileSize.of(size) else fail :out_of_range
   if new_size == file.size { return }
-  @check_space(spot.blocks_to_put() + file.blocks_to_resize(@pool, new_size))
+  @check_room(spot.blocks_to_put() + file.blocks_to_resize(@pool, new_size))
 
   file.resize(edit @pool, new_size)
   @put(target, :file(file))
@@ -55,7 +61,7 @@ pub fn FileSystem.make_folder(edit self, path: Str) fails Problem {
   target = @live_version().target(path) else fail :already_exists
   spot = target.spot
   if spot.value is not none { fail :already_exists }
-  @check_space(spot.blocks_to_put())
+  @check_room(spot.blocks_to_put())
 
   @last_folder += 1
   @put(target, :folder(@last_folder))
@@ -67,7 +73,7 @@ pub fn FileSystem.remove(edit self, path: Str) fails Problem {
   spot = target.spot
   value = spot.value else fail :not_found
   if value is :folder(id) and @names.any_in(@pool, id, _ => true) { fail :folder_not_empty }
-  @check_space(spot.shared_pages)
+  @check_room(spot.shared_pages)
 
   if value is :file(file) { file.release(edit @pool) }
   @drop_name(spot)
@@ -83,14 +89,11 @@ pub fn FileSystem.rename(edit self, old_path: Str, new_path: Str) fails Problem 
   if value is :folder(_) and paths.is_within(new_path, old_path) { fail :into_itself }
 
   spot = target.spot
-  replaced = match (value, spot.value) {
-    (_, none) => File {}
-    (:file(_), some(:file(file))) => file
-    else => fail :already_exists
-  }
+  if (value, spot.value) is (:folder(_), some(_)) | (_, some(:folder(_))) { fail :already_exists }
+  replaced = file_to_replace(spot)
 
   pages = spot.blocks_to_put() + source.spot.shared_pages
-  if pages > @free_blocks() { @check_space(pages - replaced.count_fresh(@pool)) }
+  if not @has_room(pages) { @check_room(pages - replaced.count_fresh(@pool)) }
 
   replaced.release(edit @pool)
   @put(target, value)
@@ -129,10 +132,10 @@ pub fn FileSystem.restore(edit self, name: Str, path: Str) fails Problem {
   saved = as_file(@snapshot(name).version.value_at(path))
   target = @live_version().target(path) else fail :is_a_folder
   spot = target.spot
-  var file = if spot.value is none { File {} } else { as_file(spot.value) }
+  var file = file_to_replace(spot)
   comparison = file.compare_with(@pool, saved)
   if comparison.is_alike and spot.value is not none { return }
-  @check_space(spot.blocks_to_put() + comparison.blocks_needed)
+  @check_room(spot.blocks_to_put() + comparison.blocks_needed)
 
   file.restore(edit @pool, saved)
   @put(target, :file(file))
@@ -141,13 +144,15 @@ pub fn FileSystem.restore(edit self, name: Str, path: Str) fails Problem {
 
 // The rest is private.
 
-// Says whether some pages and a write are sure to fit, which saves pricing the write exactly.
-fn FileSystem.has_plenty(self, pages: Int, size: Size) -> Bool {
-  pages + contents.most_blocks_to_write(size) <= @free_blocks()
+fn FileSystem.has_room(self, blocks: Int) -> Bool { blocks <= @free_blocks() }
+
+fn FileSystem.check_room(self, blocks: Int) fails Problem {
+  if not @has_room(blocks) { fail :disk_full }
 }
 
-fn FileSystem.check_space(self, blocks: Int) fails Problem {
-  if blocks > @free_blocks() { fail :disk_full }
+// Returns the file that a new one would replace. Having none there is like having an empty one.
+fn file_to_replace(spot: Spot) -> File fails Problem {
+  if spot.value is none { File {} } else { as_file(spot.value) }
 }
 
 // A folder can't lose its name while the cache still knows a path through it.
