@@ -139,6 +139,9 @@ pub fn FileSystem.restore(edit self, name: Str, path: Str) fails Problem {
 
   file.restore(edit @pool, saved)
   @put(target, :file(file))
+
+  // Every change has to keep the snapshots, by a claim on FileSystem. The prover sees that unaided
+  // for the others, but takes a long search for this one without a hint.
   proof pool.history_keeps_snapshots(old @pool, @pool)
 }
 
