@@ -1,10 +1,14 @@
 # snapfs
 
-A copy-on-write file system on a simulated disk in memory, for keeping many versions of some files
-without keeping many copies. Taking a snapshot uses no blocks, and you can ask exactly how many
-deleting one would free.
+snapfs is a Stet package for keeping many versions of some files without keeping many copies. It's a
+copy-on-write file system on a simulated disk, which lives in your program's memory and is gone when
+the program ends. You can take a snapshot of all the files, read it later, bring back one file from
+it or roll back to it. Taking one uses no blocks, and you can ask exactly how many deleting it would
+free.
 
-Add it to a program with `stet add PATH/TO/THIS/FOLDER local/snapfs`, and then:
+**To use it,** run `stet add PATH/TO/THIS/FOLDER local/snapfs` in your program's folder. Then put
+this in src/main.stet, and run it with `stet run`. Each comment after a `print` shows what it
+prints.
 
 ```stet
 import local/snapfs { FileSystem }
@@ -26,7 +30,41 @@ fn main() {
 }
 ```
 
-demo/main.stet is a longer example. Build it with `stet build demo/main.stet -o tmp/demo`.
+The other examples here are whole programs too. For a longer one, run `stet run demo/main.stet` in
+this folder.
+
+**It's proved** that a refused change changes nothing, that a pinned snapshot is never deleted, and
+that deleting a snapshot frees as many blocks as was predicted. On one condition, it's also proved
+that a snapshot's blocks never change, and that a block is freed just when neither a snapshot nor
+the live files hold it. The condition is that the code for files and folders only changes or gives
+up blocks that it has.
+
+**It's only tested** that the condition holds, that your files read back as you wrote them, and that
+each change takes the right blocks. Speed and memory are only measured. The details are under
+[What's proved](#whats-proved) and [What's only tested](#whats-only-tested).
+
+## Where things are
+
+| Place | What's there |
+|-|-|
+| snapfs.stet, calls/, problem.stet | These have the public types, the public calls and the reasons for a refusal. |
+| tree/ | This stores names and files in blocks. |
+| storage/ | This hands out blocks, keeps the snapshots, and decides when a block is freed. |
+| tests/ | These test the public calls, with a file for each subject and helpers in tests/support. A test that looks inside a module is beside that module. |
+| tests/plain/ | This is the *plain version*, a slower and simpler file system that's kept as a reference. The package has to give the same answers and counts of blocks. |
+| test/ | These scripts run built programs, mostly to check time and memory at large sizes. They pass or fail, and need several GiB. |
+| bench/ | These programs print timings for you to read. |
+| proofs/ | Stet saves long searches for proofs here. |
+| SPEC.md, NOTES.md | These have the brief, the rules that must always hold, and the smaller rules. |
+
+To check a change, run `stet prove --thorough` and `stet test --thorough --scripts`. Without
+`--scripts`, the second leaves out test/.
+
+## The calls
+
+The *live* files are the ones that you can change. A snapshot's *price* is the number of blocks that
+deleting it would free. Files are stored in *pieces* of 4 KiB, and a *gap* is one or more whole
+pieces that aren't written.
 
 | Call | What it does |
 |-|-|
@@ -59,13 +97,23 @@ larger one as `:too_large`. There are two ways to read a larger file:
 ## Bringing back one file
 
 ```stet
-fn bring_back_essay(edit fs: FileSystem) {
+import local/snapfs { FileSystem }
+
+fn main() {
+  var fs = FileSystem.new(1000)
+  fs.write("/essay", "first draft")
+  fs.take_snapshot("09:00")
+  fs.write("/essay", "a bad edit")
+  fs.write("/notes", "worth keeping")
+
   fs.restore("09:00", "/essay")  // It's replaced if it's there, and created if it isn't.
+  Console.print(fs.live().read("/essay").utf8_lossy())  // first draft
+  Console.print(fs.live().read("/notes").utf8_lossy())  // worth keeping
 }
 ```
 
-Any snapshot will do, pinned or not, and a file of any size. Folders aren't restored, and missing
-ones aren't made.
+You can restore a file of any size, from any snapshot, pinned or not. Folders aren't restored, and
+missing ones aren't made.
 
 A restore takes blocks only for the 4 KiB pieces that differ from the snapshot's, the indexes above
 those, and the pages of names that a write would need. So undoing a one-byte change to a file of
@@ -76,10 +124,10 @@ needs no block. If there's no live file, every piece is copied.
 
 It's refused for the first of these that applies:
 
-1. The snapshot is unknown: `:no_such_snapshot`.
-2. The path isn't a file in the snapshot: what reading it there gives, such as `:not_found`.
-3. A file can't be at that path now: what writing it gives, such as `:is_a_folder`.
-4. There isn't room, counting the blocks that the restore frees: `:disk_full`.
+1. If the snapshot is unknown, it fails with `:no_such_snapshot`.
+2. If the path isn't a file in the snapshot, it fails as a read there would, such as with `:not_found`.
+3. If a file can't be at that path now, it fails as a write would, such as with `:is_a_folder`.
+4. If there isn't room, counting the blocks that the restore frees, it fails with `:disk_full`.
 
 ## Getting out of a full disk
 
@@ -87,20 +135,41 @@ A block that several snapshots hold is in none of their own prices, so a large f
 may only come back with a whole group of them. Pin the ones that you need, and ask for a plan:
 
 ```stet
-fn make_room(edit fs: FileSystem) {
-  fs.pin_snapshot("before the upgrade")
+import local/snapfs { FileSystem, block_size }
 
-  plan = fs.plan_for_free_blocks(500)  // That's 500 in all, counting those that are free already.
-  Console.print("Deleting {plan} will free {fs.blocks_freed_by_deleting_group(plan)} blocks.")
-  fs.delete_group(plan)
+fn main() {
+  var fs = FileSystem.new(21)
+  fs.write("/essay", "first draft")
+  fs.take_snapshot("09:00")
+  fs.write("/essay", "a bad edit")
+  fs.write("/video", List.filled(15 * block_size, u8(7)))
+  for name in ["10:00", "11:00"] { fs.take_snapshot(name) }
+  fs.remove("/video")
+  Console.print("{fs.free_blocks()}")  // 0
+
+  fs.pin_snapshot("09:00")  // The essay is going to be restored from this one.
+  plan = fs.plan_for_free_blocks(10)  // That's 10 in all, counting any that are free already.
+  Console.print(plan.join(" and "))  // 10:00 and 11:00
+  Console.print("{fs.delete_group(plan)}")  // 17
+
+  fs.restore("09:00", "/essay")
+  Console.print(fs.live().read("/essay").utf8_lossy())  // first draft
 }
 ```
 
-None of these calls needs a block. Then try the change that was refused again.
+Pinning, planning and deleting need no block, so they work on a full disk. Afterward, try the change
+that was refused again.
+
+**Pin any snapshot that you mean to restore from,** before you ask for the plan. A plan starts with
+the oldest snapshots, and may otherwise name the very one that you need.
+
+**Ask for some blocks to spare.** Adding or moving a name may be refused with a few blocks free, since
+it asks for enough to split every page of names on its way. That's more if names are many and long.
+Among 100,000 names of 1,023 bytes, a rename can be refused with 12 blocks free.
 
 A plan takes the unpinned snapshots from the oldest on until they're enough, and then spares each
-one that it can, from the newest back. So it has none to spare, though another group might be
-shorter. It's for the disk as it is now, so delete it before you change anything else.
+one that it can, from the newest back. So it needs every snapshot that it names, though another group
+might be shorter. It's for the disk as it is now, so delete it before you change anything else.
 
 If all the unpinned snapshots aren't enough, the plan fails with `:disk_full`. Ask for less, or unpin
 some. If it's the live files that take the space, remove one and plan again. Where even that removal
@@ -128,8 +197,9 @@ That doesn't count these:
 
 ## How it works
 
-Names are in one B+ tree, and each file's bytes are in a radix tree (tree/). Both are stored in
-blocks, and each block has a birth time (storage/). A snapshot is just the root block and the time.
+Names are in one B+ tree, and each file's bytes are in a radix tree (tree/). The first is made of
+*pages* of names, and the second of pieces and the *indexes* above them. Each of those is a block,
+and has a birth time (storage/). A snapshot is just the root block and the time.
 
 - A block born after the newest snapshot is *fresh*: no snapshot holds it, so it can be changed or
   freed. Any other is copied to a fresh one before it's changed.
@@ -155,9 +225,12 @@ folders, and 1.5 more for each block of the disk, or half as many if their paths
 
 bench/home.stet runs a year of hourly snapshots of a home folder, with 100,000 files, a database of
 256 MiB, and 400 changes and reads an hour. Build it with `stet build bench/home.stet -o tmp/home`.
-These were run in turn on one shared machine, whose speed varies by a factor of two:
 
-| | Plain version | Now |
+The table compares the package with the plain version in tests/plain, which stores every block as
+4,096 bytes and has no cache. They were run in turn on one shared machine, whose speed varies by a
+factor of two.
+
+| | Plain version | This package |
 |-|-|-|
 | Changes | 20.5 s | 6.8 s |
 | Reads, stats and listings | 21.8 s | 5.7 s |
@@ -166,7 +239,7 @@ These were run in turn on one shared machine, whose speed varies by a factor of 
 | The whole year | 49 s | 16 s |
 | Memory | 4,084 MiB | 3,148 MiB |
 
-About half of what's left goes to moving the files' bytes. A read of 8 MiB or more uses every core,
+About half of the package's time goes to moving the files' bytes. A read of 8 MiB or more uses every core,
 which adds about 1 MB to a program. With `STET_CORES=1`, the year takes 1 s longer.
 
 bench/main.stet times single calls, long histories and odd loads. A few of those are slower than in
@@ -314,3 +387,4 @@ snapshot's time is proved to be right, but the birth time comes from the tree's 
 - Taking a snapshot is constant work. test/constant_work.stet compares its usual time on a tiny file
   system with that on a large one that has a long history. A single call can still be slow, when the
   tables of snapshots grow, and bench/main.stet prints the slowest of a million (about 8 ms).
+- The examples on this page print what their comments say. test/readme.sh runs them.
