@@ -35,6 +35,8 @@ pub fn value(pool: Pool, record: Place) -> Value {
 }
 
 pub fn create(edit pool: Pool, new_name: [u8], new_value: Value) -> Place {
+  require new_name.size <= max_name_size
+
   record = allocate(edit pool, new_name)
   set_value(edit pool, record, new_value)
   record.place
@@ -42,12 +44,12 @@ pub fn create(edit pool: Pool, new_name: [u8], new_value: Value) -> Place {
 
 // Makes a record for a branch's row, which only needs a name. Its value must never be read.
 pub fn create_without_value(edit pool: Pool, new_name: [u8]) -> Place {
+  require new_name.size <= max_name_size
+
   allocate(edit pool, new_name).place
 }
 
 inline fn allocate(edit pool: Pool, new_name: [u8]) -> Block {
-  require new_name.size <= max_name_size
-
   record = pool.allocate(:part, name_at + new_name.size)
   pool.edit_bytes(record, (edit bytes) => {
     bytes.store_le64(0, u64(record.birth))
